@@ -1,0 +1,64 @@
+// The words that the library knows.
+
+import unicode
+import ./input { Problem }
+
+// The known words. Make one for each project, and add names to it as they come up.
+pub type Dictionary {
+  words: Set<List<u8>>,
+  // The sizes that the words have, in bytes. A search only has to try these.
+  pub readonly sizes: Set<Size>,
+}
+  claim every word in @words { @sizes.has(word.size) }
+  claim not @sizes.has(0)
+
+const byte_order_mark = "\u{feff}"
+
+// Reads a word list, which has one word on each line. It skips blank lines, lines that start with
+// #, and a byte order mark. Lines may end in LF or CR LF.
+export fn Dictionary.new(word_list: [u8]) -> Dictionary fails Problem {
+  var dictionary = Dictionary { words: Set(), sizes: Set() }
+  var start = if word_list.starts_with(byte_order_mark) { byte_order_mark.size } else { 0 }
+  while start < word_list.size {
+    (line, _) = word_list[start..].cut('\n')
+    if not line.starts_with("#") {
+      word = trimmed(input.checked_line(line.strip_suffix("\r") else line, offset: start))
+      if not word.is_empty() { _ = dictionary.insert(word) }
+    }
+
+    start += line.size + 1
+  }
+
+  dictionary
+}
+
+// Adds a word or a name, without the spaces around it. Returns false if it was already known.
+export fn Dictionary.add(edit self, word: [u8]) -> Bool fails Problem {
+  claim if succeeds {
+    every other: [u8] {
+      @has(other)
+        == ((old self).has(other) or word.utf8() is some(text) and other == trimmed(text).bytes)
+    }
+  }
+
+  claim if fails { identical(self, old self) }
+
+  bare = trimmed(input.checked_line(word))
+  if bare.is_empty() { fail :blank_word }
+  @insert(bare)
+}
+
+// Whether exactly these bytes are a known word.
+export fn Dictionary.has(self, word: [u8]) -> Bool { @words.has(word) }
+
+// Returns how many different words are known.
+export fn Dictionary.word_count(self) -> Size { @words.size }
+
+fn Dictionary.insert(edit self, word: [u8]) -> Bool {
+  require not word.is_empty()
+
+  @sizes.add(word.size)
+  @words.add(word)
+}
+
+fn trimmed(word: Str) -> Str { unicode.trim_where(word, input.is_space) }

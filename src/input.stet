@@ -1,0 +1,43 @@
+// Checks what the editor hands over. Text comes in as bytes, because a C++ caller that passed
+// invalid UTF-8 as a Str would be aborted, where it should get an error to show.
+
+// Why a call was refused. A position counts bytes from the start of what was passed.
+pub type Problem = invalid_utf8(Size) | control_character(Size) | blank_word
+
+Problem is Shown {
+  fn text(self) -> Text {
+    match self {
+      :invalid_utf8(at) => "invalid UTF-8 at byte {at}"
+      :control_character(at) => "a line break or another control character at byte {at}"
+      :blank_word => "the word is blank"
+    }
+  }
+}
+
+// Returns a sentence in English that describes the problem.
+export fn Problem.message(self) -> Text { "{self}" }
+
+// Returns the bytes as one line of text. `offset` is added to the position of a problem.
+pub fn checked_line(bytes: [u8], offset: Size = 0) -> Str fails Problem {
+  claim if succeeds { result.bytes == bytes }
+
+  var at = 0
+  while at < bytes.size {
+    (char, size) = bytes.decode_char(at) else fail :invalid_utf8(offset + at)
+    if is_control(char) { fail :control_character(offset + at) }
+    at += size
+  }
+
+  bytes.utf8() else panic("every character was decoded")
+}
+
+// No width can be measured for a line that holds one of these.
+fn is_control(char: Char) -> Bool {
+  char is '\u{0}'..='\u{1f}' | '\u{7f}'..='\u{9f}' | '\u{2028}' | '\u{2029}'
+}
+
+// Whether a character is a space that a line may break at. No-break spaces aren't, and the
+// zero-width space is, since Thai writers use it to mark a boundary by hand.
+pub fn is_space(char: Char) -> Bool {
+  char is ' ' | '\u{2000}'..='\u{2006}' | '\u{2008}'..='\u{200b}' | '\u{3000}'
+}
