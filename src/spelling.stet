@@ -1,0 +1,122 @@
+// What Thai spelling says about a position in a text, whatever the dictionary holds.
+
+// Whether a word may start or end at `at`. It may not if that parts a vowel or a mark from its
+// consonant.
+pub fn can_cut(text: Str, at: Size) -> Bool {
+  if not text.is_boundary(at) { return false }
+
+  around = Surroundings { text, at }
+  if is_leading_vowel(around.char(-1)) or follows_consonant(around.char(0)) { return false }
+  not around.splits_vowel() and not around.starts_silent_ending()
+}
+
+// Whether `at` may be inside a syllable, even though some words do meet that way. The vowel of แปล
+// belongs to both ป and ล, but ไป|ลอง is two words. The อ of ช่อง is a vowel, but จาก|ออก is two
+// words. Only known words on both sides can settle it.
+pub fn is_doubtful(text: Str, at: Size) -> Bool {
+  around = Surroundings { text, at }
+  if is_leading_vowel(around.char(-2)) and is_onset(around.char(-1), around.char(0)) { return true }
+
+  is_consonant(around.char(around.before_tone()))
+    and around.char(0) is 'อ' | 'ว'
+    and not follows_consonant(around.char(1))
+}
+
+// Whether a Thai letter that a word has to account for starts at `at`. Digits and signs aren't
+// letters, and nor is the middle of ฯลฯ, which is the sign for "etc."
+pub fn is_letter_at(text: Str, at: Size) -> Bool {
+  around = Surroundings { text, at }
+  char = around.char(0)
+  if char == 'ล' and around.char(-1) == 'ฯ' and around.char(1) == 'ฯ' { return false }
+  is_consonant(char) or is_leading_vowel(char) or follows_consonant(char)
+}
+
+// Whether the text is one consonant, with or without a tone mark, which is too little to be a
+// syllable.
+pub fn is_lone_consonant(text: Str) -> Bool {
+  start = Surroundings { text, at: 0 }
+  is_consonant(start.char(0))
+    and (text.size == thai_size or text.size == 2 * thai_size and is_tone(start.char(1)))
+}
+
+// Every Thai character takes this many bytes.
+const thai_size = 3
+
+// Marks that can't be shown without a consonant, each with a word that has it.
+const mai_han_akat: Char = '\u{e31}'  // ตัว
+const sara_i: Char = '\u{e34}'        // กิน
+const sara_ii: Char = '\u{e35}'       // ดี
+const sara_uee: Char = '\u{e37}'      // มือ
+const sara_u: Char = '\u{e38}'        // คุณ
+const mai_taikhu: Char = '\u{e47}'    // เป็น
+const thanthakhat: Char = '\u{e4c}'   // สัตว์
+
+type Surroundings { text: Str, at: Size }
+
+// Returns the character that's `distance` Thai characters away, where 0 is the one after the
+// position and -1 is the one before it. If none starts there, it returns a space.
+fn Surroundings.char(self, distance: Int) -> Char {
+  require -5 <= distance <= 5
+
+  if @text.bytes.decode_char(@at + distance * thai_size) is some((char, _)) { char } else { ' ' }
+}
+
+// Returns the distance to the character before the position, looking past a tone mark.
+fn Surroundings.before_tone(self) -> Int {
+  if is_tone(@char(-1)) { -2 } else { -1 }
+}
+
+// Whether the next letter completes the vowel before it, as in ตัว, มือ, เป็น and เสีย.
+fn Surroundings.splits_vowel(self) -> Bool {
+  if not is_consonant(@char(0)) { return false }
+
+  vowel = @before_tone()
+  mark = @char(vowel)
+  if mark == sara_ii { return @char(0) == 'ย' and @follows_sara_e(vowel - 1) }
+
+  // ก็ is the one word that ends in mai taikhu.
+  if mark == mai_taikhu {
+    return @char(vowel - 1) != 'ก' or is_leading_vowel(@char(vowel - 2))
+  }
+
+  mark == mai_han_akat or mark == sara_uee
+}
+
+// Whether the consonant at `distance` has เ before it, or before the pair that it ends.
+fn Surroundings.follows_sara_e(self, distance: Int) -> Bool {
+  @char(distance - 1) == 'เ'
+    or @char(distance - 2) == 'เ' and is_onset(@char(distance - 1), @char(distance))
+}
+
+// Whether the next letters are marked as silent, and so end the syllable before them, as in
+// การ์ตูน, จันทร์ and สิทธิ์.
+fn Surroundings.starts_silent_ending(self) -> Bool {
+  if not is_consonant(@char(0)) { return false }
+
+  after = if is_consonant(@char(1)) { 2 } else { 1 }
+  has_vowel = @char(after) == sara_i or @char(after) == sara_u
+  @char(if has_vowel { after + 1 } else { after }) == thanthakhat
+}
+
+fn is_consonant(char: Char) -> Bool { char is 'ก'..='ฮ' }
+
+fn is_leading_vowel(char: Char) -> Bool { char is 'เ'..='ไ' }
+
+fn is_tone(char: Char) -> Bool { char is '\u{e48}'..='\u{e4b}' }
+
+// The vowels and marks that are written after, above or below a consonant.
+fn follows_consonant(char: Char) -> Bool {
+  char is '\u{e30}'..='\u{e3a}' | '\u{e45}' | '\u{e47}'..='\u{e4e}'
+}
+
+// The pairs of consonants that can start a syllable together, and so share its vowel.
+table is_onset(first: Char, second: Char) -> Bool {
+  'ก' or 'ข' or 'ค'        | 'ร' or 'ล' or 'ว'        => true
+  'บ' or 'ป' or 'พ' or 'ฟ' | 'ร' or 'ล'               => true
+  'จ' or 'ด' or 'ต' or 'ท' | 'ร'                      => true
+  'ซ' or 'ศ' or 'ส'        | 'ร'                      => true
+  'ผ'                      | 'ล'                      => true
+  'ห'                      | 'ง' or 'ญ' or 'น' or 'ม' => true
+  'ห'                      | 'ย' or 'ร' or 'ล' or 'ว' => true
+  _                        | _                        => false
+}
