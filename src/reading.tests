@@ -1,0 +1,93 @@
+import ./samples { Excerpt, Fragment }
+
+// Shows the pieces with | between them, and unknown ones in angle brackets.
+fn shown(dictionary: Dictionary, text: Str) -> Text {
+  read_pieces(dictionary, text)
+    .map(piece => {
+      part = text[piece.start..piece.end]
+      if piece.kind is :unknown { "<{part}>" } else { "{part}" }
+    })
+    .join("|")
+}
+
+fn sample(text: Str) -> Text { shown(samples.sample_dictionary(), text) }
+
+expect sample("") == ""
+expect sample("วันนี้ฉันจะไปโรงเรียน") == "วันนี้|ฉัน|จะ|ไป|โรงเรียน"
+
+test "the longest word loses if it would strand letters" {
+  expect sample("มากลับบ้าน") == "มา|กลับ|บ้าน"  // มาก would leave ลับ.
+  expect sample("มากมา") == "มาก|มา"
+  expect shown(Dictionary.new("กข\nกขค\nคง\nงจ\nจฉ"), "กขคงจฉ") == "กข|คง|จฉ"
+}
+
+test "ties go to fewer words, and then to the longer first word" {
+  expect sample("ไปหามเหสี") == "ไป|หา|มเหสี"
+  expect sample("ตากลม") == "ตาก|ลม"
+}
+
+test "a word doesn't match if it would cut off a vowel or a mark" {
+  expect sample("มากี้") == "มา|<กี้>"
+  expect sample("เมา") == "<เมา>"
+  expect shown(Dictionary.new("เ\nก\nา"), "เกา") == "<เกา>"
+}
+
+test "unknown letters make one stretch, and other characters aren't unknown" {
+  expect sample("ฉันรักณัฐวุฒิมาก") == "ฉัน|รัก|<ณัฐวุฒิ>|มาก"
+  expect sample("ซื้อiPhone  ๒๕บาท ฯลฯ") == "ซื้อ|iPhone|  |๒๕|บาท| |ฯลฯ"
+  expect sample("ดร.ปิติ") == "ดร.|<ปิติ>"
+}
+
+expect shown(Dictionary.new("New York\nปิติ สุข"), "New York ปิติ สุข") == "New York| |ปิติ สุข"
+
+// A reading, as how many letters it leaves out, and its steps.
+data Candidate { unknown: Int, steps: List<(Int, Bool)> }
+
+// Lists every reading of the text from `at` on. A step is its end, and whether it's a word.
+fn all_readings(words: [Text], text: Str, at: Size) -> List<Candidate> {
+  char = text[at..].char_list().first() else return [Candidate { unknown: 0, steps: [] }]
+  var readings = List<Candidate>()
+  for end in at + 1..=text.size {
+    if not text.is_boundary(end) { continue }
+    is_known = words.any(word => word == text[at..end])
+      and spelling.can_cut(text, at)
+      and spelling.can_cut(text, end)
+    is_one_char = end == at + char.utf8_size()
+    if not is_known and not is_one_char { continue }
+
+    unknown = if not is_known and char is 'ก'..='\u{e4e}' and char != 'ๆ' { 1 } else { 0 }
+    for rest in all_readings(words, text, end) {
+      var steps = copy rest.steps
+      steps.insert(0, (end, is_known))
+      readings.push(Candidate { unknown: unknown + rest.unknown, steps })
+    }
+  }
+
+  readings
+}
+
+test "the reading is the best of all readings" (
+  fragments: List<Fragment>,
+  excerpts: List<Excerpt>,
+) {
+  short = fragments.first_items(10)  // The model takes exponential time.
+  text = samples.spell(short)
+  words = samples.excerpt_words(short, excerpts)
+  best = all_readings(words, text, 0).min_by(
+    reading => (reading.unknown, reading.steps.size, reading.steps.map(((end, _)) => -end))
+  ) else panic("every text has a reading")
+
+  var expected = List<(Int, Int)>(), start = 0
+  for (end, is_known) in best.steps {
+    if is_known { expected.push((start, end)) }
+    start = end
+  }
+
+  pieces = read_pieces(Dictionary.new(words.join("\n")), text)
+  expect pieces
+      .filter(piece => piece.kind is :word)
+      .map(piece => (Int(piece.start), Int(piece.end)))
+    == expected
+  expect pieces.filter(piece => piece.kind is :unknown).sum(piece => piece.end - piece.start)
+    == 3 * best.unknown
+}

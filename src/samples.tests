@@ -1,0 +1,39 @@
+// Dictionaries and texts that several modules' tests share.
+
+import ./dictionary { Dictionary }
+
+const sample_words: [u8] = embed "../data/sample_words.txt"
+
+pub fn sample_dictionary() -> Dictionary { Dictionary.new(sample_words) }
+
+// There are few of these, so that generated words often overlap in a generated text.
+pub table Fragment | spelled: Str {
+  ko               | "ก"
+  lo               | "ล"
+  ma               | "มา"
+  le               | "เล"
+  sara_aa          | "า"
+  sara_e           | "เ"
+  tone             | "\u{e48}"
+  repeat           | "ๆ"
+  space            | " "
+  latin            | "é"
+  bracket          | "("
+}
+
+pub fn spell(fragments: [Fragment]) -> Text { fragments.map(fragment => fragment.spelled).join("") }
+
+// A word that's taken from the text itself, so that it's sure to appear there.
+pub data Excerpt { start: u8, size: u8 }
+
+pub fn excerpt_words(fragments: [Fragment], excerpts: [Excerpt]) -> List<Text> {
+  if fragments.is_empty() { return [] }
+  excerpts
+    .map(
+      excerpt => spell(
+        fragments[Int(excerpt.start) % fragments.size..].first_items(1 + excerpt.size % 3)
+      )
+    )
+    .map(word => copy word.trim())
+    .filter(word => not word.is_empty())
+}
