@@ -6,6 +6,13 @@ const sample_words: [u8] = embed "../data/sample_words.txt"
 
 pub fn sample_dictionary() -> Dictionary { Dictionary.new(sample_words) }
 
+pub fn sample_word_list() -> List<Text> {
+  text = sample_words.utf8_lossy()
+  text.lines()
+    .filter(line => not line.is_empty() and not line.starts_with("#"))
+    .map(line => "{line}")
+}
+
 // There are few of these, so that generated words often overlap in a generated text.
 pub table Fragment | spelled: Str {
   ko               | "ก"

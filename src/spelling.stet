@@ -40,7 +40,7 @@ pub fn is_lone_consonant(text: Str) -> Bool {
 }
 
 // Every Thai character takes this many bytes.
-const thai_size = 3
+pub const thai_size = 3
 
 // Marks that can't be shown without a consonant, each with a word that has it.
 const mai_han_akat: Char = '\u{e31}'  // ตัว

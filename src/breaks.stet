@@ -1,0 +1,84 @@
+// Decides between which pieces of a reading a line may break.
+
+import unicode
+import ./reading { Piece }
+import ./spelling
+
+// A place where a line may break. One line ends at `line_end`, and the next starts at `next_start`.
+// They differ only at a run of spaces, which neither line keeps.
+pub data Break { line_end: Size, next_start: Size }
+
+// Returns the allowed breaks, in order.
+pub fn allowed_breaks(text: Str, pieces: [Piece]) -> List<Break> {
+  var breaks = List<Break>()
+  for index in 1..pieces.size {
+    after = pieces[index]
+    previous = if pieces[index - 1].kind is :space { index - 2 } else { index - 1 }
+    if after.kind is :space or previous < 0 { continue }
+
+    before = pieces[previous]
+    if can_break(text, before, after) {
+      breaks.push(Break { line_end: before.end, next_start: after.start })
+    }
+  }
+
+  breaks
+}
+
+// Whether one line may end with `before`, and the next start with `after`.
+fn can_break(text: Str, before: Piece, after: Piece) -> Bool {
+  if not spelling.can_cut(text, before.end) or not spelling.can_cut(text, after.start) {
+    return false
+  }
+
+  var line = text[..before.end], rest = text[after.start..]
+  last = role(line.next_back() else panic("a piece isn't empty"))
+  first = role(rest.next_char() else panic("a piece isn't empty"))
+  if before.end < after.start { return last.ends_at_space and first.starts_at_space }
+
+  last.ends_unspaced
+    and first.starts_unspaced
+    and touches_thai(text, after.start)
+    and not may_split_syllable(text, before, after)
+}
+
+// Other scripts only break at spaces, whatever parts of them the dictionary knows.
+fn touches_thai(text: Str, at: Size) -> Bool {
+  spelling.is_letter_at(text, at)
+    or at >= spelling.thai_size and spelling.is_letter_at(text, at - spelling.thai_size)
+}
+
+// The edge of an unknown stretch is only a guess, since the word beside it may be a part of the
+// same name. So it isn't used where the spelling gives a reason to doubt it.
+fn may_split_syllable(text: Str, before: Piece, after: Piece) -> Bool {
+  [before, after].any(piece => {
+    piece.kind is :unknown
+      and (spelling.is_doubtful(text, after.start)
+        or spelling.is_lone_consonant(text[piece.start..piece.end]))
+  })
+}
+
+// Whether a character may end or start a line, at a space and where there's none.
+table Role | ends_at_space: Bool | starts_at_space: Bool | ends_unspaced: Bool
+    | starts_unspaced: Bool {
+  letter  | true  | true  | true  | true
+  opener  | false | true  | false | true
+  trailer | true  | false | true  | false
+  dash    | false | true  | false | false
+  symbol  | true  | true  | false | false
+}
+
+fn role(char: Char) -> Role {
+  if char is 'ๆ' | 'ฯ' | '๚' | '๛' | '.' | ',' | '!' | '?' | ':' | ';' | '…' | '%' {
+    return :trailer
+  }
+
+  match unicode.category(char) {
+    :open_punctuation | :initial_punctuation => :opener
+    :close_punctuation | :final_punctuation => :trailer
+    :nonspacing_mark | :spacing_mark | :enclosing_mark => :trailer
+    :dash_punctuation => :dash
+    :decimal_number => :letter
+    else => if unicode.is_letter(char) { :letter } else { :symbol }
+  }
+}

@@ -1,0 +1,68 @@
+import ./dictionary { Dictionary }
+import ./samples
+
+// Shows the text with | in place of each break and the spaces that it drops.
+fn shown(dictionary: Dictionary, text: Str) -> Text {
+  var marked = "", start = 0
+  for place in allowed_breaks(text, reading.read_pieces(dictionary, text)) {
+    marked.add("{text[start..place.line_end]}|")
+    start = place.next_start
+  }
+
+  marked + text[start..]
+}
+
+fn sample(text: Str) -> Text { shown(samples.sample_dictionary(), text) }
+
+expect sample("ฉันรักณัฐวุฒิมาก") == "ฉัน|รัก|ณัฐวุฒิ|มาก"
+
+test "a run of spaces is one break, except at either end" {
+  expect sample(" ไป  มา\u{200b}ดู ") == " ไป|มา|ดู "
+  blank = each("", " ", "   ")
+  expect sample(blank) == blank
+}
+
+test "a no-break space or a word joiner holds words together" {
+  text = each("ไป\u{a0}มา", "ไป\u{2060}มา")
+  expect sample(text) == text
+}
+
+test "a space doesn't let a vowel or a mark be cut off" {
+  text = each("เ มา", "ก า", "มา \u{e48}", "ไป \u{301}")
+  expect sample(text) == text
+}
+
+test "signs and punctuation stay with their words" {
+  expect sample("เด็กๆเล่น") == "เด็กๆ|เล่น"
+  expect sample("เด็ก ๆ เล่น") == "เด็ก ๆ|เล่น"
+  expect sample("แมว หมา ฯลฯ มา") == "แมว|หมา ฯลฯ|มา"
+  expect sample("ไป(บ้าน)ไหม ?") == "ไป|(บ้าน)|ไหม ?"
+  expect sample("บอกว่า \"ไป\" สิ") == "บอก|ว่า|\"ไป\"|สิ"
+  expect sample("ฉัน...ไม่รู้") == "ฉัน...|ไม่|รู้"
+  expect sample("- ไปไหน - ตลาด") == "- ไป|ไหน|- ตลาด"
+  expect sample("ไป-กลับ") == "ไป-กลับ"
+  expect sample("ปีพ.ศ.๒๕๗๐") == "ปีพ.ศ.๒๕๗๐"
+}
+
+test "other scripts and numbers only break at spaces" {
+  expect sample("ซื้อiPhone 15 Pro1,250.50บาท") == "ซื้อ|iPhone|15|Pro1,250.50|บาท"
+  expect sample("ครอบครัว 👨\u{200d}👩\u{200d}👧") == "ครอบครัว|👨\u{200d}👩\u{200d}👧"
+  expect shown(Dictionary.new("cat\n๒"), "cats ๒๕") == "cats|๒๕"
+}
+
+test "a known word isn't cut out of an unknown syllable" {
+  // Each pair is an unlisted word, and a listed one that's spelled like a part of it.
+  (text, known) = each(
+    ("สมอง", "มอง"),
+    ("ตาม", "ตา"),
+    ("เปล่า", "ล่า"),
+    ("เหมือน", "มือ"),
+    ("ไปรษณีย์", "ไป"),
+    ("ตรอก", "อก"),
+    ("มะม่วง", "วง"),
+    ("เสียง", "เสีย"),
+  )
+  expect shown(Dictionary.new(known), text) == text
+}
+
+expect sample("ไปลองออก") == "ไป|ลอง|ออก"
