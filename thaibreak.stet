@@ -1,9 +1,10 @@
 // Finds where a line of Thai subtitle text may break. Text is UTF-8, and positions count bytes.
 
+import ./src/balance { Fit, Split, Width }
 import ./src/breaks { Break }
 import ./src/dictionary { Dictionary }
 import ./src/input { Problem }
-import ./src/reading
+import ./src/reading { Piece }
 
 // The bytes of a text from `start` up to `end`, which isn't included.
 pub data Span { start: Size, end: Size }
@@ -16,14 +17,77 @@ pub data Segments {
   unknown: List<Span>,
 }
 
+// How to show a subtitle at one width.
+pub data Layout {
+  fit: Fit,
+  // The one or two lines to draw, without the spaces around them. If the subtitle is too wide,
+  // they're the narrowest that the allowed breaks give.
+  lines: List<Span>,
+  // Where a line may break, in order.
+  breaks: List<Break>,
+  // The best-balanced of `breaks`, even if the subtitle fits on one line or doesn't fit at all.
+  best: Break?,
+  // The stretches of Thai letters that no known word accounts for, in order.
+  unknown: List<Span>,
+}
+
 // Finds the allowed breaks and the unrecognized stretches of one line of text, without measuring.
 export fn segment(dictionary: Dictionary, text: [u8]) -> Segments fails Problem {
   line = input.checked_line(text)
   pieces = reading.read_pieces(dictionary, line)
-  Segments {
-    breaks: breaks.allowed_breaks(line, pieces),
-    unknown: pieces
-      .filter(piece => piece.kind is :unknown)
-      .map(piece => Span { start: piece.start, end: piece.end }),
+  Segments { breaks: breaks.allowed_breaks(line, pieces), unknown: unknown_spans(pieces) }
+}
+
+// Fits a subtitle on one or two lines that are at most `max_width` wide. `measure` returns the
+// width of a line, which is a part of `text`. It's called for the whole subtitle, and for both
+// lines of each allowed break, since kerning keeps the widths of words from adding up.
+export fn wrap(
+  dictionary: Dictionary,
+  text: [u8],
+  max_width: F64,
+  measure: fn(Str) -> F64,
+) -> Layout fails Problem {
+  limit = Width.of(max_width) else fail :bad_width
+  line = input.checked_line(text)
+  pieces = reading.read_pieces(dictionary, line)
+  allowed = breaks.allowed_breaks(line, pieces)
+
+  whole = without_outer_spaces(pieces)
+  whole_width = measured(line, whole, measure)
+  splits = allowed.map(place => Split {
+    top: measured(line, whole.before(place), measure),
+    bottom: measured(line, whole.after(place), measure),
+    is_at_space: place.line_end < place.next_start,
+  })
+
+  choice = balance.choose(whole_width, splits, limit)
+  best = choice.best.map(index => allowed[index])
+  lines: List<Span> = if choice.fit is not :one_line and best is some(place) {
+    [whole.before(place), whole.after(place)]
+  } else {
+    [whole]
   }
+
+  Layout { fit: choice.fit, lines, breaks: allowed, best, unknown: unknown_spans(pieces) }
+}
+
+fn unknown_spans(pieces: [Piece]) -> List<Span> {
+  pieces
+    .filter(piece => piece.kind is :unknown)
+    .map(piece => Span { start: piece.start, end: piece.end })
+}
+
+fn without_outer_spaces(pieces: [Piece]) -> Span {
+  first = pieces.first_where(piece => piece.kind is not :space)
+    else return Span { start: 0, end: 0 }
+  last = pieces.last_where(piece => piece.kind is not :space) else panic("there's a first")
+  Span { start: first.start, end: last.end }
+}
+
+fn Span.before(self, place: Break) -> Span { Span { start: @start, end: place.line_end } }
+
+fn Span.after(self, place: Break) -> Span { Span { start: place.next_start, end: @end } }
+
+fn measured(text: Str, span: Span, measure: fn(Str) -> F64) -> Width fails Problem {
+  Width.of(measure(text[span.start..span.end])) else fail :bad_measurement
 }

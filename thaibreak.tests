@@ -1,3 +1,4 @@
+import unicode
 import ./src/samples { Excerpt, Fragment }
 
 test "a name is reported until it's added" {
@@ -45,4 +46,78 @@ test "any text is segmented or refused" (bytes: List<u8>, text: Text) {
       expect problem is :invalid_utf8(at) | :control_character(at) and at < line.size
     }
   }
+}
+
+// Measures as a terminal does, where a mark above or below a letter takes no room.
+fn columns(line: Str) -> F64 { F64(unicode.display_width(line)) }
+
+fn wrapped(text: Str, max_width: F64) -> (Fit, Text) {
+  layout = wrap(samples.sample_dictionary(), text, max_width, columns)
+  (layout.fit, layout.lines.map(line => text[line.start..line.end]).join("/"))
+}
+
+test "a subtitle takes one line, takes two, or is too wide" {
+  text = "วันนี้ฉันจะไปโรงเรียนกับเพื่อน"
+  expect wrapped(text, 22.0) == (:one_line, "วันนี้ฉันจะไปโรงเรียนกับเพื่อน")
+  expect wrapped(text, each(13.0, 21.0)) == (:two_lines, "วันนี้ฉันจะไป/โรงเรียนกับเพื่อน")
+  expect wrapped(text, each(0.0, 12.9)) == (:too_wide, "วันนี้ฉันจะไป/โรงเรียนกับเพื่อน")
+}
+
+test "an unknown stretch stays whole, even if the subtitle then can't fit" {
+  expect wrapped("ไปสุวรรณภูมิ", 6.0) == (:too_wide, "ไป/สุวรรณภูมิ")
+  expect wrapped("สุวรรณภูมิ", 6.0) == (:too_wide, "สุวรรณภูมิ")
+}
+
+test "spaces at the ends of a line take no room" {
+  expect wrapped("  ไป  มา  ", 6.0) == (:one_line, "ไป  มา")
+  expect wrapped("  ไป  มา  ", 2.0) == (:two_lines, "ไป/มา")
+  expect wrapped(each("", "  "), 0.0) == (:one_line, "")
+}
+
+test "the best break is given even when one line is enough" {
+  layout = wrap(samples.sample_dictionary(), "ไป มา", F64.infinity(), columns)
+  expect layout.fit is :one_line and layout.best == Break { line_end: 6, next_start: 7 }
+}
+
+test "a bad width or measurement is refused" {
+  dictionary = samples.sample_dictionary()
+  bad = each(-1.0, 0.0 / 0.0, -F64.infinity())
+  expect wrap(dictionary, "ไปมา", bad, columns) fails :bad_width
+  bad_line = each("ไปมา", "ไป", "มา")
+  expect wrap(dictionary, "ไปมา", 9.0, line => if line == bad_line {
+    bad
+  } else {
+    1.0
+  }) fails :bad_measurement
+}
+
+// In this font a longer line may be narrower, so nothing about widths can be assumed.
+fn erratic(line: Str) -> F64 { F64(line.bytes.sum(byte => Int(byte)) % 11) }
+
+test "a layout is the best that its breaks allow" (
+  fragments: List<Fragment>,
+  excerpts: List<Excerpt>,
+  room: u8,
+) {
+  text = samples.spell(fragments)
+  dictionary = Dictionary.new(samples.excerpt_words(fragments, excerpts).join("\n"))
+  limit = F64(room % 12)
+  layout = wrap(dictionary, text, limit, erratic)
+  expect Segments { breaks: layout.breaks, unknown: layout.unknown } == segment(dictionary, text)
+
+  lines = layout.lines.map(line => text[line.start..line.end])
+  expect lines.join("").replace(" ", "") == text.replace(" ", "")
+  expect lines.all(line => erratic(line) <= limit) == (layout.fit is not :too_wide)
+  expect (layout.fit is :one_line) == (erratic(text.trim()) <= limit)
+  expect lines.size == if layout.fit is :one_line or layout.breaks.is_empty() { 1 } else { 2 }
+
+  narrowest = layout.breaks.map(place => wider_line(text, place)).min()
+  expect layout.best.map(place => wider_line(text, place)) == narrowest
+  if lines.size == 2 {
+    expect narrowest == max(erratic(lines[0]), erratic(lines[1]))
+  }
+}
+
+fn wider_line(text: Str, place: Break) -> F64 {
+  max(erratic(text[..place.line_end].trim()), erratic(text[place.next_start..].trim()))
 }

@@ -2,7 +2,12 @@
 // invalid UTF-8 as a Str would be aborted, where it should get an error to show.
 
 // Why a call was refused. A position counts bytes from the start of what was passed.
-pub type Problem = invalid_utf8(Size) | control_character(Size) | blank_word
+pub type Problem =
+  | invalid_utf8(Size)
+  | control_character(Size)
+  | blank_word
+  | bad_width
+  | bad_measurement
 
 Problem is Shown {
   fn text(self) -> Text {
@@ -10,6 +15,8 @@ Problem is Shown {
       :invalid_utf8(at) => "invalid UTF-8 at byte {at}"
       :control_character(at) => "a line break or another control character at byte {at}"
       :blank_word => "the word is blank"
+      :bad_width => "the width is negative or not a number"
+      :bad_measurement => "a measurement was negative or not a number"
     }
   }
 }

@@ -1,0 +1,28 @@
+// Chooses among breaks whose lines have been measured.
+
+// A width in the editor's own unit, such as pixels. This rules out NaN, which can't be compared.
+pub type Width = F64 where it >= 0.0
+
+// How many lines a subtitle takes. It's `too_wide` if neither one line nor any allowed break fits.
+pub type Fit = one_line | two_lines | too_wide
+
+// The two lines that a break makes.
+pub data Split { top: Width, bottom: Width, is_at_space: Bool }
+
+// Returns the index of the best-balanced split, which is the one whose wider line is narrowest. So
+// it fits if any does. A tie goes to a space, then to the narrower top line, and then to the first.
+fn best_split(splits: [Split]) -> Size? {
+  splits.find_min_by(split => (max(split.top, split.bottom), not split.is_at_space, split.top))
+}
+
+// How a subtitle fits, and the index of its best split.
+pub data Choice { fit: Fit, best: Size? }
+
+// `whole` is the subtitle's width on one line.
+pub fn choose(whole: Width, splits: [Split], limit: Width) -> Choice {
+  best = best_split(splits)
+  if whole <= limit { return Choice { fit: :one_line, best } }
+
+  fits = best is some(index) and splits[index].top <= limit and splits[index].bottom <= limit
+  Choice { fit: if fits { :two_lines } else { :too_wide }, best }
+}
