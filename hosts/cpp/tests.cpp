@@ -1,0 +1,141 @@
+// Tests what only a C++ caller can see: ownership, exceptions, threads and real sizes.
+#undef NDEBUG
+#include <cassert>
+#include <cstdio>
+#include <thread>
+
+#include "thaibreak.hpp"
+
+using thaibreak::Dictionary;
+using thaibreak::Fit;
+using thaibreak::Problem;
+
+static const char *const words = "ฉัน\nรัก\nมา\nมาก\nกลับ\nบ้าน\n";
+
+// Every Thai character takes three bytes, and is one unit wide here.
+static double characters(std::string_view line) { return double(line.size()) / 3; }
+
+template <class Call>
+static thaibreak::Error refusal(Call call) {
+  try {
+    call();
+  } catch (const thaibreak::Error &error) {
+    return error;
+  }
+  throw std::logic_error("the call wasn't refused");
+}
+
+static void wraps_a_subtitle() {
+  std::string_view text = "ฉันมากลับบ้าน";
+  auto layout = Dictionary(words).wrap(text, 8, characters);
+  assert(layout.fit == Fit::two_lines && layout.breaks.size() == 3 && layout.unknown.empty());
+  assert(layout.best->line_end == 15 && layout.best->next_start == 15);
+  assert(layout.lines.size() == 2);
+  assert(layout.lines[0].in(text) == "ฉันมา" && layout.lines[1].in(text) == "กลับบ้าน");
+}
+
+static void learns_a_name() {
+  Dictionary dictionary(words);
+  std::string_view text = "รักณัฐวุฒิ";
+  auto layout = dictionary.wrap(text, 6, characters);
+  assert(layout.fit == Fit::too_wide && layout.unknown.size() == 1);
+  assert(layout.unknown[0].in(text) == "ณัฐวุฒิ");
+
+  // The dictionary keeps its own copy of the name, and can be moved.
+  assert(dictionary.add(std::string("ณัฐวุฒิ")) && !dictionary.add("ณัฐวุฒิ"));
+  Dictionary moved("");
+  moved = std::move(dictionary);
+  assert(moved.has("ณัฐวุฒิ") && moved.word_count() == 7 && moved.segment(text).unknown.empty());
+}
+
+static void accepts_null_for_empty_text() {
+  Dictionary dictionary{std::string_view()};
+  auto layout = dictionary.wrap(std::string_view(), 0, characters);
+  assert(layout.fit == Fit::one_line && !layout.best && layout.lines.size() == 1);
+}
+
+static void reports_malformed_input() {
+  Dictionary dictionary(words);
+  auto error = refusal([&] { dictionary.wrap("มา\xe0\xb8", 9, characters); });
+  assert(error.problem == Problem::invalid_utf8 && error.position == 6u);
+  assert(std::string(error.what()) == "invalid UTF-8 at byte 6");
+
+  assert(refusal([] { Dictionary("มา\n\xff"); }).position == 7u);
+  assert(refusal([&] { dictionary.segment("มา\nมา"); }).position == 6u);
+  assert(refusal([&] { dictionary.add(" "); }).problem == Problem::blank_word);
+  error = refusal([&] { dictionary.wrap("มา", NAN, characters); });
+  assert(error.problem == Problem::bad_width && !error.position);
+  error = refusal([&] { dictionary.wrap("มา", 9, [](std::string_view) { return -1; }); });
+  assert(error.problem == Problem::bad_measurement);
+  assert(dictionary.word_count() == 6);
+}
+
+static void passes_on_an_exception_from_measure() {
+  struct FontMissing {};
+  Dictionary dictionary(words);
+  int calls = 0;
+  try {
+    dictionary.wrap("ฉันกลับบ้าน", 9, [&](std::string_view) {
+      return ++calls < 3 ? 1.0 : throw FontMissing();
+    });
+    assert(false);
+  } catch (FontMissing) {
+    assert(calls == 3);
+  }
+  assert(dictionary.wrap("มา", 9, characters).fit == Fit::one_line);
+}
+
+static void measures_parts_of_the_callers_own_text() {
+  std::string_view text = "ฉันกลับบ้าน";
+  int calls = 0;
+  Dictionary(words).wrap(text, 9, [&](std::string_view line) {
+    assert(line.begin() == text.begin() || line.end() == text.end());
+    return ++calls;
+  });
+  assert(calls == 5);
+}
+
+static void wraps_on_several_threads() {
+  const Dictionary dictionary(words);
+  std::vector<std::thread> threads;
+  for (int i = 0; i < 4; i++) {
+    threads.emplace_back([&] {
+      for (int round = 0; round < 2000; round++) {
+        assert(dictionary.wrap("ฉันมากลับบ้าน", 8, characters).best->line_end == 15);
+      }
+    });
+  }
+  for (auto &thread : threads) thread.join();
+}
+
+// A full Thai dictionary has some 60,000 words, and a whole film's dialogue is under 200 KB.
+static void handles_a_large_dictionary_and_text() {
+  const char *const syllables[] = {"กา", "ดี", "โต", "นะ", "ไป", "มู", "เส", "ทำ"};
+  std::string list, text;
+  size_t used = 0;
+  for (int number = 0; number < 200'000; number++) {
+    std::string word;
+    for (int place = 0; place < 6; place++) word += syllables[(number >> (3 * place)) % 8];
+    list += word + "\n";
+    if (number % 7 == 0) text += word, used++;
+  }
+
+  Dictionary dictionary(list);
+  assert(dictionary.word_count() == 200'000 && text.size() > 1'000'000);
+  auto layout = dictionary.wrap(text, characters(text) / 2, characters);
+  assert(layout.fit == Fit::two_lines && layout.best->line_end == text.size() / 2);
+  assert(layout.breaks.size() == used - 1 && layout.unknown.empty());
+  assert(Dictionary(words).segment(text).unknown.size() == 1);
+}
+
+int main() {
+  wraps_a_subtitle();
+  learns_a_name();
+  accepts_null_for_empty_text();
+  reports_malformed_input();
+  passes_on_an_exception_from_measure();
+  measures_parts_of_the_callers_own_text();
+  wraps_on_several_threads();
+  handles_a_large_dictionary_and_text();
+  std::puts("The C++ tests passed.");
+}

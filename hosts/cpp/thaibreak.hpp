@@ -1,0 +1,181 @@
+// The library for C++17: a dictionary that frees itself, results in standard containers, and
+// problems as exceptions. Text is UTF-8, and positions count bytes.
+#pragma once
+
+#include <cmath>
+#include <exception>
+#include <memory>
+#include <optional>
+#include <stdexcept>
+#include <string>
+#include <string_view>
+#include <vector>
+
+#include "thaibreak.h"
+
+namespace thaibreak {
+
+// The bytes from `start` up to `end`, which isn't included.
+struct Span {
+  size_t start, end;
+  std::string_view in(std::string_view text) const { return text.substr(start, end - start); }
+};
+
+// One line ends at `line_end`, and the next starts at `next_start`. Only spaces lie between.
+struct Break {
+  size_t line_end, next_start;
+};
+
+enum class Fit {
+  one_line = thaibreak_Fit_one_line,
+  two_lines = thaibreak_Fit_two_lines,
+  too_wide = thaibreak_Fit_too_wide,
+};
+
+struct Segments {
+  std::vector<Break> breaks;
+  std::vector<Span> unknown;
+};
+
+struct Layout : Segments {
+  Fit fit;
+  std::vector<Span> lines;    // The one or two lines to draw.
+  std::optional<Break> best;  // There is one unless `breaks` is empty.
+};
+
+enum class Problem {
+  invalid_utf8 = thaibreak_Problem_invalid_utf8,
+  control_character = thaibreak_Problem_control_character,
+  blank_word = thaibreak_Problem_blank_word,
+  bad_width = thaibreak_Problem_bad_width,
+  bad_measurement = thaibreak_Problem_bad_measurement,
+};
+
+// The call that throws this has changed nothing.
+struct Error : std::runtime_error {
+  Problem problem;
+  std::optional<size_t> position;  // Where malformed text goes wrong.
+
+  Error(const std::string &message, Problem kind) : runtime_error(message), problem(kind) {}
+};
+
+namespace detail {
+
+template <class T>
+using Owner = std::unique_ptr<T, void (*)(T *)>;
+
+inline thaibreak_Bytes bytes(std::string_view text) {
+  return {reinterpret_cast<const uint8_t *>(text.data()), text.size()};
+}
+
+inline Span convert(thaibreak_Span span) { return {size_t(span.start), size_t(span.end)}; }
+
+inline Break convert(thaibreak_Break place) {
+  return {size_t(place.line_end), size_t(place.next_start)};
+}
+
+template <class List>
+auto convert_all(const List &list) {
+  std::vector<decltype(convert(*list.data))> items;
+  items.reserve(list.size);
+  for (size_t i = 0; i < list.size; i++) items.push_back(convert(list.data[i]));
+  return items;
+}
+
+inline Error convert(thaibreak_Problem failed) {
+  thaibreak_Text message = thaibreak_Problem_message(&failed);
+  Owner<thaibreak_Text> owner(&message, thaibreak_drop_Text);
+  Error error({message.data, message.size}, Problem(failed.kind));
+  if (error.problem == Problem::invalid_utf8) error.position = failed.invalid_utf8;
+  if (error.problem == Problem::control_character) error.position = failed.control_character;
+  return error;
+}
+
+// An exception that unwound through the library would leak the call's memory. So this keeps it,
+// and returns NaN, which makes the library stop and clean up.
+template <class Measure>
+struct Measurer {
+  Measure &measure;
+  std::exception_ptr thrown;
+
+  static double call(void *context, thaibreak_Str line) {
+    auto &self = *static_cast<Measurer *>(context);
+    try {
+      return self.measure(std::string_view(line.data, line.size));
+    } catch (...) {
+      self.thrown = std::current_exception();
+      return NAN;
+    }
+  }
+};
+
+}  // namespace detail
+
+// Several threads may use the const methods at once. Nothing else may use a dictionary during
+// `add`, so don't call that from `measure`. One that was moved from may only be assigned to.
+class Dictionary {
+ public:
+  // Reads a list that has one word on each line.
+  explicit Dictionary(std::string_view word_list) {
+    auto storage = std::make_unique<thaibreak_Dictionary>();
+    auto made = thaibreak_Dictionary_new(detail::bytes(word_list));
+    if (made.kind != thaibreak_DictionaryOrProblem_ok) throw detail::convert(made.failed);
+    *storage = made.ok;
+    handle_.reset(storage.release());
+  }
+
+  // Adds a word or a name. Returns false if it was already known.
+  bool add(std::string_view word) {
+    auto added = thaibreak_Dictionary_add(handle(), detail::bytes(word));
+    if (added.kind != thaibreak_BoolOrProblem_ok) throw detail::convert(added.failed);
+    return added.ok;
+  }
+
+  bool has(std::string_view word) const {
+    return thaibreak_Dictionary_has(handle(), detail::bytes(word));
+  }
+
+  size_t word_count() const { return size_t(thaibreak_Dictionary_word_count(handle())); }
+
+  // Finds the allowed breaks and the unrecognized stretches, without measuring.
+  Segments segment(std::string_view text) const {
+    auto found = thaibreak_segment(handle(), detail::bytes(text));
+    if (found.kind != thaibreak_SegmentsOrProblem_ok) throw detail::convert(found.failed);
+    detail::Owner<thaibreak_Segments> owner(&found.ok, thaibreak_drop_Segments);
+    return {detail::convert_all(found.ok.breaks), detail::convert_all(found.ok.unknown)};
+  }
+
+  // Fits a subtitle on one or two lines. `measure` takes a std::string_view into `text`, and
+  // returns its width in the unit of `max_width`. If it throws, so does this.
+  template <class Measure>
+  Layout wrap(std::string_view text, double max_width, Measure &&measure) const {
+    detail::Measurer<Measure> measurer{measure, nullptr};
+    auto made =
+        thaibreak_wrap(handle(), detail::bytes(text), max_width, measurer.call, &measurer);
+    if (measurer.thrown) std::rethrow_exception(measurer.thrown);
+    if (made.kind != thaibreak_LayoutOrProblem_ok) throw detail::convert(made.failed);
+
+    detail::Owner<thaibreak_Layout> layout(&made.ok, thaibreak_drop_Layout);
+    std::optional<Break> best;
+    if (layout->best.is_some) best = detail::convert(layout->best.value);
+    return {{detail::convert_all(layout->breaks), detail::convert_all(layout->unknown)},
+            Fit(layout->fit),
+            detail::convert_all(layout->lines),
+            best};
+  }
+
+ private:
+  thaibreak_Dictionary *handle() const { return static_cast<thaibreak_Dictionary *>(handle_.get()); }
+
+  struct Drop {
+    void operator()(void *pointer) const {
+      std::unique_ptr<thaibreak_Dictionary> storage(static_cast<thaibreak_Dictionary *>(pointer));
+      thaibreak_drop_Dictionary(storage.get());
+    }
+  };
+
+  // The C types have hidden visibility, so GCC warns about any class with a field of one.
+  std::unique_ptr<void, Drop> handle_;
+};
+
+}  // namespace thaibreak
