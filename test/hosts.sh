@@ -1,5 +1,5 @@
 #!/bin/sh
-# Builds the library for C++, and runs the C++ tests. It runs in the package's folder.
+# Builds the library for C++, and runs its tests and the demo. It runs in the package's folder.
 set -eu
 
 stet build --lib c thaibreak.stet -o dist/c
@@ -13,3 +13,25 @@ build() {
 
 build tests
 dist/tests
+
+build demo
+status=0
+printf '%s\n' ฉันรักสุมาลีมาก +สุมาลี ฉันรักสุมาลีมาก ไปนครศรีธรรมราช "$(printf 'ไป\377')" |
+  dist/demo data/sample_words.txt 7 > dist/demo.txt || status=$?
+test $status = 1
+diff - dist/demo.txt <<'END'
+breaks:   ฉัน|รัก|สุ|มา|ลี|มาก
+unknown:  สุ
+unknown:  ลี
+fits:     ฉันรักสุ
+          มาลีมาก
+added:    สุมาลี
+breaks:   ฉัน|รัก|สุมาลี|มาก
+fits:     ฉันรัก
+          สุมาลีมาก
+breaks:   ไป|นครศรีธรรมราช
+unknown:  นครศรีธรรมราช
+too wide: ไป
+          นครศรีธรรมราช
+refused:  invalid UTF-8 at byte 6
+END
