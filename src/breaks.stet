@@ -51,6 +51,9 @@ fn touches_thai(text: Str, at: Size) -> Bool {
 // The edge of an unknown stretch is only a guess, since the word beside it may be a part of the
 // same name. So it isn't used where the spelling gives a reason to doubt it.
 fn may_split_syllable(text: Str, before: Piece, after: Piece) -> Bool {
+  // If the word before were known, its last consonant would be known to end a syllable.
+  if before.kind is :unknown and spelling.may_split_onset(text, after.start) { return true }
+
   [before, after].any(piece => {
     piece.kind is :unknown
       and (spelling.is_doubtful(text, after.start)

@@ -61,8 +61,15 @@ test "a known word isn't cut out of an unknown syllable" {
     ("ตรอก", "อก"),
     ("มะม่วง", "วง"),
     ("เสียง", "เสีย"),
+    ("สำหรับ", "รับ"),
+    ("ดีกว่า", "ว่า"),
+    ("เคยชิน", "เค"),
+    ("กิจกรรม", "รม"),
+    ("กิจกรรม", "กิจก"),
+    ("อังกฤษ", "ฤษ"),
   )
   expect shown(Dictionary.new(known), text) == text
 }
 
 expect sample("ไปลองออก") == "ไป|ลอง|ออก"
+expect sample("รักวิชัย") == "รัก|วิชัย"

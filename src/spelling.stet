@@ -10,16 +10,29 @@ pub fn can_cut(text: Str, at: Size) -> Bool {
   not around.splits_vowel() and not around.starts_silent_ending()
 }
 
-// Whether `at` may be inside a syllable, even though some words do meet that way. The vowel of แปล
+// Whether `at` may be inside a vowel, even though some words do meet that way. The vowel of แปล
 // belongs to both ป and ล, but ไป|ลอง is two words. The อ of ช่อง is a vowel, but จาก|ออก is two
 // words. Only known words on both sides can settle it.
 pub fn is_doubtful(text: Str, at: Size) -> Bool {
   around = Surroundings { text, at }
-  if is_leading_vowel(around.char(-2)) and is_onset(around.char(-1), around.char(0)) { return true }
+  if is_leading_vowel(around.char(-2)) and may_split_onset(text, at) { return true }
 
-  is_consonant(around.char(around.before_tone()))
-    and around.char(0) is 'อ' | 'ว'
-    and not follows_consonant(around.char(1))
+  consonant = around.before_tone()
+  if not is_consonant(around.char(consonant)) or follows_consonant(around.char(1)) { return false }
+
+  // These letters can also spell a vowel, as in ช่อง, สวน, อังกฤษ, เคย and ธรรม.
+  match around.char(0) {
+    'อ' | 'ว' | 'ฤ' => true
+    'ย' => around.follows_sara_e(consonant)
+    'ร' => around.char(-1) == 'ร' or around.char(1) == 'ร'
+    else => false
+  }
+}
+
+// Whether the consonants on the two sides of `at` could start a syllable together, as in ปรับ.
+pub fn may_split_onset(text: Str, at: Size) -> Bool {
+  around = Surroundings { text, at }
+  is_onset(around.char(-1), around.char(0))
 }
 
 // Whether a Thai letter that a word has to account for starts at `at`. Digits and signs aren't
