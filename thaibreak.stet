@@ -33,6 +33,10 @@ pub data Layout {
 
 // Finds the allowed breaks and the unrecognized stretches of one line of text, without measuring.
 export fn segment(dictionary: Dictionary, text: [u8]) -> Segments fails Problem {
+  claim if succeeds {
+    every place in result.breaks { breaks.keeps_vowels(text, place) }
+  }
+
   line = input.checked_line(text)
   pieces = reading.read_pieces(dictionary, line)
   Segments { breaks: breaks.allowed_breaks(line, pieces), unknown: unknown_spans(pieces) }
@@ -47,6 +51,10 @@ export fn wrap(
   max_width: F64,
   measure: fn(Str) -> F64,
 ) -> Layout fails Problem {
+  claim if succeeds {
+    every place in result.breaks { breaks.keeps_vowels(text, place) }
+  }
+
   limit = Width.of(max_width) else fail :bad_width
   line = input.checked_line(text)
   pieces = reading.read_pieces(dictionary, line)

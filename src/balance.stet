@@ -20,9 +20,29 @@ pub data Choice { fit: Fit, best: Size? }
 
 // `whole` is the subtitle's width on one line.
 pub fn choose(whole: Width, splits: [Split], limit: Width) -> Choice {
+  claim (result.best is none) == splits.is_empty()
+  claim if result.best is some(index) {
+    index < splits.size and every other in splits { is_no_wider(splits[index], other) }
+  }
+
+  claim (result.fit is :one_line) == (whole <= limit)
+  claim (result.fit is :too_wide)
+    == (whole > limit and every split in splits { not is_within(split, limit) })
+
+  // A subtitle that's said to fit never runs off the screen.
+  claim if result.fit is :two_lines {
+    result.best is some(index) and is_within(splits[index], limit)
+  }
+
   best = best_split(splits)
   if whole <= limit { return Choice { fit: :one_line, best } }
 
   fits = best is some(index) and splits[index].top <= limit and splits[index].bottom <= limit
   Choice { fit: if fits { :two_lines } else { :too_wide }, best }
+}
+
+spec fn is_within(split: Split, limit: F64) -> Bool { split.top <= limit and split.bottom <= limit }
+
+spec fn is_no_wider(split: Split, other: Split) -> Bool {
+  is_within(split, other.top) or is_within(split, other.bottom)
 }

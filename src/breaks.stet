@@ -10,6 +10,8 @@ pub data Break { line_end: Size, next_start: Size }
 
 // Returns the allowed breaks, in order.
 pub fn allowed_breaks(text: Str, pieces: [Piece]) -> List<Break> {
+  claim every place in result { keeps_vowels(text.bytes, place) }
+
   var breaks = List<Break>()
   for index in 1..pieces.size {
     after = pieces[index]
@@ -23,6 +25,10 @@ pub fn allowed_breaks(text: Str, pieces: [Piece]) -> List<Break> {
   }
 
   breaks
+}
+
+pub spec fn keeps_vowels(text: [u8], place: Break) -> Bool {
+  spelling.keeps_vowels(text, place.line_end) and spelling.keeps_vowels(text, place.next_start)
 }
 
 // Whether one line may end with `before`, and the next start with `after`.

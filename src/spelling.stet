@@ -3,11 +3,21 @@
 // Whether a word may start or end at `at`. It may not if that parts a vowel or a mark from its
 // consonant.
 pub fn can_cut(text: Str, at: Size) -> Bool {
+  claim if result { text.is_boundary(at) and keeps_vowels(text.bytes, at) }
+
   if not text.is_boundary(at) { return false }
 
   around = Surroundings { text, at }
   if is_leading_vowel(around.char(-1)) or follows_consonant(around.char(0)) { return false }
   not around.splits_vowel() and not around.starts_silent_ending()
+}
+
+// Neither is a vowel that's written before its consonant just before `at`, nor any other Thai vowel
+// or mark just after it. The ranges are from Unicode's chart, and the code doesn't share them.
+pub spec fn keeps_vowels(text: [u8], at: Int) -> Bool {
+  not (text.decode_char(at - 3) is some((before, _)) and 0xe40 <= Int(before) <= 0xe44)
+    and not (text.decode_char(at) is some((after, _))
+      and (0xe30 <= Int(after) <= 0xe3a or 0xe45 <= Int(after) <= 0xe4e and after != 'ๆ'))
 }
 
 // Whether `at` may be inside a vowel, even though some words do meet that way. The vowel of แปล
