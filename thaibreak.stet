@@ -37,6 +37,8 @@ export fn segment(dictionary: Dictionary, text: [u8]) -> Segments fails Problem 
     every place in result.breaks { breaks.keeps_vowels(text, place) }
   }
 
+  claim if succeeds and is_readable(dictionary, text) { result.unknown.is_empty() }
+
   line = input.checked_line(text)
   pieces = reading.read_pieces(dictionary, line)
   Segments { breaks: breaks.allowed_breaks(line, pieces), unknown: unknown_spans(pieces) }
@@ -54,6 +56,8 @@ export fn wrap(
   claim if succeeds {
     every place in result.breaks { breaks.keeps_vowels(text, place) }
   }
+
+  claim if succeeds and is_readable(dictionary, text) { result.unknown.is_empty() }
 
   limit = Width.of(max_width) else fail :bad_width
   line = input.checked_line(text)
@@ -98,4 +102,8 @@ fn Span.after(self, place: Break) -> Span { Span { start: place.next_start, end:
 
 fn measured(text: Str, span: Span, measure: fn(Str) -> F64) -> Width fails Problem {
   Width.of(measure(text[span.start..span.end])) else fail :bad_measurement
+}
+
+spec fn is_readable(dictionary: Dictionary, text: [u8]) -> Bool {
+  text.utf8() is some(line) and reading.is_readable(dictionary, line, 0)
 }

@@ -1,5 +1,7 @@
 // Splits a text into words and what's left between them.
 
+part proofs/reading
+
 import ./dictionary { Dictionary }
 import ./input
 import ./spelling
@@ -10,12 +12,42 @@ pub type Kind = word | unknown | space | other
 
 pub data Piece { kind: Kind, start: Size, end: Size }
 
+// Whether some reading of the text from `at` on has every Thai letter inside a known word.
+pub spec fn is_readable(dictionary: Dictionary, text: Str, at: Int) -> Bool {
+  decreases text.size - at
+
+  if at < 0 or at >= text.size { return true }
+  if text.bytes.decode_char(at) is some((_, size)) and not spelling.is_letter_at(text, at) {
+    if is_readable(dictionary, text, at + size) { return true }
+  }
+
+  any end in at + 1..=text.size {
+    is_known(dictionary, text, at, end) and is_readable(dictionary, text, end)
+  }
+}
+
+spec fn is_known(dictionary: Dictionary, text: Str, start: Int, end: Int) -> Bool {
+  0 <= start < end <= text.size
+    and dictionary.has(text.bytes[start..end])
+    and spelling.can_cut(text, start)
+    and spelling.can_cut(text, end)
+}
+
 // Returns the best reading of the text. That's the one that leaves the fewest Thai letters out of
 // known words, then the one with the fewest words, and then the one whose earlier words are longer.
 pub fn read_pieces(dictionary: Dictionary, text: Str) -> List<Piece> {
+  claim if is_readable(dictionary, text, 0) {
+    every piece in result { piece.kind is not :unknown }
+  }
+
   plan = best_steps(dictionary, text)
   var pieces = List<Piece>(), at = 0
   while at < text.size {
+    invariant text.is_boundary(at)
+    invariant if is_readable(dictionary, text, 0) {
+      plan[at].unknown_letters == 0 and every piece in pieces { piece.kind is not :unknown }
+    }
+
     Step { end, is_word, .. } = plan[at]
     kind: Kind = if is_word { :word } else { leftover_kind(text, at) }
     if kind != :word and edit pieces.last() is some(last) and last.kind == kind {
@@ -42,25 +74,53 @@ fn Step.beats(self, other: Step) -> Bool {
 // Returns the best step from each position where a character starts. It works back from the end,
 // so that each word is judged by the best that can follow it.
 fn best_steps(dictionary: Dictionary, text: Str) -> List<Step> {
+  claim is_planned_from(dictionary, text, result, 0)
+
   finish = Step { end: text.size, is_word: false, unknown_letters: 0, step_count: 0 }
   var plan = List.filled(text.size + 1, finish)
   for at in reverse 0..text.size {
-    (_, char_size) = text.bytes.decode_char(at) else continue
-    unknown_letters = if spelling.is_letter_at(text, at) { 1 } else { 0 }
-    var best = step_to(plan, at + char_size, false, unknown_letters)
-    if spelling.can_cut(text, at) {
-      for size in dictionary.sizes {
-        if size <= text.size - at and ends_word(dictionary, text, at, at + size) {
-          step = step_to(plan, at + size, true, 0)
-          if step.beats(best) { best = step }
-        }
-      }
-    }
+    invariant is_planned_from(dictionary, text, plan, at)
 
-    plan[at] = best
+    if text.is_boundary(at) {
+      step = best_step(dictionary, text, plan, at)
+      proof plan_grows(dictionary, text, plan, at, step)
+      plan[at] = step
+    }
   }
 
   plan
+}
+
+// `plan` has the best step from each position after `at`.
+fn best_step(dictionary: Dictionary, text: Str, plan: [Step], at: Size) -> Step {
+  proved require at < text.size and text.is_boundary(at)
+  proved require is_planned_from(dictionary, text, plan, at + 1)
+  claim is_possible(dictionary, text, plan, at, result)
+  claim if is_readable(dictionary, text, at) { result.unknown_letters == 0 }
+
+  proof char_ends_at_boundary(text, at)
+  (_, char_size) = text.bytes.decode_char(at) else panic("a character starts here")
+  leftover =
+    step_to(plan, at + char_size, false, if spelling.is_letter_at(text, at) { 1 } else { 0 })
+  if not spelling.can_cut(text, at) { return leftover }
+
+  var best = leftover
+  for size in dictionary.sizes {
+    invariant is_possible(dictionary, text, plan, at, best)
+    invariant best.unknown_letters <= leftover.unknown_letters
+    invariant every end in at + 1..=text.size {
+      if is_known(dictionary, text, at, end) and not _rest.has(end - at) {
+        best.unknown_letters <= plan[end].unknown_letters
+      }
+    }
+
+    if size <= text.size - at and ends_word(dictionary, text, at, at + size) {
+      step = step_to(plan, at + size, true, 0)
+      if step.beats(best) { best = step }
+    }
+  }
+
+  best
 }
 
 fn step_to(plan: [Step], end: Size, is_word: Bool, unknown_letters: Size) -> Step {

@@ -1,0 +1,47 @@
+// What's true of a plan of steps while it's being filled in.
+
+part of reading
+
+// Each step from `start` on can be taken, and leaves no letter unknown if any reading does that.
+spec fn is_planned_from(dictionary: Dictionary, text: Str, plan: [Step], start: Int) -> Bool {
+  plan.size == text.size + 1
+    and plan[text.size].unknown_letters == 0
+    and plan[text.size].step_count == 0
+    and every at in max(start, 0)..text.size {
+      if text.is_boundary(at) {
+        is_possible(dictionary, text, plan, at, plan[at])
+          and if is_readable(dictionary, text, at) { plan[at].unknown_letters == 0 }
+      }
+    }
+}
+
+// The step goes over a known word or one character, and counts the unknown letters from there on.
+spec fn is_possible(dictionary: Dictionary, text: Str, plan: [Step], at: Int, step: Step) -> Bool {
+  0 <= at < step.end <= text.size < plan.size
+    and text.is_boundary(step.end)
+    and step.step_count <= text.size - at
+    and step.unknown_letters <= text.size - at
+    and if step.is_word {
+      is_known(dictionary, text, at, step.end)
+        and step.unknown_letters == plan[step.end].unknown_letters
+    } else {
+      step.end == at + utf8_width(text.bytes[at])
+        and step.unknown_letters
+          == plan[step.end].unknown_letters + if spelling.is_letter_at(text, at) { 1 } else { 0 }
+    }
+}
+
+proof fn plan_grows(dictionary: Dictionary, text: Str, plan: [Step], at: Int, step: Step) {
+  require is_planned_from(dictionary, text, plan, at + 1)
+  require is_possible(dictionary, text, plan, at, step)
+  require if is_readable(dictionary, text, at) { step.unknown_letters == 0 }
+  claim is_planned_from(dictionary, text, plan.with_item_at(at, step), at)
+}
+
+proof fn char_ends_at_boundary(text: Str, at: Int) {
+  require 0 <= at < text.size, text.is_boundary(at)
+  claim utf8_whole(text.bytes, at) and text.is_boundary(at + utf8_width(text.bytes[at]))
+
+  utf8_chars_cut(text.bytes, at)
+  utf8_rest(text.bytes[at..])
+}
