@@ -34,7 +34,7 @@ pub data Layout {
 // Finds the allowed breaks and the unrecognized stretches of one line of text, without measuring.
 export fn segment(dictionary: Dictionary, text: [u8]) -> Segments fails Problem {
   claim if succeeds {
-    every place in result.breaks { breaks.keeps_vowels(text, place) }
+    every place in result.breaks { is_harmless(text, place, result.unknown) }
   }
 
   claim if succeeds and is_readable(dictionary, text) { result.unknown.is_empty() }
@@ -54,10 +54,11 @@ export fn wrap(
   measure: fn(Str) -> F64,
 ) -> Layout fails Problem {
   claim if succeeds {
-    every place in result.breaks { breaks.keeps_vowels(text, place) }
+    every place in result.breaks { is_harmless(text, place, result.unknown) }
   }
 
   claim if succeeds and is_readable(dictionary, text) { result.unknown.is_empty() }
+  claim if succeeds and result.best is some(place) { result.breaks.has(place) }
 
   limit = Width.of(max_width) else fail :bad_width
   line = input.checked_line(text)
@@ -106,4 +107,11 @@ fn measured(text: Str, span: Span, measure: fn(Str) -> F64) -> Width fails Probl
 
 spec fn is_readable(dictionary: Dictionary, text: [u8]) -> Bool {
   text.utf8() is some(line) and reading.is_readable(dictionary, line, 0)
+}
+
+spec fn is_harmless(text: [u8], place: Break, unknown: [Span]) -> Bool {
+  breaks.keeps_vowels(text, place)
+    and text.utf8() is some(line)
+    and breaks.drops_only_spaces(line, place)
+    and every stretch in unknown { breaks.avoids(place, stretch.start, stretch.end) }
 }

@@ -1,6 +1,7 @@
 // Decides between which pieces of a reading a line may break.
 
 import unicode
+import ./input
 import ./reading { Piece }
 import ./spelling
 
@@ -10,7 +11,16 @@ pub data Break { line_end: Size, next_start: Size }
 
 // Returns the allowed breaks, in order.
 pub fn allowed_breaks(text: Str, pieces: [Piece]) -> List<Break> {
-  claim every place in result { keeps_vowels(text.bytes, place) }
+  proved require reading.is_reading(pieces, text)
+  claim every place in result {
+    keeps_vowels(text.bytes, place) and drops_only_spaces(text, place)
+  }
+
+  claim every place in result {
+    every piece in pieces {
+      piece.kind is :space or avoids(place, piece.start, piece.end)
+    }
+  }
 
   var breaks = List<Break>()
   for index in 1..pieces.size {
@@ -29,6 +39,21 @@ pub fn allowed_breaks(text: Str, pieces: [Piece]) -> List<Break> {
 
 pub spec fn keeps_vowels(text: [u8], place: Break) -> Bool {
   spelling.keeps_vowels(text, place.line_end) and spelling.keeps_vowels(text, place.next_start)
+}
+
+// Both lines have something on them, and only spaces are left between them.
+pub spec fn drops_only_spaces(text: Str, place: Break) -> Bool {
+  0 < place.line_end <= place.next_start < text.size
+    and text.is_boundary(place.line_end)
+    and text.is_boundary(place.next_start)
+    and every at in place.line_end..place.next_start {
+      if text.bytes.decode_char(at) is some((char, _)) { input.is_space(char) }
+    }
+}
+
+// The bytes from `start` to `end` are all on one side of the break.
+pub spec fn avoids(place: Break, start: Int, end: Int) -> Bool {
+  end <= place.line_end or place.next_start <= start
 }
 
 // Whether one line may end with `before`, and the next start with `after`.

@@ -33,9 +33,44 @@ spec fn is_known(dictionary: Dictionary, text: Str, start: Int, end: Int) -> Boo
     and spelling.can_cut(text, end)
 }
 
+// The pieces cover the text up to `end`, in order, and no run of leftovers is split in two.
+pub spec fn covers(pieces: [Piece], end: Int) -> Bool {
+  (if pieces.is_empty() {
+    end == 0
+  } else {
+    pieces[0].start == 0 and pieces[pieces.size - 1].end == end
+  })
+    and (every piece in pieces { piece.start < piece.end <= end })
+    and (every i in 1..pieces.size {
+      pieces[i - 1].end == pieces[i].start
+        and (pieces[i].kind is :word or pieces[i].kind != pieces[i - 1].kind)
+    })
+    and every j in 0..pieces.size {
+      every i in 0..j { pieces[i].end <= pieces[j].start }
+    }
+}
+
+// The piece is made of whole characters, and holds what its kind says.
+pub spec fn is_true_to(piece: Piece, text: Str) -> Bool {
+  text.is_boundary(piece.start)
+    and text.is_boundary(piece.end)
+    and (piece.kind is :word or every at in piece.start..piece.end {
+      if text.is_boundary(at) { leftover_kind(text, at) == piece.kind }
+    })
+}
+
+pub spec fn is_reading(pieces: [Piece], text: Str) -> Bool {
+  covers(pieces, text.size) and every piece in pieces { is_true_to(piece, text) }
+}
+
 // Returns the best reading of the text. That's the one that leaves the fewest Thai letters out of
 // known words, then the one with the fewest words, and then the one whose earlier words are longer.
 pub fn read_pieces(dictionary: Dictionary, text: Str) -> List<Piece> {
+  claim is_reading(result, text)
+  claim every piece in result {
+    if piece.kind is :word { is_known(dictionary, text, piece.start, piece.end) }
+  }
+
   claim if is_readable(dictionary, text, 0) {
     every piece in result { piece.kind is not :unknown }
   }
@@ -43,15 +78,25 @@ pub fn read_pieces(dictionary: Dictionary, text: Str) -> List<Piece> {
   plan = best_steps(dictionary, text)
   var pieces = List<Piece>(), at = 0
   while at < text.size {
-    invariant text.is_boundary(at)
+    invariant text.is_boundary(at) and covers(pieces, at)
+    invariant every piece in pieces { is_true_to(piece, text) }
+    invariant every piece in pieces {
+      if piece.kind is :word { is_known(dictionary, text, piece.start, piece.end) }
+    }
+
     invariant if is_readable(dictionary, text, 0) {
       plan[at].unknown_letters == 0 and every piece in pieces { piece.kind is not :unknown }
     }
 
     Step { end, is_word, .. } = plan[at]
     kind: Kind = if is_word { :word } else { leftover_kind(text, at) }
+    proof char_ends_at_boundary(text, at)
+    prove is_word or every inner in at + 1..end { not text.is_boundary(inner) }
+    prove is_true_to(Piece { kind, start: at, end }, text)
     if kind != :word and edit pieces.last() is some(last) and last.kind == kind {
+      prove is_true_to(last, text) and last.end == at
       last.end = end
+      prove is_true_to(last, text)
     } else {
       pieces.push(Piece { kind, start: at, end })
     }
