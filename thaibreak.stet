@@ -1,5 +1,8 @@
 // Finds where a line of Thai subtitle text may break. Text is UTF-8, and positions count bytes.
 
+// A panic would end the editor, along with any unsaved work.
+must not panic
+
 import ./src/balance { Fit, Split, Width }
 import ./src/breaks { Break }
 import ./src/dictionary { Dictionary }
@@ -33,6 +36,7 @@ pub data Layout {
 
 // Finds the allowed breaks and the unrecognized stretches of one line of text, without measuring.
 export fn segment(dictionary: Dictionary, text: [u8]) -> Segments fails Problem {
+  claim succeeds == input.is_well_formed(text)
   claim if succeeds {
     every place in result.breaks { is_harmless(text, place, result.unknown) }
   }
@@ -65,7 +69,7 @@ export fn wrap(
   pieces = reading.read_pieces(dictionary, line)
   allowed = breaks.allowed_breaks(line, pieces)
 
-  whole = without_outer_spaces(pieces)
+  whole = without_outer_spaces(line, pieces)
   whole_width = measured(line, whole, measure)
   splits = allowed.map(place => Split {
     top: measured(line, whole.before(place), measure),
@@ -90,7 +94,15 @@ fn unknown_spans(pieces: [Piece]) -> List<Span> {
     .map(piece => Span { start: piece.start, end: piece.end })
 }
 
-fn without_outer_spaces(pieces: [Piece]) -> Span {
+fn without_outer_spaces(text: Str, pieces: [Piece]) -> Span {
+  proved require reading.is_reading(pieces, text)
+  claim result.start <= result.end
+    and text.is_boundary(result.start)
+    and text.is_boundary(result.end)
+  claim every piece in pieces {
+    piece.kind is :space or result.start <= piece.start and piece.end <= result.end
+  }
+
   first = pieces.first_where(piece => piece.kind is not :space)
     else return Span { start: 0, end: 0 }
   last = pieces.last_where(piece => piece.kind is not :space) else panic("there's a first")
@@ -102,6 +114,10 @@ fn Span.before(self, place: Break) -> Span { Span { start: @start, end: place.li
 fn Span.after(self, place: Break) -> Span { Span { start: place.next_start, end: @end } }
 
 fn measured(text: Str, span: Span, measure: fn(Str) -> F64) -> Width fails Problem {
+  proved require span.start <= span.end
+    and text.is_boundary(span.start)
+    and text.is_boundary(span.end)
+
   Width.of(measure(text[span.start..span.end])) else fail :bad_measurement
 }
 

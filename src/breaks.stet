@@ -17,6 +17,11 @@ pub fn allowed_breaks(text: Str, pieces: [Piece]) -> List<Break> {
   }
 
   claim every place in result {
+    (any piece in pieces { piece.kind is not :space and piece.end == place.line_end })
+      and any piece in pieces { piece.kind is not :space and piece.start == place.next_start }
+  }
+
+  claim every place in result {
     every piece in pieces {
       piece.kind is :space or avoids(place, piece.start, piece.end)
     }
@@ -58,6 +63,8 @@ pub spec fn avoids(place: Break, start: Int, end: Int) -> Bool {
 
 // Whether one line may end with `before`, and the next start with `after`.
 fn can_break(text: Str, before: Piece, after: Piece) -> Bool {
+  proved require is_inside(before, text) and is_inside(after, text)
+
   if not spelling.can_cut(text, before.end) or not spelling.can_cut(text, after.start) {
     return false
   }
@@ -73,6 +80,10 @@ fn can_break(text: Str, before: Piece, after: Piece) -> Bool {
     and not may_split_syllable(text, before, after)
 }
 
+spec fn is_inside(piece: Piece, text: Str) -> Bool {
+  piece.start < piece.end and text.is_boundary(piece.start) and text.is_boundary(piece.end)
+}
+
 // Other scripts only break at spaces, whatever parts of them the dictionary knows.
 fn touches_thai(text: Str, at: Size) -> Bool {
   spelling.is_letter_at(text, at)
@@ -82,6 +93,8 @@ fn touches_thai(text: Str, at: Size) -> Bool {
 // The edge of an unknown stretch is only a guess, since the word beside it may be a part of the
 // same name. So it isn't used where the spelling gives a reason to doubt it.
 fn may_split_syllable(text: Str, before: Piece, after: Piece) -> Bool {
+  proved require is_inside(before, text) and is_inside(after, text)
+
   // If the word before were known, its last consonant would be known to end a syllable.
   if before.kind is :unknown and spelling.may_split_onset(text, after.start) { return true }
 

@@ -26,16 +26,24 @@ export fn Problem.message(self) -> Text { "{self}" }
 
 // Returns the bytes as one line of text. `offset` is added to the position of a problem.
 pub fn checked_line(bytes: [u8], offset: Size = 0) -> Str fails Problem {
+  proved require offset + bytes.size <= 1 << 56
+  claim succeeds == is_well_formed(bytes)
   claim if succeeds { result.bytes == bytes }
 
-  var at = 0
-  while at < bytes.size {
-    (char, size) = bytes.decode_char(at) else fail :invalid_utf8(offset + at)
-    if is_control(char) { fail :control_character(offset + at) }
-    at += size
+  if bytes.find_invalid_utf8() is some(at) { fail :invalid_utf8(offset + at) }
+  for at in 0..bytes.size {
+    if bytes.decode_char(at) is some((char, _)) and is_control(char) {
+      fail :control_character(offset + at)
+    }
   }
 
-  bytes.utf8() else panic("every character was decoded")
+  bytes.utf8() else panic("no invalid byte was found")
+}
+
+pub spec fn is_well_formed(bytes: [u8]) -> Bool {
+  is_utf8(bytes) and every at in 0..bytes.size {
+    not (bytes.decode_char(at) is some((char, _)) and is_control(char))
+  }
 }
 
 // No width can be measured for a line that holds one of these.

@@ -169,6 +169,9 @@ fn best_step(dictionary: Dictionary, text: Str, plan: [Step], at: Size) -> Step 
 }
 
 fn step_to(plan: [Step], end: Size, is_word: Bool, unknown_letters: Size) -> Step {
+  proved require end < plan.size and unknown_letters <= 1
+  proved require plan[end].unknown_letters < plan.size and plan[end].step_count < plan.size
+
   Step {
     end,
     is_word,
@@ -178,6 +181,8 @@ fn step_to(plan: [Step], end: Size, is_word: Bool, unknown_letters: Size) -> Ste
 }
 
 fn ends_word(dictionary: Dictionary, text: Str, start: Size, end: Size) -> Bool {
+  require start <= end
+
   text.is_boundary(end) and dictionary.has(text.bytes[start..end]) and spelling.can_cut(text, end)
 }
 

@@ -107,6 +107,8 @@ fn Surroundings.splits_vowel(self) -> Bool {
 
 // Whether the consonant at `distance` has เ before it, or before the pair that it ends.
 fn Surroundings.follows_sara_e(self, distance: Int) -> Bool {
+  require -3 <= distance <= 0
+
   @char(distance - 1) == 'เ'
     or @char(distance - 2) == 'เ' and is_onset(@char(distance - 1), @char(distance))
 }
