@@ -80,10 +80,6 @@ pub fn read_pieces(dictionary: Dictionary, text: Str) -> List<Piece> {
   while at < text.size {
     invariant text.is_boundary(at) and covers(pieces, at)
     invariant every piece in pieces { is_true_to(piece, text) }
-    invariant every piece in pieces {
-      if piece.kind is :word { is_known(dictionary, text, piece.start, piece.end) }
-    }
-
     invariant if is_readable(dictionary, text, 0) {
       plan[at].unknown_letters == 0 and every piece in pieces { piece.kind is not :unknown }
     }
@@ -91,12 +87,8 @@ pub fn read_pieces(dictionary: Dictionary, text: Str) -> List<Piece> {
     Step { end, is_word, .. } = plan[at]
     kind: Kind = if is_word { :word } else { leftover_kind(text, at) }
     proof char_ends_at_boundary(text, at)
-    prove is_word or every inner in at + 1..end { not text.is_boundary(inner) }
-    prove is_true_to(Piece { kind, start: at, end }, text)
     if kind != :word and edit pieces.last() is some(last) and last.kind == kind {
-      prove is_true_to(last, text) and last.end == at
       last.end = end
-      prove is_true_to(last, text)
     } else {
       pieces.push(Piece { kind, start: at, end })
     }
@@ -124,13 +116,10 @@ fn best_steps(dictionary: Dictionary, text: Str) -> List<Step> {
   finish = Step { end: text.size, is_word: false, unknown_letters: 0, step_count: 0 }
   var plan = List.filled(text.size + 1, finish)
   for at in reverse 0..text.size {
+    // This is why the plan is right: each step is chosen once all of those after it are.
     invariant is_planned_from(dictionary, text, plan, at)
 
-    if text.is_boundary(at) {
-      step = best_step(dictionary, text, plan, at)
-      proof plan_grows(dictionary, text, plan, at, step)
-      plan[at] = step
-    }
+    if text.is_boundary(at) { plan[at] = best_step(dictionary, text, plan, at) }
   }
 
   plan

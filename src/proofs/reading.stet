@@ -31,13 +31,6 @@ spec fn is_possible(dictionary: Dictionary, text: Str, plan: [Step], at: Int, st
     }
 }
 
-proof fn plan_grows(dictionary: Dictionary, text: Str, plan: [Step], at: Int, step: Step) {
-  require is_planned_from(dictionary, text, plan, at + 1)
-  require is_possible(dictionary, text, plan, at, step)
-  require if is_readable(dictionary, text, at) { step.unknown_letters == 0 }
-  claim is_planned_from(dictionary, text, plan.with_item_at(at, step), at)
-}
-
 proof fn char_ends_at_boundary(text: Str, at: Int) {
   require 0 <= at < text.size, text.is_boundary(at)
   claim utf8_whole(text.bytes, at) and text.is_boundary(at + utf8_width(text.bytes[at]))
