@@ -7,7 +7,7 @@ import ./src/balance { Fit, Split, Width }
 import ./src/breaks { Break }
 import ./src/dictionary { Dictionary }
 import ./src/input { Problem }
-import ./src/reading { Piece }
+import ./src/reading { Reading }
 
 // The bytes of a text from `start` up to `end`, which isn't included.
 pub data Span { start: Size, end: Size }
@@ -44,8 +44,8 @@ export fn segment(dictionary: Dictionary, text: [u8]) -> Segments fails Problem 
   claim if succeeds and is_readable(dictionary, text) { result.unknown.is_empty() }
 
   line = input.checked_line(text)
-  pieces = reading.read_pieces(dictionary, line)
-  Segments { breaks: breaks.allowed_breaks(line, pieces), unknown: unknown_spans(pieces) }
+  parsed = Reading(dictionary, line)
+  Segments { breaks: breaks.allowed_breaks(parsed), unknown: unknown_spans(parsed) }
 }
 
 // Fits a subtitle on one or two lines that are at most `max_width` wide. `measure` returns the
@@ -66,10 +66,10 @@ export fn wrap(
 
   limit = Width.of(max_width) else fail :bad_width
   line = input.checked_line(text)
-  pieces = reading.read_pieces(dictionary, line)
-  allowed = breaks.allowed_breaks(line, pieces)
+  parsed = Reading(dictionary, line)
+  allowed = breaks.allowed_breaks(parsed)
 
-  whole = without_outer_spaces(line, pieces)
+  whole = without_outer_spaces(parsed)
   whole_width = measured(line, whole, measure)
   splits = allowed.map(place => Split {
     top: measured(line, whole.before(place), measure),
@@ -85,27 +85,26 @@ export fn wrap(
     [whole]
   }
 
-  Layout { fit: choice.fit, lines, breaks: allowed, best, unknown: unknown_spans(pieces) }
+  Layout { fit: choice.fit, lines, breaks: allowed, best, unknown: unknown_spans(parsed) }
 }
 
-fn unknown_spans(pieces: [Piece]) -> List<Span> {
-  pieces
+fn unknown_spans(parsed: Reading) -> List<Span> {
+  parsed.pieces
     .filter(piece => piece.kind is :unknown)
     .map(piece => Span { start: piece.start, end: piece.end })
 }
 
-fn without_outer_spaces(text: Str, pieces: [Piece]) -> Span {
-  proved require reading.is_reading(pieces, text)
+fn without_outer_spaces(parsed: Reading) -> Span {
   claim result.start <= result.end
-    and text.is_boundary(result.start)
-    and text.is_boundary(result.end)
-  claim every piece in pieces {
+    and parsed.text.is_boundary(result.start)
+    and parsed.text.is_boundary(result.end)
+  claim every piece in parsed.pieces {
     piece.kind is :space or result.start <= piece.start and piece.end <= result.end
   }
 
-  first = pieces.first_where(piece => piece.kind is not :space)
+  first = parsed.pieces.first_where(piece => piece.kind is not :space)
     else return Span { start: 0, end: 0 }
-  last = pieces.last_where(piece => piece.kind is not :space) else panic("there's a first")
+  last = parsed.pieces.last_where(piece => piece.kind is not :space) else panic("there's a first")
   Span { start: first.start, end: last.end }
 }
 

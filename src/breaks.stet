@@ -2,7 +2,7 @@
 
 import unicode
 import ./input
-import ./reading { Piece }
+import ./reading { Piece, Reading }
 import ./spelling
 
 // A place where a line may break. One line ends at `line_end`, and the next starts at `next_start`.
@@ -10,23 +10,25 @@ import ./spelling
 pub data Break { line_end: Size, next_start: Size }
 
 // Returns the allowed breaks, in order.
-pub fn allowed_breaks(text: Str, pieces: [Piece]) -> List<Break> {
-  proved require reading.is_reading(pieces, text)
+pub fn allowed_breaks(parsed: Reading) -> List<Break> {
   claim every place in result {
-    keeps_vowels(text.bytes, place) and drops_only_spaces(text, place)
+    keeps_vowels(parsed.text.bytes, place) and drops_only_spaces(parsed.text, place)
   }
 
   claim every place in result {
-    (any piece in pieces { piece.kind is not :space and piece.end == place.line_end })
-      and any piece in pieces { piece.kind is not :space and piece.start == place.next_start }
+    (any piece in parsed.pieces { piece.kind is not :space and piece.end == place.line_end })
+      and any piece in parsed.pieces {
+        piece.kind is not :space and piece.start == place.next_start
+      }
   }
 
   claim every place in result {
-    every piece in pieces {
+    every piece in parsed.pieces {
       piece.kind is :space or avoids(place, piece.start, piece.end)
     }
   }
 
+  (text, pieces) = (parsed.text, parsed.pieces[..])
   var breaks = List<Break>()
   for index in 1..pieces.size {
     after = pieces[index]

@@ -4,7 +4,7 @@ import ./samples
 // Shows the text with | in place of each break and the spaces that it drops.
 fn shown(dictionary: Dictionary, text: Str) -> Text {
   var marked = "", start = 0
-  for place in allowed_breaks(text, reading.read_pieces(dictionary, text)) {
+  for place in allowed_breaks(Reading(dictionary, text)) {
     marked.add("{text[start..place.line_end]}|")
     start = place.next_start
   }

@@ -12,6 +12,11 @@ pub type Kind = word | unknown | space | other
 
 pub data Piece { kind: Kind, start: Size, end: Size }
 
+// A text with its pieces. Only this module can make one, so the two always belong together.
+pub type Reading { pub readonly text: Str, pub readonly pieces: List<Piece> }
+  claim covers(@pieces, @text.size)
+  claim every piece in @pieces { is_true_to(piece, @text) }
+
 // Whether some reading of the text from `at` on has every Thai letter inside a known word.
 pub spec fn is_readable(dictionary: Dictionary, text: Str, at: Int) -> Bool {
   decreases text.size - at
@@ -59,20 +64,16 @@ pub spec fn is_true_to(piece: Piece, text: Str) -> Bool {
     })
 }
 
-pub spec fn is_reading(pieces: [Piece], text: Str) -> Bool {
-  covers(pieces, text.size) and every piece in pieces { is_true_to(piece, text) }
-}
-
 // Returns the best reading of the text. That's the one that leaves the fewest Thai letters out of
 // known words, then the one with the fewest words, and then the one whose earlier words are longer.
-pub fn read_pieces(dictionary: Dictionary, text: Str) -> List<Piece> {
-  claim is_reading(result, text)
-  claim every piece in result {
+pub fn Reading.new(dictionary: Dictionary, text: Str) -> Reading {
+  claim result.text == text
+  claim every piece in result.pieces {
     if piece.kind is :word { is_known(dictionary, text, piece.start, piece.end) }
   }
 
   claim if is_readable(dictionary, text, 0) {
-    every piece in result { piece.kind is not :unknown }
+    every piece in result.pieces { piece.kind is not :unknown }
   }
 
   plan = best_steps(dictionary, text)
@@ -96,7 +97,7 @@ pub fn read_pieces(dictionary: Dictionary, text: Str) -> List<Piece> {
     at = end
   }
 
-  pieces
+  Reading { text, pieces }
 }
 
 // How the best reading from some position begins, which is with a word or with one leftover

@@ -2,7 +2,7 @@ import ./samples { Excerpt, Fragment }
 
 // Shows the pieces with | between them, and unknown ones in angle brackets.
 fn shown(dictionary: Dictionary, text: Str) -> Text {
-  read_pieces(dictionary, text)
+  Reading(dictionary, text).pieces
     .map(piece => {
       part = text[piece.start..piece.end]
       if piece.kind is :unknown { "<{part}>" } else { "{part}" }
@@ -83,7 +83,7 @@ test "the reading is the best of all readings" (
     start = end
   }
 
-  pieces = read_pieces(Dictionary.new(words.join("\n")), text)
+  pieces = Reading(Dictionary.new(words.join("\n")), text).pieces
   expect pieces
       .filter(piece => piece.kind is :word)
       .map(piece => (Int(piece.start), Int(piece.end)))
