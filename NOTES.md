@@ -2,6 +2,7 @@
 
 ## Open questions about the spec
 - **Is a known word inside an unknown name still a word?** It's taken to be one. If มา is listed and สุมาลี isn't, then สุ and ลี are the unrecognized stretches, and a line may break beside them. Spelling can't tell that from two names with a verb between them. Adding the name keeps it whole.
+- **How far does "its consonant" reach in a word that isn't listed?** Vowel signs and tone marks are never cut off. Consonants that share or spell a vowel can't always be told from the start of the next word, so they're kept together by the rules below. A final consonant can still be lost to an unknown stretch: with อย่า listed and not อย่าง, อย่างไร may break as อย่า|งไร. The stretch is reported, and a fuller word list is the cure.
 - **Do Latin words, numbers and punctuation count as unrecognized?** They're taken not to, so only Thai letters are reported. They stay whole all the same.
 
 ## Rules that must always hold
@@ -12,3 +13,16 @@
 5. The best break is the best-balanced of the allowed ones, and I'm told that a subtitle is too wide exactly when neither one line nor any allowed break fits.
 6. A name that I add is known from then on, and no other word is lost or gained.
 7. Malformed text is reported, with its position, and never crashes my editor.
+
+## Other rules
+- A vowel that's spelled with a consonant letter (ตัว, มือ, เป็น, เสีย) and a silent ending (จันทร์) are never split, even between two listed words.
+- There's no break at the edge of an unknown stretch if the stretch is a lone consonant (ส|มอง), if the edge may be inside a vowel (แป|ล, ช่|อง, ธร|รม), or if the stretch ends in the first of a pair of consonants that can start a syllable (สำห|รับ).
+- A stray vowel or tone mark isn't an error, since the subtitler may be partway through a word. It's reported as unrecognized, and stays with its neighbor, even across a space.
+- Words match byte for byte, so a mistyped one, such as เเม่ with two เ, is unrecognized.
+- A run of spaces is one break, and spaces at either end of a line aren't measured or drawn. A zero-width space is a space. A no-break space or a word joiner holds its neighbors together.
+- Where there's no space, a break needs a Thai letter on one side. So other scripts and numbers only break at spaces, and straight quotes, dashes and symbols such as emoji hold on to both neighbors.
+- No break comes before ๆ, ฯ, a closing bracket or punctuation such as `?`, or after an opening bracket or a dash, even at a space.
+- A listed word may have spaces or Latin letters in it, and then stays whole where it's matched. Spaces around it are dropped.
+- One malformed line refuses a whole word list. Blank lines, lines that start with #, and a byte order mark are skipped.
+- A line that's exactly as wide as the limit fits. A width or a measurement that's negative or NaN is refused.
+- A blank subtitle is one empty line.

@@ -79,8 +79,9 @@ pub fn Reading.new(dictionary: Dictionary, text: Str) -> Reading {
   plan = best_steps(dictionary, text)
   var pieces = List<Piece>(), at = 0
   while at < text.size {
+    // The pieces so far are a true reading of the text before `at`.
     invariant text.is_boundary(at) and covers(pieces, at)
-    invariant every piece in pieces { is_true_to(piece, text) }
+    invariant every piece in pieces { is_true_to(piece, text) }  // A longer run stays true too.
     invariant if is_readable(dictionary, text, 0) {
       plan[at].unknown_letters == 0 and every piece in pieces { piece.kind is not :unknown }
     }
