@@ -68,6 +68,24 @@ test "an unknown stretch stays whole, even if the subtitle then can't fit" {
   expect wrapped("สุวรรณภูมิ", 6.0) == (:too_wide, "สุวรรณภูมิ")
 }
 
+test "เสรี doesn't swallow the ย that starts the next word" {
+  next = each("ยัง", "ย้าย", "ยอม", "ยก", "ยะลา")
+  dictionary = Dictionary.new("เสรี\n{next}\nไม่\nมา")
+  found = segment(dictionary, "เสรี{next}ไม่มา")
+  expect found.unknown == []
+  expect found.breaks.map(place => place.line_end) == [12, 12 + next.size, 21 + next.size]
+}
+
+test "a line may break after เสรี" {
+  dictionary = Dictionary.new("เสรี\nยัง\nไม่\nมา")
+  expect wrap(dictionary, "เสรียัง", 4.0, columns).fit is :two_lines
+
+  // This takes nine columns, so the wider of two lines takes at least five.
+  expect wrap(dictionary, "เสรียังไม่มา", 5.0, columns).fit is :two_lines
+  expect wrap(dictionary, "เสรียังไม่มา", 4.0, columns).fit is :too_wide
+  expect columns("เสรียังไม่มา") == 9.0
+}
+
 test "spaces at the ends of a line take no room" {
   expect wrapped("  ไป  มา  ", 6.0) == (:one_line, "ไป  มา")
   expect wrapped("  ไป  มา  ", 2.0) == (:two_lines, "ไป/มา")

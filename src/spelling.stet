@@ -95,7 +95,7 @@ fn Surroundings.splits_vowel(self) -> Bool {
 
   vowel = @before_tone()
   mark = @char(vowel)
-  if mark == sara_ii { return @char(0) == 'ย' and @follows_sara_e(vowel - 1) }
+  if mark == sara_ii { return @ends_sara_ia(vowel - 1) }
 
   // ก็ is the one word that ends in mai taikhu.
   if mark == mai_taikhu {
@@ -103,6 +103,19 @@ fn Surroundings.splits_vowel(self) -> Bool {
   }
 
   mark == mai_han_akat or mark == sara_uee
+}
+
+// Whether the next letter is the ย of sara ia, as in เสีย. The consonant at `distance` has sara ii.
+fn Surroundings.ends_sara_ia(self, distance: Int) -> Bool {
+  require -3 <= distance <= 0
+
+  // A ย with a vowel or a tone mark of its own starts a syllable. But the ะ of เกี๊ยะ isn't its own.
+  if follows_consonant(@char(1)) and @char(1) != 'ะ' { return false }
+
+  // เสรี is two syllables, and no word puts sara ia around สร.
+  if @char(distance - 1) == 'ส' and @char(distance) == 'ร' { return false }
+
+  @char(0) == 'ย' and @follows_sara_e(distance)
 }
 
 // Whether the consonant at `distance` has เ before it, or before the pair that it ends.

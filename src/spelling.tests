@@ -26,6 +26,17 @@ expect cuts("มียา") == "มี|ยา"
 expect cuts("ทะเลมียา") == "ทะ|เล|มี|ยา"
 expect cuts("ก็ดี") == "ก็|ดี"
 
+test "a ย with a vowel or a tone mark of its own isn't the end of the vowel before it" {
+  expect cuts("เตรียัง") == "เต|รี|ยัง"
+  expect cuts("เหมียา") == "เห|มี|ยา"
+  expect cuts("เหนี่ย่า") == "เห|นี่|ย่า"
+}
+
+test "the ะ of เกี๊ยะ is a part of the same vowel" {
+  expect cuts("เกี๊ยะ") == "เกี๊ยะ"
+  expect cuts("เปรี๊ยะ") == "เป|รี๊ยะ"
+}
+
 test "silent letters stay with the syllable that they end" {
   expect cuts("การ์ตู") == "การ์|ตู"
   expect cuts("จันทร์") == "จันทร์"
