@@ -39,6 +39,22 @@ test "any two sample words are read as known" {
   }
 }
 
+// These end or start with letters that the spelling rules look at, so they test the rules where two
+// words meet. Each pair is tried with nothing else listed.
+const awkward_words = "เสรี เวที เคมี เก้าอี้ ดี นี่ ก็ เท หันเห ไป แก่ มือ ตัว เสีย เปลี่ยน เกี๊ยะ จันทร์ สิทธิ์ ณ น้ำ"
+  + " ยัง ย่า ยอม ยก ยะลา ยุ่ง ออก อยู่ ว่า วง รี ลี้ รวม ฤดู ฤๅษี ธุระ ทิศ นก ฮา ฮ่องกง เย็น"
+
+test "any two listed words are read as two, with a break between them" {
+  for first in awkward_words.words() {
+    for second in awkward_words.words() {
+      expect segment(Dictionary.new("{first}\n{second}"), first + second) == Segments {
+        breaks: [Break { line_end: first.size, next_start: first.size }],
+        unknown: [],
+      }
+    }
+  }
+}
+
 test "any text is segmented or refused" (bytes: List<u8>, text: Text) {
   dictionary = Dictionary.new("a\nab\nไป")
   for line in [bytes[..], text.bytes] {

@@ -3,6 +3,7 @@
 import unicode
 import ./input
 import ./reading { Piece, Reading }
+import ./rules
 import ./spelling
 
 // A place where a line may break. One line ends at `line_end`, and the next starts at `next_start`.
@@ -45,7 +46,7 @@ pub fn allowed_breaks(parsed: Reading) -> List<Break> {
 }
 
 pub spec fn keeps_vowels(text: [u8], place: Break) -> Bool {
-  spelling.keeps_vowels(text, place.line_end) and spelling.keeps_vowels(text, place.next_start)
+  rules.keeps_vowels(text, place.line_end) and rules.keeps_vowels(text, place.next_start)
 }
 
 // Both lines have something on them, and only spaces are left between them.

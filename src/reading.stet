@@ -4,6 +4,7 @@ part proofs/reading
 
 import ./dictionary { Dictionary }
 import ./input
+import ./rules
 import ./spelling
 
 // A piece is one known word, or a whole run of unknown Thai letters, of spaces, or of anything
@@ -22,7 +23,7 @@ pub spec fn is_readable(dictionary: Dictionary, text: Str, at: Int) -> Bool {
   decreases text.size - at
 
   if at < 0 or at >= text.size { return true }
-  if text.bytes.decode_char(at) is some((_, size)) and not spelling.is_letter_at(text, at) {
+  if text.bytes.decode_char(at) is some((_, size)) and not rules.is_letter_at(text.bytes, at) {
     if is_readable(dictionary, text, at + size) { return true }
   }
 
@@ -34,8 +35,8 @@ pub spec fn is_readable(dictionary: Dictionary, text: Str, at: Int) -> Bool {
 spec fn is_known(dictionary: Dictionary, text: Str, start: Int, end: Int) -> Bool {
   0 <= start < end <= text.size
     and dictionary.has(text.bytes[start..end])
-    and spelling.can_cut(text, start)
-    and spelling.can_cut(text, end)
+    and rules.can_meet(text, start)
+    and rules.can_meet(text, end)
 }
 
 // The pieces cover the text up to `end`, in order, and no run of leftovers is split in two.

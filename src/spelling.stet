@@ -1,23 +1,18 @@
 // What Thai spelling says about a position in a text, whatever the dictionary holds.
 
+import ./rules
+
 // Whether a word may start or end at `at`. It may not if that parts a vowel or a mark from its
 // consonant.
 pub fn can_cut(text: Str, at: Size) -> Bool {
-  claim if result { text.is_boundary(at) and keeps_vowels(text.bytes, at) }
+  claim result == rules.can_meet(text, at)
+  claim if rules.is_plainly_between_syllables(text.bytes, at) { result }
 
   if not text.is_boundary(at) { return false }
 
   around = Surroundings { text, at }
   if is_leading_vowel(around.char(-1)) or follows_consonant(around.char(0)) { return false }
   not around.splits_vowel() and not around.starts_silent_ending()
-}
-
-// Neither is a vowel that's written before its consonant just before `at`, nor any other Thai vowel
-// or mark just after it. The ranges are from Unicode's chart, and the code doesn't share them.
-pub spec fn keeps_vowels(text: [u8], at: Int) -> Bool {
-  not (text.decode_char(at - 3) is some((before, _)) and 0xe40 <= Int(before) <= 0xe44)
-    and not (text.decode_char(at) is some((after, _))
-      and (0xe30 <= Int(after) <= 0xe3a or 0xe45 <= Int(after) <= 0xe4e and after != 'ๆ'))
 }
 
 // Whether `at` may be inside a vowel, even though some words do meet that way. The vowel of แปล
@@ -48,6 +43,8 @@ pub fn may_split_onset(text: Str, at: Size) -> Bool {
 // Whether a Thai letter that a word has to account for starts at `at`. Digits and signs aren't
 // letters, and nor is the middle of ฯลฯ, which is the sign for "etc."
 pub fn is_letter_at(text: Str, at: Size) -> Bool {
+  claim result == rules.is_letter_at(text.bytes, at)
+
   around = Surroundings { text, at }
   char = around.char(0)
   if char == 'ล' and around.char(-1) == 'ฯ' and around.char(1) == 'ฯ' { return false }

@@ -27,7 +27,7 @@ spec fn is_possible(dictionary: Dictionary, text: Str, plan: [Step], at: Int, st
     } else {
       step.end == at + utf8_width(text.bytes[at])
         and step.unknown_letters
-          == plan[step.end].unknown_letters + if spelling.is_letter_at(text, at) { 1 } else { 0 }
+          == plan[step.end].unknown_letters + if rules.is_letter_at(text.bytes, at) { 1 } else { 0 }
     }
 }
 

@@ -1,0 +1,103 @@
+// What the claims mean by a Thai letter, and by a place where two words may meet. This is written
+// from Unicode's chart and from NOTES.md. It must never call the code that it judges, or a slip
+// there would change the claims too.
+
+// Whether a Thai letter starts at `at`. The ล of ฯลฯ doesn't count, since that's a sign.
+pub spec fn is_letter_at(text: [u8], at: Int) -> Bool {
+  here = char_at(text, at)
+  is_letter(here)
+    and not (char_at(text, at - 3) == 'ฯ' and here == 'ล' and char_at(text, at + 3) == 'ฯ')
+}
+
+// Whether one word may end at `at`, and another start there.
+pub spec fn can_meet(text: Str, at: Int) -> Bool {
+  text.is_boundary(at)
+    and keeps_vowels(text.bytes, at)
+    and not is_in_spelled_vowel(text.bytes, at)
+    and not is_before_silent_ending(text.bytes, at)
+}
+
+// Neither is a vowel that's written before its consonant just before `at`, nor any other Thai vowel
+// or mark just after it.
+pub spec fn keeps_vowels(text: [u8], at: Int) -> Bool {
+  not is_written_before(char_at(text, at - 3)) and not is_written_after(char_at(text, at))
+}
+
+// Whether any reader would see that one syllable ends at `at` and another starts. This says nothing
+// of what's forbidden, so it shows up a rule that forbids too much.
+pub spec fn is_plainly_between_syllables(text: [u8], at: Int) -> Bool {
+  last = char_at(text, last_before_tone(text, at))
+  has_ended = is_consonant(last)
+    or last is 'ะ' | 'า' | 'ำ' | '\u{e34}'..='\u{e36}' | '\u{e38}' | '\u{e39}' | '\u{e4c}'
+
+  (first, second) = (char_at(text, at), char_at(text, at + 3))
+  has_own_vowel = is_tone(second)
+    or second is '\u{e31}'..='\u{e39}' | '\u{e47}' and char_at(text, at + 6) != '\u{e4c}'
+
+  has_ended and (is_written_before(first) or is_consonant(first) and has_own_vowel)
+}
+
+// The consonant at `at` is needed by the vowel before it.
+spec fn is_in_spelled_vowel(text: [u8], at: Int) -> Bool {
+  sign = last_before_tone(text, at)
+  is_consonant(char_at(text, at)) and match char_at(text, sign) {
+    '\u{e31}' | '\u{e37}' => true  // ตัว, มือ
+    // This is as in เป็น and เก็บ. The word ก็ needs nothing after it.
+    '\u{e47}' => char_at(text, sign - 3) != 'ก' or is_written_before(char_at(text, sign - 6))
+    // This is as in เสีย, เปลี่ยน and เกี๊ยะ.
+    '\u{e35}' => char_at(text, at) == 'ย'
+      and (char_at(text, at + 3) == 'ะ' or not is_written_after(char_at(text, at + 3)))
+      and (char_at(text, sign - 6) == 'เ'
+        or char_at(text, sign - 9) == 'เ'
+          and can_take_sara_ia(char_at(text, sign - 6), char_at(text, sign - 3)))
+    else => false
+  }
+}
+
+// Every pair that can start a syllable does, apart from the สร of เสรี.
+spec fn can_take_sara_ia(first: Char, second: Char) -> Bool {
+  match second {
+    'ร' => first is 'ก' | 'ข' | 'ค' | 'จ' | 'ซ' | 'ด' | 'ต' | 'ท' | 'บ' | 'ป' | 'พ' | 'ฟ' | 'ศ'
+      | 'ห'
+    'ล' => first is 'ก' | 'ข' | 'ค' | 'บ' | 'ป' | 'ผ' | 'พ' | 'ฟ' | 'ห'
+    'ว' => first is 'ก' | 'ข' | 'ค' | 'ห'
+    'ง' | 'ญ' | 'น' | 'ม' | 'ย' => first == 'ห'
+    else => false
+  }
+}
+
+// One or two consonants start at `at`, and are marked as silent, as in การ์ตูน, จันทร์ and สิทธิ์.
+spec fn is_before_silent_ending(text: [u8], at: Int) -> Bool {
+  is_silenced(text, at) or is_consonant(char_at(text, at)) and is_silenced(text, at + 3)
+}
+
+spec fn is_silenced(text: [u8], at: Int) -> Bool {
+  next = char_at(text, at + 3)
+  is_consonant(char_at(text, at))
+    and (next == '\u{e4c}' or next is '\u{e34}' | '\u{e38}' and char_at(text, at + 6) == '\u{e4c}')
+}
+
+// Where the Thai character before `at` starts, or the one before that if it's a tone mark.
+spec fn last_before_tone(text: [u8], at: Int) -> Int {
+  if is_tone(char_at(text, at - 3)) { at - 6 } else { at - 3 }
+}
+
+// The character that starts at `at`, or U+0000 if none does.
+pub spec fn char_at(text: [u8], at: Int) -> Char {
+  if 0 <= at < text.size and text.decode_char(at) is some((char, _)) { char } else { '\u{0}' }
+}
+
+pub spec fn is_letter(char: Char) -> Bool {
+  is_consonant(char) or is_written_before(char) or is_written_after(char)
+}
+
+spec fn is_consonant(char: Char) -> Bool { 0xe01 <= Int(char) <= 0xe2e }
+
+spec fn is_tone(char: Char) -> Bool { 0xe48 <= Int(char) <= 0xe4b }
+
+spec fn is_written_before(char: Char) -> Bool { 0xe40 <= Int(char) <= 0xe44 }
+
+// The vowels and marks that are written after, above or below their consonant.
+spec fn is_written_after(char: Char) -> Bool {
+  0xe30 <= Int(char) <= 0xe3a or 0xe45 <= Int(char) <= 0xe4e and char != 'ๆ'
+}
