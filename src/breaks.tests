@@ -73,3 +73,19 @@ test "a known word isn't cut out of an unknown syllable" {
 
 expect sample("ไปลองออก") == "ไป|ลอง|ออก"
 expect sample("รักวิชัย") == "รัก|วิชัย"
+
+test "the edge of an unknown stretch is a break if nothing casts doubt on it" {
+  (known, marked) = each(
+    ("มา", "มา|ฮานอย"),
+    ("มา", "ฮานอย|มา"),
+    ("มา", "มา|นก|มา"),
+    ("มา", "มา|อร"),
+    ("นก", "นก|ลี"),  // นก is listed, so its ก is known to end a syllable.
+  )
+  expect shown(Dictionary.new(known), marked.replace("|", "")) == marked
+}
+
+test "a lone consonant stays with both of its neighbors" {
+  text = each("มาฮมา", "มาม่มา", "มาม๋มา")
+  expect shown(Dictionary.new("มา"), text) == text
+}

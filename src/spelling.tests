@@ -59,3 +59,53 @@ expect not is_letter_at(each("a", " ", "๑", "ๆ", "ฯ", "฿", ""), 0)
 expect not is_letter_at("ฯลฯ", 3)
 expect is_lone_consonant(each("ก", "ม่"))
 expect not is_lone_consonant(each("มา", "นก", "เ", "abc", ""))
+
+const alphabet = "กขฃคฅฆงจฉชซฌญฎฏฐฑฒณดตถทธนบปผฝพฟภมยรฤลฦวศษสหฬอฮ"
+const tone_marks = "\u{e48}\u{e49}\u{e4a}\u{e4b}"
+
+test "the consonants are the alphabet's, and the tone marks are the four" {
+  for code in 0xdf0..0xe90 {
+    char = Char.of(u32(code)) else panic("these aren't surrogates")
+    expect is_lone_consonant("{char}") == alphabet.contains("{char}")
+    expect is_lone_consonant("ม{char}") == tone_marks.contains("{char}")
+  }
+}
+
+expect not is_lone_consonant(each("ม่า", "ก่ง"))
+
+test "a tone mark doesn't hide the vowel under it" {
+  for tone in tone_marks.chars {
+    for word in ["ตั{tone}ว", "มื{tone}อ", "เสี{tone}ย"] { expect cuts(word) == word }
+    expect is_doubtful("ช{tone}อง", 6)
+  }
+}
+
+// There's a word here for each pair of consonants that can start a syllable.
+const onset_words = "กรง กลาง กว่า ขรุขระ ขลุ่ย ขวา ครู คลอง ความ บรั่นดี บล็อก ปรับ ปลา พระ พลอย ฟรี ฟลุต"
+  + " จริง ดราม่า ตรง ทราย ซรวด ศรี สร้าง ผลัก หงาย หญิง หนู หมา หยุด หรือ หลับ หวาน"
+
+test "the pairs that can start a syllable are those that start a word here" {
+  for first in alphabet.chars {
+    for second in alphabet.chars {
+      pair = "{first}{second}"
+      expect may_split_onset(pair, 3) == onset_words.words().any(word => word.starts_with(pair))
+    }
+  }
+}
+
+// Whether the place that's marked with | is doubtful.
+fn doubts(marked: Str) -> Bool {
+  is_doubtful(marked.replace("|", ""), marked.find_or_end('|'))
+}
+
+test "a cut is doubtful where a consonant may share or spell a vowel" {
+  expect doubts(each("เป|ล่า", "แก|ล้ง", "โก|รธ", "ให|ม่", "ไก|ล"))
+  expect doubts(each("ข|อง", "ส่|วน", "อังก|ฤษ", "เค|ย", "เปร|ย", "เอ่|ย"))
+  expect doubts(each("ธ|รรม", "ธร|รม"))
+}
+
+test "a cut isn't doubtful where the next letter can only start a syllable" {
+  expect not doubts(each("คน|อื่น", "คน|ว่า", "เท|ยา", "คน|รัก", "การ|รัก"))
+  expect not doubts(each("มา|ออก", "มา|วง", "มา|รวม", "a|อก"))
+  expect not doubts(each("คน|ยก", "เทพ|ยก", "คน|รวม", "คน|ลง", "นก|ลง", "ไป|ดู"))
+}
