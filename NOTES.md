@@ -17,7 +17,7 @@
 
 ## Other rules
 - A vowel that's spelled with a consonant letter (ตัว, มือ, เป็น, เสีย) and a silent ending (จันทร์) are never split, even between two listed words. A ย is no part of such a vowel if it has a vowel sign or a tone mark of its own (มี|ยา, but not เกี๊ยะ), or if it follows เสรี.
-- There's no break at the edge of an unknown stretch if the stretch is a lone consonant (ส|มอง), if the edge may be inside a vowel (แป|ล, ช่|อง, ธร|รม), or if the stretch ends in the first of a pair of consonants that can start a syllable (สำห|รับ).
+- There's no break at the edge of an unknown stretch if the stretch is a lone consonant (ส|มอง), if the edge may be inside a vowel (แป|ล, ช่|อง, ธร|รม, ก็|อก), or if the stretch ends in the first of a pair of consonants that can start a syllable (สำห|รับ).
 - A stray vowel or tone mark isn't an error, since the subtitler may be partway through a word. It's reported as unrecognized, and stays with its neighbor, even across a space.
 - Words match byte for byte, so a mistyped one, such as เเม่ with two เ, is unrecognized.
 - A run of spaces is one break, and spaces at either end of a line aren't measured or drawn. A zero-width space is a space. A no-break space or a word joiner holds its neighbors together.

@@ -67,6 +67,7 @@ test "a known word isn't cut out of an unknown syllable" {
     ("กิจกรรม", "รม"),
     ("กิจกรรม", "กิจก"),
     ("อังกฤษ", "ฤษ"),
+    ("ก็อปปี้", "ก็"),
   )
   expect shown(Dictionary.new(known), text) == text
 }
@@ -89,3 +90,7 @@ test "a lone consonant stays with both of its neighbors" {
   text = each("มาฮมา", "มาม่มา", "มาม๋มา")
   expect shown(Dictionary.new("มา"), text) == text
 }
+
+expect sample("ก็ออก") == "ก็|ออก"
+expect shown(Dictionary.new("ก็"), "ก็อู๊ด") == "ก็|อู๊ด"
+expect shown(Dictionary.new("ก็"), "ก็วง") == "ก็|วง"

@@ -22,8 +22,13 @@ pub fn is_doubtful(text: Str, at: Size) -> Bool {
   around = Surroundings { text, at }
   if is_leading_vowel(around.char(-2)) and may_split_onset(text, at) { return true }
 
+  if follows_consonant(around.char(1)) { return false }
+
+  // ก็ is a word, but it also starts ก็อปปี้.
+  if around.char(-1) == mai_taikhu { return around.char(0) == 'อ' }
+
   consonant = around.before_tone()
-  if not is_consonant(around.char(consonant)) or follows_consonant(around.char(1)) { return false }
+  if not is_consonant(around.char(consonant)) { return false }
 
   // These letters can also spell a vowel, as in ช่อง, สวน, อังกฤษ, เคย and ธรรม.
   match around.char(0) {
