@@ -20,10 +20,11 @@
 - There's no break at the edge of an unknown stretch if the stretch is a lone consonant (ส|มอง), if the edge may be inside a vowel (แป|ล, ช่|อง, ธร|รม, ก็|อก), or if the stretch ends in the first of a pair of consonants that can start a syllable (สำห|รับ).
 - A stray vowel or tone mark isn't an error, since the subtitler may be partway through a word. It's reported as unrecognized, and stays with its neighbor, even across a space.
 - Words match byte for byte, so a mistyped one, such as เเม่ with two เ, is unrecognized.
-- A run of spaces is one break, and spaces at either end of a line aren't measured or drawn. A zero-width space is a space. A no-break space or a word joiner holds its neighbors together.
+- A run of spaces is one break, and spaces at either end of a line aren't measured or drawn. A zero-width space is a space, and so are Unicode's wide and thin ones. A no-break space or a word joiner holds its neighbors together.
 - Where there's no space, a break needs a Thai letter on one side. So other scripts and numbers only break at spaces, and straight quotes, dashes and symbols such as emoji hold on to both neighbors.
 - No break comes before ๆ, ฯ, a closing bracket or punctuation such as `?`, or after an opening bracket or a dash, even at a space.
 - A listed word may have spaces or Latin letters in it, and then stays whole where it's matched. Spaces around it are dropped.
 - One malformed line refuses a whole word list. Blank lines, lines that start with #, and a byte order mark are skipped.
 - A line that's exactly as wide as the limit fits. A width or a measurement that's negative or NaN is refused.
+- Invalid UTF-8 is reported ahead of any control character in the same line.
 - A blank subtitle is one empty line.

@@ -1,7 +1,6 @@
 // Decides between which pieces of a reading a line may break.
 
 import unicode
-import ./input
 import ./reading { Piece, Reading }
 import ./rules
 import ./spelling
@@ -55,7 +54,7 @@ pub spec fn drops_only_spaces(text: Str, place: Break) -> Bool {
     and text.is_boundary(place.line_end)
     and text.is_boundary(place.next_start)
     and every at in place.line_end..place.next_start {
-      if text.bytes.decode_char(at) is some((char, _)) { input.is_space(char) }
+      if text.bytes.decode_char(at) is some((char, _)) { rules.is_space(char) }
     }
 }
 

@@ -22,8 +22,13 @@ test "a run of spaces is one break, except at either end" {
   expect sample(blank) == blank
 }
 
+test "a space of any width is a break" {
+  space = each("\u{2000}", "\u{2003}", "\u{2009}", "\u{200a}", "\u{205f}", "\u{3000}")
+  expect sample("ไป{space}มา") == "ไป|มา"
+}
+
 test "a no-break space or a word joiner holds words together" {
-  text = each("ไป\u{a0}มา", "ไป\u{2060}มา")
+  text = each("ไป\u{a0}มา", "ไป\u{2007}มา", "ไป\u{202f}มา", "ไป\u{2060}มา")
   expect sample(text) == text
 }
 

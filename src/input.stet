@@ -1,6 +1,8 @@
 // Checks what the editor hands over. Text comes in as bytes, because a C++ caller that passed
 // invalid UTF-8 as a Str would be aborted, where it should get an error to show.
 
+import ./rules
+
 // Why a call was refused. A position counts bytes from the start of what was passed.
 pub type Problem =
   | invalid_utf8(Size)
@@ -29,6 +31,7 @@ pub fn checked_line(bytes: [u8], offset: Size = 0) -> Str fails Problem {
   proved require offset + bytes.size <= 1 << 56
   claim succeeds == is_well_formed(bytes)
   claim if succeeds { result.bytes == bytes }
+  claim if fails Problem(problem) { is_found_in(problem, bytes, offset) }
 
   if bytes.find_invalid_utf8() is some(at) { fail :invalid_utf8(offset + at) }
   for at in 0..bytes.size {
@@ -41,9 +44,26 @@ pub fn checked_line(bytes: [u8], offset: Size = 0) -> Str fails Problem {
 }
 
 pub spec fn is_well_formed(bytes: [u8]) -> Bool {
-  is_utf8(bytes) and every at in 0..bytes.size {
-    not (bytes.decode_char(at) is some((char, _)) and is_control(char))
+  is_utf8(bytes) and every at in 0..bytes.size { not has_control_at(bytes, at) }
+}
+
+// The problem is where the bytes stop being UTF-8, or if they don't, at the first control
+// character.
+pub spec fn is_found_in(problem: Problem, bytes: [u8], offset: Int) -> Bool {
+  match problem {
+    :invalid_utf8(position) => {
+      at = position - offset
+      0 <= at < bytes.size and is_utf8(bytes[..at]) and not utf8_whole(bytes, at)
+    }
+    :control_character(position) => is_utf8(bytes)
+      and has_control_at(bytes, position - offset)
+      and every at in 0..position - offset { not has_control_at(bytes, at) }
+    else => false
   }
+}
+
+spec fn has_control_at(bytes: [u8], at: Int) -> Bool {
+  0 <= at < bytes.size and bytes.decode_char(at) is some((char, _)) and rules.is_control(char)
 }
 
 // No width can be measured for a line that holds one of these.
@@ -54,5 +74,7 @@ fn is_control(char: Char) -> Bool {
 // Whether a character is a space that a line may break at. No-break spaces aren't, and the
 // zero-width space is, since Thai writers use it to mark a boundary by hand.
 pub fn is_space(char: Char) -> Bool {
-  char is ' ' | '\u{2000}'..='\u{2006}' | '\u{2008}'..='\u{200b}' | '\u{3000}'
+  claim result == rules.is_space(char)
+
+  char is ' ' | '\u{2000}'..='\u{2006}' | '\u{2008}'..='\u{200b}' | '\u{205f}' | '\u{3000}'
 }

@@ -1,6 +1,18 @@
-// What the claims mean by a Thai letter, and by a place where two words may meet. This is written
-// from Unicode's chart and from NOTES.md. It must never call the code that it judges, or a slip
-// there would change the claims too.
+// What the claims mean by a Thai letter, a space, a control character, and a place where two words
+// may meet. This is written from Unicode's charts and from NOTES.md. It must never call the code
+// that it judges, or a slip there would change the claims too.
+
+// Unicode's control characters, and its line and paragraph separators.
+pub spec fn is_control(char: Char) -> Bool {
+  code = Int(char)
+  code < 0x20 or 0x7f <= code < 0xa0 or code == 0x2028 or code == 0x2029
+}
+
+// Unicode's blank spaces, apart from those that forbid a break, and the zero-width space.
+pub spec fn is_space(char: Char) -> Bool {
+  code = Int(char)
+  code == 0x20 or 0x2000 <= code <= 0x200b and code != 0x2007 or code == 0x205f or code == 0x3000
+}
 
 // Whether a Thai letter starts at `at`. The ล of ฯลฯ doesn't count, since that's a sign.
 pub spec fn is_letter_at(text: [u8], at: Int) -> Bool {
