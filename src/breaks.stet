@@ -110,17 +110,21 @@ fn may_split_syllable(text: Str, before: Piece, after: Piece) -> Bool {
 // Whether a character may end or start a line, at a space and where there's none.
 table Role | ends_at_space: Bool | starts_at_space: Bool | ends_unspaced: Bool
     | starts_unspaced: Bool {
-  letter  | true  | true  | true  | true
-  opener  | false | true  | false | true
-  trailer | true  | false | true  | false
-  dash    | false | true  | false | false
-  symbol  | true  | true  | false | false
+  letter     | true  | true  | true  | true
+  opener     | false | true  | false | true
+  trailer    | true  | false | true  | false
+  dash       | false | true  | false | false
+  symbol     | true  | true  | false | false
+  emoji_mark | true  | false | false | false
 }
 
 fn role(char: Char) -> Role {
   if char is 'ๆ' | 'ฯ' | '๚' | '๛' | '.' | ',' | '!' | '?' | ':' | ';' | '…' | '%' {
     return :trailer
   }
+
+  // Unicode counts the variation selectors and the keycap as marks, but they end a symbol.
+  if char is '\u{fe0e}' | '\u{fe0f}' | '\u{20e3}' { return :emoji_mark }
 
   match unicode.category(char) {
     :open_punctuation | :initial_punctuation => :opener

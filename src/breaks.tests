@@ -49,6 +49,41 @@ test "signs and punctuation stay with their words" {
   expect sample("ปีพ.ศ.๒๕๗๐") == "ปีพ.ศ.๒๕๗๐"
 }
 
+// Shows the breaks around a sign that's between two words, first without spaces and then with them.
+fn around(sign: Char) -> (Text, Text) {
+  (sample("ไป{sign}มา").replace("{sign}", "_"), sample("ไป {sign} มา").replace("{sign}", "_"))
+}
+
+test "no line starts with closing punctuation, or with a sign that follows a word" {
+  for sign in "ๆฯ๚๛.,!?:;…%)]}”’»›」\u{301}\u{903}".chars {
+    expect around(sign) == ("ไป_|มา", "ไป _|มา")
+  }
+}
+
+test "no line ends with an opening bracket or quote" {
+  for sign in "([\{“‘«‹「".chars { expect around(sign) == ("ไป|_มา", "ไป|_ มา") }
+}
+
+test "a dash holds on to both neighbors, and to the next word across a space" {
+  for sign in "-\u{2010}\u{2011}–—".chars { expect around(sign) == ("ไป_มา", "ไป|_ มา") }
+}
+
+test "a straight quote or a symbol holds on to both neighbors, but not across a space" {
+  for sign in "\"'/&+฿♪😀".chars { expect around(sign) == ("ไป_มา", "ไป|_|มา") }
+}
+
+test "an emoji that ends in a variation selector or a keycap holds on like any other" {
+  emoji = each("❤\u{fe0f}", "☺\u{fe0e}", "#\u{fe0f}\u{20e3}")
+  expect sample("รัก{emoji}มาก") == "รัก{emoji}มาก"
+  expect sample("รัก {emoji} มาก") == "รัก|{emoji}|มาก"
+}
+
+expect sample("รัก \u{fe0f}") == "รัก \u{fe0f}"
+
+test "a letter or a digit of any script may end or start a line" {
+  for sign in "aÉ日7๗".chars { expect around(sign) == ("ไป|_|มา", "ไป|_|มา") }
+}
+
 test "other scripts and numbers only break at spaces" {
   expect sample("ซื้อiPhone 15 Pro1,250.50บาท") == "ซื้อ|iPhone|15|Pro1,250.50|บาท"
   expect sample("ครอบครัว 👨\u{200d}👩\u{200d}👧") == "ครอบครัว|👨\u{200d}👩\u{200d}👧"
