@@ -3,11 +3,14 @@
 // A panic would end the editor, along with any unsaved work.
 must not panic
 
+part src/promises
+
 import ./src/balance { Fit, Split, Width }
 import ./src/breaks { Break }
 import ./src/dictionary { Dictionary }
 import ./src/input { Problem }
 import ./src/reading { Reading }
+import ./src/rules
 
 // The bytes of a text from `start` up to `end`, which isn't included.
 pub data Span { start: Size, end: Size }
@@ -42,7 +45,7 @@ export fn segment(dictionary: Dictionary, text: [u8]) -> Segments fails Problem 
     every place in result.breaks { is_harmless(text, place, result.unknown) }
   }
 
-  claim if succeeds and is_readable(dictionary, text) { result.unknown.is_empty() }
+  claim if succeeds { reports_unknown(dictionary, text, result.unknown) }
 
   line = input.checked_line(text)
   parsed = Reading(dictionary, line)
@@ -62,7 +65,7 @@ export fn wrap(
     every place in result.breaks { is_harmless(text, place, result.unknown) }
   }
 
-  claim if succeeds and is_readable(dictionary, text) { result.unknown.is_empty() }
+  claim if succeeds { reports_unknown(dictionary, text, result.unknown) }
   claim if succeeds and result.best is some(place) { result.breaks.has(place) }
 
   limit = Width.of(max_width) else fail :bad_width
@@ -90,6 +93,17 @@ export fn wrap(
 }
 
 fn unknown_spans(parsed: Reading) -> List<Span> {
+  claim are_runs_of_letters(parsed.text, result)
+  claim result.is_empty() == every piece in parsed.pieces { piece.kind is not :unknown }
+  claim every at in 0..parsed.text.size {
+    if rules.is_letter_at(parsed.text.bytes, at) {
+      is_in_span(result, at)
+        != any piece in parsed.pieces { piece.kind is :word and piece.start <= at < piece.end }
+    }
+  }
+
+  proof reading.pieces_hold_every_byte(parsed.pieces, parsed.text.size)
+  proof reading.leftovers_are_apart(parsed.pieces, parsed.text.size)
   parsed.pieces
     .filter(piece => piece.kind is :unknown)
     .map(piece => Span { start: piece.start, end: piece.end })
@@ -119,15 +133,4 @@ fn measured(text: Str, span: Span, measure: fn(Str) -> F64) -> Width fails Probl
     and text.is_boundary(span.end)
 
   Width.of(measure(text[span.start..span.end])) else fail :bad_measurement
-}
-
-spec fn is_readable(dictionary: Dictionary, text: [u8]) -> Bool {
-  text.utf8() is some(line) and reading.is_readable(dictionary, line, 0)
-}
-
-spec fn is_harmless(text: [u8], place: Break, unknown: [Span]) -> Bool {
-  breaks.keeps_vowels(text, place)
-    and text.utf8() is some(line)
-    and breaks.drops_only_spaces(line, place)
-    and every stretch in unknown { breaks.avoids(place, stretch.start, stretch.end) }
 }

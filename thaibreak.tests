@@ -14,6 +14,12 @@ test "a name is reported until it's added" {
   }
 }
 
+test "with no words listed, every run of Thai letters is reported" {
+  text = "ฮา ha ๕๕ฤๅษีๆ(ไป)ฯลฯ"
+  expect segment(Dictionary.new(""), text).unknown.map(span => copy text[span.start..span.end])
+    == ["ฮา", "ฤๅษี", "ไป"]
+}
+
 expect segment(Dictionary.new(""), "ไป\nมา") fails :control_character(6)
 
 test "no break does harm" (fragments: List<Fragment>, excerpts: List<Excerpt>) {

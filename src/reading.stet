@@ -32,7 +32,7 @@ pub spec fn is_readable(dictionary: Dictionary, text: Str, at: Int) -> Bool {
   }
 }
 
-spec fn is_known(dictionary: Dictionary, text: Str, start: Int, end: Int) -> Bool {
+pub spec fn is_known(dictionary: Dictionary, text: Str, start: Int, end: Int) -> Bool {
   0 <= start < end <= text.size
     and dictionary.has(text.bytes[start..end])
     and rules.can_meet(text, start)
@@ -61,8 +61,14 @@ pub spec fn is_true_to(piece: Piece, text: Str) -> Bool {
   text.is_boundary(piece.start)
     and text.is_boundary(piece.end)
     and (piece.kind is :word or every at in piece.start..piece.end {
-      if text.is_boundary(at) { leftover_kind(text, at) == piece.kind }
+      if text.is_boundary(at) { kind_of_char(text, at) == piece.kind }
     })
+}
+
+// The kind of piece that the character at `at` belongs in, if it's in no word.
+spec fn kind_of_char(text: Str, at: Int) -> Kind {
+  if rules.is_letter_at(text.bytes, at) { return :unknown }
+  if rules.is_space(rules.char_at(text.bytes, at)) { :space } else { :other }
 }
 
 // Returns the best reading of the text. That's the one that leaves the fewest Thai letters out of
@@ -73,9 +79,8 @@ pub fn Reading.new(dictionary: Dictionary, text: Str) -> Reading {
     if piece.kind is :word { is_known(dictionary, text, piece.start, piece.end) }
   }
 
-  claim if is_readable(dictionary, text, 0) {
-    every piece in result.pieces { piece.kind is not :unknown }
-  }
+  claim is_readable(dictionary, text, 0)
+    == every piece in result.pieces { piece.kind is not :unknown }
 
   plan = best_steps(dictionary, text)
   var pieces = List<Piece>(), at = 0
@@ -85,6 +90,11 @@ pub fn Reading.new(dictionary: Dictionary, text: Str) -> Reading {
     invariant every piece in pieces { is_true_to(piece, text) }  // A longer run stays true too.
     invariant if is_readable(dictionary, text, 0) {
       plan[at].unknown_letters == 0 and every piece in pieces { piece.kind is not :unknown }
+    }
+
+    invariant if (every piece in pieces { piece.kind is not :unknown })
+        and is_readable(dictionary, text, at) {
+      is_readable(dictionary, text, 0)
     }
 
     Step { end, is_word, .. } = plan[at]
@@ -179,6 +189,8 @@ fn ends_word(dictionary: Dictionary, text: Str, start: Size, end: Size) -> Bool 
 }
 
 fn leftover_kind(text: Str, at: Size) -> Kind {
+  claim result == kind_of_char(text, at)
+
   if spelling.is_letter_at(text, at) { return :unknown }
   if text.bytes.decode_char(at) is some((char, _)) and input.is_space(char) {
     :space

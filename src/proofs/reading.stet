@@ -38,3 +38,25 @@ proof fn char_ends_at_boundary(text: Str, at: Int) {
   utf8_chars_cut(text.bytes, at)
   utf8_rest(text.bytes[at..])
 }
+
+pub proof fn pieces_hold_every_byte(pieces: [Piece], end: Int) {
+  require covers(pieces, end)
+  claim every at in 0..end {
+    any piece in pieces { piece.start <= at < piece.end }
+  }
+
+  if pieces.last() is some(last) {
+    pieces_hold_every_byte(pieces[..pieces.size - 1], last.start)
+  }
+}
+
+pub proof fn leftovers_are_apart(pieces: [Piece], end: Int) {
+  require covers(pieces, end)
+  claim every j in 0..pieces.size {
+    every i in 0..j {
+      if pieces[i].kind is :unknown and pieces[j].kind is :unknown {
+        pieces[i].end < pieces[j].start
+      }
+    }
+  }
+}
