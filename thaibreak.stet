@@ -3,13 +3,13 @@
 // A panic would end the editor, along with any unsaved work.
 must not panic
 
-part src/promises
+part src/promises, src/proofs/breaks_offered
 
 import ./src/balance { Fit, Split, Width }
 import ./src/breaks { Break }
 import ./src/dictionary { Dictionary }
 import ./src/input { Problem }
-import ./src/reading { Reading }
+import ./src/reading { Piece, Reading }
 import ./src/rules
 
 // The bytes of a text from `start` up to `end`, which isn't included.
@@ -46,10 +46,15 @@ export fn segment(dictionary: Dictionary, text: [u8]) -> Segments fails Problem 
   }
 
   claim if succeeds { reports_unknown(dictionary, text, result.unknown) }
+  claim if succeeds { offers_breaks(dictionary, text, result) }
+  claim if succeeds and text.utf8() is some(line) { follows(Reading(dictionary, line), result) }
 
   line = input.checked_line(text)
   parsed = Reading(dictionary, line)
-  Segments { breaks: breaks.allowed_breaks(parsed), unknown: unknown_spans(parsed) }
+  found = Segments { breaks: breaks.allowed_breaks(parsed), unknown: unknown_spans(parsed) }
+  proof words_are_parted(dictionary, parsed, found.breaks, found.unknown)
+  proof spaces_are_breaks(dictionary, parsed, found.breaks)
+  found
 }
 
 // Fits a subtitle on one or two lines that are at most `max_width` wide. `measure` returns the
@@ -66,6 +71,10 @@ export fn wrap(
   }
 
   claim if succeeds { reports_unknown(dictionary, text, result.unknown) }
+  claim if succeeds {
+    segment(dictionary, text) == Segments { breaks: result.breaks, unknown: result.unknown }
+  }
+
   claim if succeeds and result.best is some(place) { result.breaks.has(place) }
 
   limit = Width.of(max_width) else fail :bad_width
@@ -93,7 +102,13 @@ export fn wrap(
 }
 
 fn unknown_spans(parsed: Reading) -> List<Span> {
-  claim are_runs_of_letters(parsed.text, result)
+  claim are_runs_of_letters(parsed.text, result) and miss_words(result, parsed.pieces)
+  claim every span in result {
+    any piece in parsed.pieces {
+      piece.kind is :unknown and piece.start == span.start and piece.end == span.end
+    }
+  }
+
   claim result.is_empty() == every piece in parsed.pieces { piece.kind is not :unknown }
   claim every at in 0..parsed.text.size {
     if rules.is_letter_at(parsed.text.bytes, at) {

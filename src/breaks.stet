@@ -28,9 +28,19 @@ pub fn allowed_breaks(parsed: Reading) -> List<Break> {
     }
   }
 
+  claim are_in_order(result)
+  claim offers_breaks_before(parsed, result, parsed.pieces.size)
+
   (text, pieces) = (parsed.text, parsed.pieces[..])
   var breaks = List<Break>()
   for index in 1..pieces.size {
+    invariant offers_breaks_before(parsed, breaks, index)
+    invariant every place in breaks {
+      place.next_start <= pieces[index - 1].start
+        and (pieces[index - 1].kind is not :space
+          or index >= 2 and place.next_start <= pieces[index - 2].start)
+    }
+
     after = pieces[index]
     previous = if pieces[index - 1].kind is :space { index - 2 } else { index - 1 }
     if after.kind is :space or previous < 0 { continue }
@@ -42,6 +52,45 @@ pub fn allowed_breaks(parsed: Reading) -> List<Break> {
   }
 
   breaks
+}
+
+pub spec fn are_in_order(breaks: [Break]) -> Bool {
+  every j in 0..breaks.size {
+    every i in 0..j { breaks[i].next_start < breaks[j].line_end }
+  }
+}
+
+// Among the first `count` pieces, each break that's owed is there.
+pub spec fn offers_breaks_before(parsed: Reading, breaks: [Break], count: Int) -> Bool {
+  (text, pieces) = (parsed.text, parsed.pieces[..])
+  every i in 1..min(count, pieces.size) {
+    (if is_owed(text, pieces[i - 1], pieces[i]) {
+      has_break(breaks, pieces[i - 1].end, pieces[i].start)
+    })
+      and if i >= 2 and pieces[i - 1].kind is :space and is_owed(text, pieces[i - 2], pieces[i]) {
+        has_break(breaks, pieces[i - 2].end, pieces[i].start)
+      }
+  }
+}
+
+// A break is owed between Thai letters if there's a space there, or a known word on both sides.
+pub spec fn is_owed(text: Str, before: Piece, after: Piece) -> Bool {
+  joins_letters(text, before.end, after.start)
+    and (before.end < after.start or before.kind is :word and after.kind is :word)
+}
+
+// One Thai letter ends at `end` and another starts at `start`, and the spelling lets them part.
+pub spec fn joins_letters(text: Str, end: Int, start: Int) -> Bool {
+  rules.is_letter_at(text.bytes, end - 3)
+    and rules.is_letter_at(text.bytes, start)
+    and rules.can_meet(text, end)
+    and rules.can_meet(text, start)
+}
+
+pub spec fn has_break(breaks: [Break], line_end: Int, next_start: Int) -> Bool {
+  any place in breaks {
+    place.line_end == line_end and place.next_start == next_start
+  }
 }
 
 pub spec fn keeps_vowels(text: [u8], place: Break) -> Bool {
@@ -66,6 +115,7 @@ pub spec fn avoids(place: Break, start: Int, end: Int) -> Bool {
 // Whether one line may end with `before`, and the next start with `after`.
 fn can_break(text: Str, before: Piece, after: Piece) -> Bool {
   proved require is_inside(before, text) and is_inside(after, text)
+  claim if is_owed(text, before, after) { result }
 
   if not spelling.can_cut(text, before.end) or not spelling.can_cut(text, after.start) {
     return false
@@ -119,6 +169,9 @@ table Role | ends_at_space: Bool | starts_at_space: Bool | ends_unspaced: Bool
 }
 
 fn role(char: Char) -> Role {
+  claim if rules.is_letter(char) { result is :letter }
+
+  if spelling.is_letter(char) { return :letter }
   if char is 'ๆ' | 'ฯ' | '๚' | '๛' | '.' | ',' | '!' | '?' | ':' | ';' | '…' | '%' {
     return :trailer
   }

@@ -20,6 +20,8 @@ spec fn is_in_span(spans: [Span], at: Int) -> Bool {
 }
 
 spec fn are_runs_of_letters(text: Str, spans: [Span]) -> Bool {
+  opaque
+
   (every span in spans {
     span.start < span.end
       and text.is_boundary(span.start)
@@ -44,4 +46,80 @@ spec fn is_harmless(text: [u8], place: Break, unknown: [Span]) -> Bool {
     and text.utf8() is some(line)
     and breaks.drops_only_spaces(line, place)
     and every stretch in unknown { breaks.avoids(place, stretch.start, stretch.end) }
+}
+
+// The breaks are in order, and none that a reader is sure to expect is missing.
+spec fn offers_breaks(dictionary: Dictionary, text: [u8], found: Segments) -> Bool {
+  text.utf8() is some(line)
+    and breaks.are_in_order(found.breaks)
+    and parts_words(dictionary, line, found.breaks, found.unknown)
+    and breaks_at_spaces(dictionary, line, found.breaks)
+}
+
+// The breaks part the reading's words and fall inside none, and no stretch overlaps a word.
+spec fn follows(parsed: Reading, found: Segments) -> Bool {
+  breaks.offers_breaks_before(parsed, found.breaks, parsed.pieces.size)
+    and miss_words(found.unknown, parsed.pieces)
+    and every piece in parsed.pieces {
+      piece.kind is not :word
+        or every place in found.breaks { breaks.avoids(place, piece.start, piece.end) }
+    }
+}
+
+spec fn miss_words(spans: [Span], pieces: [Piece]) -> Bool {
+  opaque
+
+  every span in spans {
+    every piece in pieces {
+      piece.kind is not :word or span.end <= piece.start or piece.end <= span.start
+    }
+  }
+}
+
+// Recognized Thai letters that run from one break to the next are a single listed word.
+spec fn parts_words(dictionary: Dictionary, text: Str, allowed: [Break], unknown: [Span]) -> Bool {
+  opaque
+
+  every end in 1..=text.size {
+    every start in 0..end {
+      if is_unbroken_part(text, allowed, start, end) and is_recognized(text, unknown, start, end) {
+        dictionary.has(text.bytes[start..end])
+      }
+    }
+  }
+}
+
+// These bytes run from a break or the text's start to the next break or the text's end.
+spec fn is_unbroken_part(text: Str, allowed: [Break], start: Int, end: Int) -> Bool {
+  (start == 0 or any place in allowed { place.next_start == start })
+    and (end == text.size or any place in allowed { place.line_end == end })
+    and every place in allowed { breaks.avoids(place, start, end) }
+}
+
+spec fn is_recognized(text: Str, unknown: [Span], start: Int, end: Int) -> Bool {
+  every at in start..end {
+    if text.is_boundary(at) {
+      rules.is_letter_at(text.bytes, at) and not is_in_span(unknown, at)
+    }
+  }
+}
+
+// Spaces between two Thai letters are a break, unless the spelling forbids it or a listed word has
+// them inside it.
+spec fn breaks_at_spaces(dictionary: Dictionary, text: Str, allowed: [Break]) -> Bool {
+  opaque
+
+  every end in 1..text.size {
+    every start in 0..end {
+      if is_gap(dictionary, text, start, end) { breaks.has_break(allowed, start, end) }
+    }
+  }
+}
+
+spec fn is_gap(dictionary: Dictionary, text: Str, start: Int, end: Int) -> Bool {
+  breaks.joins_letters(text, start, end) and every at in start..end {
+    if text.is_boundary(at) {
+      rules.is_space(rules.char_at(text.bytes, at)) and not is_in_listed_word(dictionary, text, at)
+    }
+  }
 }

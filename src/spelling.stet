@@ -53,6 +53,11 @@ pub fn is_letter_at(text: Str, at: Size) -> Bool {
   around = Surroundings { text, at }
   char = around.char(0)
   if char == 'ล' and around.char(-1) == 'ฯ' and around.char(1) == 'ฯ' { return false }
+  is_letter(char)
+}
+
+// Whether the character is a Thai consonant, vowel or mark.
+pub fn is_letter(char: Char) -> Bool {
   is_consonant(char) or is_leading_vowel(char) or follows_consonant(char)
 }
 

@@ -60,3 +60,18 @@ pub proof fn leftovers_are_apart(pieces: [Piece], end: Int) {
     }
   }
 }
+
+// A run of Thai letters ends with one, since they all take three bytes.
+pub proof fn letter_ends_at(text: Str, start: Int, end: Int) {
+  decreases end - start
+  require 0 <= start < end <= text.size, text.is_boundary(start), text.is_boundary(end)
+  require every at in start..end {
+    if text.is_boundary(at) { rules.is_letter_at(text.bytes, at) }
+  }
+
+  claim rules.is_letter_at(text.bytes, end - 3)
+
+  char_ends_at_boundary(text, start)
+  prove utf8_width(text.bytes[start]) == 3 and start + 3 <= end
+  if start + 3 < end { letter_ends_at(text, start + 3, end) }
+}
