@@ -24,7 +24,7 @@
 - Where there's no space, a break needs a Thai letter on one side. So other scripts and numbers only break at spaces, and straight quotes, dashes and symbols such as emoji hold on to both neighbors.
 - No break comes before ๆ, ฯ, a closing bracket or punctuation such as `?`, or after an opening bracket or a dash, even at a space.
 - A listed word may have spaces or Latin letters in it, and then stays whole where it's matched. Spaces around it are dropped.
-- One malformed line refuses a whole word list. Blank lines, lines that start with #, and a byte order mark are skipped.
+- One malformed line refuses a whole word list. Blank lines, a byte order mark, and lines that start with #, whatever they hold, are skipped.
 - A line that's exactly as wide as the limit fits. A width or a measurement that's negative or NaN is refused.
 - Invalid UTF-8 is reported ahead of any control character in the same line.
 - A blank subtitle is one empty line.

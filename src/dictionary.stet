@@ -1,7 +1,7 @@
 // The words that the library knows.
 
-import unicode
 import ./input { Problem }
+import ./rules
 
 // The known words. Make one for each project, and add names to it as they come up.
 pub type Dictionary {
@@ -11,6 +11,7 @@ pub type Dictionary {
 }
   claim every word in @words { @sizes.has(word.size) }
   claim not @sizes.has(0)
+  claim every word in @words { rules.has_no_outer_space(word, 0, word.size) }
 
 const byte_order_mark = "\u{feff}"
 
@@ -41,6 +42,15 @@ export fn Dictionary.add(edit self, word: [u8]) -> Bool fails Problem {
     }
   }
 
+  claim succeeds == (input.is_well_formed(word) and not rules.are_spaces(word, 0, word.size))
+  claim if succeeds and word.utf8() is some(text) {
+    is_trimmed_from(trimmed(text).bytes, text) and result == not (old self).has(trimmed(text).bytes)
+  }
+
+  claim if fails Problem(problem) and not input.is_well_formed(word) {
+    input.is_found_in(problem, word, 0)
+  }
+
   claim if fails { identical(self, old self) }
 
   bare = trimmed(input.checked_line(word))
@@ -56,9 +66,46 @@ export fn Dictionary.word_count(self) -> Size { @words.size }
 
 fn Dictionary.insert(edit self, word: [u8]) -> Bool {
   require not word.is_empty()
+  proved require rules.has_no_outer_space(word, 0, word.size)
 
   @sizes.add(word.size)
   @words.add(word)
 }
 
-fn trimmed(word: Str) -> Str { unicode.trim_where(word, input.is_space) }
+fn trimmed(word: Str) -> Str {
+  claim is_trimmed_from(result.bytes, word)
+  claim result.is_empty() == rules.are_spaces(word.bytes, 0, word.size)
+  claim result.is_empty() or rules.has_no_outer_space(result.bytes, 0, result.size)
+
+  var start = 0
+  while word.bytes.decode_char(start) is some((char, size)) and input.is_space(char) {
+    invariant word.is_boundary(start) and rules.are_spaces(word.bytes, 0, start)
+
+    proof rules.char_ends_at_boundary(word, start)
+    start += size
+  }
+
+  var end = word.size
+  while start < end {
+    invariant start <= end
+      and word.is_boundary(end)
+      and rules.are_spaces(word.bytes, end, word.size)
+
+    var rest = word[..end]
+    last = rest.next_back() else panic("it isn't empty")
+    if not input.is_space(last) { break }
+    end = rest.size
+  }
+
+  prove rules.is_trimmed(word, start, end)
+  word[start..end]
+}
+
+// Whether `bare` is the text without the spaces around it.
+spec fn is_trimmed_from(bare: [u8], text: Str) -> Bool {
+  any start in 0..=text.size {
+    any end in start..=text.size {
+      rules.is_trimmed(text, start, end) and bare == text.bytes[start..end]
+    }
+  }
+}

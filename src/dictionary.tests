@@ -26,3 +26,53 @@ test "any bytes are read as a word list or refused" (bytes: List<u8>) {
 
   expect dictionary.word_count() <= bytes.count(byte => byte == '\n') + 1
 }
+
+// A line as it's typed, and the word that it holds, if any.
+table Entry   | typed: Str            | word: Str {
+  plain       | "ไป"                  | "ไป"
+  padded      | "\u{3000} ไป\u{200b}" | "ไป"
+  longer      | "ไปมา"                | "ไปมา"
+  spaced      | " ไป มา "             | "ไป มา"
+  one_byte    | "a "                  | "a"
+  no_break    | "\u{a0}é\u{a0}"       | "\u{a0}é\u{a0}"
+  hash_inside | " #1"                 | "#1"
+  empty       | ""                    | ""
+  blank       | " \u{2009}"           | ""
+}
+
+data Line { entry: Entry, is_comment: Bool, ends_in_cr: Bool }
+
+fn spell_line(line: Line) -> Text {
+  "{if line.is_comment { "#" } else { "" }}{line.entry.typed}{if line.ends_in_cr { "\r" } else { "" }}"
+}
+
+test "a dictionary knows the words of its list and those added since, and no others" (
+  lines: List<Line>,
+  added: List<Entry>,
+  has_mark: Bool,
+) {
+  list = "{if has_mark { "\u{feff}" } else { "" }}{lines.map(spell_line).join("\n")}"
+  var dictionary = Dictionary.new(list)
+  var model = lines.filter(line => not line.is_comment).map(line => line.entry.word)
+  model.retain(word => not word.is_empty())
+  for entry in added {
+    if entry.word.is_empty() {
+      expect dictionary.add(entry.typed) fails :blank_word
+    } else {
+      expect dictionary.add(entry.typed) == not model.has(entry.word)
+      model.push(entry.word)
+    }
+  }
+
+  for entry in Entry.all { expect dictionary.has(entry.word) == model.has(entry.word) }
+  expect dictionary.word_count() == Set.of(model).size
+}
+
+test "a malformed line is reported by its position in the whole list" (lines: List<Line>) {
+  before = lines.map(line => "{spell_line(line)}\n").join("")
+  expect Dictionary.new("{before} มา\rไป\nดี") fails :control_character(at) and at == before.size + 7
+  expect Dictionary.new(concat([before, "มา", [0xe0], "\n"])) fails :invalid_utf8(at)
+    and at == before.size + 6
+}
+
+expect Dictionary.new(concat(["#\t", [0xff], "\nไป"])).word_count() == 1

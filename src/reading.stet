@@ -99,7 +99,7 @@ pub fn Reading.new(dictionary: Dictionary, text: Str) -> Reading {
 
     Step { end, is_word, .. } = plan[at]
     kind: Kind = if is_word { :word } else { leftover_kind(text, at) }
-    proof char_ends_at_boundary(text, at)
+    proof rules.char_ends_at_boundary(text, at)
     if kind != :word and edit pieces.last() is some(last) and last.kind == kind {
       last.end = end
     } else {
@@ -145,7 +145,7 @@ fn best_step(dictionary: Dictionary, text: Str, plan: [Step], at: Size) -> Step 
   claim is_possible(dictionary, text, plan, at, result)
   claim if is_readable(dictionary, text, at) { result.unknown_letters == 0 }
 
-  proof char_ends_at_boundary(text, at)
+  proof rules.char_ends_at_boundary(text, at)
   (_, char_size) = text.bytes.decode_char(at) else panic("a character starts here")
   leftover =
     step_to(plan, at + char_size, false, if spelling.is_letter_at(text, at) { 1 } else { 0 })

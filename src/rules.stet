@@ -14,6 +14,33 @@ pub spec fn is_space(char: Char) -> Bool {
   code == 0x20 or 0x2000 <= code <= 0x200b and code != 0x2007 or code == 0x205f or code == 0x3000
 }
 
+// Whether every character that starts from `start` up to `end` is a space.
+pub spec fn are_spaces(text: [u8], start: Int, end: Int) -> Bool {
+  every at in start..end {
+    is_continuation_byte(text, at) or is_space(char_at(text, at))
+  }
+}
+
+// Whether the bytes from `start` up to `end` are the text without the spaces around it.
+pub spec fn is_trimmed(text: Str, start: Int, end: Int) -> Bool {
+  0 <= start <= end <= text.size
+    and text.is_boundary(start)
+    and text.is_boundary(end)
+    and are_spaces(text.bytes, 0, start)
+    and are_spaces(text.bytes, end, text.size)
+    and (start == end or has_no_outer_space(text.bytes, start, end))
+}
+
+// Neither the first nor the last character from `start` up to `end` is a space. A space takes one
+// byte or three.
+pub spec fn has_no_outer_space(text: [u8], start: Int, end: Int) -> Bool {
+  not is_space(char_at(text, start))
+    and char_at(text, end - 1) != ' '
+    and not (end - 3 >= start
+      and is_space(char_at(text, end - 3))
+      and char_at(text, end - 3) != ' ')
+}
+
 // Whether a Thai letter starts at `at`. The ล of ฯลฯ doesn't count, since that's a sign.
 pub spec fn is_letter_at(text: [u8], at: Int) -> Bool {
   here = char_at(text, at)
@@ -112,4 +139,12 @@ spec fn is_written_before(char: Char) -> Bool { 0xe40 <= Int(char) <= 0xe44 }
 // The vowels and marks that are written after, above or below their consonant.
 spec fn is_written_after(char: Char) -> Bool {
   0xe30 <= Int(char) <= 0xe3a or 0xe45 <= Int(char) <= 0xe4e and char != 'ๆ'
+}
+
+pub proof fn char_ends_at_boundary(text: Str, at: Int) {
+  require 0 <= at < text.size, text.is_boundary(at)
+  claim utf8_whole(text.bytes, at) and text.is_boundary(at + utf8_width(text.bytes[at]))
+
+  utf8_chars_cut(text.bytes, at)
+  utf8_rest(text.bytes[at..])
 }

@@ -31,14 +31,6 @@ spec fn is_possible(dictionary: Dictionary, text: Str, plan: [Step], at: Int, st
     }
 }
 
-proof fn char_ends_at_boundary(text: Str, at: Int) {
-  require 0 <= at < text.size, text.is_boundary(at)
-  claim utf8_whole(text.bytes, at) and text.is_boundary(at + utf8_width(text.bytes[at]))
-
-  utf8_chars_cut(text.bytes, at)
-  utf8_rest(text.bytes[at..])
-}
-
 pub proof fn pieces_hold_every_byte(pieces: [Piece], end: Int) {
   require covers(pieces, end)
   claim every at in 0..end {
@@ -71,7 +63,7 @@ pub proof fn letter_ends_at(text: Str, start: Int, end: Int) {
 
   claim rules.is_letter_at(text.bytes, end - 3)
 
-  char_ends_at_boundary(text, start)
+  rules.char_ends_at_boundary(text, start)
   prove utf8_width(text.bytes[start]) == 3 and start + 3 <= end
   if start + 3 < end { letter_ends_at(text, start + 3, end) }
 }
