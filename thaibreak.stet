@@ -76,6 +76,7 @@ export fn wrap(
   }
 
   claim if succeeds and result.best is some(place) { result.breaks.has(place) }
+  claim if succeeds { text.utf8() is some(line) and draws_text(line, result) }
 
   limit = Width.of(max_width) else fail :bad_width
   line = input.checked_line(text)
@@ -132,6 +133,9 @@ fn without_outer_spaces(parsed: Reading) -> Span {
     piece.kind is :space or result.start <= piece.start and piece.end <= result.end
   }
 
+  claim rules.is_trimmed(parsed.text, result.start, result.end)
+
+  proof reading.pieces_hold_every_byte(parsed.pieces, parsed.text.size)
   first = parsed.pieces.first_where(piece => piece.kind is not :space)
     else return Span { start: 0, end: 0 }
   last = parsed.pieces.last_where(piece => piece.kind is not :space) else panic("there's a first")

@@ -123,3 +123,20 @@ spec fn is_gap(dictionary: Dictionary, text: Str, start: Int, end: Int) -> Bool 
     }
   }
 }
+
+// The lines are the text without the spaces around it. They're parted at the best break, unless one
+// line fits or there's no break.
+spec fn draws_text(text: Str, layout: Layout) -> Bool {
+  lines = layout.lines[..]
+  if layout.fit is not :one_line and layout.best is some(place) {
+    lines.size == 2
+      and rules.is_trimmed(text, lines[0].start, lines[1].end)
+      and lines[0].end == place.line_end
+      and lines[1].start == place.next_start
+      and every line in lines {
+        line.start < line.end and rules.has_no_outer_space(text.bytes, line.start, line.end)
+      }
+  } else {
+    lines.size == 1 and rules.is_trimmed(text, lines[0].start, lines[0].end)
+  }
+}

@@ -17,6 +17,9 @@ pub data Piece { kind: Kind, start: Size, end: Size }
 pub type Reading { pub readonly text: Str, pub readonly pieces: List<Piece> }
   claim covers(@pieces, @text.size)
   claim every piece in @pieces { is_true_to(piece, @text) }
+  claim every piece in @pieces {
+    piece.kind is :space or rules.has_no_outer_space(@text.bytes, piece.start, piece.end)
+  }
 
 // Whether some reading of the text from `at` on has every Thai letter inside a known word.
 pub spec fn is_readable(dictionary: Dictionary, text: Str, at: Int) -> Bool {
@@ -107,6 +110,12 @@ pub fn Reading.new(dictionary: Dictionary, text: Str) -> Reading {
     }
 
     at = end
+  }
+
+  prove every piece in pieces {
+    piece.kind is :space or rules.has_no_outer_space(text.bytes, piece.start, piece.end)
+  } by {
+    only_spaces_have_outer_spaces(dictionary, text, piece)
   }
 
   Reading { text, pieces }

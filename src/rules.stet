@@ -31,14 +31,14 @@ pub spec fn is_trimmed(text: Str, start: Int, end: Int) -> Bool {
     and (start == end or has_no_outer_space(text.bytes, start, end))
 }
 
-// Neither the first nor the last character from `start` up to `end` is a space. A space takes one
-// byte or three.
+// No space starts at `start`, and none ends at `end`.
 pub spec fn has_no_outer_space(text: [u8], start: Int, end: Int) -> Bool {
-  not is_space(char_at(text, start))
-    and char_at(text, end - 1) != ' '
-    and not (end - 3 >= start
-      and is_space(char_at(text, end - 3))
-      and char_at(text, end - 3) != ' ')
+  not is_space(char_at(text, start)) and not is_after_space(text, end)
+}
+
+// U+0020 takes one byte, and every other space takes three.
+spec fn is_after_space(text: [u8], at: Int) -> Bool {
+  char_at(text, at - 1) == ' ' or is_space(char_at(text, at - 3)) and char_at(text, at - 3) != ' '
 }
 
 // Whether a Thai letter starts at `at`. The ล of ฯลฯ doesn't count, since that's a sign.

@@ -67,3 +67,17 @@ pub proof fn letter_ends_at(text: Str, start: Int, end: Int) {
   prove utf8_width(text.bytes[start]) == 3 and start + 3 <= end
   if start + 3 < end { letter_ends_at(text, start + 3, end) }
 }
+
+// A listed word has been trimmed, and a run of other leftovers holds no space at all.
+proof fn only_spaces_have_outer_spaces(dictionary: Dictionary, text: Str, piece: Piece) {
+  require piece.start < piece.end <= text.size, is_true_to(piece, text)
+  require if piece.kind is :word { is_known(dictionary, text, piece.start, piece.end) }
+  claim piece.kind is :space or rules.has_no_outer_space(text.bytes, piece.start, piece.end)
+
+  if piece.kind is :word {
+    word = text.bytes[piece.start..piece.end]
+    prove rules.has_no_outer_space(word, 0, word.size)
+    rules.char_ends_at_boundary(text, piece.start)
+    prove rules.char_at(word, 0) == rules.char_at(text.bytes, piece.start)
+  }
+}
