@@ -3,7 +3,7 @@
 // A panic would end the editor, along with any unsaved work.
 must not panic
 
-part src/promises, src/proofs/breaks_offered
+part src/promises, src/proofs/breaks_offered, src/proofs/layout
 
 import ./src/balance { Fit, Split, Width }
 import ./src/breaks { Break }
@@ -75,8 +75,30 @@ export fn wrap(
     segment(dictionary, text) == Segments { breaks: result.breaks, unknown: result.unknown }
   }
 
+  claim if succeeds { (result.best is none) == result.breaks.is_empty() }
   claim if succeeds and result.best is some(place) { result.breaks.has(place) }
   claim if succeeds { text.utf8() is some(line) and draws_text(line, result) }
+  claim if succeeds {
+    text.utf8() is some(line) and is_balanced(line, result, measure)
+  }
+
+  claim if succeeds {
+    text.utf8() is some(line) and has_true_fit(line, result, max_width, measure)
+  }
+
+  // A subtitle that's said to fit never runs off the screen.
+  claim if succeeds and result.fit is not :too_wide {
+    text.utf8() is some(line) and lines_fit(line, result, max_width, measure)
+  }
+
+  claim if succeeds { max_width >= 0.0 and input.is_well_formed(text) }
+  claim if fails Problem(problem) {
+    match problem {
+      :bad_width => not (max_width >= 0.0)
+      :bad_measurement => can_mismeasure(measure)
+      else => input.is_found_in(problem, text, 0)
+    }
+  }
 
   limit = Width.of(max_width) else fail :bad_width
   line = input.checked_line(text)
@@ -85,11 +107,7 @@ export fn wrap(
 
   whole = without_outer_spaces(parsed)
   whole_width = measured(line, whole, measure)
-  splits = allowed.map(place => Split {
-    top: measured(line, whole.before(place), measure),
-    bottom: measured(line, whole.after(place), measure),
-    is_at_space: place.line_end < place.next_start,
-  })
+  splits = measured_splits(line, whole, allowed, measure)
 
   choice = balance.choose(whole_width, splits, limit)
   best = choice.best.map(index => allowed[index])
@@ -99,7 +117,11 @@ export fn wrap(
     [whole]
   }
 
-  Layout { fit: choice.fit, lines, breaks: allowed, best, unknown: unknown_spans(parsed) }
+  unknown = unknown_spans(parsed)
+  layout = Layout { fit: choice.fit, lines, breaks: allowed, best, unknown }
+  proof best_is_balanced(line, layout, splits, choice.best, measure)
+  proof fit_is_true(line, layout, splits, choice.best, whole_width, limit, measure)
+  layout
 }
 
 fn unknown_spans(parsed: Reading) -> List<Span> {
@@ -145,6 +167,26 @@ fn without_outer_spaces(parsed: Reading) -> Span {
 fn Span.before(self, place: Break) -> Span { Span { start: @start, end: place.line_end } }
 
 fn Span.after(self, place: Break) -> Span { Span { start: place.next_start, end: @end } }
+
+fn measured_splits(text: Str, whole: Span, allowed: [Break], measure: fn(Str) -> F64) -> List<Split>
+    fails Problem {
+  proved require text.is_boundary(whole.start) and text.is_boundary(whole.end)
+  proved require every place in allowed {
+    whole.start <= place.line_end <= place.next_start <= whole.end
+      and text.is_boundary(place.line_end)
+      and text.is_boundary(place.next_start)
+  }
+
+  claim if succeeds { result.size == allowed.size }
+  claim if succeeds { are_measured(result, text, whole, allowed, measure) }
+  claim if fails Problem(problem) { problem is :bad_measurement and can_mismeasure(measure) }
+
+  allowed.map(place => Split {
+    top: measured(text, whole.before(place), measure),
+    bottom: measured(text, whole.after(place), measure),
+    is_at_space: place.line_end < place.next_start,
+  })
+}
 
 fn measured(text: Str, span: Span, measure: fn(Str) -> F64) -> Width fails Problem {
   proved require span.start <= span.end

@@ -114,6 +114,33 @@ test "spaces at the ends of a line take no room" {
   expect wrapped(each("", "  "), 0.0) == (:one_line, "")
 }
 
+// Returns the lines in a font where these lines have these widths, and any other is too wide.
+fn tie_winner(text: Str, widths: [(Str, F64)]) -> Text {
+  layout = wrap(samples.sample_dictionary(), text, 5.0, line => {
+    widths.first_where(((listed, _)) => listed == line)?.1 else 9.0
+  })
+
+  layout.lines.map(line => text[line.start..line.end]).join("/")
+}
+
+test "a tie goes to a break at a space, even if it's later and its top line is wider" {
+  expect tie_winner("ไปมา หา", [("ไป", 2.0), ("มา หา", 4.0), ("ไปมา", 4.0), ("หา", 2.0)])
+    == "ไปมา/หา"
+  expect tie_winner("ไป มาหา", [("ไป", 4.0), ("มาหา", 2.0), ("ไป มา", 2.0), ("หา", 4.0)])
+    == "ไป/มาหา"
+}
+
+test "a space doesn't make up for worse balance" {
+  expect tie_winner("ไปมา หา", [("ไป", 2.0), ("มา หา", 3.9), ("ไปมา", 4.0), ("หา", 2.0)])
+    == "ไป/มา หา"
+}
+
+test "other ties go to the narrower top line, and then to the earlier break" {
+  expect wrapped("ไปมาหา", 4.0) == (:two_lines, "ไป/มาหา")
+  expect tie_winner("ไปมาหา", [("ไป", 4.0), ("มาหา", 2.0), ("ไปมา", 2.0), ("หา", 4.0)]) == "ไปมา/หา"
+  expect tie_winner("ไปมาหา", [("ไป", 4.0), ("มาหา", 4.0), ("ไปมา", 4.0), ("หา", 2.0)]) == "ไป/มาหา"
+}
+
 test "the best break is given even when one line is enough" {
   layout = wrap(samples.sample_dictionary(), "ไป มา", F64.infinity(), columns)
   expect layout.fit is :one_line and layout.best == Break { line_end: 6, next_start: 7 }
@@ -151,13 +178,16 @@ test "a layout is the best that its breaks allow" (
   expect (layout.fit is :one_line) == (erratic(text.trim()) <= limit)
   expect lines.size == if layout.fit is :one_line or layout.breaks.is_empty() { 1 } else { 2 }
 
-  narrowest = layout.breaks.map(place => wider_line(text, place)).min()
-  expect layout.best.map(place => wider_line(text, place)) == narrowest
-  if lines.size == 2 {
-    expect narrowest == max(erratic(lines[0]), erratic(lines[1]))
+  // min_by takes the first of equals.
+  expect layout.best == layout.breaks.min_by(place => rank(text, place))
+  if lines.size == 2 and layout.best is some(place) {
+    expect lines == [text[..place.line_end].trim(), text[place.next_start..].trim()]
   }
 }
 
-fn wider_line(text: Str, place: Break) -> F64 {
-  max(erratic(text[..place.line_end].trim()), erratic(text[place.next_start..].trim()))
+// The wider line's width, whether the break has no space, and the top line's width.
+fn rank(text: Str, place: Break) -> (F64, Bool, F64) {
+  top = erratic(text[..place.line_end].trim())
+  bottom = erratic(text[place.next_start..].trim())
+  (max(top, bottom), not text[place.line_end..].starts_with(" "), top)
 }

@@ -25,6 +25,11 @@ pub fn choose(whole: Width, splits: [Split], limit: Width) -> Choice {
     index < splits.size and every other in splits { is_no_wider(splits[index], other) }
   }
 
+  claim if result.best is some(index) {
+    index < splits.size
+      and every i, other in splits { i == index or wins(splits[index], other, index < i) }
+  }
+
   claim (result.fit is :one_line) == (whole <= limit)
   claim (result.fit is :too_wide)
     == (whole > limit and every split in splits { not is_within(split, limit) })
@@ -41,8 +46,18 @@ pub fn choose(whole: Width, splits: [Split], limit: Width) -> Choice {
   Choice { fit: if fits { :two_lines } else { :too_wide }, best }
 }
 
-spec fn is_within(split: Split, limit: F64) -> Bool { split.top <= limit and split.bottom <= limit }
+pub spec fn is_within(split: Split, limit: F64) -> Bool {
+  split.top <= limit and split.bottom <= limit
+}
 
 spec fn is_no_wider(split: Split, other: Split) -> Bool {
   is_within(split, other.top) or is_within(split, other.bottom)
+}
+
+// Whether `split` is better balanced than `other`, or is as well balanced and wins the tie.
+pub spec fn wins(split: Split, other: Split, is_earlier: Bool) -> Bool {
+  if not is_no_wider(split, other) { return false }
+  if not is_no_wider(other, split) { return true }
+  if split.is_at_space != other.is_at_space { return split.is_at_space }
+  split.top < other.top or split.top == other.top and is_earlier
 }

@@ -140,3 +140,61 @@ spec fn draws_text(text: Str, layout: Layout) -> Bool {
     lines.size == 1 and rules.is_trimmed(text, lines[0].start, lines[0].end)
   }
 }
+
+// No other break is better balanced than the best one, or wins a tie with it.
+spec fn is_balanced(text: Str, layout: Layout, measure: fn(Str) -> F64) -> Bool {
+  opaque
+
+  best = layout.best else return true
+  every other in layout.breaks {
+    split_at(text, extent(layout), best, measure) is some(best_split)
+      and split_at(text, extent(layout), other, measure) is some(other_split)
+      and (other == best or balance.wins(best_split, other_split, best.line_end < other.line_end))
+  }
+}
+
+// It takes one line if that fits, and else two lines if any break makes two that fit.
+spec fn has_true_fit(text: Str, layout: Layout, max_width: F64, measure: fn(Str) -> F64) -> Bool {
+  opaque
+
+  whole = extent(layout)
+  if width(text, whole.start, whole.end, measure) <= max_width { return layout.fit is :one_line }
+
+  fits = any place in layout.breaks {
+    width(text, whole.start, place.line_end, measure) <= max_width
+      and width(text, place.next_start, whole.end, measure) <= max_width
+  }
+
+  if fits { layout.fit is :two_lines } else { layout.fit is :too_wide }
+}
+
+spec fn lines_fit(text: Str, layout: Layout, max_width: F64, measure: fn(Str) -> F64) -> Bool {
+  opaque
+
+  every line in layout.lines { width(text, line.start, line.end, measure) <= max_width }
+}
+
+spec fn can_mismeasure(measure: fn(Str) -> F64) -> Bool {
+  any line: Str { not (measure(line) >= 0.0) }
+}
+
+// The two lines that a break makes of `whole`, or none if either has no proper width.
+spec fn split_at(text: Str, whole: Span, place: Break, measure: fn(Str) -> F64) -> Split? {
+  Split {
+    top: try Width.of(width(text, whole.start, place.line_end, measure)),
+    bottom: try Width.of(width(text, place.next_start, whole.end, measure)),
+    is_at_space: place.line_end != place.next_start,
+  }
+}
+
+// From the start of the first line to the end of the last.
+spec fn extent(layout: Layout) -> Span {
+  if layout.lines.is_empty() { return Span { start: 0, end: 0 } }
+  Span { start: layout.lines[0].start, end: layout.lines[layout.lines.size - 1].end }
+}
+
+// What `measure` says of a part of the text. It's NaN, which never fits, if there's no such part.
+spec fn width(text: Str, start: Int, end: Int, measure: fn(Str) -> F64) -> F64 {
+  is_part = 0 <= start <= end and text.is_boundary(start) and text.is_boundary(end)
+  if is_part { measure(text[start..end]) } else { 0.0 / 0.0 }
+}
