@@ -132,6 +132,7 @@ fn unknown_spans(parsed: Reading) -> List<Span> {
     }
   }
 
+  claim total_size(result) == reading.unknown_size(parsed.pieces)
   claim result.is_empty() == every piece in parsed.pieces { piece.kind is not :unknown }
   claim every at in 0..parsed.text.size {
     if rules.is_letter_at(parsed.text.bytes, at) {

@@ -3,10 +3,12 @@
 part of thaibreak
 
 // The stretches hold only Thai letters, and all of those that are in no listed word. They're in
-// order and don't touch. There are none exactly when the text can be read with known words alone.
+// order and don't touch. No reading leaves fewer letters out, and there are no stretches exactly
+// when the text can be read with known words alone.
 spec fn reports_unknown(dictionary: Dictionary, text: [u8], unknown: [Span]) -> Bool {
   text.utf8() is some(line)
     and unknown.is_empty() == reading.is_readable(dictionary, line, 0)
+    and not reading.can_leave_fewer(dictionary, line, 0, total_size(unknown) / 3)
     and are_runs_of_letters(line, unknown)
     and every at in 0..text.size {
       if rules.is_letter_at(text, at) {
@@ -14,6 +16,8 @@ spec fn reports_unknown(dictionary: Dictionary, text: [u8], unknown: [Span]) -> 
       }
     }
 }
+
+spec fn total_size(spans: [Span]) -> Int { spans.sum(span => span.end - span.start) }
 
 spec fn is_in_span(spans: [Span], at: Int) -> Bool {
   any span in spans { span.start <= at < span.end }
@@ -56,10 +60,12 @@ spec fn offers_breaks(dictionary: Dictionary, text: [u8], found: Segments) -> Bo
     and breaks_at_spaces(dictionary, line, found.breaks)
 }
 
-// The breaks part the reading's words and fall inside none, and no stretch overlaps a word.
+// The breaks part the reading's words and fall inside none. The stretches hold just the letters
+// that those words leave out.
 spec fn follows(parsed: Reading, found: Segments) -> Bool {
   breaks.offers_breaks_before(parsed, found.breaks, parsed.pieces.size)
     and miss_words(found.unknown, parsed.pieces)
+    and total_size(found.unknown) == reading.unknown_size(parsed.pieces)
     and every piece in parsed.pieces {
       piece.kind is not :word
         or every place in found.breaks { breaks.avoids(place, piece.start, piece.end) }

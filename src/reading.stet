@@ -35,6 +35,27 @@ pub spec fn is_readable(dictionary: Dictionary, text: Str, at: Int) -> Bool {
   }
 }
 
+// Whether some reading of the text from `at` on leaves fewer than `limit` Thai letters out of known
+// words.
+pub spec fn can_leave_fewer(dictionary: Dictionary, text: Str, at: Int, limit: Int) -> Bool {
+  decreases text.size - at
+
+  if at < 0 or at >= text.size { return limit > 0 }
+  if text.bytes.decode_char(at) is some((_, size)) {
+    left_out = if rules.is_letter_at(text.bytes, at) { 1 } else { 0 }
+    if can_leave_fewer(dictionary, text, at + size, limit - left_out) { return true }
+  }
+
+  any end in at + 1..=text.size {
+    is_known(dictionary, text, at, end) and can_leave_fewer(dictionary, text, end, limit)
+  }
+}
+
+// How many bytes the unknown pieces hold. That's three for each letter.
+pub spec fn unknown_size(pieces: [Piece]) -> Int {
+  pieces.sum(piece => if piece.kind is :unknown { piece.end - piece.start } else { 0 })
+}
+
 pub spec fn is_known(dictionary: Dictionary, text: Str, start: Int, end: Int) -> Bool {
   0 <= start < end <= text.size
     and dictionary.has(text.bytes[start..end])
@@ -85,12 +106,19 @@ pub fn Reading.new(dictionary: Dictionary, text: Str) -> Reading {
   claim is_readable(dictionary, text, 0)
     == every piece in result.pieces { piece.kind is not :unknown }
 
+  claim not can_leave_fewer(dictionary, text, 0, unknown_size(result.pieces) / 3)
+
   plan = best_steps(dictionary, text)
   var pieces = List<Piece>(), at = 0
   while at < text.size {
     // The pieces so far are a true reading of the text before `at`.
     invariant text.is_boundary(at) and covers(pieces, at)
+    invariant unknown_size(pieces) + 3 * plan[at].unknown_letters == 3 * plan[0].unknown_letters
     invariant every piece in pieces { is_true_to(piece, text) }  // A longer run stays true too.
+    invariant every piece in pieces {
+      if piece.kind is :word { is_known(dictionary, text, piece.start, piece.end) }
+    }
+
     invariant if is_readable(dictionary, text, 0) {
       plan[at].unknown_letters == 0 and every piece in pieces { piece.kind is not :unknown }
     }
@@ -153,12 +181,16 @@ fn best_step(dictionary: Dictionary, text: Str, plan: [Step], at: Size) -> Step 
   proved require is_planned_from(dictionary, text, plan, at + 1)
   claim is_possible(dictionary, text, plan, at, result)
   claim if is_readable(dictionary, text, at) { result.unknown_letters == 0 }
+  claim not can_leave_fewer(dictionary, text, at, result.unknown_letters)
 
   proof rules.char_ends_at_boundary(text, at)
   (_, char_size) = text.bytes.decode_char(at) else panic("a character starts here")
   leftover =
     step_to(plan, at + char_size, false, if spelling.is_letter_at(text, at) { 1 } else { 0 })
-  if not spelling.can_cut(text, at) { return leftover }
+  if not spelling.can_cut(text, at) {
+    proof no_step_does_better(dictionary, text, plan, at, leftover.unknown_letters)
+    return leftover
+  }
 
   var best = leftover
   for size in dictionary.sizes {
@@ -176,6 +208,7 @@ fn best_step(dictionary: Dictionary, text: Str, plan: [Step], at: Size) -> Step 
     }
   }
 
+  proof no_step_does_better(dictionary, text, plan, at, best.unknown_letters)
   best
 }
 

@@ -2,7 +2,7 @@
 
 part of reading
 
-// Each step from `start` on can be taken, and leaves no letter unknown if any reading does that.
+// Each step from `start` on can be taken, and leaves as few letters unknown as any reading does.
 spec fn is_planned_from(dictionary: Dictionary, text: Str, plan: [Step], start: Int) -> Bool {
   plan.size == text.size + 1
     and plan[text.size].unknown_letters == 0
@@ -10,9 +10,62 @@ spec fn is_planned_from(dictionary: Dictionary, text: Str, plan: [Step], start: 
     and every at in max(start, 0)..text.size {
       if text.is_boundary(at) {
         is_possible(dictionary, text, plan, at, plan[at])
-          and if is_readable(dictionary, text, at) { plan[at].unknown_letters == 0 }
+          and (if is_readable(dictionary, text, at) { plan[at].unknown_letters == 0 })
+          and not can_leave_fewer(dictionary, text, at, plan[at].unknown_letters)
       }
     }
+}
+
+// A reading that's under one limit is under any higher one.
+proof fn limit_can_rise(dictionary: Dictionary, text: Str, at: Int, low: Int, high: Int) {
+  decreases text.size - at
+  require low <= high, can_leave_fewer(dictionary, text, at, low)
+  claim can_leave_fewer(dictionary, text, at, high)
+
+  if 0 <= at < text.size {
+    if text.bytes.decode_char(at) is some((_, size)) {
+      left_out = if rules.is_letter_at(text.bytes, at) { 1 } else { 0 }
+      if can_leave_fewer(dictionary, text, at + size, low - left_out) {
+        limit_can_rise(dictionary, text, at + size, low - left_out, high - left_out)
+      }
+    }
+
+    prove every end in at + 1..=text.size {
+      if can_leave_fewer(dictionary, text, end, low) {
+        can_leave_fewer(dictionary, text, end, high)
+      }
+    } by {
+      limit_can_rise(dictionary, text, end, low, high)
+    }
+  }
+}
+
+// No reading from `at` on beats a count that's as low as each step from there gives.
+proof fn no_step_does_better(dictionary: Dictionary, text: Str, plan: [Step], at: Int, count: Int) {
+  require 0 <= at < text.size, text.is_boundary(at), is_planned_from(dictionary, text, plan, at + 1)
+  require text.bytes.decode_char(at) is some((_, size))
+    and count
+      <= plan[at + size].unknown_letters + if rules.is_letter_at(text.bytes, at) { 1 } else { 0 }
+  require every end in at + 1..=text.size {
+    if is_known(dictionary, text, at, end) { count <= plan[end].unknown_letters }
+  }
+
+  claim not can_leave_fewer(dictionary, text, at, count)
+
+  rules.char_ends_at_boundary(text, at)
+  next = at + utf8_width(text.bytes[at])
+  rest = count - if rules.is_letter_at(text.bytes, at) { 1 } else { 0 }
+  if can_leave_fewer(dictionary, text, next, rest) {
+    limit_can_rise(dictionary, text, next, rest, plan[next].unknown_letters)
+  }
+
+  prove every end in at + 1..=text.size {
+    if is_known(dictionary, text, at, end) { not can_leave_fewer(dictionary, text, end, count) }
+  } by {
+    if can_leave_fewer(dictionary, text, end, count) {
+      limit_can_rise(dictionary, text, end, count, plan[end].unknown_letters)
+    }
+  }
 }
 
 // The step goes over a known word or one character, and counts the unknown letters from there on.
