@@ -55,7 +55,7 @@ fn around(sign: Char) -> (Text, Text) {
 }
 
 test "no line starts with closing punctuation, or with a sign that follows a word" {
-  for sign in "ๆฯ๚๛.,!?:;…%)]}”’»›」\u{301}\u{903}".chars {
+  for sign in "ๆฯ๚๛.,!?:;…%)]}”’»›」\u{301}\u{903}\u{20dd}".chars {
     expect around(sign) == ("ไป_|มา", "ไป _|มา")
   }
 }
@@ -78,7 +78,10 @@ test "an emoji that ends in a variation selector or a keycap holds on like any o
   expect sample("รัก {emoji} มาก") == "รัก|{emoji}|มาก"
 }
 
-expect sample("รัก \u{fe0f}") == "รัก \u{fe0f}"
+test "a variation selector never starts a line" {
+  text = each("รัก\u{fe0f}", "รัก \u{fe0f}")
+  expect sample(text) == text
+}
 
 test "a letter or a digit of any script may end or start a line" {
   for sign in "aÉ日7๗".chars { expect around(sign) == ("ไป|_|มา", "ไป|_|มา") }
@@ -124,6 +127,10 @@ test "the edge of an unknown stretch is a break if nothing casts doubt on it" {
     ("นก", "นก|ลี"),  // นก is listed, so its ก is known to end a syllable.
   )
   expect shown(Dictionary.new(known), marked.replace("|", "")) == marked
+}
+
+test "a space is a break beside an unknown stretch, even a doubtful one" {
+  expect sample("ฮานอย ปิติ ฮ มา อร") == "ฮานอย|ปิติ|ฮ|มา|อร"
 }
 
 test "a lone consonant stays with both of its neighbors" {

@@ -56,7 +56,7 @@ expect is_doubtful("ช่อง", 6) and is_doubtful("สวน", 3)
 expect not is_doubtful("ไปมา", 6) and not is_doubtful("คนอื่น", 6) and not is_doubtful("มาออก", 6)
 expect is_letter_at(each("ก", "เ", "\u{e48}", "ลฯ"), 0)
 expect not is_letter_at(each("a", " ", "๑", "ๆ", "ฯ", "฿", ""), 0)
-expect not is_letter_at("ฯลฯ", 3)
+expect not is_letter_at("ฯลฯ", 3) and is_letter_at(each("ฯลม", "กลฯ", "ฯกฯ"), 3)
 expect is_lone_consonant(each("ก", "ม่"))
 expect not is_lone_consonant(each("มา", "นก", "เ", "abc", ""))
 

@@ -34,6 +34,23 @@ static void wraps_a_subtitle() {
   assert(layout.lines[0].in(text) == "ฉันมา" && layout.lines[1].in(text) == "กลับบ้าน");
 }
 
+// At a space, a break's two positions differ, so a wrapper that mixed them up would show.
+static void leaves_spaces_out_of_the_lines() {
+  Dictionary dictionary(words);
+  std::string_view text = " ฉัน  รักนก ";
+  auto layout = dictionary.wrap(text, 5, characters);
+  assert(layout.fit == Fit::two_lines && layout.lines.size() == 2);
+  assert(layout.lines[0].in(text) == "ฉัน" && layout.lines[1].in(text) == "รักนก");
+  assert(layout.best->line_end == 10 && layout.best->next_start == 12);
+
+  for (thaibreak::Segments found : {dictionary.segment(text), thaibreak::Segments(layout)}) {
+    assert(found.breaks.size() == 2 && found.unknown.size() == 1);
+    assert(found.breaks[0].line_end == 10 && found.breaks[0].next_start == 12);
+    assert(found.breaks[1].line_end == 21 && found.breaks[1].next_start == 21);
+    assert(found.unknown[0].in(text) == "นก");
+  }
+}
+
 static void learns_a_name() {
   Dictionary dictionary(words);
   std::string_view text = "รักณัฐวุฒิ";
@@ -61,7 +78,8 @@ static void reports_malformed_input() {
   assert(std::string(error.what()) == "invalid UTF-8 at byte 6");
 
   assert(refusal([] { Dictionary("มา\n\xff"); }).position == 7u);
-  assert(refusal([&] { dictionary.segment("มา\nมา"); }).position == 6u);
+  error = refusal([&] { dictionary.segment("มา\nมา"); });
+  assert(error.problem == Problem::control_character && error.position == 6u);
   assert(refusal([&] { dictionary.add(" "); }).problem == Problem::blank_word);
   error = refusal([&] { dictionary.wrap("มา", NAN, characters); });
   assert(error.problem == Problem::bad_width && !error.position);
@@ -130,6 +148,7 @@ static void handles_a_large_dictionary_and_text() {
 
 int main() {
   wraps_a_subtitle();
+  leaves_spaces_out_of_the_lines();
   learns_a_name();
   accepts_null_for_empty_text();
   reports_malformed_input();
