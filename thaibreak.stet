@@ -39,6 +39,7 @@ pub data Layout {
 
 // Finds the allowed breaks and the unrecognized stretches of one line of text, without measuring.
 export fn segment(dictionary: Dictionary, text: [u8]) -> Segments fails Problem {
+  claim terminates
   claim succeeds == input.is_well_formed(text)
   claim if fails Problem(problem) { input.is_found_in(problem, text, 0) }
   claim if succeeds {

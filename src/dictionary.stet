@@ -18,6 +18,8 @@ const byte_order_mark = "\u{feff}"
 // Reads a word list, which has one word on each line. It skips blank lines, lines that start with
 // #, and a byte order mark. Lines may end in LF or CR LF.
 export fn Dictionary.new(word_list: [u8]) -> Dictionary fails Problem {
+  claim terminates
+
   var dictionary = Dictionary { words: Set(), sizes: Set() }
   var start = if word_list.starts_with(byte_order_mark) { byte_order_mark.size } else { 0 }
   while start < word_list.size {
@@ -35,6 +37,7 @@ export fn Dictionary.new(word_list: [u8]) -> Dictionary fails Problem {
 
 // Adds a word or a name, without the spaces around it. Returns false if it was already known.
 export fn Dictionary.add(edit self, word: [u8]) -> Bool fails Problem {
+  claim terminates
   claim if succeeds {
     every other: [u8] {
       @has(other)
