@@ -102,7 +102,7 @@ proof fn gap_is_one_piece(
   claim breaks.has_break(allowed, start, end)
 
   (text, pieces) = (parsed.text, parsed.pieces[..])
-  reading.pieces_hold_every_byte(pieces, text.size)
+  reading.pieces_hold_every_byte(pieces, text.size)  // So this search finds one.
   if pieces.find_where(piece => piece.start <= start < piece.end) is some(i) {
     prove not is_in_listed_word(dictionary, text, start)
     prove pieces[i].kind is :space
@@ -111,12 +111,9 @@ proof fn gap_is_one_piece(
       and not text.is_boundary(start - 1)
     prove pieces[i].start == start
     prove pieces[i].end <= end
-    prove 1 <= i and i + 1 < pieces.size and pieces[i + 1].start == pieces[i].end
-    if pieces[i].end < end {
-      prove not is_in_listed_word(dictionary, text, pieces[i].end)
-      prove pieces[i + 1].kind is :space
-    }
 
+    // If the run stopped early, another would follow it, and two runs of spaces never touch.
+    prove if pieces[i].end < end { pieces[i + 1].kind is :space }
     prove breaks.is_owed(text, pieces[i - 1], pieces[i + 1])
   }
 }

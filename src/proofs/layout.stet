@@ -35,10 +35,6 @@ proof fn best_is_balanced(
   }
 
   claim is_balanced(text, layout, measure)
-
-  prove every i in 0..splits.size {
-    identical(split_at(text, extent(layout), layout.breaks[i], measure), some(splits[i]))
-  }
 }
 
 proof fn fit_is_true(

@@ -52,7 +52,6 @@ proof fn no_step_does_better(dictionary: Dictionary, text: Str, plan: [Step], at
 
   claim not can_leave_fewer(dictionary, text, at, count)
 
-  rules.char_ends_at_boundary(text, at)
   next = at + utf8_width(text.bytes[at])
   rest = count - if rules.is_letter_at(text.bytes, at) { 1 } else { 0 }
   if can_leave_fewer(dictionary, text, next, rest) {
@@ -61,10 +60,6 @@ proof fn no_step_does_better(dictionary: Dictionary, text: Str, plan: [Step], at
 
   prove every end in at + 1..=text.size {
     if is_known(dictionary, text, at, end) { not can_leave_fewer(dictionary, text, end, count) }
-  } by {
-    if can_leave_fewer(dictionary, text, end, count) {
-      limit_can_rise(dictionary, text, end, count, plan[end].unknown_letters)
-    }
   }
 }
 
@@ -117,7 +112,6 @@ pub proof fn letter_ends_at(text: Str, start: Int, end: Int) {
   claim rules.is_letter_at(text.bytes, end - 3)
 
   rules.char_ends_at_boundary(text, start)
-  prove utf8_width(text.bytes[start]) == 3 and start + 3 <= end
   if start + 3 < end { letter_ends_at(text, start + 3, end) }
 }
 
@@ -129,7 +123,6 @@ proof fn only_spaces_have_outer_spaces(dictionary: Dictionary, text: Str, piece:
 
   if piece.kind is :word {
     word = text.bytes[piece.start..piece.end]
-    prove rules.has_no_outer_space(word, 0, word.size)
     rules.char_ends_at_boundary(text, piece.start)
     prove rules.char_at(word, 0) == rules.char_at(text.bytes, piece.start)
   }
