@@ -12,7 +12,7 @@ pub data Break { line_end: Size, next_start: Size }
 // Returns the allowed breaks, in order.
 pub fn allowed_breaks(parsed: Reading) -> List<Break> {
   claim every place in result {
-    keeps_vowels(parsed.text.bytes, place) and drops_only_spaces(parsed.text, place)
+    keeps_spelling(parsed.text, place) and drops_only_spaces(parsed.text, place)
   }
 
   claim every place in result {
@@ -93,8 +93,9 @@ pub spec fn has_break(breaks: [Break], line_end: Int, next_start: Int) -> Bool {
   }
 }
 
-pub spec fn keeps_vowels(text: [u8], place: Break) -> Bool {
-  rules.keeps_vowels(text, place.line_end) and rules.keeps_vowels(text, place.next_start)
+// No vowel, mark or silent ending is cut off, at the end of one line or the start of the next.
+pub spec fn keeps_spelling(text: Str, place: Break) -> Bool {
+  rules.can_meet(text, place.line_end) and rules.can_meet(text, place.next_start)
 }
 
 // Both lines have something on them, and only spaces are left between them.

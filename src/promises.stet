@@ -46,8 +46,8 @@ spec fn is_in_listed_word(dictionary: Dictionary, text: Str, at: Int) -> Bool {
 }
 
 spec fn is_harmless(text: [u8], place: Break, unknown: [Span]) -> Bool {
-  breaks.keeps_vowels(text, place)
-    and text.utf8() is some(line)
+  text.utf8() is some(line)
+    and breaks.keeps_spelling(line, place)
     and breaks.drops_only_spaces(line, place)
     and every stretch in unknown { breaks.avoids(place, stretch.start, stretch.end) }
 }

@@ -58,7 +58,7 @@ pub spec fn can_meet(text: Str, at: Int) -> Bool {
 
 // Neither is a vowel that's written before its consonant just before `at`, nor any other Thai vowel
 // or mark just after it.
-pub spec fn keeps_vowels(text: [u8], at: Int) -> Bool {
+spec fn keeps_vowels(text: [u8], at: Int) -> Bool {
   not is_written_before(char_at(text, at - 3)) and not is_written_after(char_at(text, at))
 }
 
