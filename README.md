@@ -44,7 +44,7 @@ int main() {
 }
 ```
 - Text is UTF-8, and positions count bytes. A layout also has `breaks`, `best` and `unknown`.
-- The best reading leaves the fewest Thai letters outside known words. A tie goes to fewer words, and then to the longer first word.
+- The best reading leaves the fewest Thai letters outside known words. A tie goes to fewer words, where each character outside a word counts as one, and then to the longer first word.
 - The best break makes the wider line as narrow as it can be. A tie goes to a break at a space, then to the narrower top line, and then to the earlier break.
 - Invalid UTF-8 and control characters, including tabs and line breaks in a subtitle, are refused with their position. So join a subtitle's lines before you wrap it again.
 - `wrap` measures both lines of every break, so the measuring grows with the square of the length. For a long text, `segment` gives the breaks and the unknown stretches without measuring.
@@ -52,18 +52,36 @@ int main() {
 [NOTES.md](NOTES.md) has the rules for punctuation, other scripts and the edges of unknown stretches.
 
 ## What's proved
-- No break comes straight after a vowel that's written before its consonant, or straight before any other Thai vowel sign or tone mark, whatever the dictionary holds.
-- If the text has a reading in which every Thai letter is in a known word, and no word starts or ends where the spelling rules forbid it, nothing is reported as unrecognized.
-- No break falls inside a word of the chosen reading or inside an unrecognized stretch, and a break drops only spaces.
-- Given the measured widths, no break has a narrower wider line than the chosen one, and the verdict is `too_wide` exactly when neither one line nor any break fits.
-- Adding a word makes it known and changes no other word, and a refused one changes nothing.
-- `segment` refuses exactly the texts that have invalid UTF-8 or a control character.
-- No input makes the library panic. Running out of memory still ends the process.
+The proofs take letters, spaces, control characters and the places where words may meet from [src/rules.stet](src/rules.stet), which shares nothing with the code. They hold for any dictionary and text, and `wrap` gives the same breaks and stretches as `segment`.
+
+**Reading**
+- If the text has a reading in which every Thai letter is in a known word, and words meet only where the spelling rules allow, nothing is reported as unrecognized. Otherwise something is.
+- The stretches hold just the Thai letters that the chosen reading's words leave out, and no reading leaves out fewer. They're in order, and never touch.
+- The spelling rules never stop words from meeting between a finished syllable and one that plainly starts, with a vowel written first or with a consonant that has its own vowel sign or tone mark. That leaves out ะ, because of เกี๊ยะ, and silent letters.
+
+**Breaks**
+- No break comes straight after a vowel that's written before its consonant, or straight before any other Thai vowel sign or tone mark. Nor does one come where the spelling rules see a vowel that's written with a consonant letter, or a silent ending.
+- No break falls inside a word of the chosen reading or inside an unrecognized stretch, and a break drops only spaces. The breaks are in order.
+- There's a break wherever two words of the chosen reading meet at Thai letters. There's one at every run of spaces between Thai letters too, unless the spelling rules forbid it or the spaces are inside a listed word.
+
+**Wrapping**
+- The lines hold the whole text, less the spaces at their ends. There are two, parted at the best break, unless one line fits or there's no break.
+- No break is better balanced than the best one, and ties are settled as above.
+- The verdict is `one_line` exactly when one line fits, and `too_wide` exactly when neither one line nor any break fits. Unless it's `too_wide`, each line that's returned fits.
+- `wrap` refuses a bad width, and malformed text with its position. It refuses nothing else, unless `measure` can give a negative width or NaN.
+
+The last three assume that `measure` has no effects, and always gives a line the same width.
+
+**Words and bad input**
+- Adding a word makes it known, without the spaces around it, and changes no other word. It's refused exactly when it's malformed or blank, and then nothing changes.
+- `segment` refuses exactly the texts that have invalid UTF-8 or a control character. It and `add` give the position where the UTF-8 goes wrong, or else that of the first control character.
+- No input makes the library panic, and loading, adding and segmenting always end. Running out of memory still ends the process.
 
 ## What's only tested
-- That the breaks a reader expects are offered at all, and the rules for punctuation.
-- The spelling rules for vowels that are written with consonant letters, as in เสีย and แปล, and for silent letters. Also which characters count as letters, spaces and control characters.
-- Which reading wins when there are several, or when none is wholly known. That's compared with a search of all readings.
-- That `wrap` measures the right lines, settles ties, and returns the chosen lines and verdict.
-- Reading a word list, and the positions in errors.
+- That the spelling rules are right about Thai, for vowels that are written with consonant letters, as in เสีย, and for silent letters. NOTES.md has a case where they forbid too much.
+- Whether there's a break beside punctuation, a symbol, a number or another script.
+- Whether there's a break at the edge of an unrecognized stretch that has no space beside it, which includes keeping แปล and ช่อง whole when they aren't listed.
+- Which reading wins when several leave out equally few letters. That's compared with a search of all readings.
+- Which words a word list gives, and the positions in its errors. The words are compared with a plain list.
+- That the spaces and the control characters are Unicode's, which is tried for every character.
 - The C++ wrapper and the demo, under sanitizers, including 200,000 words and a megabyte of text.
