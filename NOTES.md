@@ -3,7 +3,7 @@
 ## Open questions about the spec
 - **Is a known word inside an unknown name still a word?** It's taken to be one. If มา is listed and สุมาลี isn't, then สุ and ลี are the unrecognized stretches, and a line may break beside them. Spelling can't tell that from two names with a verb between them. Adding the name keeps it whole.
 - **How far does "its consonant" reach in a word that isn't listed?** Vowel signs and tone marks are never cut off. Consonants that share or spell a vowel can't always be told from the start of the next word, so they're kept together by the rules below. A final consonant can still be lost to an unknown stretch: with อย่า listed and not อย่าง, อย่างไร may break as อย่า|งไร. The stretch is reported, and a fuller word list is the cure.
-- **What if two listed words meet in what looks like one vowel?** The spec asks both that vowels stay whole and that a known reading wins. The vowel is kept whole, and the letters are reported. That only happens before a ย with no vowel sign or tone mark of its own, as in หันเห|มี|ยศ, which is spelled like เหมียว. Allowing that cut would split unlisted words such as เหมียว.
+- **What if two listed words meet in what looks like one vowel?** The spec asks both that vowels stay whole and that a known reading wins. The vowel is kept whole, and the letters are reported. In a list of real words, that only happened before ยะ or a ย with no vowel sign or tone mark, as in บัคเตรี|ยก. So it does in หันเห|มี|ยศ, which is spelled like เหมียว. Allowing that cut would split unlisted words such as เหมียว.
 - **Do Latin words, numbers and punctuation count as unrecognized?** They're taken not to, so only Thai letters are reported. They stay whole all the same.
 
 ## Rules that must always hold
