@@ -2,7 +2,8 @@
 # Builds the library for C++, and runs its tests and the demo. It runs in the package's folder.
 set -eu
 
-stet build --lib c thaibreak.stet -o dist/c
+# This is README.md's build. It proves more than `stet prove` does, since it allows for any callback.
+stet release thaibreak.stet --lib c -o dist/c --no-tests
 cc -O2 -c dist/c/thaibreak_rt.c -o dist/c/thaibreak_rt.o
 
 # The sanitizers catch a result that's leaked or freed twice.
