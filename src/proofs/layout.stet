@@ -1,4 +1,7 @@
 // Why a choice among measured splits is the right choice among the breaks that they came from.
+//
+// What `measure` returned is a premise of each claim here, and never a `require`. A release has to
+// prove a `require` for any callback, and the editor's may give one line two different widths.
 
 part of thaibreak
 
@@ -24,7 +27,6 @@ proof fn best_is_balanced(
   best: Size?,
   measure: fn(Str) -> F64,
 ) {
-  require are_measured(splits, text, extent(layout), layout.breaks, measure)
   require breaks.are_in_order(layout.breaks),
     every place in layout.breaks { place.line_end <= place.next_start }
   require (best is none) == (layout.best is none)
@@ -34,7 +36,9 @@ proof fn best_is_balanced(
       and every i, other in splits { i == index or balance.wins(splits[index], other, index < i) }
   }
 
-  claim is_balanced(text, layout, measure)
+  claim if are_measured(splits, text, extent(layout), layout.breaks, measure) {
+    is_balanced(text, layout, measure)
+  }
 }
 
 proof fn fit_is_true(
@@ -46,8 +50,6 @@ proof fn fit_is_true(
   limit: Width,
   measure: fn(Str) -> F64,
 ) {
-  require are_measured(splits, text, extent(layout), layout.breaks, measure)
-  require identical(whole_width, width(text, extent(layout).start, extent(layout).end, measure))
   require (layout.fit is :one_line) == (whole_width <= limit)
   require (layout.fit is :too_wide)
     == (whole_width > limit and every split in splits { not balance.is_within(split, limit) })
@@ -61,6 +63,9 @@ proof fn fit_is_true(
       and layout.lines[1].start == layout.breaks[index].next_start
   }
 
-  claim has_true_fit(text, layout, limit, measure)
-  claim layout.fit is :too_wide or lines_fit(text, layout, limit, measure)
+  claim if are_measured(splits, text, extent(layout), layout.breaks, measure)
+      and identical(whole_width, width(text, extent(layout).start, extent(layout).end, measure)) {
+    has_true_fit(text, layout, limit, measure)
+      and (layout.fit is :too_wide or lines_fit(text, layout, limit, measure))
+  }
 }
