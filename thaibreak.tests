@@ -98,6 +98,15 @@ test "เสรี doesn't swallow the ย that starts the next word" {
   expect found.breaks.map(place => place.line_end) == [12, 12 + next.size, 21 + next.size]
 }
 
+test "a name such as เคลี่ is known before a word that starts with a bare ย" {
+  var dictionary = Dictionary.new("ยอม\nแล้ว")
+  expect dictionary.add("เคลี่")
+  expect segment(dictionary, "เคลี่ยอมแล้ว") == Segments {
+    breaks: [Break { line_end: 15, next_start: 15 }, Break { line_end: 24, next_start: 24 }],
+    unknown: [],
+  }
+}
+
 test "a line may break after เสรี" {
   dictionary = Dictionary.new("เสรี\nยัง\nไม่\nมา")
   expect wrap(dictionary, "เสรียัง", 4.0, columns).fit is :two_lines
