@@ -61,6 +61,26 @@ test "any two listed words are read as two, with a break between them" {
   }
 }
 
+// The ways that a name can end, with กล in place of its last two consonants.
+const name_endings =
+  "กล กลา กละ กลำ กลี กลู กลัว กลือ แกล แกลี่ โกล ไกล" + " เกล เกลา เกลี เกลี่ เกลีย เกลือ เกลอ"
+
+test "a name is known before any listed word, whichever consonants and vowel it ends in" {
+  ending = each(name_endings.words().list())
+  next_words = ["ยก", "ยอม", "ยะลา", "ยัง", "ออก", "อะไร", "วง", "รอ", "ไป"]
+  for first in samples.alphabet.chars {
+    for second in samples.alphabet.chars {
+      name = ending.replace("กล", "{first}{second}")
+      var dictionary = Dictionary.new(next_words.join("\n"))
+      _ = dictionary.add(name)
+      for next in next_words {
+        found = segment(dictionary, name + next)
+        expect found.unknown == [] and found.breaks.map(place => place.line_end) == [name.size]
+      }
+    }
+  }
+}
+
 test "any text is segmented or refused" (bytes: List<u8>, text: Text) {
   dictionary = Dictionary.new("a\nab\nไป")
   for line in [bytes[..], text.bytes] {

@@ -13,6 +13,8 @@ pub fn sample_word_list() -> List<Text> {
     .map(line => "{line}")
 }
 
+pub const alphabet = "กขฃคฅฆงจฉชซฌญฎฏฐฑฒณดตถทธนบปผฝพฟภมยรฤลฦวศษสหฬอฮ"
+
 // There are few of these, so that generated words often overlap in a generated text.
 pub table Fragment | spelled: Str {
   ko               | "ก"

@@ -1,3 +1,5 @@
+import ./samples { alphabet }
+
 // Returns the text with | at each place where it can be cut.
 fn cuts(text: Str) -> Text {
   var marked = ""
@@ -60,7 +62,6 @@ expect not is_letter_at("ฯลฯ", 3) and is_letter_at(each("ฯลม", "ก�
 expect is_lone_consonant(each("ก", "ม่"))
 expect not is_lone_consonant(each("มา", "นก", "เ", "abc", ""))
 
-const alphabet = "กขฃคฅฆงจฉชซฌญฎฏฐฑฒณดตถทธนบปผฝพฟภมยรฤลฦวศษสหฬอฮ"
 const tone_marks = "\u{e48}\u{e49}\u{e4a}\u{e4b}"
 
 test "the consonants are the alphabet's, and the tone marks are the four" {
