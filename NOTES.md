@@ -3,7 +3,7 @@
 ## Open questions about the spec
 - **Is a known word inside an unknown name still a word?** It's taken to be one. If มา is listed and สุมาลี isn't, then สุ and ลี are the unrecognized stretches, and a line may break beside them. Spelling can't tell that from two names with a verb between them. Adding the name keeps it whole.
 - **How far does "its consonant" reach in a word that isn't listed?** Vowel signs and tone marks are never cut off. Consonants that share or spell a vowel can't always be told from the start of the next word, so they're kept together by the rules below. A final consonant can still be lost to an unknown stretch: with อย่า listed and not อย่าง, อย่างไร may break as อย่า|งไร. The stretch is reported, and a fuller word list is the cure.
-- **What if two listed words meet in what looks like one vowel?** The spec asks both that vowels stay whole and that a known reading wins. The vowel is kept whole, and the letters are reported. In a list of real words, that only happened before ยะ or a ย with no vowel sign or tone mark, as in บัคเตรี|ยก. So it does in หันเห|มี|ยศ, which is spelled like เหมียว. Allowing that cut would split unlisted words such as เหมียว.
+- **What if three listed words are spelled like one vowel?** The spec asks both that vowels stay whole and that a known reading wins. Where the เ of เ-ีย would be in one word, its ี in the next and its ย in a third, the vowel is kept whole and letters are reported. So หันเห|มี|ยศ isn't recognized. Allowing it would split unlisted names such as เกรียง, whose เก, รี and ยง are all words.
 - **Do Latin words, numbers and punctuation count as unrecognized?** They're taken not to, so only Thai letters are reported. They stay whole all the same.
 
 ## Rules that must always hold
@@ -16,7 +16,7 @@
 7. Malformed text is reported, with its position, and never crashes my editor.
 
 ## Other rules
-- A vowel that's spelled with a consonant letter (ตัว, มือ, เป็น, เสีย) and a silent ending (จันทร์) are never split, even between two listed words. A ย is no part of such a vowel if it has a vowel sign or a tone mark of its own (มี|ยา, but not เกี๊ยะ), or if it follows เสรี.
+- A vowel that's spelled with a consonant letter (ตัว, มือ, เป็น, เสีย) and a silent ending (จันทร์) are never split, even between two listed words. A ย is no part of such a vowel if it has a vowel sign or a tone mark of its own (มี|ยา, but not เกี๊ยะ). Nor is it if it starts a listed word after one such as เสรี or เคลี่, which has two consonants after its เ.
 - There's no break at the edge of an unknown stretch if the stretch is a lone consonant (ส|มอง), if the edge may be inside a vowel (แป|ล, ช่|อง, ธร|รม, ก็|อก), or if the stretch ends in the first of a pair of consonants that can start a syllable (สำห|รับ).
 - A stray vowel or tone mark isn't an error, since the subtitler may be partway through a word. It's reported as unrecognized, and stays with its neighbor, even across a space.
 - Words match byte for byte, so a mistyped one, such as เเม่ with two เ, is unrecognized.

@@ -28,6 +28,12 @@ pub fn allowed_breaks(parsed: Reading) -> List<Break> {
     }
   }
 
+  claim every place in result {
+    every piece in parsed.pieces {
+      piece.kind is not :unknown or spares_vowel(parsed.text, place, piece.start, piece.end)
+    }
+  }
+
   claim are_in_order(result)
   claim offers_breaks_before(parsed, result, parsed.pieces.size)
 
@@ -98,6 +104,13 @@ pub spec fn keeps_spelling(text: Str, place: Break) -> Bool {
   rules.can_meet(text, place.line_end) and rules.can_meet(text, place.next_start)
 }
 
+// The break isn't at an edge of the unknown stretch from `start` to `end` that may be inside a
+// vowel.
+pub spec fn spares_vowel(text: Str, place: Break, start: Int, end: Int) -> Bool {
+  at = place.line_end
+  if at == start or at == end { not rules.may_split_sara_ia(text.bytes, at) }
+}
+
 // Both lines have something on them, and only spaces are left between them.
 pub spec fn drops_only_spaces(text: Str, place: Break) -> Bool {
   0 < place.line_end <= place.next_start < text.size
@@ -117,6 +130,11 @@ pub spec fn avoids(place: Break, start: Int, end: Int) -> Bool {
 fn can_break(text: Str, before: Piece, after: Piece) -> Bool {
   proved require is_inside(before, text) and is_inside(after, text)
   claim if is_owed(text, before, after) { result }
+  claim if result
+      and before.end == after.start
+      and (before.kind is :unknown or after.kind is :unknown) {
+    not rules.may_split_sara_ia(text.bytes, after.start)
+  }
 
   if not spelling.can_cut(text, before.end) or not spelling.can_cut(text, after.start) {
     return false

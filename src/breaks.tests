@@ -115,6 +115,12 @@ test "a known word isn't cut out of an unknown syllable" {
   expect shown(Dictionary.new(known), text) == text
 }
 
+test "an unlisted word isn't parted before the ย of its sara ia" {
+  (text, known) =
+    each(("เกรียง", "เก\nรี\nยง"), ("เกรียง", "เกรี"), ("เกรียง", "ยง"), ("เหมียว", "มี\nยว"))
+  expect shown(Dictionary.new(known), text) == text
+}
+
 expect sample("ไปลองออก") == "ไป|ลอง|ออก"
 expect sample("รักวิชัย") == "รัก|วิชัย"
 

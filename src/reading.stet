@@ -60,7 +60,7 @@ pub spec fn is_known(dictionary: Dictionary, text: Str, start: Int, end: Int) ->
   0 <= start < end <= text.size
     and dictionary.has(text.bytes[start..end])
     and rules.can_meet(text, start)
-    and rules.can_meet(text, end)
+    and rules.can_end_word(text, start, end)
 }
 
 // The pieces cover the text up to `end`, in order, and no run of leftovers is split in two.
@@ -227,7 +227,9 @@ fn step_to(plan: [Step], end: Size, is_word: Bool, unknown_letters: Size) -> Ste
 fn ends_word(dictionary: Dictionary, text: Str, start: Size, end: Size) -> Bool {
   require start <= end
 
-  text.is_boundary(end) and dictionary.has(text.bytes[start..end]) and spelling.can_cut(text, end)
+  text.is_boundary(end)
+    and dictionary.has(text.bytes[start..end])
+    and spelling.can_end_word(text, start, end)
 }
 
 fn leftover_kind(text: Str, at: Size) -> Kind {

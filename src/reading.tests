@@ -51,7 +51,7 @@ fn all_readings(words: [Text], text: Str, at: Size) -> List<Candidate> {
     if not text.is_boundary(end) { continue }
     is_known = words.any(word => word == text[at..end])
       and spelling.can_cut(text, at)
-      and spelling.can_cut(text, end)
+      and spelling.can_end_word(text, at, end)
     is_one_char = end == at + char.utf8_size()
     if not is_known and not is_one_char { continue }
 

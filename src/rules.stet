@@ -56,6 +56,22 @@ pub spec fn can_meet(text: Str, at: Int) -> Bool {
     and not is_before_silent_ending(text.bytes, at)
 }
 
+// Whether a word that starts at `start` may end at `end`. One that may end inside sara ia has to
+// hold the เ, which shows that the vowel is the word's own and is finished.
+pub spec fn can_end_word(text: Str, start: Int, end: Int) -> Bool {
+  can_meet(text, end)
+    and if may_split_sara_ia(text.bytes, end) { start <= last_before_tone(text.bytes, end) - 9 }
+}
+
+// The ย at `at` may end a sara ia that's written around two consonants, as in เปลี่ยน.
+pub spec fn may_split_sara_ia(text: [u8], at: Int) -> Bool {
+  sign = last_before_tone(text, at)
+  char_at(text, sign - 9) == 'เ'
+    and can_share_vowel(char_at(text, sign - 6), char_at(text, sign - 3))
+    and char_at(text, sign) == '\u{e35}'
+    and is_bare_yo_yak(text, at)
+}
+
 // Neither is a vowel that's written before its consonant just before `at`, nor any other Thai vowel
 // or mark just after it.
 spec fn keeps_vowels(text: [u8], at: Int) -> Bool {
@@ -83,21 +99,22 @@ spec fn is_in_spelled_vowel(text: [u8], at: Int) -> Bool {
     '\u{e31}' | '\u{e37}' => true  // ตัว, มือ
     // This is as in เป็น and เก็บ. The word ก็ needs nothing after it.
     '\u{e47}' => char_at(text, sign - 3) != 'ก' or is_written_before(char_at(text, sign - 6))
-    // This is as in เสีย, เปลี่ยน and เกี๊ยะ.
-    '\u{e35}' => char_at(text, at) == 'ย'
-      and (char_at(text, at + 3) == 'ะ' or not is_written_after(char_at(text, at + 3)))
-      and (char_at(text, sign - 6) == 'เ'
-        or char_at(text, sign - 9) == 'เ'
-          and can_take_sara_ia(char_at(text, sign - 6), char_at(text, sign - 3)))
+    '\u{e35}' => char_at(text, sign - 6) == 'เ' and is_bare_yo_yak(text, at)  // เสีย, เกี๊ยะ
     else => false
   }
 }
 
-// Every pair that can start a syllable does, apart from the สร of เสรี.
-spec fn can_take_sara_ia(first: Char, second: Char) -> Bool {
+// There's a ย at `at`, with no vowel sign or tone mark after it but the ะ of เกี๊ยะ.
+spec fn is_bare_yo_yak(text: [u8], at: Int) -> Bool {
+  char_at(text, at) == 'ย'
+    and (char_at(text, at + 3) == 'ะ' or not is_written_after(char_at(text, at + 3)))
+}
+
+// Whether one vowel can be written around both consonants.
+spec fn can_share_vowel(first: Char, second: Char) -> Bool {
   match second {
     'ร' => first is 'ก' | 'ข' | 'ค' | 'จ' | 'ซ' | 'ด' | 'ต' | 'ท' | 'บ' | 'ป' | 'พ' | 'ฟ' | 'ศ'
-      | 'ห'
+      | 'ส' | 'ห'
     'ล' => first is 'ก' | 'ข' | 'ค' | 'บ' | 'ป' | 'ผ' | 'พ' | 'ฟ' | 'ห'
     'ว' => first is 'ก' | 'ข' | 'ค' | 'ห'
     'ง' | 'ญ' | 'น' | 'ม' | 'ย' => first == 'ห'

@@ -15,12 +15,26 @@ pub fn can_cut(text: Str, at: Size) -> Bool {
   not around.splits_vowel() and not around.starts_silent_ending()
 }
 
+// Whether a word that starts at `start` may end at `end`. If it ends in what looks like a part of
+// sara ia, it has to hold that vowel's เ too. So เคลี่|ยอม is two words, but เก|รี|ยง isn't three.
+pub fn can_end_word(text: Str, start: Size, end: Size) -> Bool {
+  claim result == rules.can_end_word(text, start, end)
+
+  if not can_cut(text, end) { return false }
+
+  around = Surroundings { text, at: end }
+  not around.may_split_sara_ia() or start <= end + (around.before_tone() - 3) * thai_size
+}
+
 // Whether `at` may be inside a vowel, even though some words do meet that way. The vowel of แปล
 // belongs to both ป and ล, but ไป|ลอง is two words. The อ of ช่อง is a vowel, but จาก|ออก is two
 // words. Only known words on both sides can settle it.
 pub fn is_doubtful(text: Str, at: Size) -> Bool {
+  claim if rules.may_split_sara_ia(text.bytes, at) { result }
+
   around = Surroundings { text, at }
   if is_leading_vowel(around.char(-2)) and may_split_onset(text, at) { return true }
+  if around.may_split_sara_ia() { return true }
 
   if follows_consonant(around.char(1)) { return false }
 
@@ -102,7 +116,7 @@ fn Surroundings.splits_vowel(self) -> Bool {
 
   vowel = @before_tone()
   mark = @char(vowel)
-  if mark == sara_ii { return @ends_sara_ia(vowel - 1) }
+  if mark == sara_ii { return @is_before_bare_yo_yak() and @char(vowel - 2) == 'เ' }
 
   // ก็ is the one word that ends in mai taikhu.
   if mark == mai_taikhu {
@@ -112,17 +126,19 @@ fn Surroundings.splits_vowel(self) -> Bool {
   mark == mai_han_akat or mark == sara_uee
 }
 
-// Whether the next letter is the ย of sara ia, as in เสีย. The consonant at `distance` has sara ii.
-fn Surroundings.ends_sara_ia(self, distance: Int) -> Bool {
-  require -3 <= distance <= 0
+// Whether the next letter may be the ย of a sara ia that's written around two consonants, as in
+// เปลี่ยน. It may also start a word, as in เคลี่|ยอม.
+fn Surroundings.may_split_sara_ia(self) -> Bool {
+  vowel = @before_tone()
+  @is_before_bare_yo_yak()
+    and @char(vowel) == sara_ii
+    and @char(vowel - 3) == 'เ'
+    and is_onset(@char(vowel - 2), @char(vowel - 1))
+}
 
-  // A ย with a vowel or a tone mark of its own starts a syllable. But the ะ of เกี๊ยะ isn't its own.
-  if follows_consonant(@char(1)) and @char(1) != 'ะ' { return false }
-
-  // เสรี is two syllables, and no word puts sara ia around สร.
-  if @char(distance - 1) == 'ส' and @char(distance) == 'ร' { return false }
-
-  @char(0) == 'ย' and @follows_sara_e(distance)
+// A ย with a vowel or a tone mark of its own starts a syllable. But the ะ of เกี๊ยะ isn't its own.
+fn Surroundings.is_before_bare_yo_yak(self) -> Bool {
+  @char(0) == 'ย' and (not follows_consonant(@char(1)) or @char(1) == 'ะ')
 }
 
 // Whether the consonant at `distance` has เ before it, or before the pair that it ends.

@@ -23,7 +23,6 @@ test "a vowel that's spelled with a consonant stays whole" {
   expect cuts(word) == word
 }
 
-expect cuts("เปลี่ยน") == "เป|ลี่ย|น"
 expect cuts("มียา") == "มี|ยา"
 expect cuts("ทะเลมียา") == "ทะ|เล|มี|ยา"
 expect cuts("ก็ดี") == "ก็|ดี"
@@ -34,10 +33,15 @@ test "a ย with a vowel or a tone mark of its own isn't the end of the vowel be
   expect cuts("เหนี่ย่า") == "เห|นี่|ย่า"
 }
 
-test "the ะ of เกี๊ยะ is a part of the same vowel" {
-  expect cuts("เกี๊ยะ") == "เกี๊ยะ"
-  expect cuts("เปรี๊ยะ") == "เป|รี๊ยะ"
+test "the ะ of เกี๊ยะ is a part of the same vowel" { expect cuts("เกี๊ยะ") == "เกี๊ยะ" }
+
+test "only a word that holds the เ may end inside what looks like sara ia" {
+  (word, end) = each(("เปลี่ยน", 15), ("เปรี๊ยะ", 15), ("เกรียง", 12))
+  expect can_end_word(word, 0, end) and is_doubtful(word, end)
+  expect not can_end_word(word, each(3, 6), end)
 }
+
+expect can_end_word(each("เหมียา", "เคมียก"), 6, 12) and not can_end_word("เสีย", 0, 9)
 
 test "silent letters stay with the syllable that they end" {
   expect cuts("การ์ตู") == "การ์|ตู"
