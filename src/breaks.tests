@@ -115,6 +115,16 @@ test "a known word isn't cut out of an unknown syllable" {
   expect shown(Dictionary.new(known), text) == text
 }
 
+test "an unlisted word keeps the vowel that's written before its two consonants" {
+  text = each("แมลง", "แถลง", "เสมือน", "เหมือง")
+  expect sample(text) == text
+}
+
+test "an unlisted word keeps the end of a vowel that starts with เ" {
+  (text, known) = each(("เยอะ", "เย"), ("เสบียง", "ยง"))
+  expect shown(Dictionary.new(known), text) == text
+}
+
 test "an unlisted word isn't parted before the ย of its sara ia" {
   (text, known) =
     each(("เกรียง", "เก\nรี\nยง"), ("เกรียง", "เกรี"), ("เกรียง", "ยง"), ("เหมียว", "มี\nยว"))
