@@ -37,6 +37,41 @@ test "no break does harm" (fragments: List<Fragment>, excerpts: List<Excerpt>) {
   }
 }
 
+// Real words, as a reader sees them. The brackets hold a vowel and the consonants that it's written
+// around.
+const marked_words = "[เปล่า] [แปล]ง [โปร]ด [ไกล] [ใคร] [แกล้]ง [เพลิ]น [เกลือ] [เครื่อ]ง [เปลี่ย]น"
+  + " [เกรีย]ง [เปรี๊ยะ] [เพราะ] [เปรอะ] [เผลอ] [เกล็]ด [เปรย] [แหละ] [แหล่]ง [ใหญ่] [โหล]ด"
+  + " [เหมือ]ง [เหมีย]ว [เหนื่อ]ย [เหงา] [แขน]ง [เขย่า] [เขม็]ง [โขม]ง [เฉพาะ] [เฉลี่ย] [เฉลย]"
+  + " [โฉน]ด [ไฉน] [แถล]ง [เถลิ]ง [เผชิ]ญ [เผด็]จ [แผน]ก [เผยอ] [เศว]ต [โศล]ก [แสด]ง [เสด็]จ"
+  + " [เสมือ]น [เสนอ] [เสบีย]ง [เสถีย]ร [เสงี่ย]ม [แสว]ง [เสวย] [แสยะ] [เกษ]ม [เกษีย]ณ [เจริ]ญ"
+  + " [เจว็]ด [เชลย] [เตลิ]ด [โตน]ด [เพนีย]ด [โพย]ม [แมล]ง [เมล็]ด [เอร็]ด"
+  + " [เยอะ] [เลอะ] [เทอ]ม [เรีย]น [เรือ]น [เก็]บ [ช่อ]ง [กล่อ]ง [กล้ว]ย [สว]น [กลัว] [ธรร]ม"
+
+// Every run of two or more of a word's characters.
+fn parts(word: Str) -> List<Text> {
+  var found = List<Text>()
+  for start in 0..word.size by 3 {
+    for end in start + 6..=word.size by 3 { found.push(word[start..end]) }
+  }
+
+  found
+}
+
+test "no break cuts the vowel of a word that isn't recognized, whichever parts of it are listed" {
+  marked = each(marked_words.words().list())
+  word = marked.replace("[", "").replace("]", "")
+  vowel_end = marked.find_or_end(']') - 1
+  text = word + each("", "ทอง", " ทอง")
+  for first in parts(word) {
+    for second in parts(word) {
+      found = segment(Dictionary.new("{first}\n{second}"), text)
+      if found.unknown.any(span => span.start < word.size) {
+        expect found.breaks.all(place => place.line_end >= vowel_end)
+      }
+    }
+  }
+}
+
 test "any two sample words are read as known" {
   words = samples.sample_word_list()
   dictionary = samples.sample_dictionary()
