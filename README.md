@@ -62,7 +62,8 @@ The proofs take letters, spaces, control characters and the places where words m
 **Breaks**
 - No break comes straight after a vowel that's written before its consonant, or straight before any other Thai vowel sign or tone mark. Nor does one come where the spelling rules see a vowel that's written with a consonant letter, or a silent ending.
 - No break falls inside a word of the chosen reading or inside an unrecognized stretch, and a break drops only spaces. The breaks are in order.
-- There's a break wherever two words of the chosen reading meet at Thai letters. There's one at every run of spaces between Thai letters too, unless the spelling rules forbid it or the spaces are inside a listed word.
+- No break at the edge of an unrecognized stretch parts two consonants that may share the vowel before them, or cuts off the ย of such a vowel.
+- There's a break wherever two words of the chosen reading meet at Thai letters, unless one of them touches an unrecognized stretch and the second starts with a letter that may share or spell a vowel. There's one at every run of spaces between Thai letters too, unless the spelling rules forbid it or the spaces are inside a listed word.
 
 **Wrapping**
 - The lines hold the whole text, less the spaces at their ends. There are two, parted at the best break, unless one line fits or there's no break.
@@ -80,7 +81,7 @@ The last three assume that `measure` has no effects, and always gives a line the
 ## What's only tested
 - That the spelling rules are right about Thai, for vowels that are written with consonant letters, as in เสีย, and for silent letters. NOTES.md has a case where they forbid too much.
 - Whether there's a break beside punctuation, a symbol, a number or another script.
-- Whether there's a break at the edge of an unrecognized stretch that has no space beside it, which includes keeping แปล and ช่อง whole when they aren't listed.
+- Which other breaks there are at or near the edge of an unrecognized stretch that has no space beside it. That includes keeping ช่อง and เหมือง whole when they aren't listed. Some 75 real words are tried with every one or two of their parts listed.
 - Which reading wins when several leave out equally few letters. That's compared with a search of all readings.
 - Which words a word list gives, and the positions in its errors. The words are compared with a plain list.
 - That the spaces and the control characters are Unicode's, which is tried for every character.

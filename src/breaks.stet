@@ -52,7 +52,7 @@ pub fn allowed_breaks(parsed: Reading) -> List<Break> {
     if after.kind is :space or previous < 0 { continue }
 
     before = pieces[previous]
-    if can_break(text, before, after) {
+    if can_break(text, before, after) and not is_unsettled(text, pieces, index) {
       breaks.push(Break { line_end: before.end, next_start: after.start })
     }
   }
@@ -70,7 +70,7 @@ pub spec fn are_in_order(breaks: [Break]) -> Bool {
 pub spec fn offers_breaks_before(parsed: Reading, breaks: [Break], count: Int) -> Bool {
   (text, pieces) = (parsed.text, parsed.pieces[..])
   every i in 1..min(count, pieces.size) {
-    (if is_owed(text, pieces[i - 1], pieces[i]) {
+    (if is_owed(text, pieces[i - 1], pieces[i]) and not is_excused(text, pieces, i) {
       has_break(breaks, pieces[i - 1].end, pieces[i].start)
     })
       and if i >= 2 and pieces[i - 1].kind is :space and is_owed(text, pieces[i - 2], pieces[i]) {
@@ -83,6 +83,15 @@ pub spec fn offers_breaks_before(parsed: Reading, breaks: [Break], count: Int) -
 pub spec fn is_owed(text: Str, before: Piece, after: Piece) -> Bool {
   joins_letters(text, before.end, after.start)
     and (before.end < after.start or before.kind is :word and after.kind is :word)
+}
+
+// The piece at `index` may start inside a vowel, and it or the one before touches an unknown
+// stretch.
+pub spec fn is_excused(text: Str, pieces: [Piece], index: Int) -> Bool {
+  0 <= index < pieces.size
+    and rules.may_be_in_doubt(text.bytes, pieces[index].start)
+    and (index >= 2 and pieces[index - 2].kind is :unknown
+      or index + 1 < pieces.size and pieces[index + 1].kind is :unknown)
 }
 
 // One Thai letter ends at `end` and another starts at `start`, and the spelling lets them part.
@@ -108,7 +117,7 @@ pub spec fn keeps_spelling(text: Str, place: Break) -> Bool {
 // vowel.
 pub spec fn spares_vowel(text: Str, place: Break, start: Int, end: Int) -> Bool {
   at = place.line_end
-  if at == start or at == end { not rules.may_split_sara_ia(text.bytes, at) }
+  if at == start or at == end { not rules.may_split_vowel(text.bytes, at) }
 }
 
 // Both lines have something on them, and only spaces are left between them.
@@ -133,7 +142,7 @@ fn can_break(text: Str, before: Piece, after: Piece) -> Bool {
   claim if result
       and before.end == after.start
       and (before.kind is :unknown or after.kind is :unknown) {
-    not rules.may_split_sara_ia(text.bytes, after.start)
+    not rules.may_split_vowel(text.bytes, after.start)
   }
 
   if not spelling.can_cut(text, before.end) or not spelling.can_cut(text, after.start) {
@@ -174,6 +183,21 @@ fn may_split_syllable(text: Str, before: Piece, after: Piece) -> Bool {
       and (spelling.is_doubtful(text, after.start)
         or spelling.is_lone_consonant(text[piece.start..piece.end]))
   })
+}
+
+// Two known words settle a doubtful place between them, unless either touches an unknown stretch.
+// Then both may be parts of an unlisted word, as เห and มือ are of เหมือง.
+fn is_unsettled(text: Str, pieces: [Piece], index: Size) -> Bool {
+  proved require 0 < index < pieces.size
+  claim if result {
+    pieces[index - 1].kind is :word and is_excused(text, pieces, index)
+  }
+
+  at = pieces[index].start
+  pieces[index - 1].kind is :word
+    and (pieces.get(index - 2)?.kind == :unknown or pieces.get(index + 1)?.kind == :unknown)
+    and spelling.is_doubtful(text, at)
+    and not spelling.has_own_vowel(text, at)
 }
 
 // Whether a character may end or start a line, at a space and where there's none.

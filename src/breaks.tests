@@ -125,6 +125,21 @@ test "an unlisted word keeps the end of a vowel that starts with เ" {
   expect shown(Dictionary.new(known), text) == text
 }
 
+test "two words that can't share a vowel are parted, whatever follows them" {
+  marked = each("ไป|รับ|ปิติ", "ไป|ร้าน|ปิติ", "ไป|หา|ปิติ", "ทะเล|สวย|ฮานอย")
+  expect sample(marked.replace("|", "")) == marked
+}
+
+test "a doubtful place between two words is a break unless either touches an unknown stretch" {
+  expect sample("ไปรอปิติ") == "ไปรอ|ปิติ"
+  expect sample("ปิติไม่อยู่") == "ปิติ|ไม่อยู่"
+  expect sample("ปิติ ไปรอ ปิติ") == "ปิติ|ไป|รอ|ปิติ"
+  expect sample("ปิติจะไปรอที่ฮานอย") == "ปิติ|จะ|ไป|รอ|ที่|ฮานอย"
+
+  // นข and อง are real words, and using them leaves the fewest letters unknown.
+  expect shown(Dictionary.new("นข\nอง\nของ"), "เทิร์นของ").ends_with("ของ")
+}
+
 test "an unlisted word isn't parted before the ย of its sara ia" {
   (text, known) =
     each(("เกรียง", "เก\nรี\nยง"), ("เกรียง", "เกรี"), ("เกรียง", "ยง"), ("เหมียว", "มี\nยว"))

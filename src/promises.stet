@@ -85,17 +85,24 @@ spec fn miss_words(spans: [Span], pieces: [Piece]) -> Bool {
   }
 }
 
-// Recognized Thai letters that run from one break to the next are a single listed word.
+// Recognized Thai letters that run from one break to the next are a single listed word, unless they
+// may be a part of an unlisted one.
 spec fn parts_words(dictionary: Dictionary, text: Str, allowed: [Break], unknown: [Span]) -> Bool {
   opaque
 
   every end in 1..=text.size {
     every start in 0..end {
       if is_unbroken_part(text, allowed, start, end) and is_recognized(text, unknown, start, end) {
-        dictionary.has(text.bytes[start..end])
+        dictionary.has(text.bytes[start..end]) or may_be_unlisted(text, unknown, start, end)
       }
     }
   }
+}
+
+// These bytes touch an unrecognized stretch, and have a place inside them that may be in a vowel.
+spec fn may_be_unlisted(text: Str, unknown: [Span], start: Int, end: Int) -> Bool {
+  (is_in_span(unknown, start - 1) or is_in_span(unknown, end))
+    and any at in start + 1..end { rules.may_be_in_doubt(text.bytes, at) }
 }
 
 // These bytes run from a break or the text's start to the next break or the text's end.

@@ -63,13 +63,31 @@ pub spec fn can_end_word(text: Str, start: Int, end: Int) -> Bool {
     and if may_split_sara_ia(text.bytes, end) { start <= last_before_tone(text.bytes, end) - 9 }
 }
 
+// Whether `at` may be inside a vowel that's written around two consonants.
+pub spec fn may_split_vowel(text: [u8], at: Int) -> Bool {
+  is_in_pair(text, at) or may_split_sara_ia(text, at)
+}
+
+// No place but these is ever doubted. The letter at `at` may share a vowel, or it's one that can
+// spell a vowel.
+pub spec fn may_be_in_doubt(text: [u8], at: Int) -> Bool {
+  is_in_pair(text, at) or char_at(text, at) is 'อ' | 'ว' | 'ย' | 'ร' | 'ฤ' and is_bare(text, at)
+}
+
+// The consonants on the two sides of `at` may share the vowel that's written before them.
+spec fn is_in_pair(text: [u8], at: Int) -> Bool {
+  is_written_before(char_at(text, at - 6))
+    and can_share_vowel(char_at(text, at - 3), char_at(text, at))
+}
+
 // The ย at `at` may end a sara ia that's written around two consonants, as in เปลี่ยน.
-pub spec fn may_split_sara_ia(text: [u8], at: Int) -> Bool {
+spec fn may_split_sara_ia(text: [u8], at: Int) -> Bool {
   sign = last_before_tone(text, at)
   char_at(text, sign - 9) == 'เ'
     and can_share_vowel(char_at(text, sign - 6), char_at(text, sign - 3))
     and char_at(text, sign) == '\u{e35}'
-    and is_bare_yo_yak(text, at)
+    and char_at(text, at) == 'ย'
+    and is_bare(text, at)
 }
 
 // Neither is a vowel that's written before its consonant just before `at`, nor any other Thai vowel
@@ -99,25 +117,30 @@ spec fn is_in_spelled_vowel(text: [u8], at: Int) -> Bool {
     '\u{e31}' | '\u{e37}' => true  // ตัว, มือ
     // This is as in เป็น and เก็บ. The word ก็ needs nothing after it.
     '\u{e47}' => char_at(text, sign - 3) != 'ก' or is_written_before(char_at(text, sign - 6))
-    '\u{e35}' => char_at(text, sign - 6) == 'เ' and is_bare_yo_yak(text, at)  // เสีย, เกี๊ยะ
+    // This is as in เสีย.
+    '\u{e35}' => char_at(text, sign - 6) == 'เ' and char_at(text, at) == 'ย' and is_bare(text, at)
     else => false
   }
 }
 
-// There's a ย at `at`, with no vowel sign or tone mark after it but the ะ of เกี๊ยะ.
-spec fn is_bare_yo_yak(text: [u8], at: Int) -> Bool {
-  char_at(text, at) == 'ย'
-    and (char_at(text, at + 3) == 'ะ' or not is_written_after(char_at(text, at + 3)))
+// The letter at `at` has no vowel sign or tone mark, unless it's the ะ of เกี๊ยะ or เยอะ.
+spec fn is_bare(text: [u8], at: Int) -> Bool {
+  char_at(text, at + 3) == 'ะ' or not is_written_after(char_at(text, at + 3))
 }
 
-// Whether one vowel can be written around both consonants.
+// Whether one vowel can be written around both consonants, as in แปล, แสดง and แมลง.
 spec fn can_share_vowel(first: Char, second: Char) -> Bool {
-  match second {
-    'ร' => first is 'ก' | 'ข' | 'ค' | 'จ' | 'ซ' | 'ด' | 'ต' | 'ท' | 'บ' | 'ป' | 'พ' | 'ฟ' | 'ศ'
-      | 'ส' | 'ห'
-    'ล' => first is 'ก' | 'ข' | 'ค' | 'บ' | 'ป' | 'ผ' | 'พ' | 'ฟ' | 'ห'
-    'ว' => first is 'ก' | 'ข' | 'ค' | 'ห'
-    'ง' | 'ญ' | 'น' | 'ม' | 'ย' => first == 'ห'
+  match first {
+    'ข' | 'ฉ' | 'ถ' | 'ผ' | 'ศ' | 'ส' => is_consonant(second)
+    'ห' => second is 'ง' | 'ญ' | 'น' | 'ม' | 'ย' | 'ร' | 'ล' | 'ว'
+    'ก' => second is 'ร' | 'ล' | 'ว' | 'ษ'
+    'ค' => second is 'ร' | 'ล' | 'ว'
+    'จ' => second is 'ร' | 'ว'
+    'ต' => second is 'น' | 'ร' | 'ล'
+    'พ' => second is 'น' | 'ย' | 'ร' | 'ล'
+    'บ' | 'ป' | 'ฟ' => second is 'ร' | 'ล'
+    'ซ' | 'ด' | 'ท' | 'อ' => second == 'ร'
+    'ช' | 'ม' => second == 'ล'
     else => false
   }
 }

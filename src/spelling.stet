@@ -30,13 +30,18 @@ pub fn can_end_word(text: Str, start: Size, end: Size) -> Bool {
 // belongs to both ป and ล, but ไป|ลอง is two words. The อ of ช่อง is a vowel, but จาก|ออก is two
 // words. Only known words on both sides can settle it.
 pub fn is_doubtful(text: Str, at: Size) -> Bool {
-  claim if rules.may_split_sara_ia(text.bytes, at) { result }
+  claim if rules.may_split_vowel(text.bytes, at) { result }
+  claim if result { rules.may_be_in_doubt(text.bytes, at) }
 
   around = Surroundings { text, at }
-  if is_leading_vowel(around.char(-2)) and may_split_onset(text, at) { return true }
-  if around.may_split_sara_ia() { return true }
+  if around.is_in_pair() or around.may_split_sara_ia() { return true }
 
-  if follows_consonant(around.char(1)) { return false }
+  // A letter with a sign of its own starts a syllable, apart from the อะ of เยอะ.
+  if follows_consonant(around.char(1)) {
+    return around.char(0) == 'อ'
+      and around.char(1) == 'ะ'
+      and around.follows_sara_e(around.before_tone())
+  }
 
   // ก็ is a word, but it also starts ก็อปปี้.
   if around.char(-1) == mai_taikhu { return around.char(0) == 'อ' }
@@ -51,6 +56,14 @@ pub fn is_doubtful(text: Str, at: Size) -> Bool {
     'ร' => around.char(-1) == 'ร' or around.char(1) == 'ร'
     else => false
   }
+}
+
+// Whether the letter at `at` has a vowel sign that can't go with a vowel two letters before it. So
+// ไป|รับ can't be one syllable, though เห|มือง and แห|ละ can.
+pub fn has_own_vowel(text: Str, at: Size) -> Bool {
+  around = Surroundings { text, at }
+  sign = around.char(if is_tone(around.char(1)) { 2 } else { 1 })
+  around.char(-2) != 'เ' and follows_consonant(sign) and sign != 'ะ' and sign != mai_taikhu
 }
 
 // Whether the consonants on the two sides of `at` could start a syllable together, as in ปรับ.
@@ -110,6 +123,12 @@ fn Surroundings.before_tone(self) -> Int {
   if is_tone(@char(-1)) { -2 } else { -1 }
 }
 
+// Whether the position is between two consonants that may share the vowel that's written before
+// them.
+fn Surroundings.is_in_pair(self) -> Bool {
+  is_leading_vowel(@char(-2)) and can_share_vowel(@char(-1), @char(0))
+}
+
 // Whether the next letter completes the vowel before it, as in ตัว, มือ, เป็น and เสีย.
 fn Surroundings.splits_vowel(self) -> Bool {
   if not is_consonant(@char(0)) { return false }
@@ -133,7 +152,7 @@ fn Surroundings.may_split_sara_ia(self) -> Bool {
   @is_before_bare_yo_yak()
     and @char(vowel) == sara_ii
     and @char(vowel - 3) == 'เ'
-    and is_onset(@char(vowel - 2), @char(vowel - 1))
+    and can_share_vowel(@char(vowel - 2), @char(vowel - 1))
 }
 
 // A ย with a vowel or a tone mark of its own starts a syllable. But the ะ of เกี๊ยะ isn't its own.
@@ -146,7 +165,7 @@ fn Surroundings.follows_sara_e(self, distance: Int) -> Bool {
   require -3 <= distance <= 0
 
   @char(distance - 1) == 'เ'
-    or @char(distance - 2) == 'เ' and is_onset(@char(distance - 1), @char(distance))
+    or @char(distance - 2) == 'เ' and can_share_vowel(@char(distance - 1), @char(distance))
 }
 
 // Whether the next letters are marked as silent, and so end the syllable before them, as in
@@ -170,7 +189,24 @@ fn follows_consonant(char: Char) -> Bool {
   char is '\u{e30}'..='\u{e3a}' | '\u{e45}' | '\u{e47}'..='\u{e4e}'
 }
 
-// The pairs of consonants that can start a syllable together, and so share its vowel.
+// A vowel is written before a pair that starts its syllable, and also before a consonant that's a
+// short syllable of its own. The แ of แมลง belongs to the ล.
+fn can_share_vowel(first: Char, second: Char) -> Bool {
+  is_onset(first, second) or is_consonant(second) and can_lead(first, second)
+}
+
+table can_lead(first: Char, second: Char) -> Bool {
+  'ข' or 'ฉ' or 'ถ' or 'ผ' or 'ศ' or 'ส' | _   => true  // เฉพาะ, แสดง
+  'ก'                                    | 'ษ' => true
+  'จ'                                    | 'ว' => true
+  'ช' or 'ต' or 'ม'                      | 'ล' => true
+  'ต' or 'พ'                             | 'น' => true
+  'พ'                                    | 'ย' => true
+  'อ'                                    | 'ร' => true
+  _                                      | _   => false
+}
+
+// The pairs of consonants that can start a syllable together.
 table is_onset(first: Char, second: Char) -> Bool {
   'ก' or 'ข' or 'ค'        | 'ร' or 'ล' or 'ว'        => true
   'บ' or 'ป' or 'พ' or 'ฟ' | 'ร' or 'ล'               => true

@@ -109,6 +109,11 @@ test "a cut is doubtful where a consonant may share or spell a vowel" {
   expect doubts(each("ธ|รรม", "ธร|รม"))
 }
 
+expect doubts(each("เย|อะ", "เปร|อะ", "เฉล|ย")) and not doubts(each("คน|อะไร", "ไป|อะ", "เท|อา"))
+
+expect has_own_vowel(each("ไปรับ", "ไปร้าน", "แกรู้"), 6)
+expect not has_own_vowel(each("เหมือง", "เปล่า", "แมลง", "แกล้ง", "แหละ", "แกร็น", "โปร่ง"), 6)
+
 test "a cut isn't doubtful where the next letter can only start a syllable" {
   expect not doubts(each("คน|อื่น", "คน|ว่า", "เท|ยา", "คน|รัก", "การ|รัก"))
   expect not doubts(each("มา|ออก", "มา|วง", "มา|รวม", "a|อก"))

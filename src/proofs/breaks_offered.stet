@@ -24,7 +24,9 @@ proof fn words_are_parted(
 ) {
   require is_broken_up(dictionary, parsed, allowed)
   require every piece in parsed.pieces {
-    if piece.kind is :unknown { is_in_span(unknown, piece.start) }
+    if piece.kind is :unknown {
+      is_in_span(unknown, piece.start) and is_in_span(unknown, piece.end - 1)
+    }
   }
 
   claim parts_words(dictionary, parsed.text, allowed, unknown)
@@ -34,6 +36,7 @@ proof fn words_are_parted(
       if is_unbroken_part(parsed.text, allowed, start, end)
           and is_recognized(parsed.text, unknown, start, end) {
         dictionary.has(parsed.text.bytes[start..end])
+          or may_be_unlisted(parsed.text, unknown, start, end)
       }
     }
   } by {
@@ -42,7 +45,7 @@ proof fn words_are_parted(
 }
 
 // The part starts with a word. If that ended early, another would follow, with a break between
-// them.
+// them unless it's excused.
 proof fn part_is_one_word(
   dictionary: Dictionary,
   parsed: Reading,
@@ -53,13 +56,16 @@ proof fn part_is_one_word(
 ) {
   require is_broken_up(dictionary, parsed, allowed)
   require every piece in parsed.pieces {
-    if piece.kind is :unknown { is_in_span(unknown, piece.start) }
+    if piece.kind is :unknown {
+      is_in_span(unknown, piece.start) and is_in_span(unknown, piece.end - 1)
+    }
   }
 
   require 0 <= start < end <= parsed.text.size
   require is_unbroken_part(parsed.text, allowed, start, end),
     is_recognized(parsed.text, unknown, start, end)
   claim dictionary.has(parsed.text.bytes[start..end])
+    or may_be_unlisted(parsed.text, unknown, start, end)
 
   (text, pieces) = (parsed.text, parsed.pieces[..])
   prove any piece in pieces { piece.start == start }
@@ -71,7 +77,16 @@ proof fn part_is_one_word(
       prove pieces[i + 1].kind is :word
       reading.letter_ends_at(text, start, pieces[i].end)
       prove breaks.is_owed(text, pieces[i], pieces[i + 1])
-      prove breaks.has_break(allowed, pieces[i].end, pieces[i].end)
+      if breaks.is_excused(text, pieces, i + 1) {
+        prove pieces[i + 1].end <= end
+        prove if i + 2 < pieces.size and pieces[i + 2].kind is :unknown {
+          pieces[i + 2].start == end
+        }
+
+        prove may_be_unlisted(text, unknown, start, end)
+      } else {
+        prove breaks.has_break(allowed, pieces[i].end, pieces[i].end)
+      }
     }
   }
 }
