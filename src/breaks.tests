@@ -37,6 +37,11 @@ test "a space doesn't let a vowel or a mark be cut off" {
   expect sample(text) == text
 }
 
+test "a tone mark that's typed too early doesn't let the vowel before it be cut off" {
+  text = each("เ\u{e49}มา", "เ\u{e49} มา")
+  expect sample(text) == text
+}
+
 test "signs and punctuation stay with their words" {
   expect sample("เด็กๆเล่น") == "เด็กๆ|เล่น"
   expect sample("เด็ก ๆ เล่น") == "เด็ก ๆ|เล่น"
