@@ -22,6 +22,13 @@ test "with no words listed, every run of Thai letters is reported" {
 
 expect segment(Dictionary.new(""), "ไป\nมา") fails :control_character(6)
 
+// Whether the line ends in Thai letters whose last vowel that's written first has no consonant yet.
+fn owes_consonant(line: Str) -> Bool {
+  last =
+    line.char_list().last_where(char => char is not '\u{e30}'..='\u{e3a}' | '\u{e47}'..='\u{e4e}')
+  last is some(char) and char is 'เ'..='ไ'
+}
+
 test "no break does harm" (fragments: List<Fragment>, excerpts: List<Excerpt>) {
   text = samples.spell(fragments)
   found = segment(Dictionary.new(samples.excerpt_words(fragments, excerpts).join("\n")), text)
@@ -30,6 +37,7 @@ test "no break does harm" (fragments: List<Fragment>, excerpts: List<Excerpt>) {
     expect previous < place.line_end <= place.next_start < text.size
     (line, rest) = (text[..place.line_end], text[place.next_start..])
     expect not ["เ", " ", "("].any(end => line.ends_with(end))
+    expect not owes_consonant(line)
     expect not ["า", "\u{e48}", "ๆ", " "].any(start => rest.starts_with(start))
     expect text[place.line_end..place.next_start].is_blank()
     expect found.unknown.all(span => span.end <= place.line_end or place.next_start <= span.start)
@@ -70,6 +78,12 @@ test "no break cuts the vowel of a word that isn't recognized, whichever parts o
       }
     }
   }
+}
+
+test "no marks that are typed between a vowel and its consonant let a break part them" {
+  marks = ["", "\u{e31}", "\u{e34}", "\u{e37}", "\u{e38}", "\u{e47}", "\u{e48}", "\u{e4c}", "า"]
+  start = each("เ", "แ", "โ", "ใ", "ไ") + each(marks) + each(marks)
+  expect segment(Dictionary.new("ดี"), start + each("ดี", " ดี")).breaks == []
 }
 
 test "any two sample words are read as known" {
