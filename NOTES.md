@@ -19,7 +19,7 @@
 - A vowel that's spelled with a consonant letter (ตัว, มือ, เป็น, เสีย) and a silent ending (จันทร์) are never split, even between two listed words. A ย is no part of such a vowel if it has a vowel sign or a tone mark of its own (มี|ยา, but not เกี๊ยะ). Nor is it if it starts a listed word after one such as เสรี or เคลี่, which has two consonants after its เ.
 - There's no break at the edge of an unknown stretch if the stretch is a lone consonant (ส|มอง), if the edge may be inside a vowel (แป|ล, แม|ลง, ช่|อง, เย|อะ, ธร|รม, ก็|อก), or if the stretch ends in the first of a pair of consonants that can start a syllable (สำห|รับ).
 - Nor is there a break between two known words at a place that may be inside a vowel, if either word touches an unknown stretch. That keeps an unlisted เหมือง whole though เห and มือ are listed, and costs the break in ไป|รอ before an unlisted name. ไป|รับ keeps its break, since รับ has a vowel of its own.
-- A stray vowel or tone mark isn't an error, since the subtitler may be partway through a word. It's reported as unrecognized, and stays with its neighbor, even across a space.
+- A stray vowel or tone mark isn't an error, since the subtitler may be partway through a word. It's reported as unrecognized. A vowel that's written first stays with what follows it, and any other with what comes before it, even across a space.
 - Words match byte for byte, so a mistyped one, such as เเม่ with two เ, is unrecognized.
 - A run of spaces is one break, and spaces at either end of a line aren't measured or drawn. A zero-width space is a space, and so are Unicode's wide and thin ones. A no-break space or a word joiner holds its neighbors together.
 - Where there's no space, a break needs a Thai letter on one side. So other scripts and numbers only break at spaces, and straight quotes, dashes and symbols such as emoji hold on to both neighbors.

@@ -60,7 +60,7 @@ The proofs take letters, spaces, control characters and the places where words m
 - The spelling rules never stop words from meeting between a finished syllable and one that plainly starts, with a vowel written first or with a consonant that has its own vowel sign or tone mark. That leaves out ะ, because of เกี๊ยะ, and silent letters.
 
 **Breaks**
-- No break comes straight after a vowel that's written before its consonant, or straight before any other Thai vowel sign or tone mark. Nor does one come where the spelling rules see a vowel that's written with a consonant letter, or a silent ending.
+- No break comes after a vowel that's written before its consonant, even with mistyped marks after it, or straight before any other Thai vowel sign or tone mark. Nor does one come where the spelling rules see a vowel that's written with a consonant letter, or a silent ending.
 - No break falls inside a word of the chosen reading or inside an unrecognized stretch, and a break drops only spaces. The breaks are in order.
 - No break at the edge of an unrecognized stretch parts two consonants that may share the vowel before them, or cuts off the ย of such a vowel.
 - There's a break wherever two words of the chosen reading meet at Thai letters, unless one of them touches an unrecognized stretch and the second starts with a letter that may share or spell a vowel. There's one at every run of spaces between Thai letters too, unless the spelling rules forbid it or the spaces are inside a listed word.

@@ -90,10 +90,18 @@ spec fn may_split_sara_ia(text: [u8], at: Int) -> Bool {
     and is_bare(text, at)
 }
 
-// Neither is a vowel that's written before its consonant just before `at`, nor any other Thai vowel
-// or mark just after it.
+// No vowel before `at` still lacks its consonant, and no vowel or mark after it needs one.
 spec fn keeps_vowels(text: [u8], at: Int) -> Bool {
-  not is_written_before(char_at(text, at - 3)) and not is_written_after(char_at(text, at))
+  not lacks_consonant(text, at) and not is_written_after(char_at(text, at))
+}
+
+// A vowel that's written before its consonant comes just before `at`, or with only marks after it.
+pub spec fn lacks_consonant(text: [u8], at: Int) -> Bool {
+  decreases at
+
+  if at < 3 { return false }
+  last = char_at(text, at - 3)
+  is_written_before(last) or is_written_after(last) and lacks_consonant(text, at - 3)
 }
 
 // Whether any reader would see that one syllable ends at `at` and another starts. This says nothing
@@ -107,7 +115,9 @@ pub spec fn is_plainly_between_syllables(text: [u8], at: Int) -> Bool {
   has_own_vowel = is_tone(second)
     or second is '\u{e31}'..='\u{e39}' | '\u{e47}' and char_at(text, at + 6) != '\u{e4c}'
 
-  has_ended and (is_written_before(first) or is_consonant(first) and has_own_vowel)
+  has_ended
+    and not lacks_consonant(text, at)
+    and (is_written_before(first) or is_consonant(first) and has_own_vowel)
 }
 
 // The consonant at `at` is needed by the vowel before it.

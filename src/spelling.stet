@@ -11,8 +11,25 @@ pub fn can_cut(text: Str, at: Size) -> Bool {
   if not text.is_boundary(at) { return false }
 
   around = Surroundings { text, at }
-  if is_leading_vowel(around.char(-1)) or follows_consonant(around.char(0)) { return false }
+  if follows_consonant(around.char(0)) or lacks_consonant(text, at) { return false }
   not around.splits_vowel() and not around.starts_silent_ending()
+}
+
+// Whether a vowel that's written first is still waiting for its consonant at `at`. Marks may have
+// been typed between them by mistake.
+fn lacks_consonant(text: Str, at: Size) -> Bool {
+  claim result == rules.lacks_consonant(text.bytes, at)
+
+  var around = Surroundings { text, at }
+  while follows_consonant(around.char(-1)) {
+    invariant around.text == text
+    invariant rules.lacks_consonant(text.bytes, around.at) == rules.lacks_consonant(text.bytes, at)
+    decreases around.at
+
+    around.at -= thai_size
+  }
+
+  is_leading_vowel(around.char(-1))
 }
 
 // Whether a word that starts at `start` may end at `end`. If it ends in what looks like a part of
