@@ -51,8 +51,19 @@ static void leaves_spaces_out_of_the_lines() {
   }
 }
 
+// A real font's widths aren't whole numbers.
+static void keeps_fractions_of_a_width() {
+  Dictionary dictionary(words);
+  auto measure = [](std::string_view) { return 2.5; };
+  assert(dictionary.wrap("มา", 2.5, measure).fit == Fit::one_line);
+
+  auto layout = dictionary.wrap("มา", 2.25, measure);
+  assert(layout.fit == Fit::too_wide && layout.lines.size() == 1 && !layout.best);
+}
+
 static void learns_a_name() {
   Dictionary dictionary(words);
+  assert(!dictionary.has("ณัฐวุฒิ"));
   std::string_view text = "รักณัฐวุฒิ";
   auto layout = dictionary.wrap(text, 6, characters);
   assert(layout.fit == Fit::too_wide && layout.unknown.size() == 1);
@@ -149,6 +160,7 @@ static void handles_a_large_dictionary_and_text() {
 int main() {
   wraps_a_subtitle();
   leaves_spaces_out_of_the_lines();
+  keeps_fractions_of_a_width();
   learns_a_name();
   accepts_null_for_empty_text();
   reports_malformed_input();
