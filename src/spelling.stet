@@ -36,6 +36,7 @@ fn lacks_consonant(text: Str, at: Size) -> Bool {
 // sara ia, it has to hold that vowel's เ too. So เคลี่|ยอม is two words, but เก|รี|ยง isn't three.
 pub fn can_end_word(text: Str, start: Size, end: Size) -> Bool {
   claim result == rules.can_end_word(text, start, end)
+  claim if rules.is_plainly_between_syllables(text.bytes, end) { result }
 
   if not can_cut(text, end) { return false }
 
