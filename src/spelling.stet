@@ -22,7 +22,6 @@ fn lacks_consonant(text: Str, at: Size) -> Bool {
 
   var around = Surroundings { text, at }
   while follows_consonant(around.char(-1)) {
-    invariant around.text == text
     invariant rules.lacks_consonant(text.bytes, around.at) == rules.lacks_consonant(text.bytes, at)
     decreases around.at
 

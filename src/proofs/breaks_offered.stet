@@ -129,6 +129,5 @@ proof fn gap_is_one_piece(
 
     // If the run stopped early, another would follow it, and two runs of spaces never touch.
     prove if pieces[i].end < end { pieces[i + 1].kind is :space }
-    prove breaks.is_owed(text, pieces[i - 1], pieces[i + 1])
   }
 }
