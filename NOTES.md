@@ -1,9 +1,11 @@
 # Notes
 
 ## Open questions about the spec
-- **Is a known word inside an unknown name still a word?** It's taken to be one. If มา is listed and สุมาลี isn't, then สุ and ลี are the unrecognized stretches, and a line may break beside them. Spelling can't tell that from two names with a verb between them. Adding the name keeps it whole.
-- **How far does "its consonant" reach in a word that isn't listed?** Vowel signs and tone marks are never cut off. Consonants that share or spell a vowel can't always be told from the start of the next word, so they're kept together by the rules below. A final consonant can still be lost to an unknown stretch: with อย่า listed and not อย่าง, อย่างไร may break as อย่า|งไร. The stretch is reported, and a fuller word list is the cure.
+- **Is a known word inside an unknown name still a word?** It's taken to be one. If มา is listed and สุมาลี isn't, then สุ and ลี are the unrecognized stretches, and a line may break beside them. A full word list has so many short words that most unlisted foreign names get a break inside them, and the search for the fewest unknown letters can even split the word next door, as ของออบเจกต์ into ขอ|งออบ|เจกต์. Adding the name cures both. The alternative is to take short words beside a stretch into it, which would also swallow a verb between two names.
+- **Is a final consonant "its consonant"?** It's taken not to be, so one can be lost to an unknown stretch: with อย่า listed and not อย่าง, อย่างไร may break as อย่า|งไร. The stretch is reported. The alternative is no break between a word that ends in a vowel and a stretch that starts with a bare consonant, which would lose ไป|นครปฐม too.
+- **What if listed words spell an unlisted one?** The known reading wins, even where the writer meant one vowel. With เห and มา listed and not เหมา, it breaks as เห|มา, and nothing is reported. The alternative is never to break there, which would lose ไป|รอ too.
 - **What if three listed words are spelled like one vowel?** The spec asks both that vowels stay whole and that a known reading wins. Where the เ of เ-ีย would be in one word, its ี in the next and its ย in a third, the vowel is kept whole and letters are reported. So หันเห|มี|ยศ isn't recognized. Allowing it would split unlisted names such as เกรียง, whose เก, รี and ยง are all words.
+- **May a line hold only punctuation?** It may. A subtitle that carries on from the last one, such as ...ไปมา, has a break after its dots. The alternative is to keep them with the first word.
 - **Do Latin words, numbers and punctuation count as unrecognized?** They're taken not to, so only Thai letters are reported. They stay whole all the same.
 
 ## Rules that must always hold
@@ -25,7 +27,7 @@
 - Where there's no space, a break needs a Thai letter on one side. So other scripts and numbers only break at spaces, and straight quotes, dashes and symbols such as emoji hold on to both neighbors.
 - No break comes before ๆ, ฯ, a closing bracket or punctuation such as `?`, or after an opening bracket or a dash, even at a space.
 - A listed word may have spaces or Latin letters in it, and then stays whole where it's matched. Spaces around it are dropped.
-- One malformed line refuses a whole word list. Blank lines, a byte order mark, and lines that start with #, whatever they hold, are skipped.
+- One malformed line refuses a whole word list. Blank lines, a byte order mark at the very start, and lines that start with #, whatever they hold, are skipped. CR alone doesn't end a line, so a list that's saved that way is refused, or has no words if it starts with #.
 - A line that's exactly as wide as the limit fits. A width or a measurement that's negative or NaN is refused.
 - Invalid UTF-8 is reported ahead of any control character in the same line.
 - A blank subtitle is one empty line.

@@ -79,10 +79,10 @@ The last three assume that `measure` has no effects, and always gives a line the
 - No input makes the library panic, and loading, adding and segmenting always end. Running out of memory still ends the process.
 
 ## What's only tested
-- That the spelling rules are right about Thai, for vowels that are written with consonant letters, as in เสีย, and for silent letters. NOTES.md has a case where they forbid too much.
+- That the spelling rules are right about Thai, for vowels that are written with consonant letters, as in เสีย, for the consonants that can share a vowel, and for silent letters. NOTES.md has a case where they forbid too much.
 - Whether there's a break beside punctuation, a symbol, a number or another script.
 - Which other breaks there are at or near the edge of an unrecognized stretch that has no space beside it. That includes keeping ช่อง and เหมือง whole when they aren't listed. Some 75 real words are tried with every one or two of their parts listed.
 - Which reading wins when several leave out equally few letters. That's compared with a search of all readings.
 - Which words a word list gives, and the positions in its errors. The words are compared with a plain list.
 - That the spaces and the control characters are Unicode's, which is tried for every character.
-- The C++ wrapper and the demo, under sanitizers, including 200,000 words and a megabyte of text.
+- The C++ wrapper and the demo, on the release build and under sanitizers, including 200,000 words and a megabyte of text.

@@ -45,7 +45,7 @@ pub fn can_end_word(text: Str, start: Size, end: Size) -> Bool {
 
 // Whether `at` may be inside a vowel, even though some words do meet that way. The vowel of แปล
 // belongs to both ป and ล, but ไป|ลอง is two words. The อ of ช่อง is a vowel, but จาก|ออก is two
-// words. Only known words on both sides can settle it.
+// words. Only known words on both sides, with no unknown letters beside them, can settle it.
 pub fn is_doubtful(text: Str, at: Size) -> Bool {
   claim if rules.may_split_vowel(text.bytes, at) { result }
   claim if result { rules.may_be_in_doubt(text.bytes, at) }
