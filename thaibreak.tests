@@ -143,7 +143,11 @@ test "any text is segmented or refused" (bytes: List<u8>, text: Text) {
 fn columns(line: Str) -> F64 { F64(unicode.display_width(line)) }
 
 fn wrapped(text: Str, max_width: F64) -> (Fit, Text) {
-  layout = wrap(samples.sample_dictionary(), text, max_width, columns)
+  wrapped_with(samples.sample_dictionary(), text, max_width)
+}
+
+fn wrapped_with(dictionary: Dictionary, text: Str, max_width: F64) -> (Fit, Text) {
+  layout = wrap(dictionary, text, max_width, columns)
   (layout.fit, layout.lines.map(line => text[line.start..line.end]).join("/"))
 }
 
@@ -157,6 +161,12 @@ test "a subtitle takes one line, takes two, or is too wide" {
 test "an unknown stretch stays whole, even if the subtitle then can't fit" {
   expect wrapped("ไปสุวรรณภูมิ", 6.0) == (:too_wide, "ไป/สุวรรณภูมิ")
   expect wrapped("สุวรรณภูมิ", 6.0) == (:too_wide, "สุวรรณภูมิ")
+}
+
+test "an added name isn't split over two lines" {
+  var dictionary = Dictionary.new("เขา\nมา\nขอ\nขอน\nที\nแต่งงาน")
+  expect dictionary.add("นที")
+  expect wrapped_with(dictionary, "เขามาขอนทีแต่งงาน", 10.0) == (:two_lines, "เขามาขอ/นทีแต่งงาน")
 }
 
 test "เสรี doesn't swallow the ย that starts the next word" {
