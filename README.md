@@ -44,7 +44,8 @@ int main() {
 }
 ```
 - Text is UTF-8, and positions count bytes. A layout also has `breaks`, `best` and `unknown`.
-- The best reading leaves the fewest Thai letters outside known words. A tie goes to fewer words, where each character outside a word counts as one, and then to the longer first word.
+- The best reading leaves the fewest Thai letters outside known words. A tie goes to fewer words, where each character outside a word counts as one, then to more Thai letters inside added names, and then to the longer first word.
+- A name counts as added even if the list already had it, though `add` then answers that it was known. A reading with fewer words can still cut a name: with บ้า, บ้าน, กลับ and ลับ listed and นก added, บ้านกลับ breaks as บ้าน|กลับ.
 - The best break makes the wider line as narrow as it can be. A tie goes to a break at a space, then to the narrower top line, and then to the earlier break.
 - Invalid UTF-8 and control characters, including tabs and line breaks in a subtitle, are refused with their position. So join a subtitle's lines before you wrap it again.
 - `wrap` measures both lines of every break, so the measuring grows with the square of the length. For a long text, `segment` gives the breaks and the unknown stretches without measuring.

@@ -6,6 +6,8 @@ import ./rules
 // The known words. Make one for each project, and add names to it as they come up.
 pub type Dictionary {
   words: Set<List<u8>>,
+  // The words that were added, whether or not the list had them.
+  names: Set<List<u8>>,
   // The sizes that the words have, in bytes. A search only has to try these.
   pub readonly sizes: Set<Size>,
 }
@@ -20,7 +22,7 @@ const byte_order_mark = "\u{feff}"
 export fn Dictionary.new(word_list: [u8]) -> Dictionary fails Problem {
   claim terminates
 
-  var dictionary = Dictionary { words: Set(), sizes: Set() }
+  var dictionary = Dictionary { words: Set(), names: Set(), sizes: Set() }
   var start = if word_list.starts_with(byte_order_mark) { byte_order_mark.size } else { 0 }
   while start < word_list.size {
     (line, _) = word_list[start..].cut('\n')
@@ -36,6 +38,7 @@ export fn Dictionary.new(word_list: [u8]) -> Dictionary fails Problem {
 }
 
 // Adds a word or a name, without the spaces around it. Returns false if it was already known.
+// Either way, it now counts as an added name, which settles a tie between readings.
 export fn Dictionary.add(edit self, word: [u8]) -> Bool fails Problem {
   claim terminates
   claim if succeeds {
@@ -58,11 +61,15 @@ export fn Dictionary.add(edit self, word: [u8]) -> Bool fails Problem {
 
   bare = trimmed(input.checked_line(word))
   if bare.is_empty() { fail :blank_word }
+  @names.add(bare.bytes)
   @insert(bare)
 }
 
 // Whether exactly these bytes are a known word.
 export fn Dictionary.has(self, word: [u8]) -> Bool { @words.has(word) }
+
+// Whether exactly these bytes were given to `add`, less the spaces around them.
+pub fn Dictionary.is_added(self, word: [u8]) -> Bool { @names.has(word) }
 
 // Returns how many different words are known.
 export fn Dictionary.word_count(self) -> Size { @words.size }

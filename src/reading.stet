@@ -96,7 +96,8 @@ spec fn kind_of_char(text: Str, at: Int) -> Kind {
 }
 
 // Returns the best reading of the text. That's the one that leaves the fewest Thai letters out of
-// known words, then the one with the fewest words, and then the one whose earlier words are longer.
+// known words, then the one with the fewest words, then the one with the most Thai letters in added
+// names, and then the one whose earlier words are longer.
 pub fn Reading.new(dictionary: Dictionary, text: Str) -> Reading {
   claim result.text == text
   claim every piece in result.pieces {
@@ -151,11 +152,11 @@ pub fn Reading.new(dictionary: Dictionary, text: Str) -> Reading {
 
 // How the best reading from some position begins, which is with a word or with one leftover
 // character, and what that whole reading costs.
-type Step { end: Size, is_word: Bool, unknown_letters: Size, step_count: Size }
+type Step { end: Size, is_word: Bool, unknown_letters: Size, step_count: Size, name_letters: Size }
 
 fn Step.beats(self, other: Step) -> Bool {
-  (@unknown_letters, @step_count, -@end, not @is_word)
-    < (other.unknown_letters, other.step_count, -other.end, not other.is_word)
+  (@unknown_letters, @step_count, -@name_letters, -@end, not @is_word)
+    < (other.unknown_letters, other.step_count, -other.name_letters, -other.end, not other.is_word)
 }
 
 // Returns the best step from each position where a character starts. It works back from the end,
@@ -163,7 +164,14 @@ fn Step.beats(self, other: Step) -> Bool {
 fn best_steps(dictionary: Dictionary, text: Str) -> List<Step> {
   claim is_planned_from(dictionary, text, result, 0)
 
-  finish = Step { end: text.size, is_word: false, unknown_letters: 0, step_count: 0 }
+  finish = Step {
+    end: text.size,
+    is_word: false,
+    unknown_letters: 0,
+    step_count: 0,
+    name_letters: 0,
+  }
+
   var plan = List.filled(text.size + 1, finish)
   for at in reverse 0..text.size {
     // This is why the plan is right: each step is chosen once all of those after it are.
@@ -185,8 +193,8 @@ fn best_step(dictionary: Dictionary, text: Str, plan: [Step], at: Size) -> Step 
 
   proof rules.char_ends_at_boundary(text, at)
   (_, char_size) = text.bytes.decode_char(at) else panic("a character starts here")
-  leftover =
-    step_to(plan, at + char_size, false, if spelling.is_letter_at(text, at) { 1 } else { 0 })
+  left_out = if spelling.is_letter_at(text, at) { 1 } else { 0 }
+  leftover = step_to(plan, at + char_size, false, unknown_letters: left_out)
   if not spelling.can_cut(text, at) {
     proof no_step_does_better(dictionary, text, plan, at, leftover.unknown_letters)
     return leftover
@@ -203,7 +211,12 @@ fn best_step(dictionary: Dictionary, text: Str, plan: [Step], at: Size) -> Step 
     }
 
     if size <= text.size - at and ends_word(dictionary, text, at, at + size) {
-      step = step_to(plan, at + size, true, 0)
+      step = step_to(
+        plan,
+        at + size,
+        true,
+        name_letters: letters_of_name(dictionary, text, at, at + size),
+      )
       if step.beats(best) { best = step }
     }
   }
@@ -212,16 +225,39 @@ fn best_step(dictionary: Dictionary, text: Str, plan: [Step], at: Size) -> Step 
   best
 }
 
-fn step_to(plan: [Step], end: Size, is_word: Bool, unknown_letters: Size) -> Step {
+fn step_to(
+  plan: [Step],
+  end: Size,
+  is_word: Bool,
+  unknown_letters: Size = 0,
+  name_letters: Size = 0,
+) -> Step {
   proved require end < plan.size and unknown_letters <= 1
   proved require plan[end].unknown_letters < plan.size and plan[end].step_count < plan.size
+  proved require name_letters + plan[end].name_letters < plan.size
 
   Step {
     end,
     is_word,
     unknown_letters: unknown_letters + plan[end].unknown_letters,
     step_count: 1 + plan[end].step_count,
+    name_letters: name_letters + plan[end].name_letters,
   }
+}
+
+// Returns how many Thai letters a word has if it's an added name, and else 0.
+fn letters_of_name(dictionary: Dictionary, text: Str, start: Size, end: Size) -> Size {
+  require start <= end <= text.size
+  claim result <= end - start
+
+  if not dictionary.is_added(text.bytes[start..end]) { return 0 }
+
+  var count = 0
+  for at in start..end {
+    if spelling.is_letter_at(text, at) { count += 1 }
+  }
+
+  count
 }
 
 fn ends_word(dictionary: Dictionary, text: Str, start: Size, end: Size) -> Bool {

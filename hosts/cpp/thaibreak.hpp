@@ -124,7 +124,8 @@ class Dictionary {
     handle_.reset(storage.release());
   }
 
-  // Adds a word or a name. Returns false if it was already known.
+  // Adds a word or a name. Returns false if it was already known. Either way, it now counts as an
+  // added name, which settles a tie between readings.
   bool add(std::string_view word) {
     auto added = thaibreak_Dictionary_add(handle(), detail::bytes(word));
     if (added.kind != thaibreak_BoolOrProblem_ok) throw detail::convert(added.failed);

@@ -7,6 +7,7 @@ spec fn is_planned_from(dictionary: Dictionary, text: Str, plan: [Step], start: 
   plan.size == text.size + 1
     and plan[text.size].unknown_letters == 0
     and plan[text.size].step_count == 0
+    and plan[text.size].name_letters == 0
     and every at in max(start, 0)..text.size {
       if text.is_boundary(at) {
         is_possible(dictionary, text, plan, at, plan[at])
@@ -69,6 +70,7 @@ spec fn is_possible(dictionary: Dictionary, text: Str, plan: [Step], at: Int, st
     and text.is_boundary(step.end)
     and step.step_count <= text.size - at
     and step.unknown_letters <= text.size - at
+    and step.name_letters <= text.size - at
     and if step.is_word {
       is_known(dictionary, text, at, step.end)
         and step.unknown_letters == plan[step.end].unknown_letters
