@@ -58,6 +58,7 @@ The proofs take letters, spaces, control characters and the places where words m
 **Reading**
 - If the text has a reading in which every Thai letter is in a known word, and words meet only where the spelling rules allow, nothing is reported as unrecognized. Otherwise something is.
 - The stretches hold just the Thai letters that the chosen reading's words leave out, and no reading leaves out fewer. They're in order, and never touch.
+- No reading that leaves out as few letters has fewer words than the chosen one. None that ties on both has more Thai letters inside added names.
 - The spelling rules never stop words from meeting between a finished syllable and one that plainly starts, with a vowel written first or with a consonant that has its own vowel sign or tone mark. That leaves out ะ, because of เกี๊ยะ, and silent letters.
 
 **Breaks**
@@ -75,7 +76,7 @@ The proofs take letters, spaces, control characters and the places where words m
 The last three assume that `measure` has no effects, and always gives a line the same width.
 
 **Words and bad input**
-- Adding a word makes it known, without the spaces around it, and changes no other word. It's refused exactly when it's malformed or blank, and then nothing changes.
+- Adding a word makes it known and an added name, without the spaces around it, and changes no other word. Nothing else is an added name. It's refused exactly when it's malformed or blank, and then nothing changes.
 - `segment` refuses exactly the texts that have invalid UTF-8 or a control character. It and `add` give the position where the UTF-8 goes wrong, or else that of the first control character.
 - No input makes the library panic, and loading, adding and segmenting always end. Running out of memory still ends the process.
 
@@ -83,7 +84,7 @@ The last three assume that `measure` has no effects, and always gives a line the
 - That the spelling rules are right about Thai, for vowels that are written with consonant letters, as in เสีย, for the consonants that can share a vowel, and for silent letters. NOTES.md has a case where they forbid too much.
 - Whether there's a break beside punctuation, a symbol, a number or another script.
 - Which other breaks there are at or near the edge of an unrecognized stretch that has no space beside it. That includes keeping ช่อง and เหมือง whole when they aren't listed. Some 75 real words are tried with every one or two of their parts listed.
-- Which reading wins when several leave out equally few letters. That's compared with a search of all readings.
+- That the longer first word wins when readings tie on everything else. That's compared with a search of all readings.
 - Which words a word list gives, and the positions in its errors. The words are compared with a plain list.
 - That the spaces and the control characters are Unicode's, which is tried for every character.
 - The C++ wrapper and the demo, on the release build and under sanitizers, including 200,000 words and a megabyte of text.

@@ -21,6 +21,9 @@ const byte_order_mark = "\u{feff}"
 // #, and a byte order mark. Lines may end in LF or CR LF.
 export fn Dictionary.new(word_list: [u8]) -> Dictionary fails Problem {
   claim terminates
+  claim if succeeds {
+    every word: [u8] { not result.is_added(word) }
+  }
 
   var dictionary = Dictionary { words: Set(), names: Set(), sizes: Set() }
   var start = if word_list.starts_with(byte_order_mark) { byte_order_mark.size } else { 0 }
@@ -45,6 +48,14 @@ export fn Dictionary.add(edit self, word: [u8]) -> Bool fails Problem {
     every other: [u8] {
       @has(other)
         == ((old self).has(other) or word.utf8() is some(text) and other == trimmed(text).bytes)
+    }
+  }
+
+  claim if succeeds {
+    every other: [u8] {
+      @is_added(other)
+        == ((old self).is_added(other)
+          or word.utf8() is some(text) and other == trimmed(text).bytes)
     }
   }
 

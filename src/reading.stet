@@ -51,6 +51,72 @@ pub spec fn can_leave_fewer(dictionary: Dictionary, text: Str, at: Int, limit: I
   }
 }
 
+// What a reading is judged by. Each character outside a known word counts as one of its `words`.
+pub spec data Score { unknown_letters: Int, words: Int, name_letters: Int }
+
+spec fn is_better(score: Score, other: Score) -> Bool {
+  if score.unknown_letters != other.unknown_letters {
+    return score.unknown_letters < other.unknown_letters
+  }
+
+  if score.words != other.words { return score.words < other.words }
+  score.name_letters > other.name_letters
+}
+
+// Whether some reading of the text from `at` on is better than `score`.
+pub spec fn can_beat(dictionary: Dictionary, text: Str, at: Int, score: Score) -> Bool {
+  decreases text.size - at
+
+  if at < 0 or at >= text.size {
+    return is_better(Score { unknown_letters: 0, words: 0, name_letters: 0 }, score)
+  }
+
+  if text.bytes.decode_char(at) is some((_, size)) {
+    if can_beat(dictionary, text, at + size, less_leftover(score, text, at)) { return true }
+  }
+
+  any end in at + 1..=text.size {
+    is_known(dictionary, text, at, end)
+      and can_beat(dictionary, text, end, less_word(score, dictionary, text, at, end))
+  }
+}
+
+spec fn less_leftover(score: Score, text: Str, at: Int) -> Score {
+  left_out = if rules.is_letter_at(text.bytes, at) { 1 } else { 0 }
+  Score { ..score, unknown_letters: score.unknown_letters - left_out, words: score.words - 1 }
+}
+
+spec fn less_word(score: Score, dictionary: Dictionary, text: Str, start: Int, end: Int) -> Score {
+  name_letters = score.name_letters - added_letters(dictionary, text, start, end)
+  Score { ..score, words: score.words - 1, name_letters }
+}
+
+// The score of the reading that has these pieces.
+pub spec fn score_of(dictionary: Dictionary, text: Str, pieces: [Piece]) -> Score {
+  Score {
+    unknown_letters: unknown_size(pieces) / 3,
+    words: pieces.sum(piece => {
+      if piece.kind is :word {
+        1
+      } else {
+        rules.chars_before(text, piece.end) - rules.chars_before(text, piece.start)
+      }
+    }),
+    name_letters: pieces.sum(piece => {
+      if piece.kind is :word { added_letters(dictionary, text, piece.start, piece.end) } else { 0 }
+    }),
+  }
+}
+
+// How many Thai letters these bytes hold, if they're an added name.
+spec fn added_letters(dictionary: Dictionary, text: Str, start: Int, end: Int) -> Int {
+  if 0 <= start <= end <= text.size and dictionary.is_added(text.bytes[start..end]) {
+    rules.letters_before(text, end) - rules.letters_before(text, start)
+  } else {
+    0
+  }
+}
+
 // How many bytes the unknown pieces hold. That's three for each letter.
 pub spec fn unknown_size(pieces: [Piece]) -> Int {
   pieces.sum(piece => if piece.kind is :unknown { piece.end - piece.start } else { 0 })
@@ -108,6 +174,7 @@ pub fn Reading.new(dictionary: Dictionary, text: Str) -> Reading {
     == every piece in result.pieces { piece.kind is not :unknown }
 
   claim not can_leave_fewer(dictionary, text, 0, unknown_size(result.pieces) / 3)
+  claim not can_beat(dictionary, text, 0, score_of(dictionary, text, result.pieces))
 
   plan = best_steps(dictionary, text)
   var pieces = List<Piece>(), at = 0
@@ -115,6 +182,9 @@ pub fn Reading.new(dictionary: Dictionary, text: Str) -> Reading {
     // The pieces so far are a true reading of the text before `at`.
     invariant text.is_boundary(at) and covers(pieces, at)
     invariant unknown_size(pieces) + 3 * plan[at].unknown_letters == 3 * plan[0].unknown_letters
+    invariant score_of(dictionary, text, pieces).words + plan[at].step_count == plan[0].step_count
+    invariant score_of(dictionary, text, pieces).name_letters + plan[at].name_letters
+      == plan[0].name_letters
     invariant every piece in pieces { is_true_to(piece, text) }  // A longer run stays true too.
     invariant every piece in pieces {
       if piece.kind is :word { is_known(dictionary, text, piece.start, piece.end) }
@@ -132,6 +202,7 @@ pub fn Reading.new(dictionary: Dictionary, text: Str) -> Reading {
     Step { end, is_word, .. } = plan[at]
     kind: Kind = if is_word { :word } else { leftover_kind(text, at) }
     proof rules.char_ends_at_boundary(text, at)
+    proof rules.char_counts_once(text, at)
     if kind != :word and edit pieces.last() is some(last) and last.kind == kind {
       last.end = end
     } else {
@@ -147,6 +218,7 @@ pub fn Reading.new(dictionary: Dictionary, text: Str) -> Reading {
     only_spaces_have_outer_spaces(dictionary, text, piece)
   }
 
+  proof fewer_letters_win(dictionary, text, 0, plan[0].score())
   Reading { text, pieces }
 }
 
@@ -189,24 +261,24 @@ fn best_step(dictionary: Dictionary, text: Str, plan: [Step], at: Size) -> Step 
   proved require is_planned_from(dictionary, text, plan, at + 1)
   claim is_possible(dictionary, text, plan, at, result)
   claim if is_readable(dictionary, text, at) { result.unknown_letters == 0 }
-  claim not can_leave_fewer(dictionary, text, at, result.unknown_letters)
+  claim not can_beat(dictionary, text, at, result.score())
 
   proof rules.char_ends_at_boundary(text, at)
   (_, char_size) = text.bytes.decode_char(at) else panic("a character starts here")
   left_out = if spelling.is_letter_at(text, at) { 1 } else { 0 }
   leftover = step_to(plan, at + char_size, false, unknown_letters: left_out)
   if not spelling.can_cut(text, at) {
-    proof no_step_does_better(dictionary, text, plan, at, leftover.unknown_letters)
+    proof no_step_does_better(dictionary, text, plan, at, leftover.score())
     return leftover
   }
 
   var best = leftover
   for size in dictionary.sizes {
     invariant is_possible(dictionary, text, plan, at, best)
-    invariant best.unknown_letters <= leftover.unknown_letters
+    invariant not is_better(leftover.score(), best.score())
     invariant every end in at + 1..=text.size {
       if is_known(dictionary, text, at, end) and not _rest.has(end - at) {
-        best.unknown_letters <= plan[end].unknown_letters
+        not is_better(plan[end].score(), less_word(best.score(), dictionary, text, at, end))
       }
     }
 
@@ -221,7 +293,7 @@ fn best_step(dictionary: Dictionary, text: Str, plan: [Step], at: Size) -> Step 
     }
   }
 
-  proof no_step_does_better(dictionary, text, plan, at, best.unknown_letters)
+  proof no_step_does_better(dictionary, text, plan, at, best.score())
   best
 }
 
@@ -248,12 +320,14 @@ fn step_to(
 // Returns how many Thai letters a word has if it's an added name, and else 0.
 fn letters_of_name(dictionary: Dictionary, text: Str, start: Size, end: Size) -> Size {
   require start <= end <= text.size
-  claim result <= end - start
+  claim result == added_letters(dictionary, text, start, end) and result <= end - start
 
   if not dictionary.is_added(text.bytes[start..end]) { return 0 }
 
   var count = 0
   for at in start..end {
+    invariant count == rules.letters_before(text, at) - rules.letters_before(text, start)
+
     if spelling.is_letter_at(text, at) { count += 1 }
   }
 

@@ -48,6 +48,22 @@ pub spec fn is_letter_at(text: [u8], at: Int) -> Bool {
     and not (char_at(text, at - 3) == 'ฯ' and here == 'ล' and char_at(text, at + 3) == 'ฯ')
 }
 
+// How many Thai letters start before `end`.
+pub spec fn letters_before(text: Str, end: Int) -> Int {
+  decreases end
+
+  if end <= 0 { return 0 }
+  letters_before(text, end - 1) + if is_letter_at(text.bytes, end - 1) { 1 } else { 0 }
+}
+
+// How many characters start before `end`.
+pub spec fn chars_before(text: Str, end: Int) -> Int {
+  decreases end
+
+  if end <= 0 { return 0 }
+  chars_before(text, end - 1) + if text.is_boundary(end - 1) { 1 } else { 0 }
+}
+
 // Whether one word may end at `at`, and another start there.
 pub spec fn can_meet(text: Str, at: Int) -> Bool {
   text.is_boundary(at)
@@ -197,4 +213,15 @@ pub proof fn char_ends_at_boundary(text: Str, at: Int) {
 
   utf8_chars_cut(text.bytes, at)
   utf8_rest(text.bytes[at..])
+}
+
+pub proof fn char_counts_once(text: Str, at: Int) {
+  require 0 <= at < text.size, text.is_boundary(at)
+  claim chars_before(text, at + utf8_width(text.bytes[at])) == chars_before(text, at) + 1
+
+  char_ends_at_boundary(text, at)
+  end = at + utf8_width(text.bytes[at])
+  prove chars_before(text, end) == chars_before(text, at) + 1 by {
+    unfold chars_before(text, end) 4
+  }
 }

@@ -2,7 +2,7 @@
 
 part of reading
 
-// Each step from `start` on can be taken, and leaves as few letters unknown as any reading does.
+// Each step from `start` on can be taken, and no reading from there is better.
 spec fn is_planned_from(dictionary: Dictionary, text: Str, plan: [Step], start: Int) -> Bool {
   plan.size == text.size + 1
     and plan[text.size].unknown_letters == 0
@@ -12,70 +12,120 @@ spec fn is_planned_from(dictionary: Dictionary, text: Str, plan: [Step], start: 
       if text.is_boundary(at) {
         is_possible(dictionary, text, plan, at, plan[at])
           and (if is_readable(dictionary, text, at) { plan[at].unknown_letters == 0 })
-          and not can_leave_fewer(dictionary, text, at, plan[at].unknown_letters)
+          and not can_beat(dictionary, text, at, plan[at].score())
       }
     }
 }
 
-// A reading that's under one limit is under any higher one.
-proof fn limit_can_rise(dictionary: Dictionary, text: Str, at: Int, low: Int, high: Int) {
+spec fn Step.score(self) -> Score {
+  Score { unknown_letters: @unknown_letters, words: @step_count, name_letters: @name_letters }
+}
+
+// A reading that beats one score beats any that's no better.
+proof fn score_can_fall(dictionary: Dictionary, text: Str, at: Int, high: Score, low: Score) {
   decreases text.size - at
-  require low <= high, can_leave_fewer(dictionary, text, at, low)
-  claim can_leave_fewer(dictionary, text, at, high)
+  require not is_better(low, high), can_beat(dictionary, text, at, high)
+  claim can_beat(dictionary, text, at, low)
 
   if 0 <= at < text.size {
     if text.bytes.decode_char(at) is some((_, size)) {
-      left_out = if rules.is_letter_at(text.bytes, at) { 1 } else { 0 }
-      if can_leave_fewer(dictionary, text, at + size, low - left_out) {
-        limit_can_rise(dictionary, text, at + size, low - left_out, high - left_out)
+      rest = less_leftover(high, text, at)
+      if can_beat(dictionary, text, at + size, rest) {
+        score_can_fall(dictionary, text, at + size, rest, less_leftover(low, text, at))
       }
     }
 
     prove every end in at + 1..=text.size {
-      if can_leave_fewer(dictionary, text, end, low) {
-        can_leave_fewer(dictionary, text, end, high)
+      if can_beat(dictionary, text, end, less_word(high, dictionary, text, at, end)) {
+        can_beat(dictionary, text, end, less_word(low, dictionary, text, at, end))
       }
     } by {
-      limit_can_rise(dictionary, text, end, low, high)
+      score_can_fall(
+        dictionary,
+        text,
+        end,
+        less_word(high, dictionary, text, at, end),
+        less_word(low, dictionary, text, at, end),
+      )
     }
   }
 }
 
-// No reading from `at` on beats a count that's as low as each step from there gives.
-proof fn no_step_does_better(dictionary: Dictionary, text: Str, plan: [Step], at: Int, count: Int) {
-  require 0 <= at < text.size, text.is_boundary(at), is_planned_from(dictionary, text, plan, at + 1)
-  require text.bytes.decode_char(at) is some((_, size))
-    and count
-      <= plan[at + size].unknown_letters + if rules.is_letter_at(text.bytes, at) { 1 } else { 0 }
-  require every end in at + 1..=text.size {
-    if is_known(dictionary, text, at, end) { count <= plan[end].unknown_letters }
+// A reading that leaves fewer letters unknown is better, whatever its words are.
+proof fn fewer_letters_win(dictionary: Dictionary, text: Str, at: Int, score: Score) {
+  decreases text.size - at
+  claim if can_leave_fewer(dictionary, text, at, score.unknown_letters) {
+    can_beat(dictionary, text, at, score)
   }
 
-  claim not can_leave_fewer(dictionary, text, at, count)
+  if 0 <= at < text.size {
+    if text.bytes.decode_char(at) is some((_, size)) {
+      fewer_letters_win(dictionary, text, at + size, less_leftover(score, text, at))
+    }
 
-  next = at + utf8_width(text.bytes[at])
-  rest = count - if rules.is_letter_at(text.bytes, at) { 1 } else { 0 }
-  if can_leave_fewer(dictionary, text, next, rest) {
-    limit_can_rise(dictionary, text, next, rest, plan[next].unknown_letters)
-  }
-
-  prove every end in at + 1..=text.size {
-    if is_known(dictionary, text, at, end) { not can_leave_fewer(dictionary, text, end, count) }
+    prove every end in at + 1..=text.size {
+      if can_leave_fewer(dictionary, text, end, score.unknown_letters) {
+        can_beat(dictionary, text, end, less_word(score, dictionary, text, at, end))
+      }
+    } by {
+      fewer_letters_win(dictionary, text, end, less_word(score, dictionary, text, at, end))
+    }
   }
 }
 
-// The step goes over a known word or one character, and counts the unknown letters from there on.
+// No reading from `at` on beats a score that's as good as each step from there gives.
+proof fn no_step_does_better(
+  dictionary: Dictionary,
+  text: Str,
+  plan: [Step],
+  at: Int,
+  score: Score,
+) {
+  require 0 <= at < text.size, text.is_boundary(at), is_planned_from(dictionary, text, plan, at + 1)
+  require text.bytes.decode_char(at) is some((_, size))
+    and not is_better(plan[at + size].score(), less_leftover(score, text, at))
+  require every end in at + 1..=text.size {
+    if is_known(dictionary, text, at, end) {
+      not is_better(plan[end].score(), less_word(score, dictionary, text, at, end))
+    }
+  }
+
+  claim not can_beat(dictionary, text, at, score)
+
+  next = at + utf8_width(text.bytes[at])
+  rest = less_leftover(score, text, at)
+  if can_beat(dictionary, text, next, rest) {
+    score_can_fall(dictionary, text, next, rest, plan[next].score())
+  }
+
+  prove every end in at + 1..=text.size {
+    if is_known(dictionary, text, at, end) {
+      not can_beat(dictionary, text, end, less_word(score, dictionary, text, at, end))
+    }
+  } by {
+    after_word = less_word(score, dictionary, text, at, end)
+    if can_beat(dictionary, text, end, after_word) {
+      score_can_fall(dictionary, text, end, after_word, plan[end].score())
+    }
+  }
+}
+
+// The step goes over a known word or one character, and scores the reading from there on.
 spec fn is_possible(dictionary: Dictionary, text: Str, plan: [Step], at: Int, step: Step) -> Bool {
   0 <= at < step.end <= text.size < plan.size
     and text.is_boundary(step.end)
     and step.step_count <= text.size - at
     and step.unknown_letters <= text.size - at
     and step.name_letters <= text.size - at
+    and step.step_count == plan[step.end].step_count + 1
     and if step.is_word {
       is_known(dictionary, text, at, step.end)
         and step.unknown_letters == plan[step.end].unknown_letters
+        and step.name_letters
+          == plan[step.end].name_letters + added_letters(dictionary, text, at, step.end)
     } else {
       step.end == at + utf8_width(text.bytes[at])
+        and step.name_letters == plan[step.end].name_letters
         and step.unknown_letters
           == plan[step.end].unknown_letters + if rules.is_letter_at(text.bytes, at) { 1 } else { 0 }
     }
