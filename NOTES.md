@@ -17,6 +17,7 @@
 6. A name that I add is known from then on, and no other word is lost or gained.
 7. Malformed text is reported, with its position, and never crashes my editor.
 8. Where readings tie on unknown letters and on words, the chosen one has as many letters inside my added names as any of them.
+9. Adding a name never leaves more letters unrecognized than before.
 
 ## Other rules
 - A vowel that's spelled with a consonant letter (ตัว, มือ, เป็น, เสีย) and a silent ending (จันทร์) are never split, even between two listed words. A ย is no part of such a vowel if it has a vowel sign or a tone mark of its own (มี|ยา, but not เกี๊ยะ). Nor is it if it starts a listed word after one such as เสรี or เคลี่, which has two consonants after its เ.

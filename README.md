@@ -77,6 +77,7 @@ The last three assume that `measure` has no effects, and always gives a line the
 
 **Words and bad input**
 - Adding a word makes it known and an added name, without the spaces around it, and changes no other word. Nothing else is an added name. It's refused exactly when it's malformed or blank, and then nothing changes.
+- Adding a name never leaves more letters of a text unrecognized than before.
 - `segment` refuses exactly the texts that have invalid UTF-8 or a control character. It and `add` give the position where the UTF-8 goes wrong, or else that of the first control character.
 - No input makes the library panic, and loading, adding and segmenting always end. Running out of memory still ends the process.
 

@@ -3,7 +3,7 @@
 // A panic would end the editor, along with any unsaved work.
 must not panic
 
-part src/promises, src/proofs/breaks_offered, src/proofs/layout
+part src/promises, src/proofs/adding, src/proofs/breaks_offered, src/proofs/layout
 
 import ./src/balance { Fit, Split, Width }
 import ./src/breaks { Break }

@@ -130,6 +130,20 @@ test "a name is known before any listed word, whichever consonants and vowel it 
   }
 }
 
+test "adding a name never leaves more letters unrecognized" (
+  fragments: List<Fragment>,
+  listed: List<Excerpt>,
+  added: List<Excerpt>,
+) {
+  text = samples.spell(fragments)
+  var dictionary = Dictionary.new(samples.excerpt_words(fragments, listed).join("\n"))
+  for name in samples.excerpt_words(fragments, added) {
+    before = segment(dictionary, text).unknown.sum(span => span.end - span.start)
+    _ = dictionary.add(name)
+    expect segment(dictionary, text).unknown.sum(span => span.end - span.start) <= before
+  }
+}
+
 test "any text is segmented or refused" (bytes: List<u8>, text: Text) {
   dictionary = Dictionary.new("a\nab\nไป")
   for line in [bytes[..], text.bytes] {

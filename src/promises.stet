@@ -3,12 +3,13 @@
 part of thaibreak
 
 // The stretches hold only Thai letters, and all of those that are in no listed word. They're in
-// order and don't touch. No reading leaves fewer letters out, and there are no stretches exactly
-// when the text can be read with known words alone.
+// order and don't touch. Some reading leaves that many letters out and none leaves fewer, and there
+// are no stretches exactly when the text can be read with known words alone.
 spec fn reports_unknown(dictionary: Dictionary, text: [u8], unknown: [Span]) -> Bool {
   text.utf8() is some(line)
     and unknown.is_empty() == reading.is_readable(dictionary, line, 0)
     and not reading.can_leave_fewer(dictionary, line, 0, total_size(unknown) / 3)
+    and reading.can_leave_fewer(dictionary, line, 0, total_size(unknown) / 3 + 1)
     and are_runs_of_letters(line, unknown)
     and every at in 0..text.size {
       if rules.is_letter_at(text, at) {

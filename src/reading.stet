@@ -174,6 +174,7 @@ pub fn Reading.new(dictionary: Dictionary, text: Str) -> Reading {
     == every piece in result.pieces { piece.kind is not :unknown }
 
   claim not can_leave_fewer(dictionary, text, 0, unknown_size(result.pieces) / 3)
+  claim can_leave_fewer(dictionary, text, 0, unknown_size(result.pieces) / 3 + 1)
   claim not can_beat(dictionary, text, 0, score_of(dictionary, text, result.pieces))
 
   plan = best_steps(dictionary, text)
@@ -261,6 +262,7 @@ fn best_step(dictionary: Dictionary, text: Str, plan: [Step], at: Size) -> Step 
   proved require is_planned_from(dictionary, text, plan, at + 1)
   claim is_possible(dictionary, text, plan, at, result)
   claim if is_readable(dictionary, text, at) { result.unknown_letters == 0 }
+  claim can_leave_fewer(dictionary, text, at, result.unknown_letters + 1)
   claim not can_beat(dictionary, text, at, result.score())
 
   proof rules.char_ends_at_boundary(text, at)

@@ -12,6 +12,7 @@ spec fn is_planned_from(dictionary: Dictionary, text: Str, plan: [Step], start: 
       if text.is_boundary(at) {
         is_possible(dictionary, text, plan, at, plan[at])
           and (if is_readable(dictionary, text, at) { plan[at].unknown_letters == 0 })
+          and can_leave_fewer(dictionary, text, at, plan[at].unknown_letters + 1)
           and not can_beat(dictionary, text, at, plan[at].score())
       }
     }
@@ -69,6 +70,40 @@ proof fn fewer_letters_win(dictionary: Dictionary, text: Str, at: Int, score: Sc
       }
     } by {
       fewer_letters_win(dictionary, text, end, less_word(score, dictionary, text, at, end))
+    }
+  }
+}
+
+// A reading that's under one limit is still there with more words, and is under any higher limit.
+pub proof fn more_words_keep_readings(
+  fewer: Dictionary,
+  more: Dictionary,
+  text: Str,
+  at: Int,
+  low: Int,
+  high: Int,
+) {
+  decreases text.size - at
+  require every word: [u8] {
+    if fewer.has(word) { more.has(word) }
+  }
+
+  claim if low <= high and can_leave_fewer(fewer, text, at, low) {
+    can_leave_fewer(more, text, at, high)
+  }
+
+  if 0 <= at < text.size {
+    if text.bytes.decode_char(at) is some((_, size)) {
+      left_out = if rules.is_letter_at(text.bytes, at) { 1 } else { 0 }
+      more_words_keep_readings(fewer, more, text, at + size, low - left_out, high - left_out)
+    }
+
+    prove every end in at + 1..=text.size {
+      if low <= high and can_leave_fewer(fewer, text, end, low) {
+        can_leave_fewer(more, text, end, high)
+      }
+    } by {
+      more_words_keep_readings(fewer, more, text, end, low, high)
     }
   }
 }
