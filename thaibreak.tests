@@ -183,6 +183,11 @@ test "an added name isn't split over two lines" {
   expect wrapped_with(dictionary, "เขามาขอนทีแต่งงาน", 10.0) == (:two_lines, "เขามาขอ/นทีแต่งงาน")
 }
 
+test "leading dots stay with the first word, even if the subtitle then can't fit" {
+  expect wrapped("...ไปมา", 5.0) == (:two_lines, "...ไป/มา")
+  expect wrapped("...ไปมา", 4.0) == (:too_wide, "...ไป/มา")
+}
+
 test "เสรี doesn't swallow the ย that starts the next word" {
   next = each("ยัง", "ย้าย", "ยอม", "ยก", "ยะลา")
   dictionary = Dictionary.new("เสรี\n{next}\nไม่\nมา")

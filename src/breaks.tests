@@ -86,6 +86,17 @@ test "signs and punctuation stay with their words" {
   expect sample("ปีพ.ศ.๒๕๗๐") == "ปีพ.ศ.๒๕๗๐"
 }
 
+test "no line holds only punctuation or symbols" {
+  expect sample("...ไปมา") == "...ไป|มา"
+  expect sample("♪ ไปมา ♪") == "♪ ไป|มา ♪"
+  expect sample("♪ ♪") == "♪ ♪"
+}
+
+test "a number or a Latin word is enough for a line" {
+  expect sample("ไป 555") == "ไป|555"
+  expect sample("OK ไป") == "OK|ไป"
+}
+
 // Shows the breaks around a sign that's between two words, first without spaces and then with them.
 fn around(sign: Char) -> (Text, Text) {
   (sample("ไป{sign}มา").replace("{sign}", "_"), sample("ไป {sign} มา").replace("{sign}", "_"))
