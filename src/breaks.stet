@@ -34,6 +34,7 @@ pub fn allowed_breaks(parsed: Reading) -> List<Break> {
     }
   }
 
+  claim every place in result { fills_both_lines(parsed.text, place) }
   claim are_in_order(result)
   claim offers_breaks_before(parsed, result, parsed.pieces.size)
 
@@ -128,6 +129,12 @@ pub spec fn drops_only_spaces(text: Str, place: Break) -> Bool {
     and every at in place.line_end..place.next_start {
       if text.bytes.decode_char(at) is some((char, _)) { rules.is_space(char) }
     }
+}
+
+// Each line holds a letter or a digit.
+pub spec fn fills_both_lines(text: Str, place: Break) -> Bool {
+  rules.has_letter_or_digit(text.bytes, 0, place.line_end)
+    and rules.has_letter_or_digit(text.bytes, place.next_start, text.size)
 }
 
 // The bytes from `start` to `end` are all on one side of the break.

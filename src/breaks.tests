@@ -135,6 +135,45 @@ test "a letter or a digit of any script may end or start a line" {
   for sign in "aÉ日7๗".chars { expect around(sign) == ("ไป|_|มา", "ไป|_|มา") }
 }
 
+// The parts of a subtitle, and whether each is enough for a line.
+table Part    | typed: Str  | is_enough: Bool {
+  word        | "ไป"        | true
+  unlisted    | "ปิติ"        | true
+  latin       | "É"         | true
+  han         | "日"        | true
+  digit       | "7"         | true
+  thai_digit  | "๗"         | true
+  dots        | "..."       | false
+  listed_sign | "!?"        | false
+  note        | "♪"         | false
+  emoji       | "❤\u{fe0f}" | false
+  baht        | "฿"         | false
+  dash        | "-"         | false
+  opener      | "("         | false
+  closer      | ")"         | false
+  repeat      | "ๆ"         | false
+  short_form  | "ฯ"         | false
+  space       | " "         | false
+  no_break    | "\u{a0}"    | false
+}
+
+test "a break is withheld exactly when a line would hold no letter or digit" (parts: List<Part>) {
+  dictionary = Dictionary.new("ไป\n!?")
+  text = parts.map(part => part.typed).join("")
+  var enough = List<Int>(), at = 0
+  for part in parts {
+    if part.is_enough { enough.push(at) }
+    at += part.typed.size
+  }
+
+  // With a digit at each end, the same text has every break that its neighbors allow.
+  expected = allowed_breaks(Reading(dictionary, "1 {text} 1"))
+    .map(place => (place.line_end - 2, place.next_start - 2))
+    .filter(((end, start)) => enough.any(held => held < end) and enough.any(held => held >= start))
+  found = allowed_breaks(Reading(dictionary, text))
+  expect found.map(place => (Int(place.line_end), Int(place.next_start))) == expected
+}
+
 test "other scripts and numbers only break at spaces" {
   expect sample("ซื้อiPhone 15 Pro1,250.50บาท") == "ซื้อ|iPhone|15|Pro1,250.50|บาท"
   expect sample("ครอบครัว 👨\u{200d}👩\u{200d}👧") == "ครอบครัว|👨\u{200d}👩\u{200d}👧"

@@ -2,6 +2,8 @@
 // may meet. This is written from Unicode's charts and from NOTES.md. It must never call the code
 // that it judges, or a slip there would change the claims too.
 
+import unicode
+
 // Unicode's control characters, and its line and paragraph separators.
 pub spec fn is_control(char: Char) -> Bool {
   code = Int(char)
@@ -46,6 +48,16 @@ pub spec fn is_letter_at(text: [u8], at: Int) -> Bool {
   here = char_at(text, at)
   is_letter(here)
     and not (char_at(text, at - 3) == 'ฯ' and here == 'ล' and char_at(text, at + 3) == 'ฯ')
+}
+
+// Whether a letter or a digit, of any script, starts somewhere from `start` up to `end`.
+pub spec fn has_letter_or_digit(text: [u8], start: Int, end: Int) -> Bool {
+  any at in start..end { is_letter_or_digit(char_at(text, at)) }
+}
+
+// Unicode calls ๆ and ฯ letters, but they're signs that only go with a word.
+pub spec fn is_letter_or_digit(char: Char) -> Bool {
+  is_letter(char) or unicode.is_digit(char) or unicode.is_letter(char) and char is not 'ๆ' | 'ฯ'
 }
 
 // How many Thai letters start before `end`.
