@@ -5,7 +5,6 @@
 - **Is a final consonant "its consonant"?** It's taken not to be, so one can be lost to an unknown stretch: with อย่า listed and not อย่าง, อย่างไร may break as อย่า|งไร. The stretch is reported. The alternative is no break between a word that ends in a vowel and a stretch that starts with a bare consonant, which would lose ไป|นครปฐม too.
 - **What if listed words spell an unlisted one?** The known reading wins, even where the writer meant one vowel. With เห and มา listed and not เหมา, it breaks as เห|มา, and nothing is reported. The alternative is never to break there, which would lose ไป|รอ too.
 - **What if three listed words are spelled like one vowel?** The spec asks both that vowels stay whole and that a known reading wins. Where the เ of เ-ีย would be in one word, its ี in the next and its ย in a third, the vowel is kept whole and letters are reported. So หันเห|มี|ยศ isn't recognized. Allowing it would split unlisted names such as เกรียง, whose เก, รี and ยง are all words.
-- **May a line hold only punctuation?** It may. A subtitle that carries on from the last one, such as ...ไปมา, has a break after its dots. The alternative is to keep them with the first word.
 - **Do Latin words, numbers and punctuation count as unrecognized?** They're taken not to, so only Thai letters are reported. They stay whole all the same.
 
 ## Rules that must always hold
@@ -18,6 +17,7 @@
 7. Malformed text is reported, with its position, and never crashes my editor.
 8. Where readings tie on unknown letters and on words, the chosen one has as many letters inside my added names as any of them.
 9. Adding a name never leaves more letters unrecognized than before.
+10. Each line of an allowed break holds a letter or a digit.
 
 ## Other rules
 - A vowel that's spelled with a consonant letter (ตัว, มือ, เป็น, เสีย) and a silent ending (จันทร์) are never split, even between two listed words. A ย is no part of such a vowel if it has a vowel sign or a tone mark of its own (มี|ยา, but not เกี๊ยะ). Nor is it if it starts a listed word after one such as เสรี or เคลี่, which has two consonants after its เ.
@@ -28,6 +28,7 @@
 - A run of spaces is one break, and spaces at either end of a line aren't measured or drawn. A zero-width space is a space, and so are Unicode's wide and thin ones. A no-break space or a word joiner holds its neighbors together.
 - Where there's no space, a break needs a Thai letter on one side. So other scripts and numbers only break at spaces, and straight quotes, dashes and symbols such as emoji hold on to both neighbors.
 - No break comes before ๆ, ฯ, a closing bracket or punctuation such as `?`, or after an opening bracket or a dash, even at a space.
+- Any script's letters and decimal digits are enough for a line, and so is a stray Thai vowel or tone mark. ๆ and ฯ aren't, and nor are signs such as ½. A subtitle that would only fit with a line of signs is too wide.
 - A listed word may have spaces or Latin letters in it, and then stays whole where it's matched. Spaces around it are dropped.
 - One malformed line refuses a whole word list. Blank lines, a byte order mark at the very start, and lines that start with #, whatever they hold, are skipped. CR alone doesn't end a line, so a list that's saved that way is refused, or has no words if it starts with #.
 - A line that's exactly as wide as the limit fits. A width or a measurement that's negative or NaN is refused.

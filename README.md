@@ -53,7 +53,7 @@ int main() {
 [NOTES.md](NOTES.md) has the rules for punctuation, other scripts and the edges of unknown stretches.
 
 ## What's proved
-The proofs take letters, spaces, control characters and the places where words may meet from [src/rules.stet](src/rules.stet), which shares nothing with the code. They hold for any dictionary and text, and `wrap` gives the same breaks and stretches as `segment`.
+The proofs take letters, spaces, control characters and the places where words may meet from [src/rules.stet](src/rules.stet), which shares nothing with the code but Stet's Unicode tables. They hold for any dictionary and text, and `wrap` gives the same breaks and stretches as `segment`.
 
 **Reading**
 - If the text has a reading in which every Thai letter is in a known word, and words meet only where the spelling rules allow, nothing is reported as unrecognized. Otherwise something is.
@@ -64,6 +64,7 @@ The proofs take letters, spaces, control characters and the places where words m
 **Breaks**
 - No break comes after a vowel that's written before its consonant, even with mistyped marks after it, or straight before any other Thai vowel sign or tone mark. Nor does one come where the spelling rules see a vowel that's written with a consonant letter, or a silent ending.
 - No break falls inside a word of the chosen reading or inside an unrecognized stretch, and a break drops only spaces. The breaks are in order.
+- Each line of a break holds a letter or a digit, of any script.
 - No break at the edge of an unrecognized stretch parts two consonants that may share the vowel before them, or cuts off the ย of such a vowel.
 - There's a break wherever two words of the chosen reading meet at Thai letters, unless one of them touches an unrecognized stretch and the second starts with a letter that may share or spell a vowel. There's one at every run of spaces between Thai letters too, unless the spelling rules forbid it or the spaces are inside a listed word.
 

@@ -39,6 +39,7 @@ pub fn allowed_breaks(parsed: Reading) -> List<Break> {
   claim offers_breaks_before(parsed, result, parsed.pieces.size)
 
   (text, pieces) = (parsed.text, parsed.pieces[..])
+  (first, last) = outer_letters(text)
   var breaks = List<Break>()
   for index in 1..pieces.size {
     invariant offers_breaks_before(parsed, breaks, index)
@@ -53,6 +54,7 @@ pub fn allowed_breaks(parsed: Reading) -> List<Break> {
     if after.kind is :space or previous < 0 { continue }
 
     before = pieces[previous]
+    if before.end <= first or last < after.start { continue }  // A line would hold only signs.
     if can_break(text, before, after) and not is_unsettled(text, pieces, index) {
       breaks.push(Break { line_end: before.end, next_start: after.start })
     }
@@ -142,6 +144,30 @@ pub spec fn avoids(place: Break, start: Int, end: Int) -> Bool {
   end <= place.line_end or place.next_start <= start
 }
 
+// Returns where the first and the last letter or digit start. If there's none, the first is past
+// the end.
+fn outer_letters(text: Str) -> (Size, Size) {
+  claim result.0 == text.size
+    or rules.is_letter_or_digit(rules.char_at(text.bytes, result.0))
+      and rules.is_letter_or_digit(rules.char_at(text.bytes, result.1))
+  claim every at in 0..text.size {
+    if rules.is_letter_or_digit(rules.char_at(text.bytes, at)) { result.0 <= at <= result.1 }
+  }
+
+  var first = 0
+  while first < text.size and not is_letter_or_digit_at(text, first) { first += 1 }
+
+  var last = text.size
+  while first < last and not is_letter_or_digit_at(text, last) { last -= 1 }
+  (first, last)
+}
+
+fn is_letter_or_digit_at(text: Str, at: Size) -> Bool {
+  claim result == rules.is_letter_or_digit(rules.char_at(text.bytes, at))
+
+  text.bytes.decode_char(at) is some((char, _)) and is_letter_or_digit(char)
+}
+
 // Whether one line may end with `before`, and the next start with `after`.
 fn can_break(text: Str, before: Piece, after: Piece) -> Bool {
   proved require is_inside(before, text) and is_inside(after, text)
@@ -221,7 +247,7 @@ table Role | ends_at_space: Bool | starts_at_space: Bool | ends_unspaced: Bool
 fn role(char: Char) -> Role {
   claim if rules.is_letter(char) { result is :letter }
 
-  if spelling.is_letter(char) { return :letter }
+  if is_letter_or_digit(char) { return :letter }
   if char is 'ๆ' | 'ฯ' | '๚' | '๛' | '.' | ',' | '!' | '?' | ':' | ';' | '…' | '%' {
     return :trailer
   }
@@ -234,7 +260,12 @@ fn role(char: Char) -> Role {
     :close_punctuation | :final_punctuation => :trailer
     :nonspacing_mark | :spacing_mark | :enclosing_mark => :trailer
     :dash_punctuation => :dash
-    :decimal_number => :letter
-    else => if unicode.is_letter(char) { :letter } else { :symbol }
+    else => :symbol
   }
+}
+
+// Unicode calls ๆ and ฯ letters, but they only go with a word.
+fn is_letter_or_digit(char: Char) -> Bool {
+  if char is 'ๆ' | 'ฯ' { return false }
+  spelling.is_letter(char) or unicode.is_letter(char) or unicode.is_digit(char)
 }

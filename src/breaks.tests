@@ -176,7 +176,7 @@ test "a break is withheld exactly when a line would hold no letter or digit" (pa
 
 test "other scripts and numbers only break at spaces" {
   expect sample("ซื้อiPhone 15 Pro1,250.50บาท") == "ซื้อ|iPhone|15|Pro1,250.50|บาท"
-  expect sample("ครอบครัว 👨\u{200d}👩\u{200d}👧") == "ครอบครัว|👨\u{200d}👩\u{200d}👧"
+  expect sample("ครอบครัว 👨\u{200d}👩\u{200d}👧 เรา") == "ครอบครัว|👨\u{200d}👩\u{200d}👧|เรา"
   expect shown(Dictionary.new("cat\n๒"), "cats ๒๕") == "cats|๒๕"
 }
 
