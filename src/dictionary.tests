@@ -9,6 +9,16 @@ expect Dictionary.new("").word_count() == 0
 expect Dictionary.new("ไป\nมา\t120\n") fails :control_character(13)
 expect Dictionary.new(concat(["\u{feff}ไป\n", [0xff]])) fails :invalid_utf8(10)
 
+test "a list whose lines end in CR alone is refused, even if it starts with a comment" {
+  expect Dictionary.new("# words\rมา\rไป\r") fails :control_character(7)
+  expect Dictionary.new("# words\r\nมา\r\nไป\r\n").word_count() == 2
+}
+
+test "a comment may hold a tab or invalid UTF-8" {
+  byte: u8 = each('\t', 0xff)
+  expect Dictionary.new(concat(["# ", [byte], "words\r\nมา\r\nไป\r\n"])).word_count() == 2
+}
+
 test "a name is added once, and a refused one changes nothing" {
   var dictionary = Dictionary.new("ไป")
   expect dictionary.add(" มานี\u{200b}")
