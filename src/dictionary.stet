@@ -21,6 +21,9 @@ const byte_order_mark = "\u{feff}"
 // #, and a byte order mark. Lines may end in LF or CR LF.
 export fn Dictionary.new(word_list: [u8]) -> Dictionary fails Problem {
   claim terminates
+
+  // No words are hidden behind a CR that was meant to end a line.
+  claim if succeeds { has_no_stray_cr(word_list, word_list.size) }
   claim if succeeds {
     every word: [u8] { not result.is_added(word) }
   }
@@ -128,5 +131,12 @@ spec fn is_trimmed_from(bare: [u8], text: Str) -> Bool {
     any end in start..=text.size {
       rules.is_trimmed(text, start, end) and bare == text.bytes[start..end]
     }
+  }
+}
+
+// Each CR before `end` is at the end of its line.
+spec fn has_no_stray_cr(list: [u8], end: Int) -> Bool {
+  every at in 0..min(end, list.size - 1) {
+    if list[at] == '\r' { list[at + 1] == '\n' }
   }
 }

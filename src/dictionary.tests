@@ -85,4 +85,20 @@ test "a malformed line is reported by its position in the whole list" (lines: Li
     and at == before.size + 6
 }
 
+test "a comment is refused at its first stray CR, and may hold any other bytes" (
+  lines: List<Line>,
+  bytes: List<u8>,
+  has_mark: Bool,
+) {
+  mark = if has_mark { "\u{feff}" } else { "" }
+  before = mark + lines.map(line => "{spell_line(line)}\n").join("")
+  comment = concat([before, "#", bytes.filter(byte => byte != '\r' and byte != '\n')])
+  expect Dictionary.new(concat([comment, each("", "\r", "\n", "\r\n")])).word_count()
+    == Dictionary.new(before).word_count()
+  expect Dictionary.new(concat([
+    comment,
+    each("\rมา", "\r\r\n", "\r \nมา\t"),
+  ])) fails :control_character(at) and at == comment.size
+}
+
 expect Dictionary.new(concat(["#\t", [0xff], "\nไป"])).word_count() == 1
