@@ -30,7 +30,7 @@
 - No break comes before ๆ, ฯ, a closing bracket or punctuation such as `?`, or after an opening bracket or a dash, even at a space.
 - Any script's letters and decimal digits are enough for a line, and so is a stray Thai vowel or tone mark. ๆ and ฯ aren't, and nor are signs such as ½. A subtitle that would only fit with a line of signs is too wide.
 - A listed word may have spaces or Latin letters in it, and then stays whole where it's matched. Spaces around it are dropped.
-- One malformed line refuses a whole word list. Blank lines, a byte order mark at the very start, and lines that start with #, whatever they hold, are skipped. CR alone doesn't end a line, so a list that's saved that way is refused, or has no words if it starts with #.
+- One malformed line refuses a whole word list. Blank lines, a byte order mark at the very start, and comments, which start with #, are skipped. A CR that isn't at the end of its line is refused as a control character, even in a comment, which may hold anything else. So a list whose lines end in CR alone is refused.
 - A line that's exactly as wide as the limit fits. A width or a measurement that's negative or NaN is refused.
-- Invalid UTF-8 is reported ahead of any control character in the same line.
+- Invalid UTF-8 is reported ahead of any control character in the same line, unless that's a comment.
 - A blank subtitle is one empty line.

@@ -80,6 +80,7 @@ The last three assume that `measure` has no effects, and always gives a line the
 - Adding a word makes it known and an added name, without the spaces around it, and changes no other word. Nothing else is an added name. It's refused exactly when it's malformed or blank, and then nothing changes.
 - Adding a name never leaves more letters of a text unrecognized than before.
 - `segment` refuses exactly the texts that have invalid UTF-8 or a control character. It and `add` give the position where the UTF-8 goes wrong, or else that of the first control character.
+- A word list never loads if it has a CR that isn't at the end of its line, even in a comment.
 - No input makes the library panic, and loading, adding and segmenting always end. Running out of memory still ends the process.
 
 ## What's only tested
@@ -87,6 +88,6 @@ The last three assume that `measure` has no effects, and always gives a line the
 - Whether there's a break beside punctuation, a symbol, a number or another script.
 - Which other breaks there are at or near the edge of an unrecognized stretch that has no space beside it. That includes keeping ช่อง and เหมือง whole when they aren't listed. Some 75 real words are tried with every one or two of their parts listed.
 - That the longer first word wins when readings tie on everything else. That's compared with a search of all readings.
-- Which words a word list gives, and the positions in its errors. The words are compared with a plain list.
+- Which words a word list gives, that a good list loads, and the positions in its errors. The words are compared with a plain list.
 - That the spaces and the control characters are Unicode's, which is tried for every character.
 - The C++ wrapper and the demo, on the release build and under sanitizers, including 200,000 words and a megabyte of text.

@@ -18,7 +18,7 @@ pub type Dictionary {
 const byte_order_mark = "\u{feff}"
 
 // Reads a word list, which has one word on each line. It skips blank lines, lines that start with
-// #, and a byte order mark. Lines may end in LF or CR LF.
+// #, and a byte order mark. Lines may end in LF or CR LF, and any other CR is refused, even after #.
 export fn Dictionary.new(word_list: [u8]) -> Dictionary fails Problem {
   claim terminates
 
@@ -31,9 +31,14 @@ export fn Dictionary.new(word_list: [u8]) -> Dictionary fails Problem {
   var dictionary = Dictionary { words: Set(), names: Set(), sizes: Set() }
   var start = if word_list.starts_with(byte_order_mark) { byte_order_mark.size } else { 0 }
   while start < word_list.size {
+    invariant has_no_stray_cr(word_list, start)
+
     (line, _) = word_list[start..].cut('\n')
-    if not line.starts_with("#") {
-      word = trimmed(input.checked_line(line.strip_suffix("\r") else line, offset: start))
+    content = line.strip_suffix("\r") else line
+    if content.starts_with("#") {
+      if content.find('\r') is some(at) { fail :control_character(start + at) }
+    } else {
+      word = trimmed(input.checked_line(content, offset: start))
       if not word.is_empty() { _ = dictionary.insert(word) }
     }
 
