@@ -14,6 +14,17 @@ test "a name is reported until it's added" {
   }
 }
 
+test "the title ฯพณฯ is whole and may start a line, and is reported until it's added" {
+  var dictionary = samples.sample_dictionary()
+  text = "เรียนฯพณฯท่าน"
+  around_title = [Break { line_end: 15, next_start: 15 }, Break { line_end: 27, next_start: 27 }]
+  expect segment(dictionary, text)
+    == Segments { breaks: around_title, unknown: [Span { start: 18, end: 24 }] }
+
+  expect dictionary.add("ฯพณฯ")
+  expect segment(dictionary, text) == Segments { breaks: around_title, unknown: [] }
+}
+
 test "with no words listed, every run of Thai letters is reported" {
   text = "ฮา ha ๕๕ฤๅษีๆ(ไป)ฯลฯ"
   expect segment(Dictionary.new(""), text).unknown.map(span => copy text[span.start..span.end])

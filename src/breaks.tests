@@ -86,6 +86,11 @@ test "signs and punctuation stay with their words" {
   expect sample("ปีพ.ศ.๒๕๗๐") == "ปีพ.ศ.๒๕๗๐"
 }
 
+test "any ฯ but the first of ฯพณฯ stays with the word before it" {
+  marked = each("ไป|กรุงเทพฯ|กัน", "เรียนฯ|พณ|ท่าน", "เรียนฯ|พบฯ|ท่าน", "ไป|กรุงเทพฯ|ฯพณฯฯ|มา")
+  expect sample(marked.replace("|", "")) == marked
+}
+
 test "no line holds only punctuation or symbols" {
   expect sample("...ไปมา") == "...ไป|มา"
   expect sample("♪ ไปมา ♪") == "♪ ไป|มา ♪"
