@@ -35,6 +35,7 @@ pub fn allowed_breaks(parsed: Reading) -> List<Break> {
   }
 
   claim every place in result { fills_both_lines(parsed.text, place) }
+  claim every place in result { spares_titles(parsed.text, place) }
   claim are_in_order(result)
   claim offers_breaks_before(parsed, result, parsed.pieces.size)
 
@@ -130,6 +131,15 @@ pub spec fn drops_only_spaces(text: Str, place: Break) -> Bool {
     and text.is_boundary(place.next_start)
     and every at in place.line_end..place.next_start {
       if text.bytes.decode_char(at) is some((char, _)) { rules.is_space(char) }
+    }
+}
+
+// The break isn't inside ฯพณฯ, and the next line starts with no ฯ but that title's first.
+pub spec fn spares_titles(text: Str, place: Break) -> Bool {
+  not rules.is_inside_title(text.bytes, place.line_end)
+    and not rules.is_inside_title(text.bytes, place.next_start)
+    and if rules.char_at(text.bytes, place.next_start) == 'ฯ' {
+      rules.is_title_at(text.bytes, place.next_start)
     }
 }
 

@@ -86,6 +86,39 @@ test "signs and punctuation stay with their words" {
   expect sample("ปีพ.ศ.๒๕๗๐") == "ปีพ.ศ.๒๕๗๐"
 }
 
+test "a line may start with ฯพณฯ wherever it may with a word, whichever parts of it are listed" {
+  parts = ["", "ฯ", "พ", "ณ", "ฯพ", "พณ", "ณฯ", "ฯพณ", "พณฯ", "ฯพณฯ"]
+  before = each(
+    "",
+    "ไป",
+    "ไป ",
+    "ปิติ",
+    "ฮ",
+    "ไปๆ",
+    "ไปฯ",
+    "ไปฯลฯ",
+    "ไป...",
+    "OK",
+    "ไป(",
+    "ไป-",
+    "ไป\"",
+    "เ",
+    "♪ ",
+  )
+  after = each("", "ไป", " ไป", "ปิติ")
+  expected = shown(Dictionary.new("ไป\nท่าน"), "{before}ท่าน{after}").replace("ท่าน", "ฯพณฯ")
+  for first in parts {
+    for second in parts {
+      expect shown(Dictionary.new("ไป\n{first}\n{second}"), "{before}ฯพณฯ{after}") == expected
+    }
+  }
+}
+
+test "neither ฯลฯ nor ฯพณฯ is split where they share a ฯ" {
+  text = each("ไปฯลฯพณฯ", "ฯพณฯพณฯ", "ฯพณฯลฯ")
+  expect shown(Dictionary.new(each("ไป", "ไป\nฯพณฯ", "ไป\nพ\nณ")), text) == text
+}
+
 test "any ฯ but the first of ฯพณฯ stays with the word before it" {
   marked = each("ไป|กรุงเทพฯ|กัน", "เรียนฯ|พณ|ท่าน", "เรียนฯ|พบฯ|ท่าน", "ไป|กรุงเทพฯ|ฯพณฯฯ|มา")
   expect sample(marked.replace("|", "")) == marked

@@ -50,6 +50,18 @@ pub spec fn is_letter_at(text: [u8], at: Int) -> Bool {
     and not (char_at(text, at - 3) == 'ฯ' and here == 'ล' and char_at(text, at + 3) == 'ฯ')
 }
 
+// Whether the title ฯพณฯ starts at `at`.
+pub spec fn is_title_at(text: [u8], at: Int) -> Bool {
+  char_at(text, at) == 'ฯ'
+    and char_at(text, at + 3) == 'พ'
+    and char_at(text, at + 6) == 'ณ'
+    and char_at(text, at + 9) == 'ฯ'
+}
+
+pub spec fn is_inside_title(text: [u8], at: Int) -> Bool {
+  is_title_at(text, at - 3) or is_title_at(text, at - 6) or is_title_at(text, at - 9)
+}
+
 // Whether a letter or a digit, of any script, starts somewhere from `start` up to `end`.
 pub spec fn has_letter_or_digit(text: [u8], start: Int, end: Int) -> Bool {
   any at in start..end { is_letter_or_digit(char_at(text, at)) }
