@@ -66,7 +66,8 @@ The proofs take letters, spaces, control characters and the places where words m
 - No break falls inside a word of the chosen reading or inside an unrecognized stretch, and a break drops only spaces. The breaks are in order.
 - Each line of a break holds a letter or a digit, of any script.
 - No break at the edge of an unrecognized stretch parts two consonants that may share the vowel before them, or cuts off the ย of such a vowel.
-- There's a break wherever two words of the chosen reading meet at Thai letters, unless one of them touches an unrecognized stretch and the second starts with a letter that may share or spell a vowel. There's one at every run of spaces between Thai letters too, unless the spelling rules forbid it or the spaces are inside a listed word.
+- There's a break wherever two words of the chosen reading meet at Thai letters, unless that's inside ฯพณฯ, or one of them touches an unrecognized stretch and the second starts with a letter that may share or spell a vowel. There's one at every run of spaces between Thai letters too, unless the spelling rules forbid it or the spaces are inside a listed word.
+- No break falls inside the title ฯพณฯ, listed or not, and none comes before any ฯ but its first. There's one before the title if it follows a word of the chosen reading that ends in a Thai letter, or a Thai letter and spaces, with the same exceptions.
 
 **Wrapping**
 - The lines hold the whole text, less the spaces at their ends. There are two, parted at the best break, unless one line fits or there's no break.
@@ -85,7 +86,7 @@ The last three assume that `measure` has no effects, and always gives a line the
 
 ## What's only tested
 - That the spelling rules are right about Thai, for vowels that are written with consonant letters, as in เสีย, for the consonants that can share a vowel, and for silent letters. NOTES.md has a case where they forbid too much.
-- Whether there's a break beside punctuation, a symbol, a number or another script.
+- Whether there's a break beside punctuation, a symbol, a number or another script. The same goes for one after ฯพณฯ, or between an unrecognized stretch and that title.
 - Which other breaks there are at or near the edge of an unrecognized stretch that has no space beside it. That includes keeping ช่อง and เหมือง whole when they aren't listed. Some 75 real words are tried with every one or two of their parts listed.
 - That the longer first word wins when readings tie on everything else. That's compared with a search of all readings.
 - Which words a word list gives, that a good list loads, and the positions in its errors. The words are compared with a plain list.

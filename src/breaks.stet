@@ -35,7 +35,7 @@ pub fn allowed_breaks(parsed: Reading) -> List<Break> {
   }
 
   claim every place in result { fills_both_lines(parsed.text, place) }
-  claim every place in result { spares_titles(parsed.text, place) }
+  claim every place in result { spares_titles(parsed.text, place.next_start) }
   claim are_in_order(result)
   claim offers_breaks_before(parsed, result, parsed.pieces.size)
 
@@ -83,10 +83,13 @@ pub spec fn offers_breaks_before(parsed: Reading, breaks: [Break], count: Int) -
   }
 }
 
-// A break is owed between Thai letters if there's a space there, or a known word on both sides.
+// A break is owed between Thai letters if there's a space there, or a known word on both sides. The
+// title ฯพณฯ counts as a known word after the break, even if it isn't listed.
 pub spec fn is_owed(text: Str, before: Piece, after: Piece) -> Bool {
   joins_letters(text, before.end, after.start)
-    and (before.end < after.start or before.kind is :word and after.kind is :word)
+    and (before.end < after.start
+      or before.kind is :word
+        and (after.kind is :word or rules.starts_title(text.bytes, after.start)))
 }
 
 // The piece at `index` may start inside a vowel, and it or the one before touches an unknown
@@ -98,10 +101,12 @@ pub spec fn is_excused(text: Str, pieces: [Piece], index: Int) -> Bool {
       or index + 1 < pieces.size and pieces[index + 1].kind is :unknown)
 }
 
-// One Thai letter ends at `end` and another starts at `start`, and the spelling lets them part.
+// One Thai letter ends at `end`, another or ฯพณฯ starts at `start`, and the spelling lets them
+// part.
 pub spec fn joins_letters(text: Str, end: Int, start: Int) -> Bool {
   rules.is_letter_at(text.bytes, end - 3)
-    and rules.is_letter_at(text.bytes, start)
+    and (rules.is_letter_at(text.bytes, start) or rules.starts_title(text.bytes, start))
+    and not rules.is_inside_title(text.bytes, start)
     and rules.can_meet(text, end)
     and rules.can_meet(text, start)
 }
@@ -134,13 +139,10 @@ pub spec fn drops_only_spaces(text: Str, place: Break) -> Bool {
     }
 }
 
-// The break isn't inside ฯพณฯ, and the next line starts with no ฯ but that title's first.
-pub spec fn spares_titles(text: Str, place: Break) -> Bool {
-  not rules.is_inside_title(text.bytes, place.line_end)
-    and not rules.is_inside_title(text.bytes, place.next_start)
-    and if rules.char_at(text.bytes, place.next_start) == 'ฯ' {
-      rules.is_title_at(text.bytes, place.next_start)
-    }
+// A line that starts at `start` starts neither inside ฯพณฯ nor with any ฯ but that title's first.
+pub spec fn spares_titles(text: Str, start: Int) -> Bool {
+  not rules.is_inside_title(text.bytes, start)
+    and if rules.char_at(text.bytes, start) == 'ฯ' { rules.starts_title(text.bytes, start) }
 }
 
 // Each line holds a letter or a digit.
@@ -182,6 +184,7 @@ fn is_letter_or_digit_at(text: Str, at: Size) -> Bool {
 fn can_break(text: Str, before: Piece, after: Piece) -> Bool {
   proved require is_inside(before, text) and is_inside(after, text)
   claim if is_owed(text, before, after) { result }
+  claim if result { spares_titles(text, after.start) }
   claim if result
       and before.end == after.start
       and (before.kind is :unknown or after.kind is :unknown) {
@@ -192,14 +195,23 @@ fn can_break(text: Str, before: Piece, after: Piece) -> Bool {
     return false
   }
 
+  if spelling.is_inside_title(text, after.start) { return false }
+
+  // A line may start with the title wherever it may with a Thai word.
+  is_title = spelling.starts_title(text, after.start)
   var line = text[..before.end], rest = text[after.start..]
   last = role(line.next_back() else panic("a piece isn't empty"))
-  first = role(rest.next_char() else panic("a piece isn't empty"))
+  first: Role = if is_title {
+    :letter
+  } else {
+    role(rest.next_char() else panic("a piece isn't empty"))
+  }
+
   if before.end < after.start { return last.ends_at_space and first.starts_at_space }
 
   last.ends_unspaced
     and first.starts_unspaced
-    and touches_thai(text, after.start)
+    and (is_title or touches_thai(text, after.start))
     and not may_split_syllable(text, before, after)
 }
 
@@ -256,6 +268,7 @@ table Role | ends_at_space: Bool | starts_at_space: Bool | ends_unspaced: Bool
 
 fn role(char: Char) -> Role {
   claim if rules.is_letter(char) { result is :letter }
+  claim if char == 'ฯ' { result is :trailer }
 
   if is_letter_or_digit(char) { return :letter }
   if char is 'ๆ' | 'ฯ' | '๚' | '๛' | '.' | ',' | '!' | '?' | ':' | ';' | '…' | '%' {

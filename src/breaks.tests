@@ -102,7 +102,6 @@ test "a line may start with ฯพณฯ wherever it may with a word, whichever 
     "ไป(",
     "ไป-",
     "ไป\"",
-    "เ",
     "♪ ",
   )
   after = each("", "ไป", " ไป", "ปิติ")
@@ -112,6 +111,11 @@ test "a line may start with ฯพณฯ wherever it may with a word, whichever 
       expect shown(Dictionary.new("ไป\n{first}\n{second}"), "{before}ฯพณฯ{after}") == expected
     }
   }
+}
+
+test "a stray vowel that's written first stays with ฯพณฯ" {
+  dictionary = Dictionary.new(each("ไป", "ไป\nฯพณฯ", "ไป\nพ\nณ"))
+  expect shown(dictionary, "ไปเฯพณฯปิติ") == "ไป|เฯพณฯ|ปิติ"
 }
 
 test "neither ฯลฯ nor ฯพณฯ is split where they share a ฯ" {

@@ -8,8 +8,8 @@ import ./rules
 import ./spelling
 
 // A piece is one known word, or a whole run of unknown Thai letters, of spaces, or of anything
-// else.
-pub type Kind = word | unknown | space | other
+// else. The ฯ that starts ฯพณฯ is left out of such a run, so that a line can start with it.
+pub type Kind = word | unknown | space | title_start | other
 
 pub data Piece { kind: Kind, start: Size, end: Size }
 
@@ -158,6 +158,7 @@ pub spec fn is_true_to(piece: Piece, text: Str) -> Bool {
 // The kind of piece that the character at `at` belongs in, if it's in no word.
 spec fn kind_of_char(text: Str, at: Int) -> Kind {
   if rules.is_letter_at(text.bytes, at) { return :unknown }
+  if rules.starts_title(text.bytes, at) { return :title_start }
   if rules.is_space(rules.char_at(text.bytes, at)) { :space } else { :other }
 }
 
@@ -348,6 +349,7 @@ fn leftover_kind(text: Str, at: Size) -> Kind {
   claim result == kind_of_char(text, at)
 
   if spelling.is_letter_at(text, at) { return :unknown }
+  if spelling.starts_title(text, at) { return :title_start }
   if text.bytes.decode_char(at) is some((char, _)) and input.is_space(char) {
     :space
   } else {

@@ -50,8 +50,12 @@ pub spec fn is_letter_at(text: [u8], at: Int) -> Bool {
     and not (char_at(text, at - 3) == 'ฯ' and here == 'ล' and char_at(text, at + 3) == 'ฯ')
 }
 
-// Whether the title ฯพณฯ starts at `at`.
-pub spec fn is_title_at(text: [u8], at: Int) -> Bool {
+// Whether the title ฯพณฯ starts at `at`, with a ฯ that doesn't end ฯลฯ.
+pub spec fn starts_title(text: [u8], at: Int) -> Bool {
+  is_title_at(text, at) and not (char_at(text, at - 6) == 'ฯ' and char_at(text, at - 3) == 'ล')
+}
+
+spec fn is_title_at(text: [u8], at: Int) -> Bool {
   char_at(text, at) == 'ฯ'
     and char_at(text, at + 3) == 'พ'
     and char_at(text, at + 6) == 'ณ'

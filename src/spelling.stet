@@ -100,6 +100,21 @@ pub fn is_letter_at(text: Str, at: Size) -> Bool {
   is_letter(char)
 }
 
+// Whether the title ฯพณฯ starts at `at`. Any other ฯ follows a word, and so does one that ends ฯลฯ.
+pub fn starts_title(text: Str, at: Size) -> Bool {
+  claim result == rules.starts_title(text.bytes, at)
+
+  around = Surroundings { text, at }
+  around.has_title_at(0) and not (around.char(-2) == 'ฯ' and around.char(-1) == 'ล')
+}
+
+pub fn is_inside_title(text: Str, at: Size) -> Bool {
+  claim result == rules.is_inside_title(text.bytes, at)
+
+  around = Surroundings { text, at }
+  around.has_title_at(-1) or around.has_title_at(-2) or around.has_title_at(-3)
+}
+
 // Whether the character is a Thai consonant, vowel or mark.
 pub fn is_letter(char: Char) -> Bool {
   is_consonant(char) or is_leading_vowel(char) or follows_consonant(char)
@@ -133,6 +148,15 @@ fn Surroundings.char(self, distance: Int) -> Char {
   require -5 <= distance <= 5
 
   if @text.bytes.decode_char(@at + distance * thai_size) is some((char, _)) { char } else { ' ' }
+}
+
+fn Surroundings.has_title_at(self, distance: Int) -> Bool {
+  require -3 <= distance <= 0
+
+  @char(distance) == 'ฯ'
+    and @char(distance + 1) == 'พ'
+    and @char(distance + 2) == 'ณ'
+    and @char(distance + 3) == 'ฯ'
 }
 
 // Returns the distance to the character before the position, looking past a tone mark.

@@ -12,7 +12,8 @@ spec fn is_broken_up(dictionary: Dictionary, parsed: Reading, allowed: [Break]) 
     and breaks.offers_breaks_before(parsed, allowed, parsed.pieces.size)
     and every place in allowed {
       (any piece in parsed.pieces { piece.end == place.line_end })
-        and any piece in parsed.pieces { piece.start == place.next_start }
+        and (any piece in parsed.pieces { piece.start == place.next_start })
+        and breaks.spares_titles(parsed.text, place.next_start)
     }
 }
 
@@ -76,6 +77,12 @@ proof fn part_is_one_word(
       prove i + 1 < pieces.size and pieces[i + 1].start == pieces[i].end
       prove pieces[i + 1].kind is :word
       reading.letter_ends_at(text, start, pieces[i].end)
+      prove not rules.is_inside_title(text.bytes, start)
+      prove not rules.is_inside_title(text.bytes, pieces[i].end) by {
+        cases pieces[i].end - 3 == start
+        if start < pieces[i].end - 3 { reading.letter_ends_at(text, start, pieces[i].end - 3) }
+      }
+
       prove breaks.is_owed(text, pieces[i], pieces[i + 1])
       if breaks.is_excused(text, pieces, i + 1) {
         prove pieces[i + 1].end <= end
