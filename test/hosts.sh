@@ -36,3 +36,9 @@ too wide: ไป
           นครศรีธรรมราช
 refused:  invalid UTF-8 at byte 6
 END
+
+# The demo fails, and says why, if its output can't be written.
+status=0
+echo ไปมา | dist/demo data/sample_words.txt 7 > /dev/full 2> dist/errors.txt || status=$?
+test $status = 1
+echo "the output can't be written" | diff - dist/errors.txt
