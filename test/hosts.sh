@@ -38,7 +38,31 @@ refused:  invalid UTF-8 at byte 6
 END
 
 # The demo fails, and says why, if its output can't be written.
-status=0
-echo ไปมา | dist/demo data/sample_words.txt 7 > /dev/full 2> dist/errors.txt || status=$?
-test $status = 1
-echo "the output can't be written" | diff - dist/errors.txt
+run_demo() {
+  status=0
+  timeout 60 dist/demo data/sample_words.txt 7 2> dist/errors.txt || status=$?
+  echo $status > dist/status.txt
+}
+
+expect_lost_output() {
+  echo 1 | diff - dist/status.txt
+  echo "the output can't be written" | diff - dist/errors.txt
+}
+
+# Each kind of line is tried on a full disk and a closed output. With no line end, its answer is
+# still in the buffer when the input ends. With endless input, the demo has to stop by itself.
+for line in ไปมา +สุมาลี "$(printf 'ไป\377')"; do
+  printf '%s\n' "$line" | run_demo > /dev/full
+  expect_lost_output
+  printf '%s' "$line" | run_demo > /dev/full
+  expect_lost_output
+  printf '%s\n' "$line" | run_demo >&-
+  expect_lost_output
+  yes "$line" | run_demo | true
+  expect_lost_output
+done
+
+# It still succeeds if nothing was lost.
+echo ไปมา | run_demo > dist/demo.txt
+echo 0 | diff - dist/status.txt
+test ! -s dist/errors.txt
