@@ -19,6 +19,8 @@ breaks:   มา|กลับ|บ้าน|กัน
 fits:     มากลับ
           บ้านกัน
 ```
+The demo exits 1 if it refuses a line, or if it can't read the word list or write its output.
+
 The sample dictionary has only some 260 words. Real work needs a full list, with one word on each line.
 
 ## Call it

@@ -1,5 +1,6 @@
 // A stand-in for a subtitle editor. It wraps each line of its input to a number of terminal
 // columns, and a line that starts with + adds a name to the dictionary.
+#include <csignal>
 #include <cstdlib>
 #include <fstream>
 #include <iostream>
@@ -45,10 +46,10 @@ static std::string read_file(const std::string &path) {
   return contents;
 }
 
-// Returns false if any line was refused.
+// Returns false if any line was refused. It stops early if the output can't be written.
 static bool edit(thaibreak::Dictionary &dictionary, double width) {
   bool is_clean = true;
-  for (std::string line; std::getline(std::cin, line);) {
+  for (std::string line; std::cout && std::getline(std::cin, line);) {
     if (!line.empty() && line.back() == '\r') line.pop_back();
     try {
       if (!line.empty() && line.front() == '+') {
@@ -73,9 +74,15 @@ int main(int count, char **arguments) {
     return 2;
   }
 
+  std::signal(SIGPIPE, SIG_IGN);  // A closed pipe is then reported like any other failed write.
   try {
     thaibreak::Dictionary dictionary(read_file(arguments[1]));
-    return edit(dictionary, width) ? 0 : 1;
+    bool is_clean = edit(dictionary, width);
+    if (!std::cout.flush()) {
+      std::cerr << "the output can't be written\n";
+      return 1;
+    }
+    return is_clean ? 0 : 1;
   } catch (const std::runtime_error &error) {
     std::cerr << arguments[1] << ": " << error.what() << '\n';
     return 1;
