@@ -1,15 +1,11 @@
 # Notes
 
 ## Open questions about the spec
-- **Is a known word inside an unknown name still a word?** It's taken to be one. If มา is listed and สุมาลี isn't, then สุ and ลี are the unrecognized stretches, and a line may break beside them. A full word list has so many short words that most unlisted foreign names get a break inside them, and the search for the fewest unknown letters can even split the word next door, as ของออบเจกต์ into ขอ|งออบ|เจกต์. Adding the name cures both. The alternative is to take short words beside a stretch into it, which would also swallow a verb between two names.
-- **Is a final consonant "its consonant"?** It's taken not to be, so one can be lost to an unknown stretch: with อย่า listed and not อย่าง, อย่างไร may break as อย่า|งไร. The stretch is reported. The alternative is no break between a word that ends in a vowel and a stretch that starts with a bare consonant, which would lose ไป|นครปฐม too.
-- **What if listed words spell an unlisted one?** The known reading wins, even where the writer meant one vowel. With เห and มา listed and not เหมา, it breaks as เห|มา, and nothing is reported. The alternative is never to break there, which would lose ไป|รอ too.
-- **What if three listed words are spelled like one vowel?** The spec asks both that vowels stay whole and that a known reading wins. Where the เ of เ-ีย would be in one word, its ี in the next and its ย in a third, the vowel is kept whole and letters are reported. So หันเห|มี|ยศ isn't recognized. Allowing it would split unlisted names such as เกรียง, whose เก, รี and ยง are all words.
-- **Do Latin words, numbers and punctuation count as unrecognized?** They're taken not to, so only Thai letters are reported. They stay whole all the same.
+None.
 
 ## Rules that must always hold
 1. A break never cuts a vowel or a tone mark off from its consonant, including a vowel that's written before it.
-2. If the text can be read with known words alone, it is, and nothing is reported as unrecognized.
+2. If the text can be read with known words alone, it is, and nothing is reported as unrecognized. The exception is that the spelling rules come first, so words only meet where those allow.
 3. A break never falls inside a word or an unrecognized stretch.
 4. Wrapping loses nothing but spaces.
 5. The best break is the best-balanced of the allowed ones, and I'm told that a subtitle is too wide exactly when neither one line nor any allowed break fits.
@@ -20,6 +16,14 @@
 10. Each line of an allowed break holds a letter or a digit.
 
 ## Other rules
+The owner has decided these five:
+- A listed word inside an unlisted name is still a word, since the text can't tell them apart. If มา is listed and สุมาลี isn't, then สุ and ลี are reported, and a line may break beside them. The word next door can be split too, as in ขอ|งออบ|เจกต์. The cure is to add the name.
+- An unlisted word may lose its final consonant. With อย่า listed and not อย่าง, อย่างไร may break as อย่า|งไร. The stretch is reported.
+- Listed words that spell an unlisted one are read as those words. With เห and มา listed and not เหมา, it breaks as เห|มา, and nothing is reported.
+- Three listed words that are spelled like one vowel stay whole, and are reported. That's where the เ of เ-ีย would be in one word, its ี in the next and its ย in a third, so หันเห|มี|ยศ isn't recognized, and an unlisted เกรียง isn't split.
+- Latin text, numbers and punctuation aren't reported as unrecognized. Only Thai letters are.
+
+The rest are the builder's:
 - A vowel that's spelled with a consonant letter (ตัว, มือ, เป็น, เสีย) and a silent ending (จันทร์) are never split, even between two listed words. A ย is no part of such a vowel if it has a vowel sign or a tone mark of its own (มี|ยา, but not เกี๊ยะ). Nor is it if it starts a listed word after one such as เสรี or เคลี่, which has two consonants after its เ.
 - There's no break at the edge of an unknown stretch if the stretch is a lone consonant (ส|มอง), if the edge may be inside a vowel (แป|ล, แม|ลง, ช่|อง, เย|อะ, ธร|รม, ก็|อก), or if the stretch ends in the first of a pair of consonants that can start a syllable (สำห|รับ).
 - Nor is there a break between two known words at a place that may be inside a vowel, if either word touches an unknown stretch. That keeps an unlisted เหมือง whole though เห and มือ are listed, and costs the break in ไป|รอ before an unlisted name. ไป|รับ keeps its break, since รับ has a vowel of its own.

@@ -23,6 +23,8 @@ The demo exits 1 if it refuses a line, or if it can't read the word list or writ
 
 The sample dictionary has only some 260 words. Real work needs a full list, with one word on each line.
 
+**Add your characters' names.** A full list has so many short words that most unlisted names can break inside. The stretch that's reported is often only a part of the name, and there may be none. With มา listed, สุมาลี breaks as สุ|มา|ลี, and สุ and ลี are reported. Add the whole name, and not those parts.
+
 ## Call it
 Include [hosts/cpp/thaibreak.hpp](hosts/cpp/thaibreak.hpp), and build as above. It wraps the plain C interface, out/thaibreak.h.
 ```cpp
@@ -60,13 +62,13 @@ The proofs take letters, spaces, control characters and the places where words m
 **Reading**
 - If the text has a reading in which every Thai letter is in a known word, and words meet only where the spelling rules allow, nothing is reported as unrecognized. Otherwise something is.
 - The stretches hold just the Thai letters that the chosen reading's words leave out, and no reading leaves out fewer. They're in order, and never touch.
-- No reading that leaves out as few letters has fewer words than the chosen one. None that ties on both has more Thai letters inside added names.
+- No reading that leaves out as few letters has fewer words than the chosen one, counted as above. None that ties on both has more Thai letters inside added names.
 - The spelling rules never stop words from meeting between a finished syllable and one that plainly starts, with a vowel written first or with a consonant that has its own vowel sign or tone mark. That leaves out ะ, because of เกี๊ยะ, and silent letters.
 
 **Breaks**
 - No break comes after a vowel that's written before its consonant, even with mistyped marks after it, or straight before any other Thai vowel sign or tone mark. Nor does one come where the spelling rules see a vowel that's written with a consonant letter, or a silent ending.
 - No break falls inside a word of the chosen reading or inside an unrecognized stretch, and a break drops only spaces. The breaks are in order.
-- Each line of a break holds a letter or a digit, of any script.
+- Each line of a break holds a letter or a digit, of any script. NOTES.md says what counts as one.
 - No break at the edge of an unrecognized stretch parts two consonants that may share the vowel before them, or cuts off the ย of such a vowel.
 - There's a break wherever two words of the chosen reading meet at Thai letters, unless that's inside ฯพณฯ, or one of them touches an unrecognized stretch and the second starts with a letter that may share or spell a vowel. There's one at every run of spaces between Thai letters too, unless the spelling rules forbid it or the spaces are inside a listed word.
 - No break falls inside the title ฯพณฯ, listed or not, and none comes before any ฯ but its first. There's one before the title if it follows a word of the chosen reading that ends in a Thai letter, or a Thai letter and spaces, with the same exceptions.
@@ -80,7 +82,7 @@ The proofs take letters, spaces, control characters and the places where words m
 The last three assume that `measure` has no effects, and always gives a line the same width.
 
 **Words and bad input**
-- Adding a word makes it known and an added name, without the spaces around it, and changes no other word. Nothing else is an added name. It's refused exactly when it's malformed or blank, and then nothing changes.
+- Adding a word makes it known and an added name, without the spaces around it, and changes no other word. It's refused exactly when it's malformed or blank, and then nothing changes. A list's words aren't added names until they're added.
 - Adding a name never leaves more letters of a text unrecognized than before.
 - `segment` refuses exactly the texts that have invalid UTF-8 or a control character. It and `add` give the position where the UTF-8 goes wrong, or else that of the first control character.
 - A word list never loads if it has a CR that isn't at the end of its line, even in a comment.
