@@ -270,10 +270,7 @@ fn best_step(dictionary: Dictionary, text: Str, plan: [Step], at: Size) -> Step 
   (_, char_size) = text.bytes.decode_char(at) else panic("a character starts here")
   left_out = if spelling.is_letter_at(text, at) { 1 } else { 0 }
   leftover = step_to(plan, at + char_size, false, unknown_letters: left_out)
-  if not spelling.can_cut(text, at) {
-    proof no_step_does_better(dictionary, text, plan, at, leftover.score())
-    return leftover
-  }
+  if not spelling.can_cut(text, at) { return leftover }
 
   var best = leftover
   for size in dictionary.sizes {

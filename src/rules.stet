@@ -248,8 +248,4 @@ pub proof fn char_counts_once(text: Str, at: Int) {
   claim chars_before(text, at + utf8_width(text.bytes[at])) == chars_before(text, at) + 1
 
   char_ends_at_boundary(text, at)
-  end = at + utf8_width(text.bytes[at])
-  prove chars_before(text, end) == chars_before(text, at) + 1 by {
-    unfold chars_before(text, end) 4
-  }
 }

@@ -77,13 +77,16 @@ proof fn part_is_one_word(
       prove i + 1 < pieces.size and pieces[i + 1].start == pieces[i].end
       prove pieces[i + 1].kind is :word
       reading.letter_ends_at(text, start, pieces[i].end)
+
+      // A part that's all letters can't hold the title's first ฯ, and no break follows that ฯ.
       prove not rules.is_inside_title(text.bytes, start)
       prove not rules.is_inside_title(text.bytes, pieces[i].end) by {
-        cases pieces[i].end - 3 == start
         if start < pieces[i].end - 3 { reading.letter_ends_at(text, start, pieces[i].end - 3) }
       }
 
       prove breaks.is_owed(text, pieces[i], pieces[i + 1])
+
+      // The owed break is either excused by a stretch at one end of the part, or it's there.
       if breaks.is_excused(text, pieces, i + 1) {
         prove pieces[i + 1].end <= end
         prove if i + 2 < pieces.size and pieces[i + 2].kind is :unknown {

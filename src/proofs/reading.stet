@@ -133,6 +133,7 @@ proof fn no_step_does_better(
     score_can_fall(dictionary, text, next, rest, plan[next].score())
   }
 
+  // A better reading that started with a word would beat the plan where that word ends.
   prove every end in at + 1..=text.size {
     if is_known(dictionary, text, at, end) {
       not can_beat(dictionary, text, end, less_word(score, dictionary, text, at, end))
