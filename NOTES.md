@@ -1,7 +1,8 @@
 # Notes
 
 ## Open questions about the spec
-None.
+- Is the minus sign − one of "Unicode's dashes"? I took those to be its dash punctuation, which is what a dash already means for the allowed breaks. Unicode's wider Dash property adds −, ⁻, ₋ and ⁓. If they counted, `−5 หรือ −10` would be two speakers.
+- Is a space a pause after another script's combining mark, as when é is typed as e and an accent, or a Hindi word ends in a vowel sign? It is today, since I took "the character on either side" to be one code point, and a mark isn't a letter. The alternative is to look past marks to their letter.
 
 ## Rules that must always hold
 1. A break never cuts a vowel or a tone mark off from its consonant, including a vowel that's written before it.
@@ -14,6 +15,9 @@ None.
 8. Where readings tie on unknown letters and on words, the chosen one has as many letters inside my added names as any of them.
 9. Adding a name never leaves more letters unrecognized than before.
 10. Each line of an allowed break holds a letter or a digit.
+11. Wrapping by phrase breaks only at an allowed break, and loses nothing but spaces.
+12. It's too wide exactly when wrapping by balance is. Otherwise each of its lines fits.
+13. When it fits on two lines, no allowed break that fits beats the chosen one, and the flaws I'm told are exactly that break's.
 
 ## Other rules
 The owner has decided these five:
@@ -39,3 +43,6 @@ The rest are the builder's:
 - A line that's exactly as wide as the limit fits. A width or a measurement that's negative or NaN is refused.
 - Invalid UTF-8 is reported ahead of any control character in the same line, unless that's a comment.
 - A blank subtitle is one empty line.
+- Zero-width spaces count as spaces for a change of speaker, and a break at them has neither of the unknown flaws, though it's no pause.
+- ฯ is neither a Thai letter nor a letter of another script. So a space beside it can be a pause, and a break between a digit and ฯพณฯ has no phrase flaw.
+- A leader or a follower has to be at the very end or start of its line. A top line that ends in `ไม่...` or `ไม่ๆ` doesn't end with a leader.
