@@ -10,10 +10,18 @@ pub type Dictionary {
   names: Set<List<u8>>,
   // The sizes that the words have, in bytes. A search only has to try these.
   pub readonly sizes: Set<Size>,
+  // The words that go with what comes next, and with what came before. They needn't be known.
+  leaders: Set<List<u8>>,
+  followers: Set<List<u8>>,
 }
   claim every word in @words { @sizes.has(word.size) }
   claim not @sizes.has(0)
   claim every word in @words { rules.has_no_outer_space(word, 0, word.size) }
+
+pub type PhraseList = leaders | followers
+
+// Which list was refused, and why. A position counts bytes from the start of that list.
+pub data ListProblem { list: PhraseList, problem: Problem }
 
 const byte_order_mark = "\u{feff}"
 
@@ -28,7 +36,21 @@ export fn Dictionary.new(word_list: [u8]) -> Dictionary fails Problem {
     every word: [u8] { not result.is_added(word) }
   }
 
-  var dictionary = Dictionary { words: Set(), names: Set(), sizes: Set() }
+  words = listed_words(word_list)
+  var sizes = Set<Size>()
+  for word in words { sizes.add(word.size) }
+  Dictionary { words, names: Set(), sizes, leaders: Set(), followers: Set() }
+}
+
+fn listed_words(word_list: [u8]) -> Set<List<u8>> fails Problem {
+  claim if succeeds { has_no_stray_cr(word_list, word_list.size) }
+  claim if succeeds {
+    every word in result {
+      not word.is_empty() and rules.has_no_outer_space(word, 0, word.size)
+    }
+  }
+
+  var words = Set<List<u8>>()
   var start = if word_list.starts_with(byte_order_mark) { byte_order_mark.size } else { 0 }
   while start < word_list.size {
     invariant has_no_stray_cr(word_list, start)
@@ -39,13 +61,13 @@ export fn Dictionary.new(word_list: [u8]) -> Dictionary fails Problem {
       if content.find('\r') is some(at) { fail :control_character(start + at) }
     } else {
       word = trimmed(input.checked_line(content, offset: start))
-      if not word.is_empty() { _ = dictionary.insert(word) }
+      if not word.is_empty() { words.add(word.bytes) }
     }
 
     start += line.size + 1
   }
 
-  dictionary
+  words
 }
 
 // Adds a word or a name, without the spaces around it. Returns false if it was already known.
@@ -84,11 +106,28 @@ export fn Dictionary.add(edit self, word: [u8]) -> Bool fails Problem {
   @insert(bare)
 }
 
+// Replaces the leaders, which go with what comes next, and the followers, which go with what came
+// before. Each is read like a word list, but makes no word known. If one is malformed, leaders
+// first, neither changes.
+export fn Dictionary.set_phrase_lists(edit self, leaders: [u8], followers: [u8]) fails ListProblem {
+  new_leaders = listed_words(leaders) catch problem { fail ListProblem { list: :leaders, problem } }
+  new_followers = listed_words(followers) catch problem {
+    fail ListProblem { list: :followers, problem }
+  }
+
+  @leaders = new_leaders
+  @followers = new_followers
+}
+
 // Whether exactly these bytes are a known word.
 export fn Dictionary.has(self, word: [u8]) -> Bool { @words.has(word) }
 
 // Whether exactly these bytes were given to `add`, less the spaces around them.
 pub fn Dictionary.is_added(self, word: [u8]) -> Bool { @names.has(word) }
+
+pub fn Dictionary.is_leader(self, word: [u8]) -> Bool { @leaders.has(word) }
+
+pub fn Dictionary.is_follower(self, word: [u8]) -> Bool { @followers.has(word) }
 
 // Returns how many different words are known.
 export fn Dictionary.word_count(self) -> Size { @words.size }

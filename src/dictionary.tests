@@ -102,3 +102,46 @@ test "a comment is refused at its first stray CR, and may hold any other bytes" 
 }
 
 expect Dictionary.new(concat(["#\t", [0xff], "\nไป"])).word_count() == 1
+
+test "the leaders and followers start empty, may share a word, and replace the last pair" {
+  var dictionary = Dictionary.new("ไม่\nนะ")
+  expect dictionary.leaders.is_empty() and dictionary.followers.is_empty()
+
+  dictionary.set_phrase_lists("ไม่\nก็", "นะ\nก็")
+  words = ["ไม่", "นะ", "ก็"]
+  expect words.filter(word => dictionary.is_leader(word)) == ["ไม่", "ก็"]
+  expect words.filter(word => dictionary.is_follower(word)) == ["นะ", "ก็"]
+
+  dictionary.set_phrase_lists("นะ", "")
+  expect words.filter(word => dictionary.is_leader(word)) == ["นะ"]
+  expect dictionary.followers.is_empty()
+}
+
+test "a malformed list is named, leaders first, and neither list changes" {
+  var dictionary = Dictionary.new("")
+  dictionary.set_phrase_lists("ไม่", "นะ")
+  before = copy dictionary
+  expect dictionary.set_phrase_lists("", "นะ\tครับ") fails ListProblem {
+    list: :followers,
+    problem: :control_character(6),
+  }
+
+  expect dictionary.set_phrase_lists(
+    concat(["จะ\n", [0xff]]),
+    each("ครับ", "\t"),
+  ) fails ListProblem { list: :leaders, problem: :invalid_utf8(7) }
+  expect dictionary == before
+}
+
+test "leaders and followers are read like a word list, and make no word known" (
+  leaders: List<Line>,
+  followers: List<Line>,
+) {
+  leader_list = "\u{feff}" + leaders.map(spell_line).join("\n")
+  follower_list = followers.map(spell_line).join("\n")
+  var dictionary = Dictionary.new("")
+  dictionary.set_phrase_lists(leader_list, follower_list)
+  expect dictionary.leaders == Dictionary.new(leader_list).words
+  expect dictionary.followers == Dictionary.new(follower_list).words
+  expect dictionary.word_count() == 0
+}

@@ -8,6 +8,8 @@
 
 using thaibreak::Dictionary;
 using thaibreak::Fit;
+using thaibreak::ListError;
+using thaibreak::PhraseList;
 using thaibreak::Problem;
 
 static const char *const words = "ฉัน\nรัก\nมา\nมาก\nกลับ\nบ้าน\n";
@@ -15,11 +17,11 @@ static const char *const words = "ฉัน\nรัก\nมา\nมาก\nก�
 // Every Thai character takes three bytes, and is one unit wide here.
 static double characters(std::string_view line) { return double(line.size()) / 3; }
 
-template <class Call>
-static thaibreak::Error refusal(Call call) {
+template <class Error = thaibreak::Error, class Call>
+static Error refusal(Call call) {
   try {
     call();
-  } catch (const thaibreak::Error &error) {
+  } catch (const Error &error) {
     return error;
   }
   throw std::logic_error("the call wasn't refused");
@@ -99,6 +101,19 @@ static void reports_malformed_input() {
   assert(dictionary.word_count() == 6);
 }
 
+static void names_the_malformed_list() {
+  Dictionary dictionary(words);
+  dictionary.set_phrase_lists("สุมาลี", "นะ");
+  assert(!dictionary.has("สุมาลี") && dictionary.word_count() == 6);
+
+  auto error = refusal<ListError>([&] { dictionary.set_phrase_lists("ไม่", "นะ\tครับ"); });
+  assert(error.list == PhraseList::followers);
+  assert(error.problem == Problem::control_character && error.position == 6u);
+  error = refusal<ListError>([&] { dictionary.set_phrase_lists("จะ\n\xff", "\t"); });
+  assert(error.list == PhraseList::leaders);
+  assert(error.problem == Problem::invalid_utf8 && error.position == 7u);
+}
+
 static void passes_on_an_exception_from_measure() {
   struct FontMissing {};
   Dictionary dictionary(words);
@@ -164,6 +179,7 @@ int main() {
   learns_a_name();
   accepts_null_for_empty_text();
   reports_malformed_input();
+  names_the_malformed_list();
   passes_on_an_exception_from_measure();
   measures_parts_of_the_callers_own_text();
   wraps_on_several_threads();

@@ -59,6 +59,18 @@ struct Error : std::runtime_error {
   Error(const std::string &message, Problem kind) : runtime_error(message), problem(kind) {}
 };
 
+enum class PhraseList {
+  leaders = thaibreak_PhraseList_leaders,
+  followers = thaibreak_PhraseList_followers,
+};
+
+// Says which list is malformed. The position counts from the start of that list.
+struct ListError : Error {
+  PhraseList list;
+
+  ListError(const Error &error, PhraseList which) : Error(error), list(which) {}
+};
+
 namespace detail {
 
 template <class T>
@@ -112,7 +124,8 @@ struct Measurer {
 }  // namespace detail
 
 // Several threads may use the const methods at once. Nothing else may use a dictionary during
-// `add`, so don't call that from `measure`. One that was moved from may only be assigned to.
+// `add` or `set_phrase_lists`, so don't call those from `measure`. One that was moved from may only
+// be assigned to.
 class Dictionary {
  public:
   // Reads a list that has one word on each line.
@@ -130,6 +143,16 @@ class Dictionary {
     auto added = thaibreak_Dictionary_add(handle(), detail::bytes(word));
     if (added.kind != thaibreak_BoolOrProblem_ok) throw detail::convert(added.failed);
     return added.ok;
+  }
+
+  // Replaces the leaders, which go with what comes next, and the followers, which go with what came
+  // before. Each is read like a word list. If one is malformed, this throws a ListError.
+  void set_phrase_lists(std::string_view leaders, std::string_view followers) {
+    auto set = thaibreak_Dictionary_set_phrase_lists(handle(), detail::bytes(leaders),
+                                                     detail::bytes(followers));
+    if (set.kind != thaibreak_NothingOrListProblem_ok) {
+      throw ListError(detail::convert(set.failed.problem), PhraseList(set.failed.list));
+    }
   }
 
   bool has(std::string_view word) const {
