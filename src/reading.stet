@@ -224,6 +224,30 @@ pub fn Reading.new(dictionary: Dictionary, text: Str) -> Reading {
   Reading { text, pieces }
 }
 
+// Returns the piece that ends at `at`, if any.
+pub fn Reading.piece_before(self, at: Size) -> Piece? {
+  piece = try @pieces.get(@pieces.partition_point(other => other.end < at))
+  if piece.end == at { piece } else { none }
+}
+
+// Returns the piece that starts at `at`, if any.
+pub fn Reading.piece_after(self, at: Size) -> Piece? {
+  piece = try @pieces.get(@pieces.partition_point(other => other.start < at))
+  if piece.start == at { piece } else { none }
+}
+
+// Returns the word that ends at `at`, if any.
+pub fn Reading.word_before(self, at: Size) -> [u8]? { @word_of(try @piece_before(at)) }
+
+// Returns the word that starts at `at`, if any.
+pub fn Reading.word_after(self, at: Size) -> [u8]? { @word_of(try @piece_after(at)) }
+
+fn Reading.word_of(self, piece: Piece) -> [u8]? {
+  proved require @pieces.has(piece)
+
+  if piece.kind is :word { @text.bytes[piece.start..piece.end] } else { none }
+}
+
 // How the best reading from some position begins, which is with a word or with one leftover
 // character, and what that whole reading costs.
 type Step { end: Size, is_word: Bool, unknown_letters: Size, step_count: Size, name_letters: Size }

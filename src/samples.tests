@@ -3,8 +3,16 @@
 import ./dictionary { Dictionary }
 
 const sample_words: [u8] = embed "../data/sample_words.txt"
+const sample_leaders: [u8] = embed "../data/sample_leaders.txt"
+const sample_followers: [u8] = embed "../data/sample_followers.txt"
 
 pub fn sample_dictionary() -> Dictionary { Dictionary.new(sample_words) }
+
+pub fn phrase_dictionary() -> Dictionary {
+  var dictionary = sample_dictionary()
+  dictionary.set_phrase_lists(sample_leaders, sample_followers)
+  dictionary
+}
 
 pub fn sample_word_list() -> List<Text> {
   text = sample_words.utf8_lossy()

@@ -1,0 +1,146 @@
+// Finds the flaws of each allowed break, for wrapping by phrase.
+
+import unicode
+import ./balance { Split }
+import ./breaks { Break }
+import ./dictionary { Dictionary }
+import ./reading { Reading }
+import ./spelling
+
+// What can be wrong with a break, worst first.
+pub type Flaw =
+  | speakers      // The subtitle has a change of speaker, and this break isn't one.
+  | unknown       // It has no space, and is at the edge of an unrecognized stretch.
+  | near_unknown  // It has no space, and is one word away from such an edge.
+  | phrase        // It parts a leader, a follower or a number from what it goes with.
+  | lopsided      // One line is more than three times as wide as the other.
+
+// An allowed break, with all that it's judged by. Its flaws are listed worst first.
+pub data Candidate { split: Split, changes_speaker: Bool, is_pause: Bool, flaws: List<Flaw> }
+
+// Returns a candidate for each allowed break. `splits` has the widths of their lines.
+pub fn judge(
+  dictionary: Dictionary,
+  parsed: Reading,
+  allowed: [Break],
+  splits: [Split],
+) -> List<Candidate> {
+  proved require splits.size == allowed.size
+  proved require every place in allowed { breaks.drops_only_spaces(parsed.text, place) }
+
+  has_speakers =
+    starts_with_dash(parsed) and allowed.any(place => is_spaced_dash(parsed.text, place))
+  List.filled_by(allowed.size, index => {
+    judge_one(dictionary, parsed, has_speakers, allowed[index], splits[index])
+  })
+}
+
+fn judge_one(
+  dictionary: Dictionary,
+  parsed: Reading,
+  has_speakers: Bool,
+  place: Break,
+  split: Split,
+) -> Candidate {
+  proved require breaks.drops_only_spaces(parsed.text, place)
+
+  changes_speaker = has_speakers and is_spaced_dash(parsed.text, place)
+  is_pause = pauses(parsed.text, place)
+  at = place.line_end
+  may_cut_name = at == place.next_start and not touches_name(dictionary, parsed, at)
+
+  flaws = Flaw.all.filter(flaw => match flaw {
+    :speakers => has_speakers and not changes_speaker
+    :unknown => may_cut_name and touches_unknown(parsed, at)
+    :near_unknown => may_cut_name and is_near_unknown(parsed, at)
+    :phrase => not is_pause and parts_phrase(dictionary, parsed, place)
+    :lopsided => not changes_speaker and is_lopsided(split)
+  })
+
+  Candidate { split, changes_speaker, is_pause, flaws }
+}
+
+fn starts_with_dash(parsed: Reading) -> Bool {
+  first = parsed.pieces.first_where(piece => piece.kind is not :space) else return false
+  is_dash(char_after(parsed.text, first.start))
+}
+
+fn is_spaced_dash(text: Str, place: Break) -> Bool {
+  proved require breaks.drops_only_spaces(text, place)
+
+  place.line_end < place.next_start and is_dash(char_after(text, place.next_start))
+}
+
+fn is_dash(char: Char) -> Bool { unicode.category(char) is :dash_punctuation }
+
+fn pauses(text: Str, place: Break) -> Bool {
+  proved require breaks.drops_only_spaces(text, place)
+
+  has_visible_space(text, place)
+    and not is_always_spaced(char_before(text, place.line_end))
+    and not is_always_spaced(char_after(text, place.next_start))
+}
+
+const zero_width_space: Char = '\u{200b}'
+
+fn has_visible_space(text: Str, place: Break) -> Bool {
+  for at in place.line_end..place.next_start {
+    if text.bytes.decode_char(at) is some((char, _)) and char != zero_width_space { return true }
+  }
+
+  false
+}
+
+// Thai puts spaces around a number, ๆ and a word in another script, even inside a phrase.
+fn is_always_spaced(char: Char) -> Bool {
+  unicode.is_digit(char)
+    or char == 'ๆ'
+    or unicode.is_letter(char) and unicode.script(char) is not :thai
+}
+
+fn touches_name(dictionary: Dictionary, parsed: Reading, at: Size) -> Bool {
+  parsed.word_before(at) is some(last) and dictionary.is_added(last)
+    or parsed.word_after(at) is some(first) and dictionary.is_added(first)
+}
+
+fn touches_unknown(parsed: Reading, at: Size) -> Bool {
+  parsed.piece_before(at)?.kind == :unknown or parsed.piece_after(at)?.kind == :unknown
+}
+
+fn is_near_unknown(parsed: Reading, at: Size) -> Bool {
+  if touches_unknown(parsed, at) { return false }
+
+  parsed.piece_before(at) is some(last)
+      and last.kind is :word
+      and touches_unknown(parsed, last.start)
+    or parsed.piece_after(at) is some(first)
+      and first.kind is :word
+      and touches_unknown(parsed, first.end)
+}
+
+fn parts_phrase(dictionary: Dictionary, parsed: Reading, place: Break) -> Bool {
+  proved require breaks.drops_only_spaces(parsed.text, place)
+
+  parsed.word_before(place.line_end) is some(last) and dictionary.is_leader(last)
+    or parsed.word_after(place.next_start) is some(first) and dictionary.is_follower(first)
+    or unicode.is_digit(char_before(parsed.text, place.line_end))
+      and spelling.is_letter_at(parsed.text, place.next_start)
+}
+
+fn is_lopsided(split: Split) -> Bool {
+  split.top > 3.0 * split.bottom or split.bottom > 3.0 * split.top
+}
+
+fn char_before(text: Str, at: Size) -> Char {
+  proved require 0 < at and text.is_boundary(at)
+
+  var line = text[..at]
+  line.next_back() else panic("it isn't the start")
+}
+
+fn char_after(text: Str, at: Size) -> Char {
+  proved require at < text.size and text.is_boundary(at)
+
+  var rest = text[at..]
+  rest.next_char() else panic("it isn't the end")
+}
