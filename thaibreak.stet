@@ -5,10 +5,11 @@ must not panic
 
 part src/promises, src/proofs/adding, src/proofs/breaks_offered, src/proofs/layout
 
-import ./src/balance { Fit, Split, Width }
+import ./src/balance { Choice, Fit, Split, Width }
 import ./src/breaks { Break }
 import ./src/dictionary { Dictionary }
 import ./src/input { Problem }
+import ./src/phrasing { Flaw }
 import ./src/reading { Piece, Reading }
 import ./src/rules
 
@@ -35,6 +36,13 @@ pub data Layout {
   best: Break?,
   // The stretches of Thai letters that no known word accounts for, in order.
   unknown: List<Span>,
+}
+
+// How to show a subtitle that's wrapped by phrase. Its lines needn't part at `layout.best`.
+pub data PhraseLayout {
+  layout: Layout,
+  // Every flaw of the break between the lines, worst first. One line has none.
+  flaws: List<Flaw>,
 }
 
 // Finds the allowed breaks and the unrecognized stretches of one line of text, without measuring.
@@ -101,6 +109,51 @@ export fn wrap(
     }
   }
 
+  subtitle = measured_subtitle(dictionary, text, max_width, measure)
+  spec used = subtitle
+  layout = subtitle.layout(subtitle.balanced)
+  proof best_is_balanced(used.parsed.text, layout, used.splits, used.balanced.best, measure)
+  proof fit_is_true(
+    used.parsed.text, layout, used.splits, used.balanced.best, used.whole_width, used.limit,
+    measure,
+  )
+  layout
+}
+
+// Does what `wrap` does, but breaks where the flaws are mildest, and names them. A subtitle that
+// fits on one line still takes two if it fits when it's parted at a change of speaker.
+export fn wrap_by_phrase(
+  dictionary: Dictionary,
+  text: [u8],
+  max_width: F64,
+  measure: fn(Str) -> F64,
+) -> PhraseLayout fails Problem {
+  subtitle = measured_subtitle(dictionary, text, max_width, measure)
+  candidates = phrasing.judge(dictionary, subtitle.parsed, subtitle.allowed, subtitle.splits)
+  choice = phrasing.choose(candidates, subtitle.balanced, subtitle.limit)
+  flaws: List<Flaw> = if choice.drawn() is some(index) { candidates[index].flaws } else { [] }
+  PhraseLayout { layout: subtitle.layout(choice), flaws }
+}
+
+// What both ways of wrapping start from.
+type Subtitle {
+  parsed: Reading,
+  allowed: List<Break>,
+  // The text without the spaces around it.
+  whole: Span,
+  whole_width: Width,
+  // The lines that each of `allowed` makes.
+  splits: List<Split>,
+  limit: Width,
+  balanced: Choice,
+}
+
+fn measured_subtitle(
+  dictionary: Dictionary,
+  text: [u8],
+  max_width: F64,
+  measure: fn(Str) -> F64,
+) -> Subtitle fails Problem {
   limit = Width.of(max_width) else fail :bad_width
   line = input.checked_line(text)
   parsed = Reading(dictionary, line)
@@ -109,20 +162,23 @@ export fn wrap(
   whole = without_outer_spaces(parsed)
   whole_width = measured(line, whole, measure)
   splits = measured_splits(line, whole, allowed, measure)
+  balanced = balance.choose(whole_width, splits, limit)
+  Subtitle { parsed, allowed, whole, whole_width, splits, limit, balanced }
+}
 
-  choice = balance.choose(whole_width, splits, limit)
-  best = choice.best.map(index => allowed[index])
-  lines: List<Span> = if choice.fit is not :one_line and best is some(place) {
-    [whole.before(place), whole.after(place)]
+fn Subtitle.layout(take self, choice: Choice) -> Layout {
+  proved require if @balanced.best is some(index) { index < @allowed.size }
+  proved require if choice.best is some(index) { index < @allowed.size }
+
+  best = @balanced.best.map(index => @allowed[index])
+  lines: List<Span> = if choice.drawn() is some(index) {
+    [@whole.before(@allowed[index]), @whole.after(@allowed[index])]
   } else {
-    [whole]
+    [@whole]
   }
 
-  unknown = unknown_spans(parsed)
-  layout = Layout { fit: choice.fit, lines, breaks: allowed, best, unknown }
-  proof best_is_balanced(line, layout, splits, choice.best, measure)
-  proof fit_is_true(line, layout, splits, choice.best, whole_width, limit, measure)
-  layout
+  unknown = unknown_spans(@parsed)
+  Layout { fit: choice.fit, lines, breaks: @allowed, best, unknown }
 }
 
 fn unknown_spans(parsed: Reading) -> List<Span> {

@@ -9,14 +9,22 @@ pub type Fit = one_line | two_lines | too_wide
 // The two lines that a break makes.
 pub data Split { top: Width, bottom: Width, is_at_space: Bool }
 
-// Returns the index of the best-balanced split, which is the one whose wider line is narrowest. So
-// it fits if any does. A tie goes to a space, then to the narrower top line, and then to the first.
-fn best_split(splits: [Split]) -> Size? {
-  splits.find_min_by(split => (max(split.top, split.bottom), not split.is_at_space, split.top))
-}
+pub fn Split.fits(self, limit: Width) -> Bool { @top <= limit and @bottom <= limit }
+
+// This is less for the better-balanced of two splits, which is the one whose wider line is
+// narrower. A tie goes to a space, and then to the narrower top line.
+pub fn Split.imbalance(self) -> (F64, Bool, F64) { (max(@top, @bottom), not @is_at_space, @top) }
+
+// Returns the index of the best-balanced split, or the first of equals. It fits if any does.
+fn best_split(splits: [Split]) -> Size? { splits.find_min_by(split => split.imbalance()) }
 
 // How a subtitle fits, and the index of its best split.
 pub data Choice { fit: Fit, best: Size? }
+
+// Returns the index of the split that's drawn, or none if there's only one line.
+pub fn Choice.drawn(self) -> Size? {
+  if @fit is :one_line { none } else { @best }
+}
 
 // `whole` is the subtitle's width on one line.
 pub fn choose(whole: Width, splits: [Split], limit: Width) -> Choice {
@@ -42,7 +50,7 @@ pub fn choose(whole: Width, splits: [Split], limit: Width) -> Choice {
   best = best_split(splits)
   if whole <= limit { return Choice { fit: :one_line, best } }
 
-  fits = best is some(index) and splits[index].top <= limit and splits[index].bottom <= limit
+  fits = best is some(index) and splits[index].fits(limit)
   Choice { fit: if fits { :two_lines } else { :too_wide }, best }
 }
 

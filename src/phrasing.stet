@@ -1,7 +1,7 @@
-// Finds the flaws of each allowed break, for wrapping by phrase.
+// Finds the flaws of each allowed break, and chooses the break that reads best.
 
 import unicode
-import ./balance { Split }
+import ./balance { Choice, Split, Width }
 import ./breaks { Break }
 import ./dictionary { Dictionary }
 import ./reading { Reading }
@@ -17,6 +17,43 @@ pub type Flaw =
 
 // An allowed break, with all that it's judged by. Its flaws are listed worst first.
 pub data Candidate { split: Split, changes_speaker: Bool, is_pause: Bool, flaws: List<Flaw> }
+
+// Chooses the best candidate that fits. It keeps `balanced`, which is the choice by width alone, if
+// none fits, or if that's one line and no change of speaker fits.
+pub fn choose(candidates: [Candidate], balanced: Choice, limit: Width) -> Choice {
+  best = candidates.find_min_by(candidate => candidate.rank(limit)) else return balanced
+  wants_break = balanced.fit is not :one_line or candidates[best].changes_speaker
+  if wants_break and candidates[best].split.fits(limit) {
+    Choice { fit: :two_lines, best }
+  } else {
+    balanced
+  }
+}
+
+// Ranks are compared field by field, and the lower wins.
+type Rank {
+  is_too_wide: Bool,
+  flaws: (Bool, Bool, Bool, Bool, Bool),
+  lacks_pause: Bool,
+  imbalance: (F64, Bool, F64),
+}
+
+Rank is Ordered
+
+fn Candidate.rank(self, limit: Width) -> Rank {
+  Rank {
+    is_too_wide: not @split.fits(limit),
+    flaws: (
+      @flaws.has(:speakers),
+      @flaws.has(:unknown),
+      @flaws.has(:near_unknown),
+      @flaws.has(:phrase),
+      @flaws.has(:lopsided),
+    ),
+    lacks_pause: not @is_pause,
+    imbalance: @split.imbalance(),
+  }
+}
 
 // Returns a candidate for each allowed break. `splits` has the widths of their lines.
 pub fn judge(

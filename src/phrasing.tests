@@ -104,7 +104,7 @@ test "a break between a digit and a Thai letter is flawed" {
 }
 
 // The flaws of a text's only break, if its lines have these widths.
-fn flaws_at(text: Str, top: balance.Width, bottom: balance.Width) -> List<Flaw> {
+fn flaws_at(text: Str, top: Width, bottom: Width) -> List<Flaw> {
   dictionary = samples.phrase_dictionary()
   parsed = Reading(dictionary, text)
   split = Split { top, bottom, is_at_space: false }
