@@ -8,6 +8,7 @@
 
 using thaibreak::Dictionary;
 using thaibreak::Fit;
+using thaibreak::Flaw;
 using thaibreak::ListError;
 using thaibreak::PhraseList;
 using thaibreak::Problem;
@@ -78,6 +79,22 @@ static void learns_a_name() {
   assert(moved.has("ณัฐวุฒิ") && moved.word_count() == 7 && moved.segment(text).unknown.empty());
 }
 
+static void wraps_by_phrase() {
+  Dictionary dictionary(words);
+  dictionary.set_phrase_lists("มา", "บ้าน");
+  std::string_view text = "ฉันมากลับบ้าน";
+  auto layout = dictionary.wrap_by_phrase(text, 10, characters);
+  assert(layout.fit == Fit::two_lines && layout.flaws == std::vector{Flaw::lopsided});
+  assert(layout.lines[0].in(text) == "ฉัน" && layout.lines[1].in(text) == "มากลับบ้าน");
+  assert(layout.best->line_end == 15 && layout.breaks.size() == 3);
+
+  layout = dictionary.wrap_by_phrase("มาณัฐวุฒิ", 6, characters);
+  assert(layout.fit == Fit::too_wide && layout.unknown.size() == 1);
+  assert((layout.flaws == std::vector{Flaw::unknown, Flaw::phrase, Flaw::lopsided}));
+  assert(dictionary.wrap_by_phrase(std::string_view(), 0, characters).flaws.empty());
+  assert(refusal([&] { dictionary.wrap_by_phrase("มา\xff", 9, characters); }).position == 6u);
+}
+
 static void accepts_null_for_empty_text() {
   Dictionary dictionary{std::string_view()};
   auto layout = dictionary.wrap(std::string_view(), 0, characters);
@@ -126,17 +143,23 @@ static void passes_on_an_exception_from_measure() {
   } catch (FontMissing) {
     assert(calls == 3);
   }
+  refusal<FontMissing>([&] {
+    dictionary.wrap_by_phrase("มา", 9, [](std::string_view) -> double { throw FontMissing(); });
+  });
   assert(dictionary.wrap("มา", 9, characters).fit == Fit::one_line);
 }
 
 static void measures_parts_of_the_callers_own_text() {
   std::string_view text = "ฉันกลับบ้าน";
   int calls = 0;
-  Dictionary(words).wrap(text, 9, [&](std::string_view line) {
+  auto measure = [&](std::string_view line) {
     assert(line.begin() == text.begin() || line.end() == text.end());
     return ++calls;
-  });
+  };
+  Dictionary(words).wrap(text, 9, measure);
   assert(calls == 5);
+  Dictionary(words).wrap_by_phrase(text, 9, measure);
+  assert(calls == 10);
 }
 
 static void wraps_on_several_threads() {
@@ -146,6 +169,7 @@ static void wraps_on_several_threads() {
     threads.emplace_back([&] {
       for (int round = 0; round < 2000; round++) {
         assert(dictionary.wrap("ฉันมากลับบ้าน", 8, characters).best->line_end == 15);
+        assert(dictionary.wrap_by_phrase("รักนก", 3, characters).flaws.at(0) == Flaw::unknown);
       }
     });
   }
@@ -170,6 +194,10 @@ static void handles_a_large_dictionary_and_text() {
   assert(layout.fit == Fit::two_lines && layout.best->line_end == text.size() / 2);
   assert(layout.breaks.size() == used - 1 && layout.unknown.empty());
   assert(Dictionary(words).segment(text).unknown.size() == 1);
+
+  dictionary.set_phrase_lists(list, list);
+  auto phrased = dictionary.wrap_by_phrase(text, characters(text) / 2, characters);
+  assert(phrased.lines[0].end == text.size() / 2 && phrased.flaws == std::vector{Flaw::phrase});
 }
 
 int main() {
@@ -177,6 +205,7 @@ int main() {
   leaves_spaces_out_of_the_lines();
   keeps_fractions_of_a_width();
   learns_a_name();
+  wraps_by_phrase();
   accepts_null_for_empty_text();
   reports_malformed_input();
   names_the_malformed_list();

@@ -43,6 +43,20 @@ struct Layout : Segments {
   std::optional<Break> best;  // There is one unless `breaks` is empty.
 };
 
+// What can be wrong with a break, worst first.
+enum class Flaw {
+  speakers = thaibreak_Flaw_speakers,
+  unknown = thaibreak_Flaw_unknown,
+  near_unknown = thaibreak_Flaw_near_unknown,
+  phrase = thaibreak_Flaw_phrase,
+  lopsided = thaibreak_Flaw_lopsided,
+};
+
+// Its lines needn't part at `best`, which is still the best-balanced break.
+struct PhraseLayout : Layout {
+  std::vector<Flaw> flaws;  // Those of the break between the lines, worst first.
+};
+
 enum class Problem {
   invalid_utf8 = thaibreak_Problem_invalid_utf8,
   control_character = thaibreak_Problem_control_character,
@@ -86,12 +100,23 @@ inline Break convert(thaibreak_Break place) {
   return {size_t(place.line_end), size_t(place.next_start)};
 }
 
+inline Flaw convert(thaibreak_Flaw flaw) { return Flaw(flaw); }
+
 template <class List>
 auto convert_all(const List &list) {
   std::vector<decltype(convert(*list.data))> items;
   items.reserve(list.size);
   for (size_t i = 0; i < list.size; i++) items.push_back(convert(list.data[i]));
   return items;
+}
+
+inline Layout convert(const thaibreak_Layout &layout) {
+  std::optional<Break> best;
+  if (layout.best.is_some) best = convert(layout.best.value);
+  return {{convert_all(layout.breaks), convert_all(layout.unknown)},
+          Fit(layout.fit),
+          convert_all(layout.lines),
+          best};
 }
 
 inline Error convert(thaibreak_Problem failed) {
@@ -179,13 +204,21 @@ class Dictionary {
     if (measurer.thrown) std::rethrow_exception(measurer.thrown);
     if (made.kind != thaibreak_LayoutOrProblem_ok) throw detail::convert(made.failed);
 
-    detail::Owner<thaibreak_Layout> layout(&made.ok, thaibreak_drop_Layout);
-    std::optional<Break> best;
-    if (layout->best.is_some) best = detail::convert(layout->best.value);
-    return {{detail::convert_all(layout->breaks), detail::convert_all(layout->unknown)},
-            Fit(layout->fit),
-            detail::convert_all(layout->lines),
-            best};
+    detail::Owner<thaibreak_Layout> owner(&made.ok, thaibreak_drop_Layout);
+    return detail::convert(made.ok);
+  }
+
+  // Does what `wrap` does, but breaks where the flaws are mildest, and names them.
+  template <class Measure>
+  PhraseLayout wrap_by_phrase(std::string_view text, double max_width, Measure &&measure) const {
+    detail::Measurer<Measure> measurer{measure, nullptr};
+    auto made = thaibreak_wrap_by_phrase(handle(), detail::bytes(text), max_width, measurer.call,
+                                         &measurer);
+    if (measurer.thrown) std::rethrow_exception(measurer.thrown);
+    if (made.kind != thaibreak_PhraseLayoutOrProblem_ok) throw detail::convert(made.failed);
+
+    detail::Owner<thaibreak_PhraseLayout> owner(&made.ok, thaibreak_drop_PhraseLayout);
+    return {detail::convert(made.ok.layout), detail::convert_all(made.ok.flaws)};
   }
 
  private:
