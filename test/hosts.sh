@@ -37,6 +37,56 @@ too wide: ไป
 refused:  invalid UTF-8 at byte 6
 END
 
+# Given both lists, it wraps by phrase and prints the flaws.
+words=data/sample_words.txt leaders=data/sample_leaders.txt followers=data/sample_followers.txt
+printf '%s\n' พวกเราไม่อยากกลับบ้าน '- เธอไปเที่ยวทะเลไหม - ไป' กับนครศรีธรรมราช \
+  เจอสุมาลีที่โรงเรียนวันนี้ +สุมาลี เจอสุมาลีที่โรงเรียนวันนี้ |
+  dist/demo $words 12 $leaders $followers > dist/demo.txt
+diff - dist/demo.txt <<'END'
+breaks:   พวก|เรา|ไม่|อยาก|กลับ|บ้าน
+fits:     พวกเรา
+          ไม่อยากกลับบ้าน
+breaks:   - เธอ|ไป|เที่ยว|ทะเล|ไหม|- ไป
+fits:     - เธอไปเที่ยว
+          ทะเลไหม - ไป
+flaw:     speakers
+breaks:   กับ|นครศรีธรรมราช
+unknown:  นครศรีธรรมราช
+fits:     กับ
+          นครศรีธรรมราช
+flaw:     unknown
+flaw:     phrase
+flaw:     lopsided
+breaks:   เจอ|สุ|มา|ลี|ที่|โรงเรียน|วันนี้
+unknown:  สุ
+unknown:  ลี
+fits:     เจอสุมาลีที่
+          โรงเรียนวันนี้
+flaw:     near unknown
+added:    สุมาลี
+breaks:   เจอ|สุมาลี|ที่|โรงเรียน|วันนี้
+fits:     เจอสุมาลีที่
+          โรงเรียนวันนี้
+END
+
+# Takes the demo's exit code and message, and then its arguments.
+expect_refusal() {
+  expected="$1 $2"
+  shift 2
+  status=0
+  message=$(echo ไปมา | dist/demo "$@" 2>&1) || status=$?
+  echo "$status $message" > dist/errors.txt
+  echo "$expected" | diff - dist/errors.txt
+}
+
+printf 'นะ\377\n' > dist/bad.txt
+expect_refusal 1 "dist/bad.txt: invalid UTF-8 at byte 6" dist/bad.txt 12
+expect_refusal 1 "dist/bad.txt: invalid UTF-8 at byte 6" $words 12 dist/bad.txt $followers
+expect_refusal 1 "dist/bad.txt: invalid UTF-8 at byte 6" $words 12 $leaders dist/bad.txt
+expect_refusal 1 "dist/missing.txt: can't be read" dist/missing.txt 12
+expect_refusal 1 "dist/missing.txt: can't be read" $words 12 $leaders dist/missing.txt
+expect_refusal 2 "usage: demo WORD_LIST COLUMNS [LEADERS FOLLOWERS] < SUBTITLES" $words 12 $leaders
+
 # The demo fails, and says why, if its output can't be written.
 run_demo() {
   status=0
