@@ -4,7 +4,9 @@ import unicode
 import ./balance { Choice, Split, Width }
 import ./breaks { Break }
 import ./dictionary { Dictionary }
+import ./phrase_rules
 import ./reading { Reading }
+import ./rules
 import ./spelling
 
 // What can be wrong with a break, worst first.
@@ -64,12 +66,39 @@ pub fn judge(
 ) -> List<Candidate> {
   proved require splits.size == allowed.size
   proved require every place in allowed { breaks.drops_only_spaces(parsed.text, place) }
+  claim result.size == allowed.size
+  claim every i in 0..allowed.size {
+    identical(result[i].split, splits[i])
+      and is_judged(
+        result[i],
+        dictionary,
+        parsed,
+        phrase_rules.has_speakers(parsed.text, allowed),
+        allowed[i],
+      )
+  }
 
   has_speakers =
     starts_with_dash(parsed) and allowed.any(place => is_spaced_dash(parsed.text, place))
   List.filled_by(allowed.size, index => {
     judge_one(dictionary, parsed, has_speakers, allowed[index], splits[index])
   })
+}
+
+// The candidate says just what the rules do about the break.
+pub spec fn is_judged(
+  candidate: Candidate,
+  dictionary: Dictionary,
+  parsed: Reading,
+  has_speakers: Bool,
+  place: Break,
+) -> Bool {
+  candidate.changes_speaker == phrase_rules.changes_speaker(parsed.text, place)
+    and candidate.is_pause == phrase_rules.is_pause(parsed.text, place)
+    and every flaw: Flaw {
+      candidate.flaws.has(flaw)
+        == phrase_rules.has_flaw(dictionary, parsed, has_speakers, place, candidate.split, flaw)
+    }
 }
 
 fn judge_one(
@@ -80,6 +109,10 @@ fn judge_one(
   split: Split,
 ) -> Candidate {
   proved require breaks.drops_only_spaces(parsed.text, place)
+  proved require if has_speakers { phrase_rules.starts_with_dash(parsed.text) }
+  proved require if phrase_rules.changes_speaker(parsed.text, place) { has_speakers }
+  claim identical(result.split, split)
+  claim is_judged(result, dictionary, parsed, has_speakers, place)
 
   changes_speaker = has_speakers and is_spaced_dash(parsed.text, place)
   is_pause = pauses(parsed.text, place)
@@ -98,6 +131,10 @@ fn judge_one(
 }
 
 fn starts_with_dash(parsed: Reading) -> Bool {
+  claim result == phrase_rules.starts_with_dash(parsed.text)
+
+  proof phrase_rules.no_space_is_a_dash()
+  proof reading.pieces_hold_every_byte(parsed.pieces, parsed.text.size)
   first = parsed.pieces.first_where(piece => piece.kind is not :space) else return false
   is_dash(char_after(parsed.text, first.start))
 }
@@ -112,6 +149,7 @@ fn is_dash(char: Char) -> Bool { unicode.category(char) is :dash_punctuation }
 
 fn pauses(text: Str, place: Break) -> Bool {
   proved require breaks.drops_only_spaces(text, place)
+  claim result == phrase_rules.is_pause(text, place)
 
   has_visible_space(text, place)
     and not is_always_spaced(char_before(text, place.line_end))
@@ -136,15 +174,22 @@ fn is_always_spaced(char: Char) -> Bool {
 }
 
 fn touches_name(dictionary: Dictionary, parsed: Reading, at: Size) -> Bool {
+  claim result == phrase_rules.is_name_edge(dictionary, parsed, at)
+
   parsed.word_before(at) is some(last) and dictionary.is_added(last)
     or parsed.word_after(at) is some(first) and dictionary.is_added(first)
 }
 
 fn touches_unknown(parsed: Reading, at: Size) -> Bool {
+  claim result == phrase_rules.is_stretch_edge(parsed, at)
+
   parsed.piece_before(at)?.kind == :unknown or parsed.piece_after(at)?.kind == :unknown
 }
 
 fn is_near_unknown(parsed: Reading, at: Size) -> Bool {
+  claim result
+    == (phrase_rules.is_neighbor_edge(parsed, at) and not phrase_rules.is_stretch_edge(parsed, at))
+
   if touches_unknown(parsed, at) { return false }
 
   parsed.piece_before(at) is some(last)
@@ -170,6 +215,7 @@ fn is_lopsided(split: Split) -> Bool {
 
 fn char_before(text: Str, at: Size) -> Char {
   proved require 0 < at and text.is_boundary(at)
+  claim result == rules.char_before(text, at)
 
   var line = text[..at]
   line.next_back() else panic("it isn't the start")
@@ -177,6 +223,7 @@ fn char_before(text: Str, at: Size) -> Char {
 
 fn char_after(text: Str, at: Size) -> Char {
   proved require at < text.size and text.is_boundary(at)
+  claim result == rules.char_at(text.bytes, at)
 
   var rest = text[at..]
   rest.next_char() else panic("it isn't the end")

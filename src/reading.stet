@@ -226,12 +226,22 @@ pub fn Reading.new(dictionary: Dictionary, text: Str) -> Reading {
 
 // Returns the piece that ends at `at`, if any.
 pub fn Reading.piece_before(self, at: Size) -> Piece? {
+  claim if result is some(found) { @pieces.has(found) and found.end == at }
+  claim every other in @pieces {
+    if other.end == at { result == other }
+  }
+
   piece = try @pieces.get(@pieces.partition_point(other => other.end < at))
   if piece.end == at { piece } else { none }
 }
 
 // Returns the piece that starts at `at`, if any.
 pub fn Reading.piece_after(self, at: Size) -> Piece? {
+  claim if result is some(found) { @pieces.has(found) and found.start == at }
+  claim every other in @pieces {
+    if other.start == at { result == other }
+  }
+
   piece = try @pieces.get(@pieces.partition_point(other => other.start < at))
   if piece.start == at { piece } else { none }
 }

@@ -220,6 +220,13 @@ pub spec fn char_at(text: [u8], at: Int) -> Char {
   if 0 <= at < text.size and text.decode_char(at) is some((char, _)) { char } else { '\u{0}' }
 }
 
+// The character that ends at `at`.
+pub spec fn char_before(text: Str, at: Int) -> Char {
+  if text.is_boundary(at - 1) { return char_at(text.bytes, at - 1) }
+  if text.is_boundary(at - 2) { return char_at(text.bytes, at - 2) }
+  char_at(text.bytes, if text.is_boundary(at - 3) { at - 3 } else { at - 4 })
+}
+
 pub spec fn is_letter(char: Char) -> Bool {
   is_consonant(char) or is_written_before(char) or is_written_after(char)
 }

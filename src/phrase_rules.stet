@@ -1,0 +1,120 @@
+// What the claims mean by a change of speaker, a pause and each flaw. This is written from the
+// owner's words. Like rules.stet, it must never call the code that it judges.
+
+import unicode
+import ./balance { Split }
+import ./breaks { Break }
+import ./dictionary { Dictionary }
+import ./phrasing { Flaw }
+import ./reading { Piece, Reading }
+import ./rules
+
+// Whether the break has the flaw. `is_dialogue` says whether the subtitle has a change of speaker,
+// and `split` has the widths of the break's lines.
+pub spec fn has_flaw(
+  dictionary: Dictionary,
+  parsed: Reading,
+  is_dialogue: Bool,
+  place: Break,
+  split: Split,
+  flaw: Flaw,
+) -> Bool {
+  (text, end, start) = (parsed.text, place.line_end, place.next_start)
+  match flaw {
+    :speakers => is_dialogue and not changes_speaker(text, place)
+    :unknown =>
+      end == start and is_stretch_edge(parsed, end) and not is_name_edge(dictionary, parsed, end)
+    :near_unknown => end == start
+      and not is_stretch_edge(parsed, end)
+      and is_neighbor_edge(parsed, end)
+      and not is_name_edge(dictionary, parsed, end)
+    :phrase => not is_pause(text, place) and parts_listed_word(dictionary, parsed, place)
+      or unicode.is_digit(rules.char_before(text, end)) and rules.is_letter_at(text.bytes, start)
+    :lopsided => not changes_speaker(text, place)
+      and (split.top > 3.0 * split.bottom or split.bottom > 3.0 * split.top)
+  }
+}
+
+pub spec fn has_speakers(text: Str, allowed: [Break]) -> Bool {
+  any place in allowed { changes_speaker(text, place) }
+}
+
+pub spec fn changes_speaker(text: Str, place: Break) -> Bool {
+  place.line_end != place.next_start
+    and is_dash_at(text, place.next_start)
+    and starts_with_dash(text)
+}
+
+pub spec fn starts_with_dash(text: Str) -> Bool {
+  opaque
+
+  any at in 0..text.size { rules.are_spaces(text.bytes, 0, at) and is_dash_at(text, at) }
+}
+
+spec fn is_dash_at(text: Str, at: Int) -> Bool {
+  text.bytes.decode_char(at) is some((char, _)) and unicode.category(char) is :dash_punctuation
+}
+
+pub spec fn is_pause(text: Str, place: Break) -> Bool {
+  opaque
+
+  is_unseen = every at in place.line_end..place.next_start {
+    if text.bytes.decode_char(at) is some((char, _)) { Int(char) == 0x200b }
+  }
+
+  not is_unseen
+    and not takes_spaces(rules.char_before(text, place.line_end))
+    and not takes_spaces(rules.char_at(text.bytes, place.next_start))
+}
+
+spec fn takes_spaces(char: Char) -> Bool {
+  is_foreign = unicode.is_letter(char) and unicode.script(char) != :thai
+  unicode.is_digit(char) or Int(char) == 0xe46 or is_foreign
+}
+
+spec fn is_edge(piece: Piece, at: Int) -> Bool { piece.start == at or piece.end == at }
+
+pub spec fn is_stretch_edge(parsed: Reading, at: Int) -> Bool {
+  opaque
+
+  any piece in parsed.pieces { piece.kind is :unknown and is_edge(piece, at) }
+}
+
+// Whether `at` is at the edge of a word that touches an unrecognized stretch.
+pub spec fn is_neighbor_edge(parsed: Reading, at: Int) -> Bool {
+  opaque
+
+  any piece in parsed.pieces {
+    piece.kind is :word
+      and is_edge(piece, at)
+      and (is_stretch_edge(parsed, piece.start) or is_stretch_edge(parsed, piece.end))
+  }
+}
+
+pub spec fn is_name_edge(dictionary: Dictionary, parsed: Reading, at: Int) -> Bool {
+  opaque
+
+  any piece in parsed.pieces {
+    piece.kind is :word
+      and is_edge(piece, at)
+      and dictionary.is_added(parsed.text.bytes[piece.start..piece.end])
+  }
+}
+
+// Whether the top line ends with a leader, or the bottom one starts with a follower.
+pub spec fn parts_listed_word(dictionary: Dictionary, parsed: Reading, place: Break) -> Bool {
+  opaque
+
+  any piece in parsed.pieces {
+    word = parsed.text.bytes[piece.start..piece.end]
+    piece.kind is :word
+      and (piece.end == place.line_end and dictionary.is_leader(word)
+        or piece.start == place.next_start and dictionary.is_follower(word))
+  }
+}
+
+pub proof fn no_space_is_a_dash() {
+  claim every char: Char {
+    if rules.is_space(char) { unicode.category(char) is not :dash_punctuation }
+  }
+}
