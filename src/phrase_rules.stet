@@ -1,16 +1,31 @@
-// What the claims mean by a change of speaker, a pause and each flaw. This is written from the
-// owner's words. Like rules.stet, it must never call the code that it judges.
+// What the claims mean by a change of speaker, a pause, each flaw and a better break. This is
+// written from the owner's words. Like rules.stet, it must never call the code that it judges.
 
 import unicode
 import ./balance { Split }
 import ./breaks { Break }
 import ./dictionary { Dictionary }
-import ./phrasing { Flaw }
+import ./phrasing { Candidate, Flaw }
 import ./reading { Piece, Reading }
 import ./rules
 
-// Whether the break has the flaw. `is_dialogue` says whether the subtitle has a change of speaker,
-// and `split` has the widths of the break's lines.
+// All that the rules say about a break. `is_dialogue` says whether the subtitle has a change of
+// speaker, and `split` has the widths of the break's lines.
+pub spec fn judged(
+  dictionary: Dictionary,
+  parsed: Reading,
+  is_dialogue: Bool,
+  place: Break,
+  split: Split,
+) -> Candidate {
+  Candidate {
+    split,
+    changes_speaker: changes_speaker(parsed.text, place),
+    is_pause: is_pause(parsed.text, place),
+    flaws: Flaw.all.filter(flaw => has_flaw(dictionary, parsed, is_dialogue, place, split, flaw)),
+  }
+}
+
 pub spec fn has_flaw(
   dictionary: Dictionary,
   parsed: Reading,
@@ -19,6 +34,8 @@ pub spec fn has_flaw(
   split: Split,
   flaw: Flaw,
 ) -> Bool {
+  opaque
+
   (text, end, start) = (parsed.text, place.line_end, place.next_start)
   match flaw {
     :speakers => is_dialogue and not changes_speaker(text, place)
@@ -29,9 +46,34 @@ pub spec fn has_flaw(
       and is_neighbor_edge(parsed, end)
       and not is_name_edge(dictionary, parsed, end)
     :phrase => not is_pause(text, place) and parts_listed_word(dictionary, parsed, place)
-      or unicode.is_digit(rules.char_before(text, end)) and rules.is_letter_at(text.bytes, start)
+      or parts_number(text, place)
     :lopsided => not changes_speaker(text, place)
       and (split.top > 3.0 * split.bottom or split.bottom > 3.0 * split.top)
+  }
+}
+
+// The worst flaw that just one of them has decides, then a pause, and then the balance.
+pub spec fn beats(candidate: Candidate, other: Candidate, is_earlier: Bool) -> Bool {
+  if every flaw: Flaw { candidate.flaws.has(flaw) == other.flaws.has(flaw) } {
+    if candidate.is_pause != other.is_pause { return candidate.is_pause }
+    return balance.wins(candidate.split, other.split, is_earlier)
+  }
+
+  any flaw: Flaw {
+    other.flaws.has(flaw) and not candidate.flaws.has(flaw) and every worse: Flaw {
+      if number(worse) < number(flaw) { candidate.flaws.has(worse) == other.flaws.has(worse) }
+    }
+  }
+}
+
+// A flaw's number in the owner's list, where 1 is the worst.
+spec fn number(flaw: Flaw) -> Int {
+  match flaw {
+    :speakers => 1
+    :unknown => 2
+    :near_unknown => 3
+    :phrase => 4
+    :lopsided => 5
   }
 }
 
@@ -111,6 +153,12 @@ pub spec fn parts_listed_word(dictionary: Dictionary, parsed: Reading, place: Br
       and (piece.end == place.line_end and dictionary.is_leader(word)
         or piece.start == place.next_start and dictionary.is_follower(word))
   }
+}
+
+// Whether the top line ends with a digit, and the bottom one starts with a Thai letter.
+pub spec fn parts_number(text: Str, place: Break) -> Bool {
+  unicode.is_digit(rules.char_before(text, place.line_end))
+    and rules.is_letter_at(text.bytes, place.next_start)
 }
 
 pub proof fn no_space_is_a_dash() {

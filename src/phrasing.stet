@@ -23,13 +23,30 @@ pub data Candidate { split: Split, changes_speaker: Bool, is_pause: Bool, flaws:
 // Chooses the best candidate that fits. It keeps `balanced`, which is the choice by width alone, if
 // none fits, or if that's one line and no change of speaker fits.
 pub fn choose(candidates: [Candidate], balanced: Choice, limit: Width) -> Choice {
-  best = candidates.find_min_by(candidate => candidate.rank(limit)) else return balanced
-  wants_break = balanced.fit is not :one_line or candidates[best].changes_speaker
-  if wants_break and candidates[best].split.fits(limit) {
-    Choice { fit: :two_lines, best }
+  best = best_that_fits(candidates, limit) else return balanced
+  if balanced.fit is :one_line and not candidates[best].changes_speaker { return balanced }
+  Choice { fit: :two_lines, best }
+}
+
+fn best_that_fits(candidates: [Candidate], limit: Width) -> Size? {
+  claim if result is some(index) {
+    is_best_that_fits(candidates, index, limit)
   } else {
-    balanced
+    every candidate in candidates { not balance.is_within(candidate.split, limit) }
   }
+
+  best = try candidates.find_min_by(candidate => candidate.rank(limit))
+  if candidates[best].split.fits(limit) { best } else { none }
+}
+
+pub spec fn is_best_that_fits(candidates: [Candidate], index: Int, limit: F64) -> Bool {
+  0 <= index < candidates.size
+    and balance.is_within(candidates[index].split, limit)
+    and every i, rival in candidates {
+      if balance.is_within(rival.split, limit) {
+        not phrase_rules.beats(rival, candidates[index], i < index)
+      }
+    }
 }
 
 // Ranks are compared field by field, and the lower wins.
@@ -68,14 +85,11 @@ pub fn judge(
   proved require every place in allowed { breaks.drops_only_spaces(parsed.text, place) }
   claim result.size == allowed.size
   claim every i in 0..allowed.size {
-    identical(result[i].split, splits[i])
-      and is_judged(
-        result[i],
-        dictionary,
-        parsed,
-        phrase_rules.has_speakers(parsed.text, allowed),
-        allowed[i],
-      )
+    is_dialogue = phrase_rules.has_speakers(parsed.text, allowed)
+    identical(
+      result[i],
+      phrase_rules.judged(dictionary, parsed, is_dialogue, allowed[i], splits[i]),
+    )
   }
 
   has_speakers =
@@ -83,22 +97,6 @@ pub fn judge(
   List.filled_by(allowed.size, index => {
     judge_one(dictionary, parsed, has_speakers, allowed[index], splits[index])
   })
-}
-
-// The candidate says just what the rules do about the break.
-pub spec fn is_judged(
-  candidate: Candidate,
-  dictionary: Dictionary,
-  parsed: Reading,
-  has_speakers: Bool,
-  place: Break,
-) -> Bool {
-  candidate.changes_speaker == phrase_rules.changes_speaker(parsed.text, place)
-    and candidate.is_pause == phrase_rules.is_pause(parsed.text, place)
-    and every flaw: Flaw {
-      candidate.flaws.has(flaw)
-        == phrase_rules.has_flaw(dictionary, parsed, has_speakers, place, candidate.split, flaw)
-    }
 }
 
 fn judge_one(
@@ -111,8 +109,7 @@ fn judge_one(
   proved require breaks.drops_only_spaces(parsed.text, place)
   proved require if has_speakers { phrase_rules.starts_with_dash(parsed.text) }
   proved require if phrase_rules.changes_speaker(parsed.text, place) { has_speakers }
-  claim identical(result.split, split)
-  claim is_judged(result, dictionary, parsed, has_speakers, place)
+  claim identical(result, phrase_rules.judged(dictionary, parsed, has_speakers, place, split))
 
   changes_speaker = has_speakers and is_spaced_dash(parsed.text, place)
   is_pause = pauses(parsed.text, place)
@@ -126,6 +123,12 @@ fn judge_one(
     :phrase => not is_pause and parts_phrase(dictionary, parsed, place)
     :lopsided => not changes_speaker and is_lopsided(split)
   })
+
+  prove every flaw: Flaw {
+    flaws.has(flaw) == phrase_rules.has_flaw(dictionary, parsed, has_speakers, place, split, flaw)
+  } by {
+    cases flaw
+  }
 
   Candidate { split, changes_speaker, is_pause, flaws }
 }
@@ -202,6 +205,9 @@ fn is_near_unknown(parsed: Reading, at: Size) -> Bool {
 
 fn parts_phrase(dictionary: Dictionary, parsed: Reading, place: Break) -> Bool {
   proved require breaks.drops_only_spaces(parsed.text, place)
+  claim result
+    == (phrase_rules.parts_listed_word(dictionary, parsed, place)
+      or phrase_rules.parts_number(parsed.text, place))
 
   parsed.word_before(place.line_end) is some(last) and dictionary.is_leader(last)
     or parsed.word_after(place.next_start) is some(first) and dictionary.is_follower(first)
