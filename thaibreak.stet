@@ -3,13 +3,15 @@
 // A panic would end the editor, along with any unsaved work.
 must not panic
 
-part src/promises, src/proofs/adding, src/proofs/breaks_offered, src/proofs/layout
+part src/promises, src/phrase_promises
+part src/proofs/adding, src/proofs/breaks_offered, src/proofs/by_phrase, src/proofs/layout
 
 import ./src/balance { Choice, Fit, Split, Width }
 import ./src/breaks { Break }
 import ./src/dictionary { Dictionary }
 import ./src/input { Problem }
-import ./src/phrasing { Flaw }
+import ./src/phrase_rules
+import ./src/phrasing { Candidate, Flaw }
 import ./src/reading { Piece, Reading }
 import ./src/rules
 
@@ -128,11 +130,52 @@ export fn wrap_by_phrase(
   max_width: F64,
   measure: fn(Str) -> F64,
 ) -> PhraseLayout fails Problem {
+  claim if succeeds {
+    text.utf8() is some(line) and keeps_text(line, result.layout)
+  }
+
+  claim if succeeds {
+    segment(dictionary, text)
+      == Segments { breaks: result.layout.breaks, unknown: result.layout.unknown }
+  }
+
+  claim if succeeds {
+    agrees_with(result.layout, wrap(dictionary, text, max_width, measure))
+  }
+
+  claim if fails Problem(problem) {
+    wrap(dictionary, text, max_width, measure) fails Problem(same) and same == problem
+  }
+
+  // A subtitle that's said to fit never runs off the screen.
+  claim if succeeds and result.layout.fit is not :too_wide {
+    text.utf8() is some(line) and lines_fit(line, result.layout, max_width, measure)
+  }
+
+  claim if succeeds {
+    text.utf8() is some(line) and parts_speakers(line, result.layout, max_width, measure)
+  }
+
+  claim if succeeds and result.layout.lines.size == 1 { result.flaws.is_empty() }
+  claim if succeeds and text.utf8() is some(line) {
+    names_flaws(dictionary, Reading(dictionary, line), result, measure)
+  }
+
+  claim if succeeds and result.layout.fit is :two_lines and text.utf8() is some(line) {
+    is_unbeaten(dictionary, Reading(dictionary, line), result.layout, max_width, measure)
+  }
+
   subtitle = measured_subtitle(dictionary, text, max_width, measure)
   candidates = phrasing.judge(dictionary, subtitle.parsed, subtitle.allowed, subtitle.splits)
   choice = phrasing.choose(candidates, subtitle.balanced, subtitle.limit)
-  flaws: List<Flaw> = if choice.drawn() is some(index) { candidates[index].flaws } else { [] }
-  PhraseLayout { layout: subtitle.layout(choice), flaws }
+  drawn = choice.drawn()
+  flaws: List<Flaw> = if drawn is some(index) { candidates[index].flaws } else { [] }
+  spec used = subtitle
+  found = PhraseLayout { layout: subtitle.layout(choice), flaws }
+  proof drawn_break_is_chosen(dictionary, used, candidates, drawn, found, measure)
+  proof drawn_lines_fit(used, drawn, found.layout, measure)
+  proof speakers_are_parted(dictionary, used, candidates, found.layout, measure)
+  found
 }
 
 // What both ways of wrapping start from.

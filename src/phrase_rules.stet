@@ -18,6 +18,8 @@ pub spec fn judged(
   place: Break,
   split: Split,
 ) -> Candidate {
+  claim result.flaws.has(:speakers) == (is_dialogue and not result.changes_speaker)
+
   Candidate {
     split,
     changes_speaker: changes_speaker(parsed.text, place),

@@ -23,9 +23,28 @@ pub data Candidate { split: Split, changes_speaker: Bool, is_pause: Bool, flaws:
 // Chooses the best candidate that fits. It keeps `balanced`, which is the choice by width alone, if
 // none fits, or if that's one line and no change of speaker fits.
 pub fn choose(candidates: [Candidate], balanced: Choice, limit: Width) -> Choice {
+  proved require puts_speakers_first(candidates)
+  claim (result.fit is :one_line)
+    == (balanced.fit is :one_line and not can_part_speakers(candidates, limit))
+
   best = best_that_fits(candidates, limit) else return balanced
+
+  // If any change of speaker fits, the best is one, since every other break has the worst flaw.
   if balanced.fit is :one_line and not candidates[best].changes_speaker { return balanced }
   Choice { fit: :two_lines, best }
+}
+
+pub spec fn can_part_speakers(candidates: [Candidate], limit: F64) -> Bool {
+  any candidate in candidates {
+    candidate.changes_speaker and balance.is_within(candidate.split, limit)
+  }
+}
+
+// If there's a change of speaker, just the other candidates have the speakers flaw.
+pub spec fn puts_speakers_first(candidates: [Candidate]) -> Bool {
+  if any candidate in candidates { candidate.changes_speaker } {
+    every other in candidates { other.flaws.has(:speakers) != other.changes_speaker }
+  }
 }
 
 fn best_that_fits(candidates: [Candidate], limit: Width) -> Size? {
@@ -83,20 +102,35 @@ pub fn judge(
 ) -> List<Candidate> {
   proved require splits.size == allowed.size
   proved require every place in allowed { breaks.drops_only_spaces(parsed.text, place) }
-  claim result.size == allowed.size
-  claim every i in 0..allowed.size {
-    is_dialogue = phrase_rules.has_speakers(parsed.text, allowed)
-    identical(
-      result[i],
-      phrase_rules.judged(dictionary, parsed, is_dialogue, allowed[i], splits[i]),
-    )
-  }
+  claim are_judged(result, dictionary, parsed, allowed, splits)
+  claim result.size == splits.size
+    and every i, split in splits { identical(result[i].split, split) }
+  claim puts_speakers_first(result)
 
   has_speakers =
     starts_with_dash(parsed) and allowed.any(place => is_spaced_dash(parsed.text, place))
   List.filled_by(allowed.size, index => {
     judge_one(dictionary, parsed, has_speakers, allowed[index], splits[index])
   })
+}
+
+// Each candidate is what the rules say about the break and the split at the same index.
+pub spec fn are_judged(
+  candidates: [Candidate],
+  dictionary: Dictionary,
+  parsed: Reading,
+  allowed: [Break],
+  splits: [Split],
+) -> Bool {
+  opaque
+
+  is_dialogue = phrase_rules.has_speakers(parsed.text, allowed)
+  candidates.size == allowed.size and splits.size == allowed.size and every i in 0..allowed.size {
+    identical(
+      candidates[i],
+      phrase_rules.judged(dictionary, parsed, is_dialogue, allowed[i], splits[i]),
+    )
+  }
 }
 
 fn judge_one(
