@@ -99,6 +99,7 @@ export fn Dictionary.add(edit self, word: [u8]) -> Bool fails Problem {
   }
 
   claim if fails { identical(self, old self) }
+  claim identical(@leaders, old @leaders) and identical(@followers, old @followers)
 
   bare = trimmed(input.checked_line(word))
   if bare.is_empty() { fail :blank_word }
@@ -110,6 +111,10 @@ export fn Dictionary.add(edit self, word: [u8]) -> Bool fails Problem {
 // before. Each is read like a word list, but makes no word known. If one is malformed, leaders
 // first, neither changes.
 export fn Dictionary.set_phrase_lists(edit self, leaders: [u8], followers: [u8]) fails ListProblem {
+  claim terminates
+  claim identical(self, Dictionary { ..old self, leaders: @leaders, followers: @followers })
+  claim if fails { identical(self, old self) }
+
   new_leaders = listed_words(leaders) catch problem { fail ListProblem { list: :leaders, problem } }
   new_followers = listed_words(followers) catch problem {
     fail ListProblem { list: :followers, problem }
