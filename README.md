@@ -1,6 +1,6 @@
 # Thai subtitle line breaks
 
-A library for C++ that finds the word boundaries in unspaced Thai text, so that a subtitle editor can wrap a line where a reader would expect. Give it a word list, a subtitle, a width and a way to measure text. It gives back the allowed breaks, the best-balanced one, whether the subtitle fits, and the stretches that it didn't recognize.
+A library for C++ that finds the word boundaries in unspaced Thai text, so that a subtitle editor can wrap a line where a reader would expect. Give it a word list, a subtitle, a width and a way to measure text. It gives back the allowed breaks, the best-balanced one, whether the subtitle fits, and the stretches that it didn't recognize. It can also [wrap by phrase](#wrap-by-phrase), and say which breaks to check.
 
 ## Build it and try it
 ```sh
@@ -19,7 +19,7 @@ breaks:   มา|กลับ|บ้าน|กัน
 fits:     มากลับ
           บ้านกัน
 ```
-The demo exits 1 if it refuses a line, or if it can't read the word list or write its output.
+The demo exits 1 if it refuses a line, or if it can't read a list or write its output.
 
 The sample dictionary has only some 260 words. Real work needs a full list, with one word on each line.
 
@@ -56,6 +56,49 @@ int main() {
 
 [NOTES.md](NOTES.md) has the rules for punctuation, other scripts and the edges of unknown stretches.
 
+## Wrap by phrase
+`wrap` looks only at width. `wrap_by_phrase` takes the same input, and gives the same `breaks`, `best` and `unknown`. But it chooses its own `lines` and `fit`, and lists the `flaws` of the break between those lines.
+
+First give the dictionary its leaders, which go with what comes next, and its followers, which go with what came before. They're read like a word list, and replace the last pair. They make no word known, and only match whole words of the reading. If one is malformed, a `ListError` says which and where, and neither changes.
+```cpp
+dictionary.set_phrase_lists("ไม่\nจะ\nกับ\n", "นะ\nครับ\n");
+thaibreak::PhraseLayout phrased = dictionary.wrap_by_phrase(text, 120.0, measure);
+if (!phrased.flaws.empty()) std::cout << "Check this break:\n";
+for (auto line : phrased.lines) std::cout << line.in(text) << '\n';
+```
+The demo wraps by phrase when it's given both lists. Without them, it breaks the first of these after ไม่.
+```sh
+printf '%s\n' พวกเราไม่อยากกลับบ้าน 'ผมมีเงิน 250 บาทในรถคุณ' |
+  out/demo data/sample_words.txt 12 data/sample_leaders.txt data/sample_followers.txt
+```
+```text
+breaks:   พวก|เรา|ไม่|อยาก|กลับ|บ้าน
+fits:     พวกเรา
+          ไม่อยากกลับบ้าน
+breaks:   ผม|มี|เงิน|250|บาท|ใน|รถ|คุณ
+fits:     ผมมีเงิน 250
+          บาทในรถคุณ
+flaw:     phrase
+```
+
+| Flaw, worst first | When a break has it |
+|-|-|
+| `speakers` | The subtitle has a change of speaker, and this break isn't one. |
+| `unknown` | It has no space, and is at the edge of an unrecognized stretch. |
+| `near_unknown` | It has no space and isn't at such an edge, but is at the edge of a word that touches a stretch. |
+| `phrase` | It isn't a pause, and comes after a leader or before a follower. Or it's between a digit and a Thai letter. |
+| `lopsided` | One line is more than three times as wide as the other, and it isn't a change of speaker. |
+
+- A break at the edge of an added name is never `unknown` or `near_unknown`.
+- A *change of speaker* is a break at spaces before a dash, in a subtitle that starts with a dash.
+- A *pause* is a break at spaces, unless they're all zero-width, or the character on either side is a digit, ๆ or a letter of another script.
+- Of two breaks that fit, take the worst flaw that just one has: the other wins. With the same flaws, a pause wins, and then the better-balanced.
+- A subtitle that fits on one line stays there, unless a change of speaker also fits. If nothing fits, it's too wide, with the lines that `wrap` gives and the flaws of their break.
+
+It has two limits:
+- **A leader always counts, whatever it means there.** The ไม่ of หรือไม่ ends its phrase, but at 12 columns the demo gives เธอจะไปหรือ / ไม่ก็บอกฉันด้วย.
+- **An unlisted name can still be cut with no flaw, where no stretch is near.** The name น้ำฝน is spelled like two listed words, so the demo gives ฉันอยากเจอน้ำ / ฝนที่โรงเรียน. Add the name.
+
 ## What's proved
 The proofs take letters, spaces, control characters and the places where words may meet from [src/rules.stet](src/rules.stet), which shares nothing with the code but Stet's Unicode tables. They hold for any dictionary and text, and `wrap` gives the same breaks and stretches as `segment`.
 
@@ -81,9 +124,22 @@ The proofs take letters, spaces, control characters and the places where words m
 
 The last three assume that `measure` has no effects, and always gives a line the same width.
 
+**Wrapping by phrase**
+
+The flaws, pauses and changes of speaker, and which break beats which, are taken from [src/phrase_rules.stet](src/phrase_rules.stet). It shares the chosen reading and the dictionary's lists with the code.
+- The lines hold the whole text, less the spaces at their ends. If there are two, an allowed break parts them. The breaks and stretches are `segment`'s.
+- It refuses just what `wrap` does, for the same reason, and gives the same best break.
+- It's too wide exactly when `wrap` is, and then has the same lines. Otherwise each of its lines fits.
+- The verdict is `one_line` exactly when one line fits and no change of speaker does.
+- When it fits on two lines, no allowed break that fits beats the chosen one.
+- The flaws are exactly those of the break between the lines, worst first, even if it's too wide. One line has none.
+
+All but the first assume the same of `measure`.
+
 **Words and bad input**
 - Adding a word makes it known and an added name, without the spaces around it, and changes no other word. It's refused exactly when it's malformed or blank, and then nothing changes. A list's words aren't added names until they're added.
 - Adding a name never leaves more letters of a text unrecognized than before.
+- Giving leaders and followers changes no known word or added name, and if they're refused, nothing changes. Adding a name changes neither list.
 - `segment` refuses exactly the texts that have invalid UTF-8 or a control character. It and `add` give the position where the UTF-8 goes wrong, or else that of the first control character.
 - A word list never loads if it has a CR that isn't at the end of its line, even in a comment.
 - No input makes the library panic, and loading, adding and segmenting always end. Running out of memory still ends the process.
@@ -93,6 +149,6 @@ The last three assume that `measure` has no effects, and always gives a line the
 - Whether there's a break beside punctuation, a symbol, a number or another script. The same goes for one after ฯพณฯ, or between an unrecognized stretch and that title.
 - Which other breaks there are at or near the edge of an unrecognized stretch that has no space beside it. That includes keeping ช่อง and เหมือง whole when they aren't listed. Some 75 real words are tried with every one or two of their parts listed.
 - That the longer first word wins when readings tie on everything else. That's compared with a search of all readings.
-- Which words a word list gives, that a good list loads, and the positions in its errors. The words are compared with a plain list.
+- Which words a word list gives, that a good list loads, and the positions in its errors. The words are compared with a plain list. The same goes for the leaders and followers, and for which of the two an error names.
 - That the spaces and the control characters are Unicode's, which is tried for every character.
 - The C++ wrapper and the demo, on the release build and under sanitizers, including 200,000 words and a megabyte of text.

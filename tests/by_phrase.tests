@@ -114,6 +114,11 @@ test "refused lists change no answer, and empty ones clear the last pair" {
   expect dictionary.word_count() == samples.sample_dictionary().word_count()
 }
 
+test "a leader counts whatever it means, and a name that's spelled like known words can be cut" {
+  expect phrased("เธอจะไปหรือไม่ก็บอกฉันด้วย", 12.0) == (:two_lines, "เธอจะไปหรือ/ไม่ก็บอกฉันด้วย", [])
+  expect phrased("ฉันอยากเจอน้ำฝนที่โรงเรียน", 12.0) == (:two_lines, "ฉันอยากเจอน้ำ/ฝนที่โรงเรียน", [])
+}
+
 test "a subtitle with no break has no flaws" {
   expect phrased("สุวรรณภูมิ", 6.0) == (:too_wide, "สุวรรณภูมิ", [])
   expect phrased(each("", "  "), 0.0) == (:one_line, "", [])
