@@ -139,6 +139,7 @@ export fn wrap_by_phrase(
       == Segments { breaks: result.layout.breaks, unknown: result.layout.unknown }
   }
 
+  claim succeeds == (wrap(dictionary, text, max_width, measure) succeeds)
   claim if succeeds {
     agrees_with(result.layout, wrap(dictionary, text, max_width, measure))
   }
