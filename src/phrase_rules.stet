@@ -49,8 +49,7 @@ pub spec fn has_flaw(
       and not is_name_edge(dictionary, parsed, end)
     :phrase => not is_pause(text, place) and parts_listed_word(dictionary, parsed, place)
       or parts_number(text, place)
-    :lopsided => not changes_speaker(text, place)
-      and (split.top > 3.0 * split.bottom or split.bottom > 3.0 * split.top)
+    :lopsided => not changes_speaker(text, place) and is_uneven(split)
   }
 }
 
@@ -95,7 +94,9 @@ pub spec fn starts_with_dash(text: Str) -> Bool {
   any at in 0..text.size { rules.are_spaces(text.bytes, 0, at) and is_dash_at(text, at) }
 }
 
-spec fn is_dash_at(text: Str, at: Int) -> Bool {
+pub spec fn is_dash_at(text: Str, at: Int) -> Bool {
+  opaque
+
   text.bytes.decode_char(at) is some((char, _)) and unicode.category(char) is :dash_punctuation
 }
 
@@ -159,8 +160,16 @@ pub spec fn parts_listed_word(dictionary: Dictionary, parsed: Reading, place: Br
 
 // Whether the top line ends with a digit, and the bottom one starts with a Thai letter.
 pub spec fn parts_number(text: Str, place: Break) -> Bool {
+  opaque
+
   unicode.is_digit(rules.char_before(text, place.line_end))
     and rules.is_letter_at(text.bytes, place.next_start)
+}
+
+pub spec fn is_uneven(split: Split) -> Bool {
+  opaque
+
+  split.top > 3.0 * split.bottom or split.bottom > 3.0 * split.top
 }
 
 pub proof fn no_space_is_a_dash() {

@@ -178,6 +178,8 @@ fn starts_with_dash(parsed: Reading) -> Bool {
 
 fn is_spaced_dash(text: Str, place: Break) -> Bool {
   proved require breaks.drops_only_spaces(text, place)
+  claim result
+    == (place.line_end != place.next_start and phrase_rules.is_dash_at(text, place.next_start))
 
   place.line_end < place.next_start and is_dash(char_after(text, place.next_start))
 }
@@ -250,6 +252,8 @@ fn parts_phrase(dictionary: Dictionary, parsed: Reading, place: Break) -> Bool {
 }
 
 fn is_lopsided(split: Split) -> Bool {
+  claim result == phrase_rules.is_uneven(split)
+
   split.top > 3.0 * split.bottom or split.bottom > 3.0 * split.top
 }
 
