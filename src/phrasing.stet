@@ -141,30 +141,49 @@ fn judge_one(
   split: Split,
 ) -> Candidate {
   proved require breaks.drops_only_spaces(parsed.text, place)
-  proved require if has_speakers { phrase_rules.starts_with_dash(parsed.text) }
-  proved require if phrase_rules.changes_speaker(parsed.text, place) { has_speakers }
+  proved require knows_speakers(parsed.text, place, has_speakers)
   claim identical(result, phrase_rules.judged(dictionary, parsed, has_speakers, place, split))
 
-  changes_speaker = has_speakers and is_spaced_dash(parsed.text, place)
-  is_pause = pauses(parsed.text, place)
-  at = place.line_end
-  may_cut_name = at == place.next_start and not touches_name(dictionary, parsed, at)
-
-  flaws = Flaw.all.filter(flaw => match flaw {
-    :speakers => has_speakers and not changes_speaker
-    :unknown => may_cut_name and touches_unknown(parsed, at)
-    :near_unknown => may_cut_name and is_near_unknown(parsed, at)
-    :phrase => not is_pause and parts_phrase(dictionary, parsed, place)
-    :lopsided => not changes_speaker and is_lopsided(split)
-  })
-
-  prove every flaw: Flaw {
-    flaws.has(flaw) == phrase_rules.has_flaw(dictionary, parsed, has_speakers, place, split, flaw)
-  } by {
-    cases flaw
+  Candidate {
+    split,
+    changes_speaker: has_speakers and is_spaced_dash(parsed.text, place),
+    is_pause: pauses(parsed.text, place),
+    flaws: Flaw.all.filter(flaw => has_flaw(dictionary, parsed, has_speakers, place, split, flaw)),
   }
+}
 
-  Candidate { split, changes_speaker, is_pause, flaws }
+fn has_flaw(
+  dictionary: Dictionary,
+  parsed: Reading,
+  has_speakers: Bool,
+  place: Break,
+  split: Split,
+  flaw: Flaw,
+) -> Bool {
+  proved require breaks.drops_only_spaces(parsed.text, place)
+  proved require knows_speakers(parsed.text, place, has_speakers)
+  claim result == phrase_rules.has_flaw(dictionary, parsed, has_speakers, place, split, flaw)
+
+  (text, at) = (parsed.text, place.line_end)
+  is_unspaced = at == place.next_start
+  match flaw {
+    :speakers => has_speakers and not is_spaced_dash(text, place)
+    :unknown =>
+      is_unspaced and touches_unknown(parsed, at) and not touches_name(dictionary, parsed, at)
+    :near_unknown =>
+      is_unspaced and is_near_unknown(parsed, at) and not touches_name(dictionary, parsed, at)
+    :phrase => parts_phrase(dictionary, parsed, place) and not pauses(text, place)
+    :lopsided => is_lopsided(split) and not (has_speakers and is_spaced_dash(text, place))
+  }
+}
+
+// `has_speakers` is right, as far as this one break can show.
+spec fn knows_speakers(text: Str, place: Break, has_speakers: Bool) -> Bool {
+  if has_speakers {
+    phrase_rules.starts_with_dash(text)
+  } else {
+    not phrase_rules.changes_speaker(text, place)
+  }
 }
 
 fn starts_with_dash(parsed: Reading) -> Bool {
