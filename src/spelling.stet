@@ -22,6 +22,7 @@ fn lacks_consonant(text: Str, at: Size) -> Bool {
 
   var around = Surroundings { text, at }
   while follows_consonant(around.char(-1)) {
+    // Stepping back over a mark doesn't change the answer.
     invariant rules.lacks_consonant(text.bytes, around.at) == rules.lacks_consonant(text.bytes, at)
     decreases around.at
 

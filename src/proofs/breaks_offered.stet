@@ -72,7 +72,6 @@ proof fn part_is_one_word(
   prove any piece in pieces { piece.start == start }
   if pieces.find_where(piece => piece.start == start) is some(i) {
     prove pieces[i].kind is :word
-    prove pieces[i].end <= end
     if pieces[i].end < end {
       prove i + 1 < pieces.size and pieces[i + 1].start == pieces[i].end
       prove pieces[i + 1].kind is :word
@@ -135,7 +134,6 @@ proof fn gap_is_one_piece(
       and not text.is_boundary(start - 2)
       and not text.is_boundary(start - 1)
     prove pieces[i].start == start
-    prove pieces[i].end <= end
 
     // If the run stopped early, another would follow it, and two runs of spaces never touch.
     prove if pieces[i].end < end { pieces[i + 1].kind is :space }

@@ -141,6 +141,7 @@ proof fn no_step_does_better(
   } by {
     after_word = less_word(score, dictionary, text, at, end)
     if can_beat(dictionary, text, end, after_word) {
+      // The plan's score there is no better than the one that this reading beats.
       score_can_fall(dictionary, text, end, after_word, plan[end].score())
     }
   }
