@@ -103,12 +103,13 @@ test "a break between a digit and a Thai letter is flawed" {
   expect flawed(:phrase, text) == text
 }
 
-// The flaws of a text's only break, if its lines have these widths.
+// The flaws of a text's breaks, if their lines have these widths.
 fn flaws_at(text: Str, top: Width, bottom: Width) -> List<Flaw> {
   dictionary = samples.phrase_dictionary()
   parsed = Reading(dictionary, text)
-  split = Split { top, bottom, is_at_space: false }
-  judge(dictionary, parsed, breaks.allowed_breaks(parsed), [split])[0].flaws
+  allowed = breaks.allowed_breaks(parsed)
+  splits = allowed.map(_ => Split { top, bottom, is_at_space: false })
+  judge(dictionary, parsed, allowed, splits).flat_map(candidate => candidate.flaws)
 }
 
 test "a line may be three times as wide as the other, or more at a change of speaker" {
