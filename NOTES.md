@@ -1,8 +1,7 @@
 # Notes
 
 ## Open questions about the spec
-- Is the minus sign − one of "Unicode's dashes"? I took those to be its dash punctuation, which is what a dash already means for the allowed breaks. Unicode's wider Dash property adds −, ⁻, ₋ and ⁓. If they counted, `−5 หรือ −10` would be two speakers.
-- Is a space a pause after another script's combining mark, as when é is typed as e and an accent, or a Hindi word ends in a vowel sign? It is today, since I took "the character on either side" to be one code point, and a mark isn't a letter. The alternative is to look past marks to their letter.
+- Should a word be read as drawn out even where the whole subtitle can be read with known words alone? It isn't today, since rule 2 outranks the ticket, and a drawn-out form isn't a known word. That keeps เธอ|ออก|ลม from becoming เธอออ|กลม, and keeps ยัง|งง if งง is listed. The cost is that a list which has กก gives มาก|กก, unless something else in the subtitle is unknown or drawn out. The alternative is to let the reading with fewer words win there too.
 
 ## Rules that must always hold
 1. A break never cuts a vowel or a tone mark off from its consonant, including a vowel that's written before it.
@@ -18,14 +17,19 @@
 11. Wrapping by phrase breaks only at an allowed break, and loses nothing but spaces.
 12. It's too wide exactly when wrapping by balance is. Otherwise each of its lines fits.
 13. When it fits on two lines, no allowed break that fits beats the chosen one, and the flaws I'm told are exactly that break's.
+14. A word that's read as drawn out has no break inside it, and none of its letters is reported.
+15. A subtitle in which no consonant comes three times running gets the answers that it would if no word could be drawn out.
 
 ## Other rules
-The owner has decided these five:
+The owner has decided these eight:
 - A listed word inside an unlisted name is still a word, since the text can't tell them apart. If มา is listed and สุมาลี isn't, then สุ and ลี are reported, and a line may break beside them. The word next door can be split too, as in ขอ|งออบ|เจกต์. The cure is to add the name.
 - An unlisted word may lose its final consonant. With อย่า listed and not อย่าง, อย่างไร may break as อย่า|งไร. The stretch is reported.
 - Listed words that spell an unlisted one are read as those words. With เห and มา listed and not เหมา, it breaks as เห|มา, and nothing is reported.
 - Three listed words that are spelled like one vowel stay whole, and are reported. That's where the เ of เ-ีย would be in one word, its ี in the next and its ย in a third, so หันเห|มี|ยศ isn't recognized, and an unlisted เกรียง isn't split.
 - Latin text, numbers and punctuation aren't reported as unrecognized. Only Thai letters are.
+- A known word that ends in a Thai consonant is one word with two or more further copies of it that come straight after, as in อร่อยยยย. In wrapping by phrase, it counts as the word that it draws out. It doesn't join the dictionary.
+- The minus sign − isn't a dash. Only Unicode's dash punctuation is.
+- A space after another script's combining mark can be a pause, since a mark isn't a letter.
 
 The rest are the builder's:
 - A vowel that's spelled with a consonant letter (ตัว, มือ, เป็น, เสีย) and a silent ending (จันทร์) are never split, even between two listed words. A ย is no part of such a vowel if it has a vowel sign or a tone mark of its own (มี|ยา, but not เกี๊ยะ). Nor is it if it starts a listed word after one such as เสรี or เคลี่, which has two consonants after its เ.
@@ -46,3 +50,7 @@ The rest are the builder's:
 - Zero-width spaces count as spaces for a change of speaker, and a break at them has neither of the unknown flaws, though it's no pause.
 - ฯ is neither a Thai letter nor a letter of another script. So a space beside it can be a pause, and a break between a digit and ฯพณฯ has no phrase flaw.
 - A leader or a follower has to be at the very end or start of its line. A top line that ends in `ไม่...` or `ไม่ๆ` doesn't end with a leader.
+- A drawn-out word leaves its last copies to what follows if they have a vowel or a mark, or if that gives a better reading, as in มากกก|กลับ. It has to keep two.
+- Where readings tie, a drawn-out name has the letters of the name, without the copies.
+- A word that could draw out several known words counts as each of them in wrapping by phrase, and as itself. So ครับบบบ is still a follower after ครับบ or ครับบบบ is added.
+- ฤ and ฦ can be drawn out, since Unicode lists them with the consonants.
