@@ -66,6 +66,27 @@ pub spec fn is_inside_title(text: [u8], at: Int) -> Bool {
   is_title_at(text, at - 3) or is_title_at(text, at - 6) or is_title_at(text, at - 9)
 }
 
+// Whether the bytes from `start` up to `end` are two or more copies of the Thai consonant that's
+// just before them.
+pub spec fn are_copies(text: [u8], start: Int, end: Int) -> Bool {
+  decreases end - start
+
+  end - start >= 6
+    and is_tripled(text, start - 3)
+    and (end - start == 6 or are_copies(text, start + 3, end))
+}
+
+// Whether some Thai consonant comes three times running.
+pub spec fn has_triple(text: [u8]) -> Bool {
+  any at in 0..text.size { is_tripled(text, at) }
+}
+
+// Whether a Thai consonant starts at `at`, and comes twice more.
+pub spec fn is_tripled(text: [u8], at: Int) -> Bool {
+  first = char_at(text, at)
+  is_consonant(first) and char_at(text, at + 3) == first and char_at(text, at + 6) == first
+}
+
 // Whether a letter or a digit, of any script, starts somewhere from `start` up to `end`.
 pub spec fn has_letter_or_digit(text: [u8], start: Int, end: Int) -> Bool {
   any at in start..end { is_letter_or_digit(char_at(text, at)) }

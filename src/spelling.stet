@@ -116,6 +116,30 @@ pub fn is_inside_title(text: Str, at: Size) -> Bool {
   around.has_title_at(-1) or around.has_title_at(-2) or around.has_title_at(-3)
 }
 
+// Whether the consonant that ends at `at` has two more copies straight after it.
+pub fn starts_copies(text: Str, at: Size) -> Bool {
+  claim result == rules.is_tripled(text.bytes, at - 3)
+
+  around = Surroundings { text, at }
+  last = around.char(-1)
+  is_consonant(last) and around.char(0) == last and around.char(1) == last
+}
+
+// Whether some consonant comes three times running.
+pub fn has_triple(text: Str) -> Bool {
+  claim result == rules.has_triple(text.bytes)
+
+  bytes = text.bytes
+  for at in 2 * thai_size..bytes.size {
+    // Nearly every position is ruled out by comparing the last bytes of two letters.
+    if bytes[at - 1] == bytes[at - 1 - thai_size] and starts_copies(text, at - thai_size) {
+      return true
+    }
+  }
+
+  false
+}
+
 // Whether the character is a Thai consonant, vowel or mark.
 pub fn is_letter(char: Char) -> Bool {
   is_consonant(char) or is_leading_vowel(char) or follows_consonant(char)

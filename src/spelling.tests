@@ -119,3 +119,30 @@ test "a cut isn't doubtful where the next letter can only start a syllable" {
   expect not doubts(each("มา|ออก", "มา|วง", "มา|รวม", "a|อก"))
   expect not doubts(each("คน|ยก", "เทพ|ยก", "คน|รวม", "คน|ลง", "นก|ลง", "ไป|ดู"))
 }
+
+test "any consonant that comes three times running is found, wherever it is" {
+  letter = each(alphabet.char_list())
+  before = each("", "a", "มา")
+  text = "{before}{letter}{letter}{letter}{each("", "า", "!")}"
+  expect has_triple(text)
+  for at in 0..=text.size {
+    expect starts_copies(text, at) == (at == before.size + thai_size)
+  }
+}
+
+test "two of a consonant aren't a triple, and nor are three of anything else" {
+  expect not has_triple(
+    each(
+      "",
+      "ยย",
+      "ยย ย",
+      "ยยกกย",
+      "าาา",
+      "เเเ",
+      "\u{e48}\u{e48}\u{e48}",
+      "ๆๆๆ",
+      "๕๕๕",
+      "aaaaaaaaa",
+    )
+  )
+}
