@@ -7,11 +7,16 @@ import ./input
 import ./rules
 import ./spelling
 
-// A piece is one known word, or a whole run of unknown Thai letters, of spaces, or of anything
-// else. The ฯ that starts ฯพณฯ is left out of such a run, so that a line can start with it.
+// A piece is one known word, which may be drawn out, or a whole run of unknown Thai letters, of
+// spaces, or of anything else. The ฯ that starts ฯพณฯ is left out of such a run, so that a line can
+// start with it.
 pub type Kind = word | unknown | space | title_start | other
 
 pub data Piece { kind: Kind, start: Size, end: Size }
+
+// The words that a reading may use. A word is drawn out by two or more further copies of its last
+// consonant, as in อร่อยยย.
+pub type Vocabulary = known_only | drawn_out_too
 
 // A text with its pieces. Only this module can make one, so the two always belong together.
 pub type Reading { pub readonly text: Str, pub readonly pieces: List<Piece> }
@@ -178,7 +183,8 @@ pub fn Reading.new(dictionary: Dictionary, text: Str) -> Reading {
   claim can_leave_fewer(dictionary, text, 0, unknown_size(result.pieces) / 3 + 1)
   claim not can_beat(dictionary, text, 0, score_of(dictionary, text, result.pieces))
 
-  plan = best_steps(dictionary, text)
+  vocabulary = choose_vocabulary(dictionary, text)
+  plan = best_steps(dictionary, vocabulary, text)
   var pieces = List<Piece>(), at = 0
   while at < text.size {
     // The pieces so far are a true reading of the text before `at`.
@@ -267,9 +273,20 @@ fn Step.beats(self, other: Step) -> Bool {
     < (other.unknown_letters, other.step_count, -other.name_letters, -other.end, not other.is_word)
 }
 
+// A text that can be read with known words alone is read that way. Otherwise เธอ|ออก|ลม would lose
+// to เธอออ|กลม, which has fewer words.
+fn choose_vocabulary(dictionary: Dictionary, text: Str) -> Vocabulary {
+  if spelling.has_triple(text)
+      and best_steps(dictionary, :known_only, text)[0].unknown_letters > 0 {
+    :drawn_out_too
+  } else {
+    :known_only
+  }
+}
+
 // Returns the best step from each position where a character starts. It works back from the end,
 // so that each word is judged by the best that can follow it.
-fn best_steps(dictionary: Dictionary, text: Str) -> List<Step> {
+fn best_steps(dictionary: Dictionary, vocabulary: Vocabulary, text: Str) -> List<Step> {
   claim is_planned_from(dictionary, text, result, 0)
 
   finish = Step {
@@ -280,19 +297,48 @@ fn best_steps(dictionary: Dictionary, text: Str) -> List<Step> {
     name_letters: 0,
   }
 
-  var plan = List.filled(text.size + 1, finish)
+  var plan = List.filled(text.size + 1, finish), drawn_ends = DrawnEnds()
   for at in reverse 0..text.size {
     // This is why the plan is right: each step is chosen once all of those after it are.
     invariant is_planned_from(dictionary, text, plan, at)
 
-    if text.is_boundary(at) { plan[at] = best_step(dictionary, text, plan, at) }
+    if not text.is_boundary(at) { continue }
+    plan[at] = best_step(dictionary, text, plan, drawn_ends, at)
+    if vocabulary is :drawn_out_too and best_drawn_end(text, plan, drawn_ends, at) is some(end) {
+      drawn_ends[at] = end
+    }
   }
 
   plan
 }
 
+// For each position where a word that ends there can be drawn out, the best place for its copies to
+// end. If each word searched for that, a run of ง would take quadratic time where งง is listed.
+type DrawnEnds = Map<Size, Size>
+
+// The copies from `at` on either stop after two, or go on like those from the next letter. The last
+// of a run may belong to the next word, as in มากกก|กลับ.
+fn best_drawn_end(text: Str, plan: [Step], drawn_ends: DrawnEnds, at: Size) -> Size? {
+  if not spelling.starts_copies(text, at) { return none }
+
+  nearest = at + 2 * spelling.thai_size
+  further = drawn_ends.get(at + spelling.thai_size)
+  if not spelling.can_cut(text, nearest) { return further }
+  if further is some(end) and step_to(plan, end, true).beats(step_to(plan, nearest, true)) {
+    end
+  } else {
+    nearest
+  }
+}
+
 // `plan` has the best step from each position after `at`.
-fn best_step(dictionary: Dictionary, text: Str, plan: [Step], at: Size) -> Step {
+fn best_step(
+  dictionary: Dictionary,
+  text: Str,
+  plan: [Step],
+  drawn_ends: DrawnEnds,
+  at: Size,
+) -> Step {
   proved require at < text.size and text.is_boundary(at)
   proved require is_planned_from(dictionary, text, plan, at + 1)
   claim is_possible(dictionary, text, plan, at, result)
@@ -317,13 +363,13 @@ fn best_step(dictionary: Dictionary, text: Str, plan: [Step], at: Size) -> Step 
     }
 
     if size <= text.size - at and ends_word(dictionary, text, at, at + size) {
-      step = step_to(
-        plan,
-        at + size,
-        true,
-        name_letters: letters_of_name(dictionary, text, at, at + size),
-      )
+      name_letters = letters_of_name(dictionary, text, at, at + size)
+      step = step_to(plan, at + size, true, name_letters: name_letters)
       if step.beats(best) { best = step }
+      if drawn_ends.get(at + size) is some(end) {
+        drawn_out = step_to(plan, end, true, name_letters: name_letters)
+        if drawn_out.beats(best) { best = drawn_out }
+      }
     }
   }
 

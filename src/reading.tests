@@ -1,3 +1,4 @@
+import random
 import ./samples { Excerpt, Fragment }
 
 // Shows the pieces with | between them, and unknown ones in angle brackets.
@@ -40,30 +41,52 @@ test "unknown letters make one stretch, and other characters aren't unknown" {
 
 expect shown(Dictionary.new("New York\nปิติ สุข"), "New York ปิติ สุข") == "New York| |ปิติ สุข"
 
-// A reading, as how many letters it leaves out, how many it has in added names, and its steps.
-data Candidate { unknown: Int, named: Int, steps: List<(Int, Bool)> }
+// A reading, as how many letters it leaves out, how many it has in added names, whether it needs a
+// drawn-out word, and its steps.
+data Candidate { unknown: Int, named: Int, draws_out: Bool, steps: List<(Int, Bool)> }
+
+// Whether the part is the word, and then two or more further copies of its last consonant.
+fn is_drawn_from(word: Str, part: Str) -> Bool {
+  copies = (part.strip_prefix(word) else "").char_list()
+  word.char_list().last() is some(last)
+    and last is 'ก'..='ฮ'
+    and copies.size >= 2
+    and copies.all(char => char == last)
+}
+
+fn letter_count(text: Str) -> Int {
+  text.char_list().count(letter => letter is 'ก'..='\u{e4e}' and letter != 'ๆ')
+}
 
 // Lists every reading of the text from `at` on. A step is its end, and whether it's a word.
 fn all_readings(listed: [Text], added: [Text], text: Str, at: Size) -> List<Candidate> {
-  char = text[at..].char_list().first() else return [Candidate { unknown: 0, named: 0, steps: [] }]
+  char = text[at..].char_list().first()
+    else return [Candidate { unknown: 0, named: 0, draws_out: false, steps: [] }]
+  known = Set.of(listed + added).keys()
   var readings = List<Candidate>()
   for end in at + 1..=text.size {
     if not text.is_boundary(end) { continue }
     part = text[at..end]
-    is_added = added.any(name => name == part)
-    is_known = (is_added or listed.any(word => word == part))
-      and spelling.can_cut(text, at)
-      and spelling.can_end_word(text, at, end)
+    words = known.filter(word => word == part or is_drawn_from(word, part))
+    is_known =
+      not words.is_empty() and spelling.can_cut(text, at) and spelling.can_end_word(text, at, end)
     is_one_char = end == at + char.utf8_size()
     if not is_known and not is_one_char { continue }
 
-    letters = part.char_list().count(letter => letter is 'ก'..='\u{e4e}' and letter != 'ๆ')
-    unknown = if is_known { 0 } else { letters }
-    named = if is_known and is_added { letters } else { 0 }
+    // Each word that the part can stand for starts readings of its own, and so does none.
+    ways: List<Text?> = if is_known { words.map(word => some(word)) } else { [none] }
     for rest in all_readings(listed, added, text, end) {
       var steps = copy rest.steps
       steps.insert(0, (end, is_known))
-      readings.push(Candidate { unknown: unknown + rest.unknown, named: named + rest.named, steps })
+      for way in ways {
+        readings.push(Candidate {
+          unknown: rest.unknown + if is_known { 0 } else { letter_count(part) },
+          named: rest.named
+            + if way is some(word) and added.has(word) { letter_count(word) } else { 0 },
+          draws_out: rest.draws_out or way is some(word) and word != part,
+          steps,
+        })
+      }
     }
   }
 
@@ -72,7 +95,9 @@ fn all_readings(listed: [Text], added: [Text], text: Str, at: Size) -> List<Cand
 
 // The model takes exponential time, so the text has to be short.
 fn expect_best_reading(listed: [Text], added: [Text], text: Str) {
-  best = all_readings(listed, added, text, 0).min_by(reading => {
+  readings = all_readings(listed, added, text, 0)
+  known_alone = readings.filter(reading => reading.unknown == 0 and not reading.draws_out)
+  best = (if known_alone.is_empty() { readings } else { known_alone }).min_by(reading => {
     (reading.unknown, reading.steps.size, -reading.named, reading.steps.map(((end, _)) => -end))
   }) else panic("every text has a reading")
 
@@ -117,4 +142,39 @@ test "a tie goes to the most Thai letters in added names, whichever two words ar
   }
 
   expect_best_reading(listed, [each(listed), each(listed)], parts.join(""))
+}
+
+// The fragments seldom come three times running, so this makes texts that are mostly runs.
+fn compare_random_runs(edit rng: random.Rng) {
+  tokens = ["ก", "ก", "ก", "ล", "ล", "า", "เ", "\u{e4c}", "!"]
+  var letters = List<Text>()
+  while letters.size < 9 {
+    letters.grow_by(1 + rng.below(5), tokens[rng.below(tokens.size)])
+  }
+
+  letters.truncate(9)
+
+  var listed = List<Text>(), added = List<Text>()
+  for _ in 0..rng.below(7) {
+    word = letters[rng.below(letters.size)..].first_items(1 + rng.below(4)).join("")
+    if rng.below(3) == 0 { added.push(word) } else { listed.push(word) }
+  }
+
+  expect_best_reading(listed, added, letters.join(""))
+}
+
+test "the reading is the best of all readings, where letters are repeated" (seed: u64) {
+  var rng = random.new(seed)
+  for _ in 0..10 { compare_random_runs(edit rng) }
+}
+
+test "a drawn-out name settles a tie with its own letters, and not with its copies" {
+  text = "ขอนลมมมม"
+  var dictionary = Dictionary.new("ขอ\nขอน\nลม")
+  expect dictionary.add("นลม")
+  expect shown(dictionary, text) == "ขอ|นลมมมม"
+
+  // Each reading now has three letters in a name, so the longer first word wins.
+  expect not dictionary.add("ขอน")
+  expect shown(dictionary, text) == "ขอน|ลมมมม"
 }

@@ -1,0 +1,111 @@
+// Words that are drawn out, as an editor sees them.
+
+import unicode
+import ../thaibreak { segment, wrap, Layout }
+import ../src/balance { Fit }
+import ../src/dictionary { Dictionary }
+import ../src/samples
+
+// Returns the text with | in place of each break, and the stretches that are reported.
+fn segmented(text: Str) -> (Text, List<Text>) { segmented_with(samples.sample_dictionary(), text) }
+
+fn segmented_with(dictionary: Dictionary, text: Str) -> (Text, List<Text>) {
+  found = segment(dictionary, text)
+  var marked = "", start = 0
+  for place in found.breaks {
+    marked.add("{text[start..place.line_end]}|")
+    start = place.next_start
+  }
+
+  (marked + text[start..], found.unknown.map(span => copy text[span.start..span.end]))
+}
+
+fn columns(line: Str) -> F64 { F64(unicode.display_width(line)) }
+
+fn shown(text: Str, layout: Layout) -> Text {
+  layout.lines.map(line => text[line.start..line.end]).join("/")
+}
+
+fn wrapped(text: Str, max_width: F64) -> (Fit, Text) {
+  layout = wrap(samples.phrase_dictionary(), text, max_width, columns)
+  (layout.fit, shown(text, layout))
+}
+
+test "a word is one with any number of further copies, from two up" {
+  word = "อร่อย" + "ย".repeat(each(2, 3, 4, 1000))
+  expect segmented("{word}มาก") == ("{word}|มาก", [])
+  expect segmented("หิววว") == ("หิววว", [])
+}
+
+test "the breaks beside a drawn-out word are those beside any word" {
+  expect segmented("ช่วยยยด้วยยยย") == ("ช่วยยย|ด้วยยยย", [])
+  expect segmented("หิววว!ไปกินข้าว") == ("หิววว!|ไป|กิน|ข้าว", [])
+  expect segmented("มากกกๆเลย") == ("มากกกๆ|เลย", [])
+  expect segmented("ณัฐวุฒิหิวววณัฐวุฒิ") == ("ณัฐวุฒิ|หิววว|ณัฐวุฒิ", ["ณัฐวุฒิ", "ณัฐวุฒิ"])
+}
+
+test "lines keep every copy, and are measured with them" {
+  expect wrapped("อาหารอร่อยยยยยย", 9.0) == (:two_lines, "อาหาร/อร่อยยยยยย")
+  expect wrapped("อาหารอร่อยยยยยย", 8.0) == (:too_wide, "อาหาร/อร่อยยยยยย")
+  expect wrapped("อร่อยยยย", 5.0) == (:too_wide, "อร่อยยยย")
+  expect wrapped("ผมกลับบ้านครับบบบ", 10.0) == (:two_lines, "ผมกลับบ้าน/ครับบบบ")
+}
+
+test "an added name can be drawn out, and that form doesn't join the dictionary" {
+  var dictionary = samples.sample_dictionary()
+  count = dictionary.word_count()
+  expect segmented_with(dictionary, "สมชายยยมานี่") == ("สมชายยย|มา|นี่", ["สมชายยย"])
+
+  expect dictionary.add("สมชาย")
+  expect segmented_with(dictionary, "สมชายยยมานี่") == ("สมชายยย|มา|นี่", [])
+  expect not dictionary.has("สมชายยย") and dictionary.word_count() == count + 1
+}
+
+test "one copy, copies after a space, vowels, tone marks and unknown words aren't drawn out" {
+  expect segmented("อร่อยยมาก") == ("อร่อยยมาก", ["ย"])
+  expect segmented("อร่อย ยยย") == ("อร่อย|ยยย", ["ยยย"])
+  whole = each("มาาา", "โอ๊ยยยย", "ไม่\u{e48}\u{e48}")
+  expect segmented(whole) == (whole, [whole])
+}
+
+test "the next word keeps its own first letter" {
+  expect segmented("มากกกกลับบ้าน") == ("มากกก|กลับ|บ้าน", [])
+  expect segmented("รออออออก") == ("รออออ|ออก", [])
+  expect segmented("ขอออกไปหาณัฐวุฒิ") == ("ขอ|ออก|ไป|หา|ณัฐวุฒิ", ["ณัฐวุฒิ"])
+}
+
+test "a consonant with a vowel or a mark of its own isn't one of the copies" {
+  expect segmented("อร่อยยยยาย") == ("อร่อยยย|ยาย", [])
+  expect segmented("มากกกกู") == ("มากกก|กู", ["กู"])
+  expect segmented("อร่อยยยาย").1 == ["ย"]
+}
+
+test "a subtitle that can be read with known words alone isn't read as drawn out" {
+  expect segmented("ขอออกไป") == ("ขอ|ออก|ไป", [])
+  expect segmented("เธอออกลม") == ("เธอ|ออก|ลม", [])
+
+  dictionary = Dictionary.new("ยัง\nงง\nหิว")
+  expect segmented_with(dictionary, "ยังงง") == ("ยัง|งง", [])
+  expect segmented_with(dictionary, "ยังงงง") == ("ยังงงง", [])
+  expect segmented_with(dictionary, "ยังงงหิววว") == ("ยังงง|หิววว", [])
+}
+
+test "every sample word that ends in a consonant can be drawn out, before every other word" {
+  (dictionary, words) = (samples.sample_dictionary(), samples.sample_word_list())
+  for word in words {
+    last = word.last_bytes(3)
+    if not samples.alphabet.contains(last) { continue }
+
+    drawn_out = word + last + last
+    for next in words {
+      expected = match (last, next[..]) {
+        ("อ", "กลม") => "{word}|ออก|ลม"  // These are known words alone.
+        // The longer word wins a tie.
+        ("ก", "กลม") | ("ห", "หมา") => "{drawn_out}{last}|{next[3..]}"
+        else => "{drawn_out}|{next}"
+      }
+
+      expect segmented_with(dictionary, drawn_out + next) == (expected, [])
+    }
+  }
+}
