@@ -136,13 +136,24 @@ pub spec fn is_neighbor_edge(parsed: Reading, at: Int) -> Bool {
   }
 }
 
+// Whether the piece counts as the word from its start up to `end`. That's the whole of it, or a
+// known word that it draws out.
+spec fn counts_as(dictionary: Dictionary, text: Str, piece: Piece, end: Int) -> Bool {
+  piece.kind is :word
+    and piece.start < end <= piece.end <= text.size
+    and (end == piece.end
+      or dictionary.has(text.bytes[piece.start..end])
+        and rules.are_copies(text.bytes, end, piece.end))
+}
+
 pub spec fn is_name_edge(dictionary: Dictionary, parsed: Reading, at: Int) -> Bool {
   opaque
 
   any piece in parsed.pieces {
-    piece.kind is :word
-      and is_edge(piece, at)
-      and dictionary.is_added(parsed.text.bytes[piece.start..piece.end])
+    is_edge(piece, at) and any end in piece.start..=piece.end {
+      counts_as(dictionary, parsed.text, piece, end)
+        and dictionary.is_added(parsed.text.bytes[piece.start..end])
+    }
   }
 }
 
@@ -151,10 +162,12 @@ pub spec fn parts_listed_word(dictionary: Dictionary, parsed: Reading, place: Br
   opaque
 
   any piece in parsed.pieces {
-    word = parsed.text.bytes[piece.start..piece.end]
-    piece.kind is :word
-      and (piece.end == place.line_end and dictionary.is_leader(word)
-        or piece.start == place.next_start and dictionary.is_follower(word))
+    any end in piece.start..=piece.end {
+      word = parsed.text.bytes[piece.start..end]
+      counts_as(dictionary, parsed.text, piece, end)
+        and (piece.end == place.line_end and dictionary.is_leader(word)
+          or piece.start == place.next_start and dictionary.is_follower(word))
+    }
   }
 }
 

@@ -234,8 +234,10 @@ fn is_always_spaced(char: Char) -> Bool {
 fn touches_name(dictionary: Dictionary, parsed: Reading, at: Size) -> Bool {
   claim result == phrase_rules.is_name_edge(dictionary, parsed, at)
 
-  parsed.word_before(at) is some(last) and dictionary.is_added(last)
-    or parsed.word_after(at) is some(first) and dictionary.is_added(first)
+  parsed.piece_before(at) is some(last)
+      and parsed.counts_as(dictionary, last, word => dictionary.is_added(word))
+    or parsed.piece_after(at) is some(first)
+      and parsed.counts_as(dictionary, first, word => dictionary.is_added(word))
 }
 
 fn touches_unknown(parsed: Reading, at: Size) -> Bool {
@@ -264,8 +266,10 @@ fn parts_phrase(dictionary: Dictionary, parsed: Reading, place: Break) -> Bool {
     == (phrase_rules.parts_listed_word(dictionary, parsed, place)
       or phrase_rules.parts_number(parsed.text, place))
 
-  parsed.word_before(place.line_end) is some(last) and dictionary.is_leader(last)
-    or parsed.word_after(place.next_start) is some(first) and dictionary.is_follower(first)
+  parsed.piece_before(place.line_end) is some(last)
+      and parsed.counts_as(dictionary, last, word => dictionary.is_leader(word))
+    or parsed.piece_after(place.next_start) is some(first)
+      and parsed.counts_as(dictionary, first, word => dictionary.is_follower(word))
     or unicode.is_digit(char_before(parsed.text, place.line_end))
       and spelling.is_letter_at(parsed.text, place.next_start)
 }

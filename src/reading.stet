@@ -252,16 +252,26 @@ pub fn Reading.piece_after(self, at: Size) -> Piece? {
   if piece.start == at { piece } else { none }
 }
 
-// Returns the word that ends at `at`, if any.
-pub fn Reading.word_before(self, at: Size) -> [u8]? { @word_of(try @piece_before(at)) }
-
-// Returns the word that starts at `at`, if any.
-pub fn Reading.word_after(self, at: Size) -> [u8]? { @word_of(try @piece_after(at)) }
-
-fn Reading.word_of(self, piece: Piece) -> [u8]? {
+// Whether the piece is a word that's wanted, or one that draws out a known word that's wanted. It
+// may draw out several, as ครับบบบ does if both ครับ and ครับบ are known.
+pub fn Reading.counts_as(
+  self,
+  dictionary: Dictionary,
+  piece: Piece,
+  is_wanted: fn([u8]) -> Bool,
+) -> Bool {
   proved require @pieces.has(piece)
 
-  if piece.kind is :word { @text.bytes[piece.start..piece.end] } else { none }
+  if piece.kind is not :word { return false }
+  word = @text.bytes[piece.start..piece.end]
+  if is_wanted(word) { return true }
+
+  spelling.ends_copies(@text, piece.end) and dictionary.sizes.any(size => {
+    size < word.size
+      and dictionary.has(word[..size])
+      and is_wanted(word[..size])
+      and spelling.are_copies(@text, piece.start + size, piece.end)
+  })
 }
 
 // How the best reading from some position begins, which is with a word or with one leftover

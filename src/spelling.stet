@@ -125,6 +125,27 @@ pub fn starts_copies(text: Str, at: Size) -> Bool {
   is_consonant(last) and around.char(0) == last and around.char(1) == last
 }
 
+// Whether a consonant and two more copies of it come just before `at`.
+pub fn ends_copies(text: Str, at: Size) -> Bool {
+  claim result == rules.is_tripled(text.bytes, at - 9)
+
+  at >= 2 * thai_size and starts_copies(text, at - 2 * thai_size)
+}
+
+// Whether the bytes from `start` up to `end` are two or more copies of the consonant before them.
+pub fn are_copies(text: Str, start: Size, end: Size) -> Bool {
+  claim result == rules.are_copies(text.bytes, start, end)
+
+  var at = start
+  while end - at > 2 * thai_size and starts_copies(text, at) {
+    invariant rules.are_copies(text.bytes, at, end) == rules.are_copies(text.bytes, start, end)
+
+    at += thai_size
+  }
+
+  end - at == 2 * thai_size and starts_copies(text, at)
+}
+
 // Whether some consonant comes three times running.
 pub fn has_triple(text: Str) -> Bool {
   claim result == rules.has_triple(text.bytes)

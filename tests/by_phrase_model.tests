@@ -9,11 +9,12 @@ import ../src/dictionary { Dictionary }
 import ../src/phrasing { Flaw }
 import ../src/reading { Reading }
 
-const known = "ไป\nบ้าน\nไม่\nไม่ได้\nนะ\nก็\nดี ใจ\nOK\nม.6"
-const leaders: List<Text> = ["ไม่", "ก็", "สุ", "OK"]
-const followers: List<Text> = ["นะ", "ก็", "ฮา", "x"]
+const known = "ไป\nบ้าน\nไม่\nไม่ได้\nนะ\nก็\nดี ใจ\nOK\nม.6\nกับ\nครับ\nครับบ"
+const leaders: List<Text> = ["ไม่", "ก็", "สุ", "OK", "กับ"]
+const followers: List<Text> = ["นะ", "ก็", "ฮา", "x", "ครับ"]
 
 const parts = "ไป|บ้าน|ไม่|ได้|นะ|ก็|ดี ใจ|สุ|ฮา|OK|x|ม.6|๕|ๆ|ฯพณฯ|?|(|-| - | —| | |\u{200b}"
+  + "|กับ|กับบบ|ครับ|ครับบ|ครับบบบ|บ้านนน|บ"
 
 type Model { text: Str, names: [Text], words: List<Span>, balanced: Layout }
 
@@ -31,7 +32,17 @@ fn Model.changes_speaker(self, place: Break) -> Bool {
 }
 
 fn Model.words_in(self, list: [Text]) -> List<Span> {
-  @words.filter(word => list.any(listed => listed == @text[word.start..word.end]))
+  @words.filter(word => list.any(listed => @counts_as(@text[word.start..word.end], listed)))
+}
+
+fn Model.counts_as(self, word: Str, listed: Text) -> Bool {
+  copies = (word.strip_prefix(listed) else return false).char_list()
+  last = listed.char_list().reversed()[0]
+  copies.is_empty()
+    or (known.split('\n').has(listed) or @names.has(listed))
+      and last is 'ก'..='ฮ'
+      and copies.size >= 2
+      and copies.all(char => char == last)
 }
 
 fn has_edge(spans: [Span], at: Size) -> Bool {
@@ -117,7 +128,7 @@ fn compare_random_subtitle(edit rng: random.Rng) {
 
   var dictionary = Dictionary.new(known), names = List<Text>()
   dictionary.set_phrase_lists(leaders.join("\n"), followers.join("\n"))
-  for name in ["สุ", "ฮา", "บ้าน", "x"] {
+  for name in ["สุ", "ฮา", "บ้าน", "x", "ครับบบบ"] {
     if rng.below(4) > 0 { continue }
     _ = dictionary.add(name)
     names.push(name)

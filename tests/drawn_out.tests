@@ -1,9 +1,10 @@
 // Words that are drawn out, as an editor sees them.
 
 import unicode
-import ../thaibreak { segment, wrap, Layout }
+import ../thaibreak { segment, wrap, wrap_by_phrase, Layout }
 import ../src/balance { Fit }
 import ../src/dictionary { Dictionary }
+import ../src/phrasing { Flaw }
 import ../src/samples
 
 // Returns the text with | in place of each break, and the stretches that are reported.
@@ -31,6 +32,15 @@ fn wrapped(text: Str, max_width: F64) -> (Fit, Text) {
   (layout.fit, shown(text, layout))
 }
 
+fn phrased(text: Str, max_width: F64) -> (Fit, Text, List<Flaw>) {
+  phrased_with(samples.phrase_dictionary(), text, max_width)
+}
+
+fn phrased_with(dictionary: Dictionary, text: Str, max_width: F64) -> (Fit, Text, List<Flaw>) {
+  found = wrap_by_phrase(dictionary, text, max_width, columns)
+  (found.layout.fit, shown(text, found.layout), found.flaws)
+}
+
 test "a word is one with any number of further copies, from two up" {
   word = "อร่อย" + "ย".repeat(each(2, 3, 4, 1000))
   expect segmented("{word}มาก") == ("{word}|มาก", [])
@@ -49,6 +59,41 @@ test "lines keep every copy, and are measured with them" {
   expect wrapped("อาหารอร่อยยยยยย", 8.0) == (:too_wide, "อาหาร/อร่อยยยยยย")
   expect wrapped("อร่อยยยย", 5.0) == (:too_wide, "อร่อยยยย")
   expect wrapped("ผมกลับบ้านครับบบบ", 10.0) == (:two_lines, "ผมกลับบ้าน/ครับบบบ")
+}
+
+test "wrapping by phrase keeps and measures every copy too" {
+  expect phrased("อาหารอร่อยยยยยย", 9.0) == (:two_lines, "อาหาร/อร่อยยยยยย", [])
+  expect phrased("อาหารอร่อยยยยยย", 8.0) == (:too_wide, "อาหาร/อร่อยยยยยย", [])
+  expect phrased("อร่อยยยย", 5.0) == (:too_wide, "อร่อยยยย", [])
+}
+
+test "a drawn-out follower or leader still is one" {
+  expect phrased("ผมกลับบ้านครับบบบ", 10.0) == (:two_lines, "ผมกลับ/บ้านครับบบบ", [])
+  expect phrased("ผมกลับบ้านครับบบบ", 8.0) == (:two_lines, "ผมกลับบ้าน/ครับบบบ", [:phrase])
+  expect phrased("ไปกับบบเพื่อนรัก", 10.0) == (:two_lines, "ไป/กับบบเพื่อนรัก", [:lopsided])
+  expect phrased("ไปกับบบเพื่อนรัก", 9.0) == (:two_lines, "ไปกับบบ/เพื่อนรัก", [:phrase])
+}
+
+test "a drawn-out follower still is one after another length of it is added" {
+  var dictionary = samples.phrase_dictionary()
+  expect dictionary.add(each("ครับบ", "ครับบบ", "ครับบบบ"))
+  expect phrased_with(dictionary, "ผมกลับบ้านครับบบบ", 8.0)
+    == (:two_lines, "ผมกลับบ้าน/ครับบบบ", [:phrase])
+}
+
+test "a word doesn't count as a follower that it only starts with, or that isn't known" {
+  var dictionary = Dictionary.new("บ้าน\nครับ\nครับผม")
+  dictionary.set_phrase_lists("", "ครับ\nครับผมม")
+  expect phrased_with(dictionary, "บ้านครับผมมมม", 8.0) == (:two_lines, "บ้าน/ครับผมมมม", [])
+}
+
+test "a drawn-out name has an added name's edges" {
+  var dictionary = samples.phrase_dictionary()
+  expect dictionary.add("สมชาย")
+  expect phrased_with(dictionary, "สมชายยยณัฐวุฒิมา", 8.0) == (:two_lines, "สมชายยย/ณัฐวุฒิมา", [])
+  expect segmented_with(dictionary, "สมชายยยณัฐวุฒิมา").1 == ["ณัฐวุฒิ"]
+  expect phrased_with(dictionary, "มาณัฐวุฒิสมชายยย", 8.0) == (:two_lines, "มาณัฐวุฒิ/สมชายยย", [])
+  expect phrased("อร่อยยยณัฐวุฒิมา", 7.0) == (:two_lines, "อร่อยยย/ณัฐวุฒิมา", [:unknown])
 }
 
 test "an added name can be drawn out, and that form doesn't join the dictionary" {
