@@ -139,6 +139,8 @@ pub spec fn is_neighbor_edge(parsed: Reading, at: Int) -> Bool {
 // Whether the piece counts as the word from its start up to `end`. That's the whole of it, or a
 // known word that it draws out.
 spec fn counts_as(dictionary: Dictionary, text: Str, piece: Piece, end: Int) -> Bool {
+  claim if result and not rules.has_triple(text.bytes) { end == piece.end }
+
   piece.kind is :word
     and piece.start < end <= piece.end <= text.size
     and (end == piece.end

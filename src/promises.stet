@@ -4,12 +4,16 @@ part of thaibreak
 
 // The stretches hold only Thai letters, and all of those that are in no listed word. They're in
 // order and don't touch. Some reading leaves that many letters out and none leaves fewer, and there
-// are no stretches exactly when the text can be read with known words alone.
+// are no stretches if the text can be read with known words alone. Unless a consonant comes three
+// times running, that's the only way to have none.
 spec fn reports_unknown(dictionary: Dictionary, text: [u8], unknown: [Span]) -> Bool {
   text.utf8() is some(line)
-    and unknown.is_empty() == reading.is_readable(dictionary, line, 0)
-    and not reading.can_leave_fewer(dictionary, line, 0, total_size(unknown) / 3)
-    and reading.can_leave_fewer(dictionary, line, 0, total_size(unknown) / 3 + 1)
+    and (if reading.is_readable(dictionary, line, 0) { unknown.is_empty() })
+    and (if unknown.is_empty() {
+      reading.is_readable(dictionary, line, 0) or rules.has_triple(text)
+    })
+    and not reading.can_leave_fewer(dictionary, :drawn_out_too, line, 0, total_size(unknown) / 3)
+    and reading.can_leave_fewer(dictionary, :drawn_out_too, line, 0, total_size(unknown) / 3 + 1)
     and are_runs_of_letters(line, unknown)
     and every at in 0..text.size {
       if rules.is_letter_at(text, at) {
@@ -42,7 +46,7 @@ spec fn are_runs_of_letters(text: Str, spans: [Span]) -> Bool {
 
 spec fn is_in_listed_word(dictionary: Dictionary, text: Str, at: Int) -> Bool {
   any start in 0..=at {
-    any end in at + 1..=text.size { reading.is_known(dictionary, text, start, end) }
+    any end in at + 1..=text.size { reading.may_be_word(dictionary, text, start, end) }
   }
 }
 
@@ -88,15 +92,16 @@ spec fn miss_words(spans: [Span], pieces: [Piece]) -> Bool {
   }
 }
 
-// Recognized Thai letters that run from one break to the next are a single listed word, unless they
-// may be a part of an unlisted one.
+// Recognized Thai letters that run from one break to the next are a single listed word, which may
+// be drawn out, unless they may be a part of an unlisted one.
 spec fn parts_words(dictionary: Dictionary, text: Str, allowed: [Break], unknown: [Span]) -> Bool {
   opaque
 
   every end in 1..=text.size {
     every start in 0..end {
       if is_unbroken_part(text, allowed, start, end) and is_recognized(text, unknown, start, end) {
-        dictionary.has(text.bytes[start..end]) or may_be_unlisted(text, unknown, start, end)
+        reading.may_be_word(dictionary, text, start, end)
+          or may_be_unlisted(text, unknown, start, end)
       }
     }
   }

@@ -26,7 +26,8 @@ pub type Reading { pub readonly text: Str, pub readonly pieces: List<Piece> }
     piece.kind is :space or rules.has_no_outer_space(@text.bytes, piece.start, piece.end)
   }
 
-// Whether some reading of the text from `at` on has every Thai letter inside a known word.
+// Whether some reading of the text from `at` on has every Thai letter inside a known word, with
+// none drawn out.
 pub spec fn is_readable(dictionary: Dictionary, text: Str, at: Int) -> Bool {
   decreases text.size - at
 
@@ -40,23 +41,40 @@ pub spec fn is_readable(dictionary: Dictionary, text: Str, at: Int) -> Bool {
   }
 }
 
-// Whether some reading of the text from `at` on leaves fewer than `limit` Thai letters out of known
+// The words that this text's readings may use.
+pub spec fn vocabulary_for(dictionary: Dictionary, text: Str) -> Vocabulary {
+  if rules.has_triple(text.bytes) and not is_readable(dictionary, text, 0) {
+    :drawn_out_too
+  } else {
+    :known_only
+  }
+}
+
+// Whether some reading of the text from `at` on leaves fewer than `limit` Thai letters out of its
 // words.
-pub spec fn can_leave_fewer(dictionary: Dictionary, text: Str, at: Int, limit: Int) -> Bool {
+pub spec fn can_leave_fewer(
+  dictionary: Dictionary,
+  vocabulary: Vocabulary,
+  text: Str,
+  at: Int,
+  limit: Int,
+) -> Bool {
   decreases text.size - at
+  claim if result { limit > 0 }
 
   if at < 0 or at >= text.size { return limit > 0 }
   if text.bytes.decode_char(at) is some((_, size)) {
     left_out = if rules.is_letter_at(text.bytes, at) { 1 } else { 0 }
-    if can_leave_fewer(dictionary, text, at + size, limit - left_out) { return true }
+    if can_leave_fewer(dictionary, vocabulary, text, at + size, limit - left_out) { return true }
   }
 
   any end in at + 1..=text.size {
-    is_known(dictionary, text, at, end) and can_leave_fewer(dictionary, text, end, limit)
+    is_word(dictionary, vocabulary, text, at, end)
+      and can_leave_fewer(dictionary, vocabulary, text, end, limit)
   }
 }
 
-// What a reading is judged by. Each character outside a known word counts as one of its `words`.
+// What a reading is judged by. Each character outside a word counts as one of its `words`.
 pub spec data Score { unknown_letters: Int, words: Int, name_letters: Int }
 
 spec fn is_better(score: Score, other: Score) -> Bool {
@@ -69,7 +87,13 @@ spec fn is_better(score: Score, other: Score) -> Bool {
 }
 
 // Whether some reading of the text from `at` on is better than `score`.
-pub spec fn can_beat(dictionary: Dictionary, text: Str, at: Int, score: Score) -> Bool {
+pub spec fn can_beat(
+  dictionary: Dictionary,
+  vocabulary: Vocabulary,
+  text: Str,
+  at: Int,
+  score: Score,
+) -> Bool {
   decreases text.size - at
 
   if at < 0 or at >= text.size {
@@ -77,12 +101,15 @@ pub spec fn can_beat(dictionary: Dictionary, text: Str, at: Int, score: Score) -
   }
 
   if text.bytes.decode_char(at) is some((_, size)) {
-    if can_beat(dictionary, text, at + size, less_leftover(score, text, at)) { return true }
+    if can_beat(dictionary, vocabulary, text, at + size, less_leftover(score, text, at)) {
+      return true
+    }
   }
 
   any end in at + 1..=text.size {
-    is_known(dictionary, text, at, end)
-      and can_beat(dictionary, text, end, less_word(score, dictionary, text, at, end))
+    rest = less_word(score, named_letters(dictionary, vocabulary, text, at, end))
+    is_word(dictionary, vocabulary, text, at, end)
+      and can_beat(dictionary, vocabulary, text, end, rest)
   }
 }
 
@@ -91,13 +118,17 @@ spec fn less_leftover(score: Score, text: Str, at: Int) -> Score {
   Score { ..score, unknown_letters: score.unknown_letters - left_out, words: score.words - 1 }
 }
 
-spec fn less_word(score: Score, dictionary: Dictionary, text: Str, start: Int, end: Int) -> Score {
-  name_letters = score.name_letters - added_letters(dictionary, text, start, end)
-  Score { ..score, words: score.words - 1, name_letters }
+spec fn less_word(score: Score, name_letters: Int) -> Score {
+  Score { ..score, words: score.words - 1, name_letters: score.name_letters - name_letters }
 }
 
 // The score of the reading that has these pieces.
-pub spec fn score_of(dictionary: Dictionary, text: Str, pieces: [Piece]) -> Score {
+pub spec fn score_of(
+  dictionary: Dictionary,
+  vocabulary: Vocabulary,
+  text: Str,
+  pieces: [Piece],
+) -> Score {
   Score {
     unknown_letters: unknown_size(pieces) / 3,
     words: pieces.sum(piece => {
@@ -108,9 +139,52 @@ pub spec fn score_of(dictionary: Dictionary, text: Str, pieces: [Piece]) -> Scor
       }
     }),
     name_letters: pieces.sum(piece => {
-      if piece.kind is :word { added_letters(dictionary, text, piece.start, piece.end) } else { 0 }
+      if piece.kind is :word {
+        named_letters(dictionary, vocabulary, text, piece.start, piece.end)
+      } else {
+        0
+      }
     }),
   }
+}
+
+// The most Thai letters in an added name that these bytes spell or draw out.
+spec fn named_letters(
+  dictionary: Dictionary,
+  vocabulary: Vocabulary,
+  text: Str,
+  start: Int,
+  end: Int,
+) -> Int {
+  named_letters_up_to(dictionary, vocabulary, text, start, end, end)
+}
+
+// The same, among the names that end at or before `last`.
+spec fn named_letters_up_to(
+  dictionary: Dictionary,
+  vocabulary: Vocabulary,
+  text: Str,
+  start: Int,
+  end: Int,
+  last: Int,
+) -> Int {
+  decreases last - start
+  claim result >= 0
+  claim every stem_end in start + 1..=last {
+    if has_stem(dictionary, vocabulary, text, start, stem_end, end) {
+      added_letters(dictionary, text, start, stem_end) <= result
+    }
+  }
+
+  claim result == 0 or any stem_end in start + 1..=last {
+    has_stem(dictionary, vocabulary, text, start, stem_end, end)
+      and added_letters(dictionary, text, start, stem_end) == result
+  }
+
+  if last <= start { return 0 }
+  shorter = named_letters_up_to(dictionary, vocabulary, text, start, end, last - 1)
+  if not has_stem(dictionary, vocabulary, text, start, last, end) { return shorter }
+  max(shorter, added_letters(dictionary, text, start, last))
 }
 
 // How many Thai letters these bytes hold, if they're an added name.
@@ -125,6 +199,37 @@ spec fn added_letters(dictionary: Dictionary, text: Str, start: Int, end: Int) -
 // How many bytes the unknown pieces hold. That's three for each letter.
 pub spec fn unknown_size(pieces: [Piece]) -> Int {
   pieces.sum(piece => if piece.kind is :unknown { piece.end - piece.start } else { 0 })
+}
+
+// Whether this text's readings may have these bytes as one word.
+pub spec fn may_be_word(dictionary: Dictionary, text: Str, start: Int, end: Int) -> Bool {
+  is_word(dictionary, vocabulary_for(dictionary, text), text, start, end)
+}
+
+spec fn is_word(
+  dictionary: Dictionary,
+  vocabulary: Vocabulary,
+  text: Str,
+  start: Int,
+  end: Int,
+) -> Bool {
+  opaque
+
+  any stem_end in start + 1..=end { has_stem(dictionary, vocabulary, text, start, stem_end, end) }
+}
+
+// A known word runs from `start` to `stem_end`, and any bytes from there to `end` draw it out.
+spec fn has_stem(
+  dictionary: Dictionary,
+  vocabulary: Vocabulary,
+  text: Str,
+  start: Int,
+  stem_end: Int,
+  end: Int,
+) -> Bool {
+  is_known(dictionary, text, start, stem_end)
+    and (stem_end == end
+      or vocabulary is :drawn_out_too and rules.can_draw_out(text, stem_end, end))
 }
 
 pub spec fn is_known(dictionary: Dictionary, text: Str, start: Int, end: Int) -> Bool {
@@ -171,17 +276,32 @@ spec fn kind_of_char(text: Str, at: Int) -> Kind {
 // known words, then the one with the fewest words, then the one with the most Thai letters in added
 // names, and then the one whose earlier words are longer.
 pub fn Reading.new(dictionary: Dictionary, text: Str) -> Reading {
+  spec allowed = vocabulary_for(dictionary, text)
+
   claim result.text == text
   claim every piece in result.pieces {
-    if piece.kind is :word { is_known(dictionary, text, piece.start, piece.end) }
+    if piece.kind is :word { may_be_word(dictionary, text, piece.start, piece.end) }
   }
 
-  claim is_readable(dictionary, text, 0)
-    == every piece in result.pieces { piece.kind is not :unknown }
+  // Nothing is drawn out if known words alone will do, or if no consonant comes three times
+  // running.
+  claim if is_readable(dictionary, text, 0) or not rules.has_triple(text.bytes) {
+    (every piece in result.pieces {
+      if piece.kind is :word { is_known(dictionary, text, piece.start, piece.end) }
+    })
+      and is_readable(dictionary, text, 0)
+        == every piece in result.pieces { piece.kind is not :unknown }
+  }
 
-  claim not can_leave_fewer(dictionary, text, 0, unknown_size(result.pieces) / 3)
-  claim can_leave_fewer(dictionary, text, 0, unknown_size(result.pieces) / 3 + 1)
-  claim not can_beat(dictionary, text, 0, score_of(dictionary, text, result.pieces))
+  claim not can_leave_fewer(dictionary, :drawn_out_too, text, 0, unknown_size(result.pieces) / 3)
+  claim can_leave_fewer(dictionary, :drawn_out_too, text, 0, unknown_size(result.pieces) / 3 + 1)
+  claim not can_beat(
+    dictionary,
+    allowed,
+    text,
+    0,
+    score_of(dictionary, allowed, text, result.pieces),
+  )
 
   vocabulary = choose_vocabulary(dictionary, text)
   plan = best_steps(dictionary, vocabulary, text)
@@ -190,22 +310,19 @@ pub fn Reading.new(dictionary: Dictionary, text: Str) -> Reading {
     // The pieces so far are a true reading of the text before `at`.
     invariant text.is_boundary(at) and covers(pieces, at)
     invariant unknown_size(pieces) + 3 * plan[at].unknown_letters == 3 * plan[0].unknown_letters
-    invariant score_of(dictionary, text, pieces).words + plan[at].step_count == plan[0].step_count
-    invariant score_of(dictionary, text, pieces).name_letters + plan[at].name_letters
-      == plan[0].name_letters
+    invariant score_of(dictionary, vocabulary, text, pieces).words + plan[at].step_count
+      == plan[0].step_count
+    invariant score_of(dictionary, vocabulary, text, pieces).name_letters + plan[at].name_letters
+      >= plan[0].name_letters
     invariant every piece in pieces { is_true_to(piece, text) }  // A longer run stays true too.
     invariant every piece in pieces {
-      if piece.kind is :word { is_known(dictionary, text, piece.start, piece.end) }
+      if piece.kind is :word {
+        is_word(dictionary, vocabulary, text, piece.start, piece.end)
+      }
     }
 
-    invariant if is_readable(dictionary, text, 0) {
-      plan[at].unknown_letters == 0 and every piece in pieces { piece.kind is not :unknown }
-    }
-
-    invariant if (every piece in pieces { piece.kind is not :unknown })
-        and is_readable(dictionary, text, at) {
-      is_readable(dictionary, text, 0)
-    }
+    invariant (plan[0].unknown_letters == 0)
+      == (plan[at].unknown_letters == 0 and every piece in pieces { piece.kind is not :unknown })
 
     Step { end, is_word, .. } = plan[at]
     kind: Kind = if is_word { :word } else { leftover_kind(text, at) }
@@ -223,10 +340,19 @@ pub fn Reading.new(dictionary: Dictionary, text: Str) -> Reading {
   prove every piece in pieces {
     piece.kind is :space or rules.has_no_outer_space(text.bytes, piece.start, piece.end)
   } by {
-    only_spaces_have_outer_spaces(dictionary, text, piece)
+    only_spaces_have_outer_spaces(dictionary, vocabulary, text, piece)
   }
 
-  proof fewer_letters_win(dictionary, text, 0, plan[0].score())
+  proof fewer_letters_win(dictionary, vocabulary, text, 0, plan[0].score())
+  proof drawing_out_leaves_as_many(dictionary, text, plan[0].unknown_letters)
+  proof score_can_fall(
+    dictionary,
+    vocabulary,
+    text,
+    0,
+    score_of(dictionary, vocabulary, text, pieces),
+    plan[0].score(),
+  )
   Reading { text, pieces }
 }
 
@@ -286,6 +412,8 @@ fn Step.beats(self, other: Step) -> Bool {
 // A text that can be read with known words alone is read that way. Otherwise เธอ|ออก|ลม would lose
 // to เธอออ|กลม, which has fewer words.
 fn choose_vocabulary(dictionary: Dictionary, text: Str) -> Vocabulary {
+  claim result == vocabulary_for(dictionary, text)
+
   if spelling.has_triple(text)
       and best_steps(dictionary, :known_only, text)[0].unknown_letters > 0 {
     :drawn_out_too
@@ -297,7 +425,7 @@ fn choose_vocabulary(dictionary: Dictionary, text: Str) -> Vocabulary {
 // Returns the best step from each position where a character starts. It works back from the end,
 // so that each word is judged by the best that can follow it.
 fn best_steps(dictionary: Dictionary, vocabulary: Vocabulary, text: Str) -> List<Step> {
-  claim is_planned_from(dictionary, text, result, 0)
+  claim is_planned_from(dictionary, vocabulary, text, result, 0)
 
   finish = Step {
     end: text.size,
@@ -310,10 +438,11 @@ fn best_steps(dictionary: Dictionary, vocabulary: Vocabulary, text: Str) -> List
   var plan = List.filled(text.size + 1, finish), drawn_ends = DrawnEnds()
   for at in reverse 0..text.size {
     // This is why the plan is right: each step is chosen once all of those after it are.
-    invariant is_planned_from(dictionary, text, plan, at)
+    invariant is_planned_from(dictionary, vocabulary, text, plan, at)
+    invariant has_drawn_ends_from(vocabulary, text, plan, drawn_ends, at)
 
     if not text.is_boundary(at) { continue }
-    plan[at] = best_step(dictionary, text, plan, drawn_ends, at)
+    plan[at] = best_step(dictionary, vocabulary, text, plan, drawn_ends, at)
     if vocabulary is :drawn_out_too and best_drawn_end(text, plan, drawn_ends, at) is some(end) {
       drawn_ends[at] = end
     }
@@ -329,6 +458,13 @@ type DrawnEnds = Map<Size, Size>
 // The copies from `at` on either stop after two, or go on like those from the next letter. The last
 // of a run may belong to the next word, as in มากกก|กลับ.
 fn best_drawn_end(text: Str, plan: [Step], drawn_ends: DrawnEnds, at: Size) -> Size? {
+  proved require has_drawn_ends_from(:drawn_out_too, text, plan, drawn_ends, at + 1)
+  proved require plan.size == text.size + 1 and every end in at + 1..=text.size {
+    if text.is_boundary(end) { plan[end].is_within(text.size - end) }
+  }
+
+  claim is_best_drawn_end(text, plan, at, result)
+
   if not spelling.starts_copies(text, at) { return none }
 
   nearest = at + 2 * spelling.thai_size
@@ -344,17 +480,22 @@ fn best_drawn_end(text: Str, plan: [Step], drawn_ends: DrawnEnds, at: Size) -> S
 // `plan` has the best step from each position after `at`.
 fn best_step(
   dictionary: Dictionary,
+  vocabulary: Vocabulary,
   text: Str,
   plan: [Step],
   drawn_ends: DrawnEnds,
   at: Size,
 ) -> Step {
   proved require at < text.size and text.is_boundary(at)
-  proved require is_planned_from(dictionary, text, plan, at + 1)
-  claim is_possible(dictionary, text, plan, at, result)
-  claim if is_readable(dictionary, text, at) { result.unknown_letters == 0 }
-  claim can_leave_fewer(dictionary, text, at, result.unknown_letters + 1)
-  claim not can_beat(dictionary, text, at, result.score())
+  proved require is_planned_from(dictionary, vocabulary, text, plan, at + 1)
+  proved require has_drawn_ends_from(vocabulary, text, plan, drawn_ends, at + 1)
+  claim is_possible(dictionary, vocabulary, text, plan, at, result)
+  claim if vocabulary is :known_only {
+    is_readable(dictionary, text, at) == (result.unknown_letters == 0)
+  }
+
+  claim can_leave_fewer(dictionary, vocabulary, text, at, result.unknown_letters + 1)
+  claim not can_beat(dictionary, vocabulary, text, at, result.score())
 
   proof rules.char_ends_at_boundary(text, at)
   (_, char_size) = text.bytes.decode_char(at) else panic("a character starts here")
@@ -364,11 +505,11 @@ fn best_step(
 
   var best = leftover
   for size in dictionary.sizes {
-    invariant is_possible(dictionary, text, plan, at, best)
+    invariant is_possible(dictionary, vocabulary, text, plan, at, best)
     invariant not is_better(leftover.score(), best.score())
-    invariant every end in at + 1..=text.size {
-      if is_known(dictionary, text, at, end) and not _rest.has(end - at) {
-        not is_better(plan[end].score(), less_word(best.score(), dictionary, text, at, end))
+    invariant every stem_end in at + 1..=text.size {
+      if not _rest.has(stem_end - at) {
+        stem_does_no_better(dictionary, vocabulary, text, plan, at, stem_end, best.score())
       }
     }
 
@@ -383,7 +524,7 @@ fn best_step(
     }
   }
 
-  proof no_step_does_better(dictionary, text, plan, at, best.score())
+  proof no_step_does_better(dictionary, vocabulary, text, plan, at, best.score())
   best
 }
 

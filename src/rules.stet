@@ -70,6 +70,7 @@ pub spec fn is_inside_title(text: [u8], at: Int) -> Bool {
 // just before them.
 pub spec fn are_copies(text: [u8], start: Int, end: Int) -> Bool {
   decreases end - start
+  claim if result { is_tripled(text, end - 9) }
 
   end - start >= 6
     and is_tripled(text, start - 3)
@@ -126,6 +127,11 @@ pub spec fn can_meet(text: Str, at: Int) -> Bool {
 pub spec fn can_end_word(text: Str, start: Int, end: Int) -> Bool {
   can_meet(text, end)
     and if may_split_sara_ia(text.bytes, end) { start <= last_before_tone(text.bytes, end) - 9 }
+}
+
+// Whether a word that ends at `stem_end` may be drawn out as far as `end`.
+pub spec fn can_draw_out(text: Str, stem_end: Int, end: Int) -> Bool {
+  are_copies(text.bytes, stem_end, end) and can_meet(text, end)
 }
 
 // Whether `at` may be inside a vowel that's written around two consonants.
@@ -276,4 +282,12 @@ pub proof fn char_counts_once(text: Str, at: Int) {
   claim chars_before(text, at + utf8_width(text.bytes[at])) == chars_before(text, at) + 1
 
   char_ends_at_boundary(text, at)
+}
+
+pub proof fn letters_only_grow(text: Str, start: Int, end: Int) {
+  decreases end - start
+  require start <= end
+  claim letters_before(text, start) <= letters_before(text, end)
+
+  if start < end { letters_only_grow(text, start, end - 1) }
 }
