@@ -4,7 +4,11 @@
 must not panic
 
 part src/promises, src/phrase_promises
-part src/proofs/adding, src/proofs/breaks_offered, src/proofs/by_phrase, src/proofs/layout
+part src/proofs/adding
+part src/proofs/breaks_offered
+part src/proofs/by_phrase
+part src/proofs/drawn_out
+part src/proofs/layout
 
 import ./src/balance { Choice, Fit, Split, Width }
 import ./src/breaks { Break }

@@ -4,10 +4,13 @@ part of thaibreak
 
 // The stretches hold only Thai letters, and all of those that are in no listed word. They're in
 // order and don't touch. Some reading leaves that many letters out and none leaves fewer, and there
-// are no stretches if the text can be read with known words alone. Unless a consonant comes three
-// times running, that's the only way to have none.
+// are no stretches exactly when some reading leaves none out. That's so if the text can be read
+// with known words alone, and otherwise takes a consonant that comes three times running.
 spec fn reports_unknown(dictionary: Dictionary, text: [u8], unknown: [Span]) -> Bool {
+  opaque
+
   text.utf8() is some(line)
+    and unknown.is_empty() == reading.can_leave_fewer(dictionary, :drawn_out_too, line, 0, 1)
     and (if reading.is_readable(dictionary, line, 0) { unknown.is_empty() })
     and (if unknown.is_empty() {
       reading.is_readable(dictionary, line, 0) or rules.has_triple(text)

@@ -206,7 +206,7 @@ pub spec fn may_be_word(dictionary: Dictionary, text: Str, start: Int, end: Int)
   is_word(dictionary, vocabulary_for(dictionary, text), text, start, end)
 }
 
-spec fn is_word(
+pub spec fn is_word(
   dictionary: Dictionary,
   vocabulary: Vocabulary,
   text: Str,
@@ -219,7 +219,7 @@ spec fn is_word(
 }
 
 // A known word runs from `start` to `stem_end`, and any bytes from there to `end` draw it out.
-spec fn has_stem(
+pub spec fn has_stem(
   dictionary: Dictionary,
   vocabulary: Vocabulary,
   text: Str,
@@ -293,6 +293,9 @@ pub fn Reading.new(dictionary: Dictionary, text: Str) -> Reading {
         == every piece in result.pieces { piece.kind is not :unknown }
   }
 
+  claim can_leave_fewer(dictionary, :drawn_out_too, text, 0, 1)
+    == every piece in result.pieces { piece.kind is not :unknown }
+
   claim not can_leave_fewer(dictionary, :drawn_out_too, text, 0, unknown_size(result.pieces) / 3)
   claim can_leave_fewer(dictionary, :drawn_out_too, text, 0, unknown_size(result.pieces) / 3 + 1)
   claim not can_beat(
@@ -345,6 +348,16 @@ pub fn Reading.new(dictionary: Dictionary, text: Str) -> Reading {
 
   proof fewer_letters_win(dictionary, vocabulary, text, 0, plan[0].score())
   proof drawing_out_leaves_as_many(dictionary, text, plan[0].unknown_letters)
+  proof more_words_keep_readings(
+    dictionary,
+    :drawn_out_too,
+    dictionary,
+    :drawn_out_too,
+    text,
+    0,
+    1,
+    plan[0].unknown_letters,
+  )
   proof score_can_fall(
     dictionary,
     vocabulary,
