@@ -200,6 +200,20 @@ static void handles_a_large_dictionary_and_text() {
   assert(phrased.lines[0].end == text.size() / 2 && phrased.flaws == std::vector{Flaw::phrase});
 }
 
+// With งง listed, a word starts at every letter of this run, and could end at any later one.
+static void handles_a_megabyte_of_copies() {
+  Dictionary dictionary("ยัง\nงง\nนะ\n");
+  dictionary.set_phrase_lists("ยัง", "");
+  std::string word = "ยัง";
+  for (int copies = 0; copies < 333'333; copies++) word += "ง";
+  std::string text = word + "นะ";
+
+  auto layout = dictionary.wrap_by_phrase(text, characters(word), characters);
+  assert(layout.fit == Fit::two_lines && layout.lines[0].in(text) == word);
+  assert(layout.breaks.size() == 1 && layout.unknown.empty());
+  assert((layout.flaws == std::vector{Flaw::phrase, Flaw::lopsided}));
+}
+
 int main() {
   wraps_a_subtitle();
   leaves_spaces_out_of_the_lines();
@@ -213,5 +227,6 @@ int main() {
   measures_parts_of_the_callers_own_text();
   wraps_on_several_threads();
   handles_a_large_dictionary_and_text();
+  handles_a_megabyte_of_copies();
   std::puts("The C++ tests passed.");
 }
