@@ -219,7 +219,7 @@ pub spec fn is_word(
 }
 
 // A known word runs from `start` to `stem_end`, and any bytes from there to `end` draw it out.
-pub spec fn has_stem(
+spec fn has_stem(
   dictionary: Dictionary,
   vocabulary: Vocabulary,
   text: Str,
@@ -273,8 +273,9 @@ spec fn kind_of_char(text: Str, at: Int) -> Kind {
 }
 
 // Returns the best reading of the text. That's the one that leaves the fewest Thai letters out of
-// known words, then the one with the fewest words, then the one with the most Thai letters in added
-// names, and then the one whose earlier words are longer.
+// its words, then the one with the fewest words, then the one with the most Thai letters in added
+// names, and then the one whose earlier words are longer. Its words are known ones, and may be
+// drawn out unless the text can be read without that.
 pub fn Reading.new(dictionary: Dictionary, text: Str) -> Reading {
   spec allowed = vocabulary_for(dictionary, text)
 
@@ -519,6 +520,8 @@ fn best_step(
   var best = leftover
   for size in dictionary.sizes {
     invariant is_possible(dictionary, vocabulary, text, plan, at, best)
+
+    // The best step so far is as good as a leftover, and as any word of a size that's been tried.
     invariant not is_better(leftover.score(), best.score())
     invariant every stem_end in at + 1..=text.size {
       if not _rest.has(stem_end - at) {

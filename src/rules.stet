@@ -283,11 +283,3 @@ pub proof fn char_counts_once(text: Str, at: Int) {
 
   char_ends_at_boundary(text, at)
 }
-
-pub proof fn letters_only_grow(text: Str, start: Int, end: Int) {
-  decreases end - start
-  require start <= end
-  claim letters_before(text, start) <= letters_before(text, end)
-
-  if start < end { letters_only_grow(text, start, end - 1) }
-}

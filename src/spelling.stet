@@ -138,6 +138,7 @@ pub fn are_copies(text: Str, start: Size, end: Size) -> Bool {
 
   var at = start
   while end - at > 2 * thai_size and starts_copies(text, at) {
+    // Stepping over a copy doesn't change the answer.
     invariant rules.are_copies(text.bytes, at, end) == rules.are_copies(text.bytes, start, end)
 
     at += thai_size

@@ -24,9 +24,7 @@ pub proof fn a_shout_is_recognized(dictionary: Dictionary, text: Str, word_size:
   claim segment(dictionary, text.bytes).unknown.is_empty()
 
   repeats_are_copies(text, word_size)
-  prove rules.can_meet(text, text.size)
   prove rules.can_end_word(text, 0, word_size)
-  prove reading.has_stem(dictionary, :drawn_out_too, text, 0, word_size, text.size)
   prove reading.is_word(dictionary, :drawn_out_too, text, 0, text.size)
   prove reading.can_leave_fewer(dictionary, :drawn_out_too, text, 0, 1)
 }

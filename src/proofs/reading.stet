@@ -216,10 +216,6 @@ pub proof fn more_words_keep_readings(
     }
 
     prove every end in at + 1..=text.size {
-      if is_word(fewer, narrower, text, at, end) { is_word(more, wider, text, at, end) }
-    }
-
-    prove every end in at + 1..=text.size {
       if low <= high and can_leave_fewer(fewer, narrower, text, end, low) {
         can_leave_fewer(more, wider, text, end, high)
       }
@@ -328,22 +324,10 @@ proof fn word_does_no_better(
     plan[end].score(),
     less_word(score, named_letters(dictionary, vocabulary, text, at, end)),
   )
-
-  most = named_letters(dictionary, vocabulary, text, at, end)
-  prove every stem_end in at + 1..=end {
-    if has_stem(dictionary, vocabulary, text, at, stem_end, end) {
-      added_letters(dictionary, text, at, stem_end) >= 0
-        and not is_better(
-          plan[end].score(),
-          less_word(score, added_letters(dictionary, text, at, stem_end)),
-        )
-    }
-  } by {
-    rules.letters_only_grow(text, at, stem_end)
-  }
 }
 
-// The step goes over a known word or one character, and scores the reading from there on.
+// The step goes over a word or one character, and scores the reading from there on. If the word
+// draws out several names, the step may count the letters of any of them.
 spec fn is_possible(
   dictionary: Dictionary,
   vocabulary: Vocabulary,
