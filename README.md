@@ -48,13 +48,25 @@ int main() {
 }
 ```
 - Text is UTF-8, and positions count bytes. A layout also has `breaks`, `best` and `unknown`.
-- The best reading leaves the fewest Thai letters outside known words. A tie goes to fewer words, where each character outside a word counts as one, then to more Thai letters inside added names, and then to the longer first word.
+- The best reading leaves the fewest Thai letters outside known words, which may be [drawn out](#drawn-out-words). A tie goes to fewer words, where each character outside a word counts as one, then to more Thai letters inside added names, and then to the longer first word.
 - A name counts as added even if the list already had it, though `add` then answers that it was known. A reading with fewer words can still cut a name: with บ้า, บ้าน, กลับ and ลับ listed and นก added, บ้านกลับ breaks as บ้าน|กลับ.
 - The best break makes the wider line as narrow as it can be. A tie goes to a break at a space, then to the narrower top line, and then to the earlier break.
 - Invalid UTF-8 and control characters, including tabs and line breaks in a subtitle, are refused with their position. So join a subtitle's lines before you wrap it again.
 - `wrap` measures both lines of every break, so the measuring grows with the square of the length. For a long text, `segment` gives the breaks and the unknown stretches without measuring.
 
 [NOTES.md](NOTES.md) has the rules for punctuation, other scripts and the edges of unknown stretches.
+
+## Drawn-out words
+A listed word or an added name that ends in a Thai consonant is one word with two or more further copies of that consonant. So อร่อยยยยมาก breaks as อร่อยยยย|มาก, and nothing is reported. Lines keep every copy, and are measured with them. In wrapping by phrase it counts as the word that it draws out, so ครับบบ is a follower if ครับ is. It doesn't join the dictionary, so `has` and `word_count` take no notice of it.
+
+These aren't read as drawn out:
+- **One extra copy,** which is more likely a typo. อร่อยยมาก reports one ย.
+- **Repeated vowels and tone marks.** มาาา is reported whole.
+- **Copies after a space.** อร่อย ยยย breaks at its space, and reports ยยย.
+- **An unknown word.** โอ๊ยยยย is reported whole until โอ๊ย is added.
+- **Anything in a subtitle that can be read with known words alone.** So เธอออกลม stays เธอ|ออก|ลม. But if your list has กก, then มากกก on its own is มาก|กก.
+
+In any other subtitle, a drawn-out word competes like any word for the best reading. So ขอ|ออก keeps its break where ขอออ would leave ก unknown.
 
 ## Wrap by phrase
 `wrap` looks only at width. `wrap_by_phrase` takes the same input, and gives the same `breaks`, `best` and `unknown`. But it chooses its own `lines` and `fit`, and lists the `flaws` of the break between those lines.
@@ -100,13 +112,18 @@ It has two limits:
 - **An unlisted name can still be cut with no flaw, where no stretch is near.** The name น้ำฝน is spelled like two listed words, so the demo gives ฉันอยากเจอน้ำ / ฝนที่โรงเรียน. Add the name.
 
 ## What's proved
-The proofs take letters, spaces, control characters and the places where words may meet from [src/rules.stet](src/rules.stet), which shares nothing with the code but Stet's Unicode tables. They hold for any dictionary and text, and `wrap` gives the same breaks and stretches as `segment`.
+The proofs take letters, spaces, control characters, copies of a consonant and the places where words may meet from [src/rules.stet](src/rules.stet), which shares nothing with the code but Stet's Unicode tables. They hold for any dictionary and text, and `wrap` gives the same breaks and stretches as `segment`.
 
 **Reading**
-- If the text has a reading in which every Thai letter is in a known word, and words meet only where the spelling rules allow, nothing is reported as unrecognized. Otherwise something is.
+- If the text has a reading in which every Thai letter is in a known word, and words meet only where the spelling rules allow, nothing is reported as unrecognized, and no word is read as drawn out. Otherwise a reading's words may be drawn out, and something is reported exactly when every reading still leaves a letter out.
 - The stretches hold just the Thai letters that the chosen reading's words leave out, and no reading leaves out fewer. They're in order, and never touch.
 - No reading that leaves out as few letters has fewer words than the chosen one, counted as above. None that ties on both has more Thai letters inside added names.
 - The spelling rules never stop words from meeting between a finished syllable and one that plainly starts, with a vowel written first or with a consonant that has its own vowel sign or tone mark. That leaves out ะ, because of เกี๊ยะ, and silent letters.
+
+**Drawn-out words**
+- A word that's read as drawn out is a word of the chosen reading, so no break falls inside it and none of its letters is reported.
+- If no consonant comes three times running, no word is read as drawn out or counts as another, and the reading is the best one of known words.
+- Nothing is reported for a subtitle that's just a known word and two or more further copies of its last consonant, if the spelling rules let that word start.
 
 **Breaks**
 - No break comes after a vowel that's written before its consonant, even with mistyped marks after it, or straight before any other Thai vowel sign or tone mark. Nor does one come where the spelling rules see a vowel that's written with a consonant letter, or a silent ending.
@@ -151,4 +168,4 @@ All but the first assume the same of `measure`.
 - That the longer first word wins when readings tie on everything else. That's compared with a search of all readings.
 - Which words a word list gives, that a good list loads, and the positions in its errors. The words are compared with a plain list. The same goes for the leaders and followers, and for which of the two an error names.
 - That the spaces and the control characters are Unicode's, which is tried for every character.
-- The C++ wrapper and the demo, on the release build and under sanitizers, including 200,000 words and a megabyte of text.
+- The C++ wrapper and the demo, on the release build and under sanitizers, including 200,000 words, a megabyte of text and a megabyte of one word's copies.
