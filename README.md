@@ -64,9 +64,9 @@ These aren't read as drawn out:
 - **Repeated vowels and tone marks.** มาาา is reported whole.
 - **Copies after a space.** อร่อย ยยย breaks at its space, and reports ยยย.
 - **An unknown word.** โอ๊ยยยย is reported whole until โอ๊ย is added.
-- **Anything in a subtitle that can be read with known words alone.** So เธอออกลม stays เธอ|ออก|ลม. But if your list has กก, then มากกก on its own is มาก|กก.
+- **Anything in a subtitle that can be read with known words alone.** So เธอออกลม stays เธอ|ออก|ลม. But a full list is likely to have กก, งง and ออ. Then มากกก on its own is มาก|กก, and มากกกก is มา|กก|กก, with nothing reported.
 
-In any other subtitle, a drawn-out word competes like any word for the best reading. So ขอ|ออก keeps its break where ขอออ would leave ก unknown.
+In any other subtitle, a drawn-out word competes like any word for the best reading. So ขอ|ออก keeps its break where ขอออ would leave ก unknown. But เธอออกลม becomes เธอออ|กลม if the subtitle also has an unknown name.
 
 ## Wrap by phrase
 `wrap` looks only at width. `wrap_by_phrase` takes the same input, and gives the same `breaks`, `best` and `unknown`. But it chooses its own `lines` and `fit`, and lists the `flaws` of the break between those lines.
@@ -98,7 +98,7 @@ flaw:     phrase
 | `speakers` | The subtitle has a change of speaker, and this break isn't one. |
 | `unknown` | It has no space, and is at the edge of an unrecognized stretch. |
 | `near_unknown` | It has no space and isn't at such an edge, but is at the edge of a word that touches a stretch. |
-| `phrase` | It isn't a pause, and comes after a leader or before a follower. Or it's between a digit and a Thai letter. |
+| `phrase` | It isn't a pause, and comes after a leader or before a follower. Or it comes after a digit and before a Thai letter. |
 | `lopsided` | One line is more than three times as wide as the other, and it isn't a change of speaker. |
 
 - A break at the edge of an added name is never `unknown` or `near_unknown`.
@@ -112,26 +112,31 @@ It has two limits:
 - **An unlisted name can still be cut with no flaw, where no stretch is near.** The name น้ำฝน is spelled like two listed words, so the demo gives ฉันอยากเจอน้ำ / ฝนที่โรงเรียน. Add the name.
 
 ## What's proved
-The proofs take letters, spaces, control characters, copies of a consonant and the places where words may meet from [src/rules.stet](src/rules.stet), which shares nothing with the code but Stet's Unicode tables. They hold for any dictionary and text, and `wrap` gives the same breaks and stretches as `segment`.
+These hold for any dictionary and text, and `wrap` gives the same breaks and stretches as `segment`. A *reading* is one way to split a text into words and leftover characters. The *spelling rules* say where two words may meet. The proofs take those rules, and what counts as a letter, a space, a control character or a copy, from [src/rules.stet](src/rules.stet), which shares nothing with the code but Stet's Unicode tables.
+
+A "word" here is a word of the reading that the library chose, which may not be the one that you meant. So a break can still cut your word, and even its vowel, with nothing reported. If เห and มา are listed and เหมา isn't, it breaks as เห|มา.
 
 **Reading**
-- If the text has a reading in which every Thai letter is in a known word, and words meet only where the spelling rules allow, nothing is reported as unrecognized, and no word is read as drawn out. Otherwise a reading's words may be drawn out, and something is reported exactly when every reading still leaves a letter out.
+- If known words cover every Thai letter, meeting only where the spelling rules allow, the text is read that way. Nothing is reported as unrecognized, and no word is read as drawn out.
+- In any other text, words may be drawn out too. Something is reported exactly when every reading still leaves a Thai letter out.
 - The stretches hold just the Thai letters that the chosen reading's words leave out, and no reading leaves out fewer. They're in order, and never touch.
-- No reading that leaves out as few letters has fewer words than the chosen one, counted as above. None that ties on both has more Thai letters inside added names.
+- Of the readings that those rules allow and that leave out as few letters, the chosen one has the fewest words, and then the most Thai letters inside added names. Each character outside a word counts as a word.
 - The spelling rules never stop words from meeting between a finished syllable and one that plainly starts, with a vowel written first or with a consonant that has its own vowel sign or tone mark. That leaves out ะ, because of เกี๊ยะ, and silent letters.
 
 **Drawn-out words**
-- A word that's read as drawn out is a word of the chosen reading, so no break falls inside it and none of its letters is reported.
+- If a word is read as drawn out, no break falls inside it and none of its letters is reported. Not every word that you draw out [is read that way](#drawn-out-words).
 - If no consonant comes three times running, no word is read as drawn out or counts as another, and the reading is the best one of known words.
-- Nothing is reported for a subtitle that's just a known word and two or more further copies of its last consonant, if the spelling rules let that word start.
+- Nothing is reported for a subtitle that's just a known word and two or more further copies of its last consonant, if the spelling rules let that word start. It may still have a break, as มา|กก|กก does.
 
 **Breaks**
-- No break comes after a vowel that's written before its consonant, even with mistyped marks after it, or straight before any other Thai vowel sign or tone mark. Nor does one come where the spelling rules see a vowel that's written with a consonant letter, or a silent ending.
+- No break comes straight after เ, แ, โ, ใ or ไ, even with mistyped marks in between, or straight before any other Thai vowel sign or tone mark.
+- No break comes where the spelling rules see a vowel that's written with a consonant letter, as in เสีย, or a silent ending, as in จันทร์.
 - No break falls inside a word of the chosen reading or inside an unrecognized stretch, and a break drops only spaces. The breaks are in order.
 - Each line of a break holds a letter or a digit, of any script. NOTES.md says what counts as one.
 - No break at the edge of an unrecognized stretch parts two consonants that may share the vowel before them, or cuts off the ย of such a vowel.
-- There's a break wherever two words of the chosen reading meet at Thai letters, unless that's inside ฯพณฯ, or one of them touches an unrecognized stretch and the second starts with a letter that may share or spell a vowel. There's one at every run of spaces between Thai letters too, unless the spelling rules forbid it or the spaces are inside a listed word.
-- No break falls inside the title ฯพณฯ, listed or not, and none comes before any ฯ but its first. There's one before the title if it follows a word of the chosen reading that ends in a Thai letter, or a Thai letter and spaces, with the same exceptions.
+- There's a break wherever two words meet at Thai letters, with two exceptions. One is inside ฯพณฯ. The other is where either word touches an unrecognized stretch, and the second starts with a letter that may share or spell a vowel.
+- There's a break at every run of spaces between Thai letters, unless the spelling rules forbid it or the spaces are inside a known word.
+- No break falls inside the title ฯพณฯ, listed or not, and none comes before any ฯ but its first. There's a break before the title if it follows a word that ends in a Thai letter, or a Thai letter and spaces, with the exceptions above.
 
 **Wrapping**
 - The lines hold the whole text, less the spaces at their ends. There are two, parted at the best break, unless one line fits or there's no break.
@@ -139,7 +144,7 @@ The proofs take letters, spaces, control characters, copies of a consonant and t
 - The verdict is `one_line` exactly when one line fits, and `too_wide` exactly when neither one line nor any break fits. Unless it's `too_wide`, each line that's returned fits.
 - `wrap` refuses a bad width, and malformed text with its position. It refuses nothing else, unless `measure` can give a negative width or NaN.
 
-The last three assume that `measure` has no effects, and always gives a line the same width.
+All but the first assume that `measure` has no effects, and always gives a line the same width.
 
 **Wrapping by phrase**
 
@@ -149,7 +154,7 @@ The flaws, pauses and changes of speaker, and which break beats which, are taken
 - It's too wide exactly when `wrap` is, and then has the same lines. Otherwise each of its lines fits.
 - The verdict is `one_line` exactly when one line fits and no change of speaker does.
 - When it fits on two lines, no allowed break that fits beats the chosen one.
-- The flaws are exactly those of the break between the lines, worst first, even if it's too wide. One line has none.
+- The flaws are exactly those of the break between the lines, even if it's too wide. One line has none. That they're listed worst first is only tested.
 
 All but the first assume the same of `measure`.
 
