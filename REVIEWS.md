@@ -8,7 +8,7 @@ All of it ran on the release build, from the demo or from a C++ caller.
 - Each word of the full list alone, 300,000 runs of listed words, 100,000 runs with words drawn out, and 28 added names between common words. Nothing was wrongly reported.
 - Each listed word that ends in a consonant, with 2 to 6 further copies. That found the bug.
 - Real words that were left out of the list, looking for a cut vowel. I saw only the cuts that the owner has already accepted.
-- 300,000 mixes of marks, spaces, signs and broken UTF-8 under sanitizers, with tied, infinite and erratic widths, and a `measure` that calls the library. Nothing crashed, and every line that was said to fit did.
+- 300,000 mixes of marks, spaces, signs and broken UTF-8 under sanitizers, with tied, infinite and erratic widths, and a `measure` that calls the library. Nothing crashed, and every line that wrapping by phrase said would fit did.
 - Fourteen awkward texts of 0.5 MB and 2 MB, by phrase. Each took under a second.
 
 ### Bug: with a real word list, a drawn-out word is cut, and so is the word that it draws out
