@@ -31,3 +31,33 @@ These follow the written rules, but could hurt. The sample list is used unless I
 5. **A word list can lose a word with no error.** If two lists that each start with a byte order mark are joined, the second one's first word is never matched. Nor is a word with a no-break space after it.
 
 The demo still counts a zero-width space as a column, and exits 0 if its standard input can't be read. Neither touches the library.
+
+## 2027-01-06, a second look, at 6723d2c
+One more bug, and five more gaps. The code hasn't changed since the review above, so its findings stand. The notation is the same, and the leaders and followers are the samples.
+
+### What I tried
+All of it ran on the release build, from the demo or through the C++ wrapper.
+- Some 7,000 lines of real Thai, from Debian's translations, with the full list, against libthai's own breaks. Of 32,563 breaks, libthai also has every unspaced one that isn't at or near an unrecognized stretch. Reading the others found the bug.
+- 49 added names between common words, 196,000 times, and 23 before unlisted slang and surnames.
+- Dialogue, quotes, abbreviations, numbers and ellipses, as a subtitler might type them.
+- Life inside an editor: a global dictionary, eight threads, a race to make the first call, a dictionary that outlives its thread, a 32 KB stack, a fork, floating-point traps and C++20. All of those worked. Memory leveled off at 21 MB over 100 reloads and 700,000 rounds of adding, wrapping and refusals. A plug-in didn't work, which is gap 4.
+
+### Bug: a break cuts a vowel that's written first off from ธร or ชร
+**Input.** Add the line รด to the sample list, and wrap `ฉันชอบเธรดนี้มาก` at 8, by either way. The full list does the same as it is.
+
+**Right answer.** `ฉันชอบ` / `เธรดนี้มาก`, as it is without รด. เธรด ("thread") is one syllable, and its เ belongs to both ธ and ร. SPEC.md and rule 1 say that a break never cuts off such a vowel. The owner lets a listed word inside an unlisted one be a word, but NOTES.md forbids a break at its edge where that may be inside a vowel. That works for เทรด, which stays whole in the same sentence with the same list.
+
+**What it did.** It breaks as `ฉัน|ชอบ|เธ|รด|นี้|มาก`, and fits as `ฉันชอบเธ` / `รดนี้มาก`. Only เธ is reported. By phrase it gives the same lines, with the unknown flaw.
+
+With the full list, it also gives `โธ|รน` in เกมออฟโธรน (Game of Thrones), and `เช|รด` for the slang เชรด. It's a narrow bug, which I saw only in unlisted loanwords and slang.
+
+### For the owner to decide
+No written rule forbids these, but they could hurt. The sample list is used unless I say so.
+1. **An added name is cut when an unlisted word follows it.** With the full list and สมชาย added, `ทำไมสมชายกริ๊ดอีกแล้ว` at 9 is `ทำไมสมชา` / `ยกริ๊ดอีกแล้ว`. Reading สม|ชา|ยก leaves one letter fewer unknown. By phrase there's the near unknown flaw, but ริ๊ด is all that's reported, and adding the name was meant to be the cure. It happened in 60 of 414 pairs that I chose to be awkward. README.md warns only that a reading with fewer words can cut a name, and this one has more.
+2. **Adding a short name can cut a longer one, and hide the flaw.** `ฉันอยากเจอชาร์ลีที่โรงเรียน` at 12, by phrase, keeps ชาร์ลี whole. After adding ลี, it's `ฉันอยากเจอชาร์` / `ลีที่โรงเรียน`, with no flaw, though ชาร์ is reported. An added name's edge has neither unknown flaw, so that cut is preferred. README.md gives this limit only for where no stretch is near.
+3. **Two speakers can share a line with no flaw, in three more ways.** These are at 20, by phrase.
+   - Any spaced dash counts as a change of speaker, and may beat the real one. `- ขอ 100 - 200 บาทได้ไหม - ได้` is `- ขอ 100` / `- 200 บาทได้ไหม - ได้`.
+   - A reply with no letter can't have a line, so `- ไปไหม - ...` stays on one.
+   - There's no break after ? if a dash comes straight after it, so `- ไปไหม?- ไป` stays on one.
+4. **A dictionary that's passed to a plug-in finds no words, with no error.** Link the library into both the editor and a shared object, load the sample list in the editor, and pass the `Dictionary` by reference. In the plug-in, `word_count` is still 262, but `has("มา")` is false, and ไปมา is unrecognized and has no break. Adding สุมาลี there answers true, but the editor then doesn't know it. That happened in 50 of 50 runs. The C header says to pass only a handle that the library made, but neither README.md nor the wrapper says that a second copy counts as another library.
+5. **A straight quote with spaces around it can be left on the wrong line.** `เขาบอกว่า " กลับบ้านกันเถอะ "` at 15, by phrase, is `เขาบอกว่า "` / `กลับบ้านกันเถอะ "`, with no flaw. Curly quotes stay with their words.
