@@ -8,8 +8,9 @@ const sample_followers: [u8] = embed "../data/sample_followers.txt"
 
 pub fn sample_dictionary() -> Dictionary { Dictionary.new(sample_words) }
 
-pub fn phrase_dictionary() -> Dictionary {
-  var dictionary = sample_dictionary()
+// The sample words, leaders and followers. `also_listed` has any more lines for the word list.
+pub fn phrase_dictionary(also_listed: Str = "") -> Dictionary {
+  var dictionary = Dictionary.new(concat([sample_words, "\n{also_listed}"]))
   dictionary.set_phrase_lists(sample_leaders, sample_followers)
   dictionary
 }

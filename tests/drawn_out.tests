@@ -28,7 +28,11 @@ fn shown(text: Str, layout: Layout) -> Text {
 }
 
 fn wrapped(text: Str, max_width: F64) -> (Fit, Text) {
-  layout = wrap(samples.phrase_dictionary(), text, max_width, columns)
+  wrapped_with(samples.phrase_dictionary(), text, max_width)
+}
+
+fn wrapped_with(dictionary: Dictionary, text: Str, max_width: F64) -> (Fit, Text) {
+  layout = wrap(dictionary, text, max_width, columns)
   (layout.fit, shown(text, layout))
 }
 
@@ -133,6 +137,55 @@ test "a subtitle that can be read with known words alone isn't read as drawn out
   expect segmented_with(dictionary, "ยังงง") == ("ยัง|งง", [])
   expect segmented_with(dictionary, "ยังงงง") == ("ยังงงง", [])
   expect segmented_with(dictionary, "ยังงงหิววว") == ("ยังงง|หิววว", [])
+}
+
+test "plain words aren't read as drawn out because of a name or a shout elsewhere" {
+  text = "เธอออกลมกับณัฐวุฒิ"
+  expect segmented(text) == ("เธอ|ออก|ลม|กับ|ณัฐวุฒิ", ["ณัฐวุฒิ"])
+  expect wrapped(text, 10.0) == (:two_lines, "เธอออก/ลมกับณัฐวุฒิ")
+  expect phrased(text, 10.0) == (:two_lines, "เธอออก/ลมกับณัฐวุฒิ", [])
+  expect segmented("เธอออกลม หิววว") == ("เธอ|ออก|ลม|หิววว", [])
+}
+
+// A real word list has these.
+const doubled_words = "กก\nงง\nออ"
+
+test "a shout stays whole though its copies spell listed words" {
+  (dictionary, text) = (samples.phrase_dictionary(doubled_words), "รักมากกกก")
+  expect segmented_with(dictionary, text) == ("รัก|มากกกก", [])
+  expect wrapped_with(dictionary, text, 4.0) == (:too_wide, "รัก/มากกกก")
+  expect phrased_with(dictionary, text, 4.0) == (:too_wide, "รัก/มากกกก", [])
+  for shout in ["มากกก", "จริงงง", "รอออ"] {
+    expect segmented_with(dictionary, shout) == (shout, [])
+  }
+}
+
+test "a doubled consonant is still a word where no shout accounts for it" {
+  marked = each("ฉัน|งง|มาก", "งง|งาน", "เธอ|ออก|ลม")
+  dictionary = samples.phrase_dictionary(doubled_words)
+  expect segmented_with(dictionary, marked.replace("|", "")) == (marked, [])
+}
+
+test "a doubled consonant counts as drawn out if the other copy comes after it" {
+  dictionary = samples.phrase_dictionary("กก\nกรอ\nกว่า")
+  expect segmented_with(dictionary, "มากกกรอ") == ("มากกก|รอ", [])  // It isn't มา|กก|กรอ.
+}
+
+test "adding a name doesn't cut a shout elsewhere" {
+  var dictionary = samples.phrase_dictionary("กก\nกรอ\nกว่า")
+  text = "ซาสึเกะรักมากกกก"
+  expect segmented_with(dictionary, text) == ("ซาสึเกะ|รัก|มากกกก", ["ซาสึเกะ"])
+  expect dictionary.add("ซาสึเกะ")
+  expect segmented_with(dictionary, text) == ("ซาสึเกะ|รัก|มากกกก", [])
+}
+
+// The owner accepts these three costs.
+test "a shout can take a doubled word, or the first letters of the next word" {
+  expect segmented_with(samples.phrase_dictionary(doubled_words), "ยังงงอยู่") == ("ยังงง|อยู่", [])
+
+  dictionary = samples.phrase_dictionary("กก\nกรอ\nกว่า")
+  expect segmented_with(dictionary, "ดีมากกกกว่าเธอ") == ("ดี|มากกกก|ว่า|เธอ", [])
+  expect segmented_with(dictionary, "ซื้อออนไลน์") == ("ซื้อออ|นไลน์", ["นไลน์"])
 }
 
 test "every sample word that ends in a consonant can be drawn out, before every other word" {
