@@ -41,9 +41,9 @@ test "unknown letters make one stretch, and other characters aren't unknown" {
 
 expect shown(Dictionary.new("New York\nปิติ สุข"), "New York ปิติ สุข") == "New York| |ปิติ สุข"
 
-// A reading, as how many letters it leaves out, how many it has in added names, whether it needs a
-// drawn-out word, and its steps.
-data Candidate { unknown: Int, named: Int, draws_out: Bool, steps: List<(Int, Bool)> }
+// A reading, as how many letters it leaves out, how many it has in added names, how many of its
+// words count as drawn out, and its steps.
+data Candidate { unknown: Int, named: Int, drawn_out: Int, steps: List<(Int, Bool)> }
 
 // Whether the part is the word, and then two or more further copies of its last consonant.
 fn is_drawn_from(word: Str, part: Str) -> Bool {
@@ -54,6 +54,14 @@ fn is_drawn_from(word: Str, part: Str) -> Bool {
     and copies.all(char => char == last)
 }
 
+// Whether the part is one consonant twice, and the text has a third on either side.
+fn is_doubled_in_run(before: Str, part: Str, after: Str) -> Bool {
+  [first, second] = part.char_list() else return false
+  first is 'ก'..='ฮ'
+    and first == second
+    and (before.ends_with("{first}") or after.starts_with("{first}"))
+}
+
 fn letter_count(text: Str) -> Int {
   text.char_list().count(letter => letter is 'ก'..='\u{e4e}' and letter != 'ๆ')
 }
@@ -61,7 +69,7 @@ fn letter_count(text: Str) -> Int {
 // Lists every reading of the text from `at` on. A step is its end, and whether it's a word.
 fn all_readings(listed: [Text], added: [Text], text: Str, at: Size) -> List<Candidate> {
   char = text[at..].char_list().first()
-    else return [Candidate { unknown: 0, named: 0, draws_out: false, steps: [] }]
+    else return [Candidate { unknown: 0, named: 0, drawn_out: 0, steps: [] }]
   known = Set.of(listed + added).keys()
   var readings = List<Candidate>()
   for end in at + 1..=text.size {
@@ -73,6 +81,9 @@ fn all_readings(listed: [Text], added: [Text], text: Str, at: Size) -> List<Cand
     is_one_char = end == at + char.utf8_size()
     if not is_known and not is_one_char { continue }
 
+    is_drawn_out =
+      is_known and (not known.has(part) or is_doubled_in_run(text[..at], part, text[end..]))
+
     // Each word that the part can stand for starts readings of its own, and so does none.
     ways: List<Text?> = if is_known { words.map(word => some(word)) } else { [none] }
     for rest in all_readings(listed, added, text, end) {
@@ -83,7 +94,7 @@ fn all_readings(listed: [Text], added: [Text], text: Str, at: Size) -> List<Cand
           unknown: rest.unknown + if is_known { 0 } else { letter_count(part) },
           named: rest.named
             + if way is some(word) and added.has(word) { letter_count(word) } else { 0 },
-          draws_out: rest.draws_out or way is some(word) and word != part,
+          drawn_out: rest.drawn_out + if is_drawn_out { 1 } else { 0 },
           steps,
         })
       }
@@ -95,10 +106,9 @@ fn all_readings(listed: [Text], added: [Text], text: Str, at: Size) -> List<Cand
 
 // The model takes exponential time, so the text has to be short.
 fn expect_best_reading(listed: [Text], added: [Text], text: Str) {
-  readings = all_readings(listed, added, text, 0)
-  known_alone = readings.filter(reading => reading.unknown == 0 and not reading.draws_out)
-  best = (if known_alone.is_empty() { readings } else { known_alone }).min_by(reading => {
-    (reading.unknown, reading.steps.size, -reading.named, reading.steps.map(((end, _)) => -end))
+  best = all_readings(listed, added, text, 0).min_by(reading => {
+    longest_first = reading.steps.map(((end, _)) => -end)
+    (reading.unknown, reading.drawn_out, reading.steps.size, -reading.named, longest_first)
   }) else panic("every text has a reading")
 
   var expected = List<(Int, Int)>(), start = 0

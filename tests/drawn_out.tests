@@ -207,3 +207,32 @@ test "every sample word that ends in a consonant can be drawn out, before every 
     }
   }
 }
+
+test "no sample word is cut when it's shouted, though its last consonant is listed doubled" {
+  doubled = samples.alphabet.char_list().map(letter => "{letter}{letter}")
+  dictionary = samples.phrase_dictionary(doubled.join("\n"))
+  for word in samples.sample_word_list() {
+    last = word.last_bytes(3)
+    if not samples.alphabet.contains(last) { continue }
+
+    for copies in 2..=7 {
+      shout = word + last.repeat(copies)
+      expect segmented_with(dictionary, shout) == (shout, [])
+    }
+  }
+}
+
+test "a phrase is read the same way, whatever comes after the next space" {
+  dictionary = samples.phrase_dictionary(each("", doubled_words))
+  other = each("ไป", "ณัฐวุฒิ", "หิววว")
+  parts = ["เธอ", "ออก", "ลม", "มาก", "กลม", "ยัง", "งาน", "กก", "งง", "ออ"]
+  for first in parts {
+    for second in parts {
+      for third in parts {
+        phrase = "{first}{second}{third}"
+        (alone, _) = segmented_with(dictionary, phrase)
+        expect segmented_with(dictionary, "{phrase} {other}").0 == "{alone}|{other}"
+      }
+    }
+  }
+}
