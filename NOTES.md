@@ -1,17 +1,17 @@
 # Notes
 
 ## Open questions about the spec
-- Should a word be read as drawn out even where the whole subtitle can be read with known words alone? It isn't today, since rule 2 outranks the ticket, and a drawn-out form isn't a known word. That keeps เธอ|ออก|ลม from becoming เธอออ|กลม, and keeps ยัง|งง if งง is listed. The cost is that a list which has กก gives มาก|กก, unless something else in the subtitle is unknown or drawn out. The alternative is to let the reading with fewer words win there too.
+None.
 
 ## Rules that must always hold
 1. A break never cuts a vowel or a tone mark off from its consonant, including a vowel that's written before it.
-2. If the text can be read with known words alone, it is, and nothing is reported as unrecognized. The exception is that the spelling rules come first, so words only meet where those allow.
+2. If the text can be read with known words alone, nothing is reported as unrecognized. It's read that way too, unless every such reading needs a doubled word that counts as drawn out (rule 16). The spelling rules come first, so words only meet where those allow.
 3. A break never falls inside a word or an unrecognized stretch.
 4. Wrapping loses nothing but spaces.
 5. The best break is the best-balanced of the allowed ones, and I'm told that a subtitle is too wide exactly when neither one line nor any allowed break fits.
 6. A name that I add is known from then on, and no other word is lost or gained.
 7. Malformed text is reported, with its position, and never crashes my editor.
-8. Where readings tie on unknown letters and on words, the chosen one has as many letters inside my added names as any of them.
+8. Where readings tie on unknown letters, on drawn-out words and on words, the chosen one has as many letters inside my added names as any of them.
 9. Adding a name never leaves more letters unrecognized than before.
 10. Each line of an allowed break holds a letter or a digit.
 11. Wrapping by phrase breaks only at an allowed break, and loses nothing but spaces.
@@ -19,6 +19,7 @@
 13. When it fits on two lines, no allowed break that fits beats the chosen one, and the flaws I'm told are exactly that break's.
 14. A word that's read as drawn out has no break inside it, and none of its letters is reported.
 15. A subtitle in which no consonant comes three times running gets the answers that it would if no word could be drawn out.
+16. Of the readings that leave the fewest letters unrecognized, none has fewer drawn-out words than the chosen one. A word that's known just as it's written doesn't count, unless it's only the same consonant twice, with another copy straight before or after it.
 
 ## Other rules
 The owner has decided these eight:
@@ -51,6 +52,7 @@ The rest are the builder's:
 - ฯ is neither a Thai letter nor a letter of another script. So a space beside it can be a pause, and a break between a digit and ฯพณฯ has no phrase flaw.
 - A leader or a follower has to be at the very end or start of its line. A top line that ends in `ไม่...` or `ไม่ๆ` doesn't end with a leader.
 - A drawn-out word leaves its last copies to what follows if they have a vowel or a mark, or if that gives a better reading, as in มากกก|กลับ. It has to keep two.
-- Where readings tie, a drawn-out name has the letters of the name, without the copies.
+- Where readings tie, a drawn-out name has the letters of the name, without the copies, even if that longer form is listed too.
+- The copy that makes a doubled word count as drawn out may have a vowel or a mark of its own, as in งง|งาน.
 - A word that could draw out several known words counts as each of them in wrapping by phrase, and as itself. So ครับบบบ is still a follower after ครับบ or ครับบบบ is added.
 - ฤ and ฦ can be drawn out, since Unicode lists them with the consonants.

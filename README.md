@@ -48,8 +48,8 @@ int main() {
 }
 ```
 - Text is UTF-8, and positions count bytes. A layout also has `breaks`, `best` and `unknown`.
-- The best reading leaves the fewest Thai letters outside known words, which may be [drawn out](#drawn-out-words). A tie goes to fewer words, where each character outside a word counts as one, then to more Thai letters inside added names, and then to the longer first word.
-- A name counts as added even if the list already had it, though `add` then answers that it was known. A reading with fewer words can still cut a name: with บ้า, บ้าน, กลับ and ลับ listed and นก added, บ้านกลับ breaks as บ้าน|กลับ.
+- The best reading leaves the fewest Thai letters outside known words, which may be [drawn out](#drawn-out-words). A tie goes to fewer drawn-out words, then to fewer words, where each character outside a word counts as one, then to more Thai letters inside added names, and then to the longer first word.
+- A name counts as added even if the list already had it, though `add` then answers that it was known. A reading with fewer words, or fewer drawn-out ones, can still cut a name: with บ้า, บ้าน, กลับ and ลับ listed and นก added, บ้านกลับ breaks as บ้าน|กลับ.
 - The best break makes the wider line as narrow as it can be. A tie goes to a break at a space, then to the narrower top line, and then to the earlier break.
 - Invalid UTF-8 and control characters, including tabs and line breaks in a subtitle, are refused with their position. So join a subtitle's lines before you wrap it again.
 - `wrap` measures both lines of every break, so the measuring grows with the square of the length. For a long text, `segment` gives the breaks and the unknown stretches without measuring.
@@ -64,9 +64,13 @@ These aren't read as drawn out:
 - **Repeated vowels and tone marks.** มาาา is reported whole.
 - **Copies after a space.** อร่อย ยยย breaks at its space, and reports ยยย.
 - **An unknown word.** โอ๊ยยยย is reported whole until โอ๊ย is added.
-- **Anything in a subtitle that can be read with known words alone.** So เธอออกลม stays เธอ|ออก|ลม. But a full list is likely to have กก, งง and ออ. Then มากกก on its own is มาก|กก, and มากกกก is มา|กก|กก, with nothing reported.
 
-In any other subtitle, a drawn-out word competes like any word for the best reading. So ขอ|ออก keeps its break where ขอออ would leave ก unknown. But เธอออกลม becomes เธอออ|กลม if the subtitle also has an unknown name.
+Words may be drawn out in any subtitle, but a tie goes to the reading with the fewest of them. So เธอออกลม is เธอ|ออก|ลม, and not เธอออ|กลม. In that count, a word that's known just as it's written isn't drawn out, unless it's only the same consonant twice, with another copy straight before or after it. A full list has กก, งง and ออ, and that keeps มากกกก from being read as มา|กก|กก.
+
+The text can't always show which was meant, so this has three costs:
+- **ยังงง loses its break.** Even with งง listed, ยังงงอยู่ breaks as ยังงง|อยู่.
+- **A shout can take the next word's first letter where readings tie.** With กว่า and ว่า listed, ดีมากกกกว่าเธอ breaks as ดี|มากกกก|ว่า|เธอ.
+- **An unlisted word can lose its first letters,** though the rest is reported. ซื้อออนไลน์ breaks as ซื้อออ|นไลน์, and reports นไลน์.
 
 ## Wrap by phrase
 `wrap` looks only at width. `wrap_by_phrase` takes the same input, and gives the same `breaks`, `best` and `unknown`. But it chooses its own `lines` and `fit`, and lists the `flaws` of the break between those lines.
@@ -117,16 +121,16 @@ These hold for any dictionary and text, and `wrap` gives the same breaks and str
 A "word" here is a word of the reading that the library chose, which may not be the one that you meant. So a break can still cut your word, and even its vowel, with nothing reported. If เห and มา are listed and เหมา isn't, it breaks as เห|มา.
 
 **Reading**
-- If known words cover every Thai letter, meeting only where the spelling rules allow, the text is read that way. Nothing is reported as unrecognized, and no word is read as drawn out.
-- In any other text, words may be drawn out too. Something is reported exactly when every reading still leaves a Thai letter out.
+- If known words cover every Thai letter, meeting only where the spelling rules allow, nothing is reported as unrecognized. If they can do so with no doubled word that [counts as drawn out](#drawn-out-words), no word is read as drawn out.
+- Something is reported exactly when every reading leaves a Thai letter out, even with words drawn out.
 - The stretches hold just the Thai letters that the chosen reading's words leave out, and no reading leaves out fewer. They're in order, and never touch.
-- Of the readings that those rules allow and that leave out as few letters, the chosen one has the fewest words, and then the most Thai letters inside added names. Each character outside a word counts as a word.
+- Of the readings that those rules allow and that leave out as few letters, the chosen one has the fewest words that count as drawn out, then the fewest words, and then the most Thai letters inside added names. Each character outside a word counts as a word.
 - The spelling rules never stop words from meeting between a finished syllable and one that plainly starts, with a vowel written first or with a consonant that has its own vowel sign or tone mark. That leaves out ะ, because of เกี๊ยะ, and silent letters.
 
 **Drawn-out words**
 - If a word is read as drawn out, no break falls inside it and none of its letters is reported. Not every word that you draw out [is read that way](#drawn-out-words).
 - If no consonant comes three times running, no word is read as drawn out or counts as another, and the reading is the best one of known words.
-- Nothing is reported for a subtitle that's just a known word and two or more further copies of its last consonant, if the spelling rules let that word start. It may still have a break, as มา|กก|กก does.
+- Nothing is reported for a subtitle that's just a known word and two or more further copies of its last consonant, if the spelling rules let that word start. It may still have a break, if other known words spell it.
 
 **Breaks**
 - No break comes straight after เ, แ, โ, ใ or ไ, even with mistyped marks in between, or straight before any other Thai vowel sign or tone mark.

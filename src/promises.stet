@@ -10,13 +10,13 @@ spec fn reports_unknown(dictionary: Dictionary, text: [u8], unknown: [Span]) -> 
   opaque
 
   text.utf8() is some(line)
-    and unknown.is_empty() == reading.can_leave_fewer(dictionary, :drawn_out_too, line, 0, 1)
+    and unknown.is_empty() == reading.can_leave_fewer(dictionary, line, 0, 1)
     and (if reading.is_readable(dictionary, line, 0) { unknown.is_empty() })
     and (if unknown.is_empty() {
       reading.is_readable(dictionary, line, 0) or rules.has_triple(text)
     })
-    and not reading.can_leave_fewer(dictionary, :drawn_out_too, line, 0, total_size(unknown) / 3)
-    and reading.can_leave_fewer(dictionary, :drawn_out_too, line, 0, total_size(unknown) / 3 + 1)
+    and not reading.can_leave_fewer(dictionary, line, 0, total_size(unknown) / 3)
+    and reading.can_leave_fewer(dictionary, line, 0, total_size(unknown) / 3 + 1)
     and are_runs_of_letters(line, unknown)
     and every at in 0..text.size {
       if rules.is_letter_at(text, at) {
@@ -49,7 +49,7 @@ spec fn are_runs_of_letters(text: Str, spans: [Span]) -> Bool {
 
 spec fn is_in_listed_word(dictionary: Dictionary, text: Str, at: Int) -> Bool {
   any start in 0..=at {
-    any end in at + 1..=text.size { reading.may_be_word(dictionary, text, start, end) }
+    any end in at + 1..=text.size { reading.is_word(dictionary, text, start, end) }
   }
 }
 
@@ -103,8 +103,7 @@ spec fn parts_words(dictionary: Dictionary, text: Str, allowed: [Break], unknown
   every end in 1..=text.size {
     every start in 0..end {
       if is_unbroken_part(text, allowed, start, end) and is_recognized(text, unknown, start, end) {
-        reading.may_be_word(dictionary, text, start, end)
-          or may_be_unlisted(text, unknown, start, end)
+        reading.is_word(dictionary, text, start, end) or may_be_unlisted(text, unknown, start, end)
       }
     }
   }

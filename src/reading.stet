@@ -14,10 +14,6 @@ pub type Kind = word | unknown | space | title_start | other
 
 pub data Piece { kind: Kind, start: Size, end: Size }
 
-// The words that a reading may use. A word is drawn out by two or more further copies of its last
-// consonant, as in อร่อยยย.
-pub type Vocabulary = known_only | drawn_out_too
-
 // A text with its pieces. Only this module can make one, so the two always belong together.
 pub type Reading { pub readonly text: Str, pub readonly pieces: List<Piece> }
   claim covers(@pieces, @text.size)
@@ -41,75 +37,67 @@ pub spec fn is_readable(dictionary: Dictionary, text: Str, at: Int) -> Bool {
   }
 }
 
-// The words that this text's readings may use.
-pub spec fn vocabulary_for(dictionary: Dictionary, text: Str) -> Vocabulary {
-  if rules.has_triple(text.bytes) and not is_readable(dictionary, text, 0) {
-    :drawn_out_too
-  } else {
-    :known_only
+// The same, and none of those words is a doubled consonant that counts as drawn out.
+spec fn is_plainly_readable(dictionary: Dictionary, text: Str, at: Int) -> Bool {
+  decreases text.size - at
+
+  if at < 0 or at >= text.size { return true }
+  if text.bytes.decode_char(at) is some((_, size)) and not rules.is_letter_at(text.bytes, at) {
+    if is_plainly_readable(dictionary, text, at + size) { return true }
+  }
+
+  any end in at + 1..=text.size {
+    is_known(dictionary, text, at, end)
+      and not rules.is_doubled_in_run(text.bytes, at, end)
+      and is_plainly_readable(dictionary, text, end)
   }
 }
 
 // Whether some reading of the text from `at` on leaves fewer than `limit` Thai letters out of its
 // words.
-pub spec fn can_leave_fewer(
-  dictionary: Dictionary,
-  vocabulary: Vocabulary,
-  text: Str,
-  at: Int,
-  limit: Int,
-) -> Bool {
+pub spec fn can_leave_fewer(dictionary: Dictionary, text: Str, at: Int, limit: Int) -> Bool {
   decreases text.size - at
   claim if result { limit > 0 }
 
   if at < 0 or at >= text.size { return limit > 0 }
   if text.bytes.decode_char(at) is some((_, size)) {
     left_out = if rules.is_letter_at(text.bytes, at) { 1 } else { 0 }
-    if can_leave_fewer(dictionary, vocabulary, text, at + size, limit - left_out) { return true }
+    if can_leave_fewer(dictionary, text, at + size, limit - left_out) { return true }
   }
 
   any end in at + 1..=text.size {
-    is_word(dictionary, vocabulary, text, at, end)
-      and can_leave_fewer(dictionary, vocabulary, text, end, limit)
+    is_word(dictionary, text, at, end) and can_leave_fewer(dictionary, text, end, limit)
   }
 }
 
 // What a reading is judged by. Each character outside a word counts as one of its `words`.
-pub spec data Score { unknown_letters: Int, words: Int, name_letters: Int }
+pub spec data Score { unknown_letters: Int, drawn_words: Int, words: Int, name_letters: Int }
 
 spec fn is_better(score: Score, other: Score) -> Bool {
   if score.unknown_letters != other.unknown_letters {
     return score.unknown_letters < other.unknown_letters
   }
 
+  if score.drawn_words != other.drawn_words { return score.drawn_words < other.drawn_words }
   if score.words != other.words { return score.words < other.words }
   score.name_letters > other.name_letters
 }
 
 // Whether some reading of the text from `at` on is better than `score`.
-pub spec fn can_beat(
-  dictionary: Dictionary,
-  vocabulary: Vocabulary,
-  text: Str,
-  at: Int,
-  score: Score,
-) -> Bool {
+pub spec fn can_beat(dictionary: Dictionary, text: Str, at: Int, score: Score) -> Bool {
   decreases text.size - at
 
   if at < 0 or at >= text.size {
-    return is_better(Score { unknown_letters: 0, words: 0, name_letters: 0 }, score)
+    return is_better(Score { unknown_letters: 0, drawn_words: 0, words: 0, name_letters: 0 }, score)
   }
 
   if text.bytes.decode_char(at) is some((_, size)) {
-    if can_beat(dictionary, vocabulary, text, at + size, less_leftover(score, text, at)) {
-      return true
-    }
+    if can_beat(dictionary, text, at + size, less_leftover(score, text, at)) { return true }
   }
 
   any end in at + 1..=text.size {
-    rest = less_word(score, named_letters(dictionary, vocabulary, text, at, end))
-    is_word(dictionary, vocabulary, text, at, end)
-      and can_beat(dictionary, vocabulary, text, end, rest)
+    rest = less_word_at(score, dictionary, text, at, end)
+    is_word(dictionary, text, at, end) and can_beat(dictionary, text, end, rest)
   }
 }
 
@@ -118,19 +106,44 @@ spec fn less_leftover(score: Score, text: Str, at: Int) -> Score {
   Score { ..score, unknown_letters: score.unknown_letters - left_out, words: score.words - 1 }
 }
 
-spec fn less_word(score: Score, name_letters: Int) -> Score {
-  Score { ..score, words: score.words - 1, name_letters: score.name_letters - name_letters }
+spec fn less_word_at(
+  score: Score,
+  dictionary: Dictionary,
+  text: Str,
+  start: Int,
+  end: Int,
+) -> Score {
+  less_word(
+    score,
+    drawn_count(dictionary, text, start, end),
+    named_letters(dictionary, text, start, end),
+  )
+}
+
+spec fn less_word(score: Score, drawn_words: Int, name_letters: Int) -> Score {
+  Score {
+    ..score,
+    drawn_words: score.drawn_words - drawn_words,
+    words: score.words - 1,
+    name_letters: score.name_letters - name_letters,
+  }
+}
+
+// This is 1 if a word counts as drawn out in a tie. One that's known as it's written doesn't,
+// unless it's a doubled consonant with another copy beside it, as กก is in มาก|กก.
+spec fn drawn_count(dictionary: Dictionary, text: Str, start: Int, end: Int) -> Int {
+  is_plain =
+    is_known(dictionary, text, start, end) and not rules.is_doubled_in_run(text.bytes, start, end)
+  if is_plain { 0 } else { 1 }
 }
 
 // The score of the reading that has these pieces.
-pub spec fn score_of(
-  dictionary: Dictionary,
-  vocabulary: Vocabulary,
-  text: Str,
-  pieces: [Piece],
-) -> Score {
+pub spec fn score_of(dictionary: Dictionary, text: Str, pieces: [Piece]) -> Score {
   Score {
     unknown_letters: unknown_size(pieces) / 3,
+    drawn_words: pieces.sum(piece => {
+      if piece.kind is :word { drawn_count(dictionary, text, piece.start, piece.end) } else { 0 }
+    }),
     words: pieces.sum(piece => {
       if piece.kind is :word {
         1
@@ -139,30 +152,19 @@ pub spec fn score_of(
       }
     }),
     name_letters: pieces.sum(piece => {
-      if piece.kind is :word {
-        named_letters(dictionary, vocabulary, text, piece.start, piece.end)
-      } else {
-        0
-      }
+      if piece.kind is :word { named_letters(dictionary, text, piece.start, piece.end) } else { 0 }
     }),
   }
 }
 
 // The most Thai letters in an added name that these bytes spell or draw out.
-spec fn named_letters(
-  dictionary: Dictionary,
-  vocabulary: Vocabulary,
-  text: Str,
-  start: Int,
-  end: Int,
-) -> Int {
-  named_letters_up_to(dictionary, vocabulary, text, start, end, end)
+spec fn named_letters(dictionary: Dictionary, text: Str, start: Int, end: Int) -> Int {
+  named_letters_up_to(dictionary, text, start, end, end)
 }
 
 // The same, among the names that end at or before `last`.
 spec fn named_letters_up_to(
   dictionary: Dictionary,
-  vocabulary: Vocabulary,
   text: Str,
   start: Int,
   end: Int,
@@ -171,19 +173,19 @@ spec fn named_letters_up_to(
   decreases last - start
   claim result >= 0
   claim every stem_end in start + 1..=last {
-    if has_stem(dictionary, vocabulary, text, start, stem_end, end) {
+    if has_stem(dictionary, text, start, stem_end, end) {
       added_letters(dictionary, text, start, stem_end) <= result
     }
   }
 
   claim result == 0 or any stem_end in start + 1..=last {
-    has_stem(dictionary, vocabulary, text, start, stem_end, end)
+    has_stem(dictionary, text, start, stem_end, end)
       and added_letters(dictionary, text, start, stem_end) == result
   }
 
   if last <= start { return 0 }
-  shorter = named_letters_up_to(dictionary, vocabulary, text, start, end, last - 1)
-  if not has_stem(dictionary, vocabulary, text, start, last, end) { return shorter }
+  shorter = named_letters_up_to(dictionary, text, start, end, last - 1)
+  if not has_stem(dictionary, text, start, last, end) { return shorter }
   max(shorter, added_letters(dictionary, text, start, last))
 }
 
@@ -201,35 +203,18 @@ pub spec fn unknown_size(pieces: [Piece]) -> Int {
   pieces.sum(piece => if piece.kind is :unknown { piece.end - piece.start } else { 0 })
 }
 
-// Whether this text's readings may have these bytes as one word.
-pub spec fn may_be_word(dictionary: Dictionary, text: Str, start: Int, end: Int) -> Bool {
-  is_word(dictionary, vocabulary_for(dictionary, text), text, start, end)
-}
-
-pub spec fn is_word(
-  dictionary: Dictionary,
-  vocabulary: Vocabulary,
-  text: Str,
-  start: Int,
-  end: Int,
-) -> Bool {
+// Whether these bytes are a known word, or one that's drawn out by two or more further copies of
+// its last consonant, as in อร่อยยย.
+pub spec fn is_word(dictionary: Dictionary, text: Str, start: Int, end: Int) -> Bool {
   opaque
 
-  any stem_end in start + 1..=end { has_stem(dictionary, vocabulary, text, start, stem_end, end) }
+  any stem_end in start + 1..=end { has_stem(dictionary, text, start, stem_end, end) }
 }
 
 // A known word runs from `start` to `stem_end`, and any bytes from there to `end` draw it out.
-spec fn has_stem(
-  dictionary: Dictionary,
-  vocabulary: Vocabulary,
-  text: Str,
-  start: Int,
-  stem_end: Int,
-  end: Int,
-) -> Bool {
+spec fn has_stem(dictionary: Dictionary, text: Str, start: Int, stem_end: Int, end: Int) -> Bool {
   is_known(dictionary, text, start, stem_end)
-    and (stem_end == end
-      or vocabulary is :drawn_out_too and rules.can_draw_out(text, stem_end, end))
+    and (stem_end == end or rules.can_draw_out(text, stem_end, end))
 }
 
 pub spec fn is_known(dictionary: Dictionary, text: Str, start: Int, end: Int) -> Bool {
@@ -273,55 +258,55 @@ spec fn kind_of_char(text: Str, at: Int) -> Kind {
 }
 
 // Returns the best reading of the text. That's the one that leaves the fewest Thai letters out of
-// its words, then the one with the fewest words, then the one with the most Thai letters in added
-// names, and then the one whose earlier words are longer. Its words are known ones, and may be
-// drawn out unless the text can be read without that.
+// its words. Ties go to the fewest drawn-out words, then to the fewest words, then to the most Thai
+// letters in added names, and then to the one whose earlier words are longer.
 pub fn Reading.new(dictionary: Dictionary, text: Str) -> Reading {
-  spec allowed = vocabulary_for(dictionary, text)
-
   claim result.text == text
   claim every piece in result.pieces {
-    if piece.kind is :word { may_be_word(dictionary, text, piece.start, piece.end) }
+    if piece.kind is :word { is_word(dictionary, text, piece.start, piece.end) }
   }
 
-  // Nothing is drawn out if known words alone will do, or if no consonant comes three times
-  // running.
+  // Nothing is drawn out if known words will do without a doubled one that counts as drawn out, or
+  // if no consonant comes three times running.
+  claim if is_plainly_readable(dictionary, text, 0) or not rules.has_triple(text.bytes) {
+    every piece in result.pieces {
+      if piece.kind is :word {
+        is_known(dictionary, text, piece.start, piece.end)
+          and not rules.is_doubled_in_run(text.bytes, piece.start, piece.end)
+      }
+    }
+  }
+
   claim if is_readable(dictionary, text, 0) or not rules.has_triple(text.bytes) {
-    (every piece in result.pieces {
-      if piece.kind is :word { is_known(dictionary, text, piece.start, piece.end) }
-    })
-      and is_readable(dictionary, text, 0)
-        == every piece in result.pieces { piece.kind is not :unknown }
+    is_readable(dictionary, text, 0) == every piece in result.pieces { piece.kind is not :unknown }
   }
 
-  claim can_leave_fewer(dictionary, :drawn_out_too, text, 0, 1)
+  claim can_leave_fewer(dictionary, text, 0, 1)
     == every piece in result.pieces { piece.kind is not :unknown }
 
-  claim not can_leave_fewer(dictionary, :drawn_out_too, text, 0, unknown_size(result.pieces) / 3)
-  claim can_leave_fewer(dictionary, :drawn_out_too, text, 0, unknown_size(result.pieces) / 3 + 1)
-  claim not can_beat(
-    dictionary,
-    allowed,
-    text,
-    0,
-    score_of(dictionary, allowed, text, result.pieces),
-  )
+  claim not can_leave_fewer(dictionary, text, 0, unknown_size(result.pieces) / 3)
+  claim can_leave_fewer(dictionary, text, 0, unknown_size(result.pieces) / 3 + 1)
+  claim not can_beat(dictionary, text, 0, score_of(dictionary, text, result.pieces))
 
-  vocabulary = choose_vocabulary(dictionary, text)
-  plan = best_steps(dictionary, vocabulary, text)
+  plan = best_steps(dictionary, text)
   var pieces = List<Piece>(), at = 0
   while at < text.size {
     // The pieces so far are a true reading of the text before `at`.
     invariant text.is_boundary(at) and covers(pieces, at)
     invariant unknown_size(pieces) + 3 * plan[at].unknown_letters == 3 * plan[0].unknown_letters
-    invariant score_of(dictionary, vocabulary, text, pieces).words + plan[at].step_count
-      == plan[0].step_count
-    invariant score_of(dictionary, vocabulary, text, pieces).name_letters + plan[at].name_letters
+    invariant score_of(dictionary, text, pieces).drawn_words + plan[at].drawn_words
+      <= plan[0].drawn_words
+    invariant score_of(dictionary, text, pieces).words + plan[at].step_count == plan[0].step_count
+    invariant score_of(dictionary, text, pieces).name_letters + plan[at].name_letters
       >= plan[0].name_letters
     invariant every piece in pieces { is_true_to(piece, text) }  // A longer run stays true too.
     invariant every piece in pieces {
-      if piece.kind is :word {
-        is_word(dictionary, vocabulary, text, piece.start, piece.end)
+      if piece.kind is :word { is_word(dictionary, text, piece.start, piece.end) }
+    }
+
+    invariant if plan[0].drawn_words == 0 {
+      plan[at].drawn_words == 0 and every piece in pieces {
+        if piece.kind is :word { drawn_count(dictionary, text, piece.start, piece.end) == 0 }
       }
     }
 
@@ -344,29 +329,13 @@ pub fn Reading.new(dictionary: Dictionary, text: Str) -> Reading {
   prove every piece in pieces {
     piece.kind is :space or rules.has_no_outer_space(text.bytes, piece.start, piece.end)
   } by {
-    only_spaces_have_outer_spaces(dictionary, vocabulary, text, piece)
+    only_spaces_have_outer_spaces(dictionary, text, piece)
   }
 
-  proof fewer_letters_win(dictionary, vocabulary, text, 0, plan[0].score())
-  proof drawing_out_leaves_as_many(dictionary, text, plan[0].unknown_letters)
-  proof more_words_keep_readings(
-    dictionary,
-    :drawn_out_too,
-    dictionary,
-    :drawn_out_too,
-    text,
-    0,
-    1,
-    plan[0].unknown_letters,
-  )
-  proof score_can_fall(
-    dictionary,
-    vocabulary,
-    text,
-    0,
-    score_of(dictionary, vocabulary, text, pieces),
-    plan[0].score(),
-  )
+  proof fewer_letters_win(dictionary, text, 0, plan[0].score())
+  proof known_words_leave_none(dictionary, text, 0)
+  proof more_words_keep_readings(dictionary, dictionary, text, 0, 1, plan[0].unknown_letters)
+  proof score_can_fall(dictionary, text, 0, score_of(dictionary, text, pieces), plan[0].score())
   Reading { text, pieces }
 }
 
@@ -416,35 +385,37 @@ pub fn Reading.counts_as(
 
 // How the best reading from some position begins, which is with a word or with one leftover
 // character, and what that whole reading costs.
-type Step { end: Size, is_word: Bool, unknown_letters: Size, step_count: Size, name_letters: Size }
-
-fn Step.beats(self, other: Step) -> Bool {
-  (@unknown_letters, @step_count, -@name_letters, -@end, not @is_word)
-    < (other.unknown_letters, other.step_count, -other.name_letters, -other.end, not other.is_word)
+type Step {
+  end: Size,
+  is_word: Bool,
+  unknown_letters: Size,
+  drawn_words: Size,
+  step_count: Size,
+  name_letters: Size,
 }
 
-// A text that can be read with known words alone is read that way. Otherwise เธอ|ออก|ลม would lose
-// to เธอออ|กลม, which has fewer words.
-fn choose_vocabulary(dictionary: Dictionary, text: Str) -> Vocabulary {
-  claim result == vocabulary_for(dictionary, text)
-
-  if spelling.has_triple(text)
-      and best_steps(dictionary, :known_only, text)[0].unknown_letters > 0 {
-    :drawn_out_too
-  } else {
-    :known_only
-  }
+fn Step.beats(self, other: Step) -> Bool {
+  (@unknown_letters, @drawn_words, @step_count, -@name_letters, -@end, not @is_word)
+    < (
+      other.unknown_letters,
+      other.drawn_words,
+      other.step_count,
+      -other.name_letters,
+      -other.end,
+      not other.is_word,
+    )
 }
 
 // Returns the best step from each position where a character starts. It works back from the end,
 // so that each word is judged by the best that can follow it.
-fn best_steps(dictionary: Dictionary, vocabulary: Vocabulary, text: Str) -> List<Step> {
-  claim is_planned_from(dictionary, vocabulary, text, result, 0)
+fn best_steps(dictionary: Dictionary, text: Str) -> List<Step> {
+  claim is_planned_from(dictionary, text, result, 0)
 
   finish = Step {
     end: text.size,
     is_word: false,
     unknown_letters: 0,
+    drawn_words: 0,
     step_count: 0,
     name_letters: 0,
   }
@@ -452,14 +423,12 @@ fn best_steps(dictionary: Dictionary, vocabulary: Vocabulary, text: Str) -> List
   var plan = List.filled(text.size + 1, finish), drawn_ends = DrawnEnds()
   for at in reverse 0..text.size {
     // This is why the plan is right: each step is chosen once all of those after it are.
-    invariant is_planned_from(dictionary, vocabulary, text, plan, at)
-    invariant has_drawn_ends_from(vocabulary, text, plan, drawn_ends, at)
+    invariant is_planned_from(dictionary, text, plan, at)
+    invariant has_drawn_ends_from(text, plan, drawn_ends, at)
 
     if not text.is_boundary(at) { continue }
-    plan[at] = best_step(dictionary, vocabulary, text, plan, drawn_ends, at)
-    if vocabulary is :drawn_out_too and best_drawn_end(text, plan, drawn_ends, at) is some(end) {
-      drawn_ends[at] = end
-    }
+    plan[at] = best_step(dictionary, text, plan, drawn_ends, at)
+    if best_drawn_end(text, plan, drawn_ends, at) is some(end) { drawn_ends[at] = end }
   }
 
   plan
@@ -472,7 +441,7 @@ type DrawnEnds = Map<Size, Size>
 // The copies from `at` on either stop after two, or go on like those from the next letter. The last
 // of a run may belong to the next word, as in มากกก|กลับ.
 fn best_drawn_end(text: Str, plan: [Step], drawn_ends: DrawnEnds, at: Size) -> Size? {
-  proved require has_drawn_ends_from(:drawn_out_too, text, plan, drawn_ends, at + 1)
+  proved require has_drawn_ends_from(text, plan, drawn_ends, at + 1)
   proved require plan.size == text.size + 1 and every end in at + 1..=text.size {
     if text.is_boundary(end) { plan[end].is_within(text.size - end) }
   }
@@ -494,22 +463,19 @@ fn best_drawn_end(text: Str, plan: [Step], drawn_ends: DrawnEnds, at: Size) -> S
 // `plan` has the best step from each position after `at`.
 fn best_step(
   dictionary: Dictionary,
-  vocabulary: Vocabulary,
   text: Str,
   plan: [Step],
   drawn_ends: DrawnEnds,
   at: Size,
 ) -> Step {
   proved require at < text.size and text.is_boundary(at)
-  proved require is_planned_from(dictionary, vocabulary, text, plan, at + 1)
-  proved require has_drawn_ends_from(vocabulary, text, plan, drawn_ends, at + 1)
-  claim is_possible(dictionary, vocabulary, text, plan, at, result)
-  claim if vocabulary is :known_only {
-    is_readable(dictionary, text, at) == (result.unknown_letters == 0)
-  }
+  proved require is_planned_from(dictionary, text, plan, at + 1)
+  proved require has_drawn_ends_from(text, plan, drawn_ends, at + 1)
+  claim is_possible(dictionary, text, plan, at, result)
+  claim if is_plainly_readable(dictionary, text, at) { result.is_plain() }
 
-  claim can_leave_fewer(dictionary, vocabulary, text, at, result.unknown_letters + 1)
-  claim not can_beat(dictionary, vocabulary, text, at, result.score())
+  claim can_leave_fewer(dictionary, text, at, result.unknown_letters + 1)
+  claim not can_beat(dictionary, text, at, result.score())
 
   proof rules.char_ends_at_boundary(text, at)
   (_, char_size) = text.bytes.decode_char(at) else panic("a character starts here")
@@ -519,28 +485,35 @@ fn best_step(
 
   var best = leftover
   for size in dictionary.sizes {
-    invariant is_possible(dictionary, vocabulary, text, plan, at, best)
+    invariant is_possible(dictionary, text, plan, at, best)
 
     // The best step so far is as good as a leftover, and as any word of a size that's been tried.
     invariant not is_better(leftover.score(), best.score())
     invariant every stem_end in at + 1..=text.size {
       if not _rest.has(stem_end - at) {
-        stem_does_no_better(dictionary, vocabulary, text, plan, at, stem_end, best.score())
+        stem_does_no_better(dictionary, text, plan, at, stem_end, best.score())
       }
     }
 
     if size <= text.size - at and ends_word(dictionary, text, at, at + size) {
-      name_letters = letters_of_name(dictionary, text, at, at + size)
-      step = step_to(plan, at + size, true, name_letters: name_letters)
+      step = step_to(
+        plan,
+        at + size,
+        true,
+        drawn_words: if spelling.is_doubled_in_run(text, at, at + size) { 1 } else { 0 },
+        name_letters: most_name_letters(dictionary, text, at, at + size),
+      )
       if step.beats(best) { best = step }
       if drawn_ends.get(at + size) is some(end) {
-        drawn_out = step_to(plan, end, true, name_letters: name_letters)
+        // If this is also known as it's written, the step for that size does better.
+        name_letters = letters_of_name(dictionary, text, at, at + size)
+        drawn_out = step_to(plan, end, true, drawn_words: 1, name_letters: name_letters)
         if drawn_out.beats(best) { best = drawn_out }
       }
     }
   }
 
-  proof no_step_does_better(dictionary, vocabulary, text, plan, at, best.score())
+  proof no_step_does_better(dictionary, text, plan, at, best.score())
   best
 }
 
@@ -549,19 +522,49 @@ fn step_to(
   end: Size,
   is_word: Bool,
   unknown_letters: Size = 0,
+  drawn_words: Size = 0,
   name_letters: Size = 0,
 ) -> Step {
   proved require end < plan.size and unknown_letters <= 1
   proved require plan[end].unknown_letters < plan.size and plan[end].step_count < plan.size
+  proved require drawn_words <= 1 and plan[end].drawn_words < plan.size
   proved require name_letters + plan[end].name_letters < plan.size
 
   Step {
     end,
     is_word,
     unknown_letters: unknown_letters + plan[end].unknown_letters,
+    drawn_words: drawn_words + plan[end].drawn_words,
     step_count: 1 + plan[end].step_count,
     name_letters: name_letters + plan[end].name_letters,
   }
+}
+
+// Returns the most Thai letters in an added name that a known word spells or draws out.
+fn most_name_letters(dictionary: Dictionary, text: Str, start: Size, end: Size) -> Size {
+  proved require is_known(dictionary, text, start, end)
+  claim result == named_letters(dictionary, text, start, end) and result <= end - start
+
+  var most = letters_of_name(dictionary, text, start, end)
+  if not spelling.ends_copies(text, end) { return most }
+
+  for size in dictionary.sizes {
+    invariant most <= named_letters(dictionary, text, start, end) and most <= end - start
+    invariant every stem_end in start + 1..=end {
+      if has_stem(dictionary, text, start, stem_end, end)
+          and (stem_end == end or not _rest.has(stem_end - start)) {
+        added_letters(dictionary, text, start, stem_end) <= most
+      }
+    }
+
+    if size < end - start
+        and spelling.are_copies(text, start + size, end)
+        and ends_word(dictionary, text, start, start + size) {
+      most = max(most, letters_of_name(dictionary, text, start, start + size))
+    }
+  }
+
+  most
 }
 
 // Returns how many Thai letters a word has if it's an added name, and else 0.

@@ -188,3 +188,12 @@ test "a drawn-out name settles a tie with its own letters, and not with its copi
   expect not dictionary.add("ขอน")
   expect shown(dictionary, text) == "ขอน|ลมมมม"
 }
+
+test "a listed shout isn't counted as drawn out, but has the letters of a name that it draws out" {
+  expect shown(Dictionary.new("เธอ\nออก\nลม\nกลม\nเธอออ"), "เธอออกลม") == "เธอออ|กลม"
+
+  var dictionary = Dictionary.new("ขอ\nขอน\nลมมม\nนลมมม")
+  expect shown(dictionary, "ขอนลมมม") == "ขอน|ลมมม"
+  expect dictionary.add("นลม")
+  expect shown(dictionary, "ขอนลมมม") == "ขอ|นลมมม"
+}

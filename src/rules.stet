@@ -77,6 +77,15 @@ pub spec fn are_copies(text: [u8], start: Int, end: Int) -> Bool {
     and (end - start == 6 or are_copies(text, start + 3, end))
 }
 
+// Whether these bytes are just one consonant twice, with another copy straight before or after.
+pub spec fn is_doubled_in_run(text: [u8], start: Int, end: Int) -> Bool {
+  first = char_at(text, start)
+  end == start + 6
+    and is_consonant(first)
+    and char_at(text, start + 3) == first
+    and (char_at(text, start - 3) == first or char_at(text, end) == first)
+}
+
 // Whether some Thai consonant comes three times running.
 pub spec fn has_triple(text: [u8]) -> Bool {
   any at in 0..text.size { is_tripled(text, at) }

@@ -147,19 +147,12 @@ pub fn are_copies(text: Str, start: Size, end: Size) -> Bool {
   end - at == 2 * thai_size and starts_copies(text, at)
 }
 
-// Whether some consonant comes three times running.
-pub fn has_triple(text: Str) -> Bool {
-  claim result == rules.has_triple(text.bytes)
+// Whether the bytes from `start` up to `end` are just two of a longer run of one consonant.
+pub fn is_doubled_in_run(text: Str, start: Size, end: Size) -> Bool {
+  claim result == rules.is_doubled_in_run(text.bytes, start, end)
 
-  bytes = text.bytes
-  for at in 2 * thai_size..bytes.size {
-    // Nearly every position is ruled out by comparing the last bytes of two letters.
-    if bytes[at - 1] == bytes[at - 1 - thai_size] and starts_copies(text, at - thai_size) {
-      return true
-    }
-  }
-
-  false
+  end - start == 2 * thai_size
+    and (starts_copies(text, start) or starts_copies(text, start + thai_size))
 }
 
 // Whether the character is a Thai consonant, vowel or mark.

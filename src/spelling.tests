@@ -124,10 +124,17 @@ test "any consonant that comes three times running is found, wherever it is" {
   letter = each(alphabet.char_list())
   before = each("", "a", "มา")
   text = "{before}{letter}{letter}{letter}{each("", "า", "!")}"
-  expect has_triple(text)
   for at in 0..=text.size {
     expect starts_copies(text, at) == (at == before.size + thai_size)
   }
+}
+
+fn has_triple(text: Str) -> Bool {
+  for at in 0..=text.size {
+    if starts_copies(text, at) { return true }
+  }
+
+  false
 }
 
 test "two of a consonant aren't a triple, and nor are three of anything else" {

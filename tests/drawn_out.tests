@@ -129,12 +129,12 @@ test "a consonant with a vowel or a mark of its own isn't one of the copies" {
   expect segmented("อร่อยยยาย").1 == ["ย"]
 }
 
-test "a subtitle that can be read with known words alone isn't read as drawn out" {
+test "known words win over a drawn-out one, unless one of them is doubled in a longer run" {
   expect segmented("ขอออกไป") == ("ขอ|ออก|ไป", [])
   expect segmented("เธอออกลม") == ("เธอ|ออก|ลม", [])
 
   dictionary = Dictionary.new("ยัง\nงง\nหิว")
-  expect segmented_with(dictionary, "ยังงง") == ("ยัง|งง", [])
+  expect segmented_with(dictionary, "ยังงง") == ("ยังงง", [])
   expect segmented_with(dictionary, "ยังงงง") == ("ยังงงง", [])
   expect segmented_with(dictionary, "ยังงงหิววว") == ("ยังงง|หิววว", [])
 }

@@ -16,9 +16,7 @@ pub fn adding_loses_no_letters(before: Dictionary, name: [u8], text: [u8]) -> Pr
   spec line = text.utf8() else ""
   proof reading.more_words_keep_readings(
     before,
-    :drawn_out_too,
     after,
-    :drawn_out_too,
     line,
     0,
     total_size(unknown_before) / 3 + 1,

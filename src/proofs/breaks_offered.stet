@@ -6,7 +6,7 @@ part of thaibreak
 spec fn is_broken_up(dictionary: Dictionary, parsed: Reading, allowed: [Break]) -> Bool {
   (every piece in parsed.pieces {
     if piece.kind is :word {
-      reading.may_be_word(dictionary, parsed.text, piece.start, piece.end)
+      reading.is_word(dictionary, parsed.text, piece.start, piece.end)
     }
   })
     and breaks.offers_breaks_before(parsed, allowed, parsed.pieces.size)
@@ -36,7 +36,7 @@ proof fn words_are_parted(
     every start in 0..end {
       if is_unbroken_part(parsed.text, allowed, start, end)
           and is_recognized(parsed.text, unknown, start, end) {
-        reading.may_be_word(dictionary, parsed.text, start, end)
+        reading.is_word(dictionary, parsed.text, start, end)
           or may_be_unlisted(parsed.text, unknown, start, end)
       }
     }
@@ -65,7 +65,7 @@ proof fn part_is_one_word(
   require 0 <= start < end <= parsed.text.size
   require is_unbroken_part(parsed.text, allowed, start, end),
     is_recognized(parsed.text, unknown, start, end)
-  claim reading.may_be_word(dictionary, parsed.text, start, end)
+  claim reading.is_word(dictionary, parsed.text, start, end)
     or may_be_unlisted(parsed.text, unknown, start, end)
 
   (text, pieces) = (parsed.text, parsed.pieces[..])

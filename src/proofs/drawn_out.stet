@@ -25,8 +25,8 @@ pub proof fn a_shout_is_recognized(dictionary: Dictionary, text: Str, word_size:
 
   repeats_are_copies(text, word_size)
   prove rules.can_end_word(text, 0, word_size)
-  prove reading.is_word(dictionary, :drawn_out_too, text, 0, text.size)
-  prove reading.can_leave_fewer(dictionary, :drawn_out_too, text, 0, 1)
+  prove reading.is_word(dictionary, text, 0, text.size)
+  prove reading.can_leave_fewer(dictionary, text, 0, 1)
 }
 
 proof fn repeats_are_copies(text: Str, start: Int) {

@@ -3,49 +3,45 @@
 part of reading
 
 // Each step from `start` on can be taken, and no reading from there is better.
-spec fn is_planned_from(
-  dictionary: Dictionary,
-  vocabulary: Vocabulary,
-  text: Str,
-  plan: [Step],
-  start: Int,
-) -> Bool {
+spec fn is_planned_from(dictionary: Dictionary, text: Str, plan: [Step], start: Int) -> Bool {
   plan.size == text.size + 1
     and plan[text.size].unknown_letters == 0
+    and plan[text.size].drawn_words == 0
     and plan[text.size].step_count == 0
     and plan[text.size].name_letters == 0
     and every at in max(start, 0)..text.size {
       if text.is_boundary(at) {
-        is_possible(dictionary, vocabulary, text, plan, at, plan[at])
-          and (if vocabulary is :known_only {
-            is_readable(dictionary, text, at) == (plan[at].unknown_letters == 0)
-          })
-          and can_leave_fewer(dictionary, vocabulary, text, at, plan[at].unknown_letters + 1)
-          and not can_beat(dictionary, vocabulary, text, at, plan[at].score())
+        is_possible(dictionary, text, plan, at, plan[at])
+          and (if is_plainly_readable(dictionary, text, at) { plan[at].is_plain() })
+          and can_leave_fewer(dictionary, text, at, plan[at].unknown_letters + 1)
+          and not can_beat(dictionary, text, at, plan[at].score())
       }
     }
 }
 
 spec fn Step.score(self) -> Score {
-  Score { unknown_letters: @unknown_letters, words: @step_count, name_letters: @name_letters }
+  Score {
+    unknown_letters: @unknown_letters,
+    drawn_words: @drawn_words,
+    words: @step_count,
+    name_letters: @name_letters,
+  }
 }
+
+spec fn Step.is_plain(self) -> Bool { @unknown_letters == 0 and @drawn_words == 0 }
 
 // None of the step's counts is more than `size`.
 spec fn Step.is_within(self, size: Int) -> Bool {
-  @step_count <= size and @unknown_letters <= size and @name_letters <= size
+  @step_count <= size
+    and @unknown_letters <= size
+    and @drawn_words <= size
+    and @name_letters <= size
 }
 
-// `drawn_ends` is right from `start` on. It has nothing before that, or if no word may be drawn
-// out.
-spec fn has_drawn_ends_from(
-  vocabulary: Vocabulary,
-  text: Str,
-  plan: [Step],
-  drawn_ends: DrawnEnds,
-  start: Int,
-) -> Bool {
+// `drawn_ends` is right from `start` on, and has nothing before that.
+spec fn has_drawn_ends_from(text: Str, plan: [Step], drawn_ends: DrawnEnds, start: Int) -> Bool {
   every at in 0..=text.size {
-    if vocabulary is :drawn_out_too and start <= at {
+    if start <= at {
       is_best_drawn_end(text, plan, at, drawn_ends.get(at))
     } else {
       not drawn_ends.has(at)
@@ -68,113 +64,77 @@ spec fn is_best_drawn_end(text: Str, plan: [Step], at: Int, found: Size?) -> Boo
 }
 
 // No word whose stem runs from `at` to `stem_end` starts a reading that's better than `score`.
+// That's the stem as it's written, and each longer form of it, taken as drawn out.
 spec fn stem_does_no_better(
   dictionary: Dictionary,
-  vocabulary: Vocabulary,
   text: Str,
   plan: [Step],
   at: Int,
   stem_end: Int,
   score: Score,
 ) -> Bool {
-  plan.size == text.size + 1 and every end in 0..=text.size {
-    if has_stem(dictionary, vocabulary, text, at, stem_end, end) {
-      not is_better(
-        plan[end].score(),
-        less_word(score, added_letters(dictionary, text, at, stem_end)),
-      )
+  plan.size == text.size + 1
+    and (if is_known(dictionary, text, at, stem_end) {
+      not is_better(plan[stem_end].score(), less_word_at(score, dictionary, text, at, stem_end))
+    })
+    and every end in 0..=text.size {
+      if end != stem_end and has_stem(dictionary, text, at, stem_end, end) {
+        not is_better(
+          plan[end].score(),
+          less_word(score, 1, added_letters(dictionary, text, at, stem_end)),
+        )
+      }
     }
-  }
 }
 
 // A reading that beats one score beats any that's no better.
-proof fn score_can_fall(
-  dictionary: Dictionary,
-  vocabulary: Vocabulary,
-  text: Str,
-  at: Int,
-  high: Score,
-  low: Score,
-) {
+proof fn score_can_fall(dictionary: Dictionary, text: Str, at: Int, high: Score, low: Score) {
   decreases text.size - at
   require not is_better(low, high)
-  claim if can_beat(dictionary, vocabulary, text, at, high) {
-    can_beat(dictionary, vocabulary, text, at, low)
-  }
+  claim if can_beat(dictionary, text, at, high) { can_beat(dictionary, text, at, low) }
 
   if 0 <= at < text.size {
     if text.bytes.decode_char(at) is some((_, size)) {
       rest = less_leftover(high, text, at)
-      if can_beat(dictionary, vocabulary, text, at + size, rest) {
-        score_can_fall(dictionary, vocabulary, text, at + size, rest, less_leftover(low, text, at))
+      if can_beat(dictionary, text, at + size, rest) {
+        score_can_fall(dictionary, text, at + size, rest, less_leftover(low, text, at))
       }
     }
 
     prove every end in at + 1..=text.size {
-      if can_beat(
-        dictionary,
-        vocabulary,
-        text,
-        end,
-        less_word(high, named_letters(dictionary, vocabulary, text, at, end)),
-      ) {
-        can_beat(
-          dictionary,
-          vocabulary,
-          text,
-          end,
-          less_word(low, named_letters(dictionary, vocabulary, text, at, end)),
-        )
+      if can_beat(dictionary, text, end, less_word_at(high, dictionary, text, at, end)) {
+        can_beat(dictionary, text, end, less_word_at(low, dictionary, text, at, end))
       }
     } by {
       score_can_fall(
         dictionary,
-        vocabulary,
         text,
         end,
-        less_word(high, named_letters(dictionary, vocabulary, text, at, end)),
-        less_word(low, named_letters(dictionary, vocabulary, text, at, end)),
+        less_word_at(high, dictionary, text, at, end),
+        less_word_at(low, dictionary, text, at, end),
       )
     }
   }
 }
 
 // A reading that leaves fewer letters unknown is better, whatever its words are.
-proof fn fewer_letters_win(
-  dictionary: Dictionary,
-  vocabulary: Vocabulary,
-  text: Str,
-  at: Int,
-  score: Score,
-) {
+proof fn fewer_letters_win(dictionary: Dictionary, text: Str, at: Int, score: Score) {
   decreases text.size - at
-  claim if can_leave_fewer(dictionary, vocabulary, text, at, score.unknown_letters) {
-    can_beat(dictionary, vocabulary, text, at, score)
+  claim if can_leave_fewer(dictionary, text, at, score.unknown_letters) {
+    can_beat(dictionary, text, at, score)
   }
 
   if 0 <= at < text.size {
     if text.bytes.decode_char(at) is some((_, size)) {
-      fewer_letters_win(dictionary, vocabulary, text, at + size, less_leftover(score, text, at))
+      fewer_letters_win(dictionary, text, at + size, less_leftover(score, text, at))
     }
 
     prove every end in at + 1..=text.size {
-      if can_leave_fewer(dictionary, vocabulary, text, end, score.unknown_letters) {
-        can_beat(
-          dictionary,
-          vocabulary,
-          text,
-          end,
-          less_word(score, named_letters(dictionary, vocabulary, text, at, end)),
-        )
+      if can_leave_fewer(dictionary, text, end, score.unknown_letters) {
+        can_beat(dictionary, text, end, less_word_at(score, dictionary, text, at, end))
       }
     } by {
-      fewer_letters_win(
-        dictionary,
-        vocabulary,
-        text,
-        end,
-        less_word(score, named_letters(dictionary, vocabulary, text, at, end)),
-      )
+      fewer_letters_win(dictionary, text, end, less_word_at(score, dictionary, text, at, end))
     }
   }
 }
@@ -182,9 +142,7 @@ proof fn fewer_letters_win(
 // A reading that's under one limit is still there with more words, and is under any higher limit.
 pub proof fn more_words_keep_readings(
   fewer: Dictionary,
-  narrower: Vocabulary,
   more: Dictionary,
-  wider: Vocabulary,
   text: Str,
   at: Int,
   low: Int,
@@ -195,158 +153,115 @@ pub proof fn more_words_keep_readings(
     if fewer.has(word) { more.has(word) }
   }
 
-  require narrower is :known_only or wider is :drawn_out_too or not rules.has_triple(text.bytes)
-  claim if low <= high and can_leave_fewer(fewer, narrower, text, at, low) {
-    can_leave_fewer(more, wider, text, at, high)
+  claim if low <= high and can_leave_fewer(fewer, text, at, low) {
+    can_leave_fewer(more, text, at, high)
   }
 
   if 0 <= at < text.size {
     if text.bytes.decode_char(at) is some((_, size)) {
       left_out = if rules.is_letter_at(text.bytes, at) { 1 } else { 0 }
-      more_words_keep_readings(
-        fewer,
-        narrower,
-        more,
-        wider,
-        text,
-        at + size,
-        low - left_out,
-        high - left_out,
-      )
+      more_words_keep_readings(fewer, more, text, at + size, low - left_out, high - left_out)
     }
 
     prove every end in at + 1..=text.size {
-      if low <= high and can_leave_fewer(fewer, narrower, text, end, low) {
-        can_leave_fewer(more, wider, text, end, high)
+      if low <= high and can_leave_fewer(fewer, text, end, low) {
+        can_leave_fewer(more, text, end, high)
       }
     } by {
-      more_words_keep_readings(fewer, narrower, more, wider, text, end, low, high)
+      more_words_keep_readings(fewer, more, text, end, low, high)
     }
   }
 }
 
-// Where no word may be drawn out, either none could be, or no letter is left to gain.
-proof fn drawing_out_leaves_as_many(dictionary: Dictionary, text: Str, fewest: Int) {
-  require can_leave_fewer(dictionary, vocabulary_for(dictionary, text), text, 0, fewest + 1)
-  require not can_leave_fewer(dictionary, vocabulary_for(dictionary, text), text, 0, fewest)
-  require if is_readable(dictionary, text, 0) { fewest == 0 }
-  claim can_leave_fewer(dictionary, :drawn_out_too, text, 0, fewest + 1)
-  claim not can_leave_fewer(dictionary, :drawn_out_too, text, 0, fewest)
+// A reading of known words leaves no letter out. With nothing to draw out, no other reading does.
+proof fn known_words_leave_none(dictionary: Dictionary, text: Str, at: Int) {
+  decreases text.size - at
+  claim if is_readable(dictionary, text, at) or not rules.has_triple(text.bytes) {
+    is_readable(dictionary, text, at) == can_leave_fewer(dictionary, text, at, 1)
+  }
 
-  more_words_keep_readings(
-    dictionary,
-    :known_only,
-    dictionary,
-    :drawn_out_too,
-    text,
-    0,
-    fewest + 1,
-    fewest + 1,
-  )
-  if not rules.has_triple(text.bytes) {
-    more_words_keep_readings(
-      dictionary,
-      :drawn_out_too,
-      dictionary,
-      :known_only,
-      text,
-      0,
-      fewest,
-      fewest,
-    )
+  if 0 <= at < text.size {
+    prove every end in at + 1..=text.size {
+      if is_readable(dictionary, text, end) or not rules.has_triple(text.bytes) {
+        is_readable(dictionary, text, end) == can_leave_fewer(dictionary, text, end, 1)
+      }
+    } by {
+      known_words_leave_none(dictionary, text, end)
+    }
   }
 }
 
 // No reading from `at` on beats a score that's as good as each step from there gives.
 proof fn no_step_does_better(
   dictionary: Dictionary,
-  vocabulary: Vocabulary,
   text: Str,
   plan: [Step],
   at: Int,
   score: Score,
 ) {
-  require 0 <= at < text.size,
-    text.is_boundary(at),
-    is_planned_from(dictionary, vocabulary, text, plan, at + 1)
+  require 0 <= at < text.size, text.is_boundary(at), is_planned_from(dictionary, text, plan, at + 1)
   require text.bytes.decode_char(at) is some((_, size))
     and not is_better(plan[at + size].score(), less_leftover(score, text, at))
   require every stem_end in at + 1..=text.size {
-    stem_does_no_better(dictionary, vocabulary, text, plan, at, stem_end, score)
+    stem_does_no_better(dictionary, text, plan, at, stem_end, score)
   }
 
-  claim not can_beat(dictionary, vocabulary, text, at, score)
+  claim not can_beat(dictionary, text, at, score)
 
   next = at + utf8_width(text.bytes[at])
   rest = less_leftover(score, text, at)
-  if can_beat(dictionary, vocabulary, text, next, rest) {
-    score_can_fall(dictionary, vocabulary, text, next, rest, plan[next].score())
+  if can_beat(dictionary, text, next, rest) {
+    score_can_fall(dictionary, text, next, rest, plan[next].score())
   }
 
   // A better reading that started with a word would beat the plan where that word ends.
   prove every end in at + 1..=text.size {
-    if is_word(dictionary, vocabulary, text, at, end) {
-      not can_beat(
-        dictionary,
-        vocabulary,
-        text,
-        end,
-        less_word(score, named_letters(dictionary, vocabulary, text, at, end)),
-      )
+    if is_word(dictionary, text, at, end) {
+      not can_beat(dictionary, text, end, less_word_at(score, dictionary, text, at, end))
     }
   } by {
-    after_word = less_word(score, named_letters(dictionary, vocabulary, text, at, end))
-    word_does_no_better(dictionary, vocabulary, text, plan, at, end, score)
+    after_word = less_word_at(score, dictionary, text, at, end)
+    word_does_no_better(dictionary, text, plan, at, end, score)
 
     // The plan's score there is no better than the one that this reading beats.
-    score_can_fall(dictionary, vocabulary, text, end, after_word, plan[end].score())
+    score_can_fall(dictionary, text, end, after_word, plan[end].score())
   }
 }
 
 // A word's letters in a name are those of one of its stems.
 proof fn word_does_no_better(
   dictionary: Dictionary,
-  vocabulary: Vocabulary,
   text: Str,
   plan: [Step],
   at: Int,
   end: Int,
   score: Score,
 ) {
-  require 0 <= at < end <= text.size,
-    plan.size == text.size + 1,
-    is_word(dictionary, vocabulary, text, at, end)
+  require 0 <= at < end <= text.size, plan.size == text.size + 1, is_word(dictionary, text, at, end)
   require every stem_end in at + 1..=text.size {
-    stem_does_no_better(dictionary, vocabulary, text, plan, at, stem_end, score)
+    stem_does_no_better(dictionary, text, plan, at, stem_end, score)
   }
 
-  claim not is_better(
-    plan[end].score(),
-    less_word(score, named_letters(dictionary, vocabulary, text, at, end)),
-  )
+  claim not is_better(plan[end].score(), less_word_at(score, dictionary, text, at, end))
 }
 
 // The step goes over a word or one character, and scores the reading from there on. If the word
-// draws out several names, the step may count the letters of any of them.
-spec fn is_possible(
-  dictionary: Dictionary,
-  vocabulary: Vocabulary,
-  text: Str,
-  plan: [Step],
-  at: Int,
-  step: Step,
-) -> Bool {
+// has several stems, the step may score it by any of them.
+spec fn is_possible(dictionary: Dictionary, text: Str, plan: [Step], at: Int, step: Step) -> Bool {
   0 <= at < step.end <= text.size < plan.size
     and text.is_boundary(step.end)
     and step.is_within(text.size - at)
     and step.step_count == plan[step.end].step_count + 1
     and if step.is_word {
-      is_word(dictionary, vocabulary, text, at, step.end)
+      is_word(dictionary, text, at, step.end)
         and step.unknown_letters == plan[step.end].unknown_letters
+        and step.drawn_words
+          >= plan[step.end].drawn_words + drawn_count(dictionary, text, at, step.end)
         and step.name_letters
-          <= plan[step.end].name_letters + named_letters(dictionary, vocabulary, text, at, step.end)
+          <= plan[step.end].name_letters + named_letters(dictionary, text, at, step.end)
     } else {
       step.end == at + utf8_width(text.bytes[at])
+        and step.drawn_words == plan[step.end].drawn_words
         and step.name_letters == plan[step.end].name_letters
         and step.unknown_letters
           == plan[step.end].unknown_letters + if rules.is_letter_at(text.bytes, at) { 1 } else { 0 }
@@ -390,16 +305,9 @@ pub proof fn letter_ends_at(text: Str, start: Int, end: Int) {
 }
 
 // A listed word has been trimmed, and a run of other leftovers holds no space at all.
-proof fn only_spaces_have_outer_spaces(
-  dictionary: Dictionary,
-  vocabulary: Vocabulary,
-  text: Str,
-  piece: Piece,
-) {
+proof fn only_spaces_have_outer_spaces(dictionary: Dictionary, text: Str, piece: Piece) {
   require piece.start < piece.end <= text.size, is_true_to(piece, text)
-  require if piece.kind is :word {
-    is_word(dictionary, vocabulary, text, piece.start, piece.end)
-  }
+  require if piece.kind is :word { is_word(dictionary, text, piece.start, piece.end) }
 
   claim piece.kind is :space or rules.has_no_outer_space(text.bytes, piece.start, piece.end)
 
