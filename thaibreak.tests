@@ -91,6 +91,16 @@ test "no break cuts the vowel of a word that isn't recognized, whichever parts o
   }
 }
 
+test "a listed word that starts with ร isn't cut out of a loanword, whose start is reported" {
+  (marked, stretch) = each(("ฉัน|ชอบ|เธรด|นี้|มาก", "เธ"), ("เชรด", "เช"))
+  text = marked.replace("|", "")
+  found = segment(samples.phrase_dictionary("รด"), text)
+  var shown = copy text
+  for place in reverse found.breaks { shown.insert(place.line_end, "|") }
+  expect shown == marked
+  expect found.unknown.map(span => text[span.start..span.end]) == [stretch]
+}
+
 test "no marks that are typed between a vowel and its consonant let a break part them" {
   marks = ["", "\u{e31}", "\u{e34}", "\u{e37}", "\u{e38}", "\u{e47}", "\u{e48}", "\u{e4c}", "า"]
   start = each("เ", "แ", "โ", "ใ", "ไ") + each(marks) + each(marks)

@@ -77,6 +77,12 @@ test "a break keeps as far from an unlisted name as fits, until the name is adde
   expect phrased_with(dictionary, text, 16.0) == (:two_lines, "ฉันอยากเจอสุมาลี/ที่โรงเรียนวันนี้", [])
 }
 
+test "a loanword keeps the vowel that's written before its consonant and ร" {
+  (dictionary, text) = (samples.phrase_dictionary("รด"), "ฉันชอบเธรดนี้มาก")
+  expect shown(text, wrap(dictionary, text, 8.0, columns)) == "ฉันชอบ/เธรดนี้มาก"
+  expect phrased_with(dictionary, text, 8.0) == (:two_lines, "ฉันชอบ/เธรดนี้มาก", [:unknown])
+}
+
 test "two speakers get a line each if that fits, even if one line would do" {
   text = "- เธออยากไปเที่ยวทะเลไหม - ไป"
   expect phrased(text, 30.0) == (:two_lines, "- เธออยากไปเที่ยวทะเลไหม/- ไป", [])
