@@ -60,6 +60,17 @@ export fn segment(dictionary: Dictionary, text: [u8]) -> Segments fails Problem 
     every place in result.breaks { is_harmless(text, place, result.unknown) }
   }
 
+  // A loanword such as เธรด keeps its vowel, whichever pairs the spelling rules list.
+  claim if succeeds {
+    every place in result.breaks {
+      if rules.is_in_pair_with_ro(text, place.line_end) {
+        every stretch in result.unknown {
+          place.line_end != stretch.start and place.line_end != stretch.end
+        }
+      }
+    }
+  }
+
   claim if succeeds { reports_unknown(dictionary, text, result.unknown) }
   claim if succeeds { offers_breaks(dictionary, text, result) }
   claim if succeeds and text.utf8() is some(line) { follows(Reading(dictionary, line), result) }

@@ -148,6 +148,13 @@ pub spec fn may_split_vowel(text: [u8], at: Int) -> Bool {
   is_in_pair(text, at) or may_split_sara_ia(text, at)
 }
 
+// Whether `at` is between any consonant and ร, after a vowel that's written first, as in เธรด.
+pub spec fn is_in_pair_with_ro(text: [u8], at: Int) -> Bool {
+  char_at(text, at - 6) is 'เ' | 'แ' | 'โ' | 'ใ' | 'ไ'
+    and is_consonant(char_at(text, at - 3))
+    and char_at(text, at) == 'ร'
+}
+
 // No place but these is ever doubted. The letter at `at` may share a vowel, or it's one that can
 // spell a vowel.
 pub spec fn may_be_in_doubt(text: [u8], at: Int) -> Bool {
