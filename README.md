@@ -25,6 +25,8 @@ The sample dictionary has only some 260 words. Real work needs a full list, with
 
 **Add your characters' names.** A full list has so many short words that most unlisted names can break inside. The stretch that's reported is often only a part of the name, and there may be none. With มา listed, สุมาลี breaks as สุ|มา|ลี, and สุ and ลี are reported. Add the whole name, and not those parts.
 
+Any consonant and ร may share a vowel that's written before them, so a loanword such as เธรด stays whole though รด is listed. That costs some good breaks, as between ใน and an unlisted ระบบ, or in ใน|รถ if either word touches an unrecognized stretch.
+
 ## Call it
 Include [hosts/cpp/thaibreak.hpp](hosts/cpp/thaibreak.hpp), and build as above. It wraps the plain C interface, out/thaibreak.h.
 ```cpp
@@ -137,7 +139,7 @@ A "word" here is a word of the reading that the library chose, which may not be 
 - No break comes where the spelling rules see a vowel that's written with a consonant letter, as in เสีย, or a silent ending, as in จันทร์.
 - No break falls inside a word of the chosen reading or inside an unrecognized stretch, and a break drops only spaces. The breaks are in order.
 - Each line of a break holds a letter or a digit, of any script. NOTES.md says what counts as one.
-- No break at the edge of an unrecognized stretch parts two consonants that may share the vowel before them, or cuts off the ย of such a vowel.
+- No break at the edge of an unrecognized stretch parts two consonants that may share the vowel before them, or cuts off the ย of such a vowel. That includes any consonant and ร, after เ, แ, โ, ใ or ไ.
 - There's a break wherever two words meet at Thai letters, with two exceptions. One is inside ฯพณฯ. The other is where either word touches an unrecognized stretch, and the second starts with a letter that may share or spell a vowel.
 - There's a break at every run of spaces between Thai letters, unless the spelling rules forbid it or the spaces are inside a known word.
 - No break falls inside the title ฯพณฯ, listed or not, and none comes before any ฯ but its first. There's a break before the title if it follows a word that ends in a Thai letter, or a Thai letter and spaces, with the exceptions above.

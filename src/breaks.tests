@@ -249,6 +249,21 @@ test "an unlisted word keeps the vowel that's written before its two consonants"
   expect sample(text) == text
 }
 
+test "any consonant and ร may share a vowel, unless known words on both sides settle it" {
+  vowel = each("เ", "แ", "โ", "ใ", "ไ")
+  for consonant in samples.alphabet.chars {
+    start = "{vowel}{consonant}"
+    text = "{start}รด"
+    expect shown(Dictionary.new("รด"), text) == text and shown(Dictionary.new(start), text) == text
+    expect shown(Dictionary.new("{start}\nรด"), text) == "{start}|รด"
+  }
+}
+
+test "that costs the break before an unlisted ระบบ, but only after a vowel that's written first" {
+  marked = each("อยู่|ในระบบ", "อยู่|ใน|รถ", "อยู่|บน|ระบบ", "ฮานอย|รัก")
+  expect sample(marked.replace("|", "")) == marked
+}
+
 test "an unlisted word keeps the end of a vowel that starts with เ" {
   (text, known) = each(("เยอะ", "เย"), ("เสบียง", "ยง"))
   expect shown(Dictionary.new(known), text) == text

@@ -225,19 +225,19 @@ spec fn is_bare(text: [u8], at: Int) -> Bool {
   char_at(text, at + 3) == 'ะ' or not is_written_after(char_at(text, at + 3))
 }
 
-// Whether one vowel can be written around both consonants, as in แปล, แสดง and แมลง.
+// Whether one vowel can be written around both consonants, as in เธรด, แปล, แสดง and แมลง.
 spec fn can_share_vowel(first: Char, second: Char) -> Bool {
+  if second == 'ร' { return is_consonant(first) }
+
   match first {
     'ข' | 'ฉ' | 'ถ' | 'ผ' | 'ศ' | 'ส' => is_consonant(second)
-    'ห' => second is 'ง' | 'ญ' | 'น' | 'ม' | 'ย' | 'ร' | 'ล' | 'ว'
-    'ก' => second is 'ร' | 'ล' | 'ว' | 'ษ'
-    'ค' => second is 'ร' | 'ล' | 'ว'
-    'จ' => second is 'ร' | 'ว'
-    'ต' => second is 'น' | 'ร' | 'ล'
-    'พ' => second is 'น' | 'ย' | 'ร' | 'ล'
-    'บ' | 'ป' | 'ฟ' => second is 'ร' | 'ล'
-    'ซ' | 'ด' | 'ท' | 'อ' => second == 'ร'
-    'ช' | 'ม' => second == 'ล'
+    'ห' => second is 'ง' | 'ญ' | 'น' | 'ม' | 'ย' | 'ล' | 'ว'
+    'ก' => second is 'ล' | 'ว' | 'ษ'
+    'ค' => second is 'ล' | 'ว'
+    'จ' => second == 'ว'
+    'ต' => second is 'น' | 'ล'
+    'พ' => second is 'น' | 'ย' | 'ล'
+    'ช' | 'บ' | 'ป' | 'ฟ' | 'ม' => second == 'ล'
     else => false
   }
 }

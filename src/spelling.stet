@@ -273,6 +273,8 @@ fn follows_consonant(char: Char) -> Bool {
 // A vowel is written before a pair that starts its syllable, and also before a consonant that's a
 // short syllable of its own. The แ of แมลง belongs to the ล.
 fn can_share_vowel(first: Char, second: Char) -> Bool {
+  // Loanwords keep bringing new pairs with ร, as in เธรด, so any consonant may be the first.
+  if second == 'ร' { return is_consonant(first) }
   is_onset(first, second) or is_consonant(second) and can_lead(first, second)
 }
 
@@ -283,7 +285,6 @@ table can_lead(first: Char, second: Char) -> Bool {
   'ช' or 'ต' or 'ม'                      | 'ล' => true
   'ต' or 'พ'                             | 'น' => true
   'พ'                                    | 'ย' => true
-  'อ'                                    | 'ร' => true
   _                                      | _   => false
 }
 
