@@ -91,6 +91,27 @@ test "two speakers get a line each if that fits, even if one line would do" {
   expect phrased("ไปไหน - กลับบ้าน", 30.0) == (:one_line, "ไปไหน - กลับบ้าน", [])
 }
 
+const left_to_right = "\u{200e}"
+const right_to_left = "\u{200f}"
+
+test "a direction mark before a dash hides no change of speaker, and stays on its line" {
+  (first, second) = each((left_to_right, ""), (left_to_right, left_to_right), ("", right_to_left))
+  text = "{first}- ไปไหม {second}- ไป"
+  expect phrased(text, 30.0) == (:two_lines, "{first}- ไปไหม/{second}- ไป", [])
+  expect wrap(samples.phrase_dictionary(), text, 30.0, columns).fit is :one_line
+}
+
+test "a direction mark is measured with its line" {
+  lines = each("{left_to_right}- ไป/- มา", "- ไป/{right_to_left}- มา")
+  expect phrased(lines.replace("/", " "), 5.0) == (:two_lines, lines, [])
+  expect phrased(lines.replace("/", " "), 4.0) == (:too_wide, lines, [])
+}
+
+test "anything else before the first dash hides the change of speaker" {
+  text = each("<i>- ไปไหม - ไป</i>", "{left_to_right} - ไปไหม - ไป", "\u{202a}- ไปไหม - ไป")
+  expect phrased(text, 30.0) == (:one_line, text, [])
+}
+
 test "two speakers share a line in a font where their own lines don't fit" {
   text = "- ไปไหน - มา"
   found = wrap_by_phrase(samples.phrase_dictionary(), text, 5.0, line => {
