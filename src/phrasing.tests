@@ -1,3 +1,4 @@
+import random
 import ./samples
 
 // Returns the text with a bar in place of each allowed break that passes the test.
@@ -42,6 +43,22 @@ test "no other dash changes the speaker, or gives a break the speakers flaw" {
 }
 
 expect flawed(:speakers, "- ไปไหน - กลับ บ้าน") == "- ไป|ไหน - กลับ|บ้าน"
+
+test "direction marks before dashes change nothing about any break" (seed: u64) {
+  dictionary = samples.phrase_dictionary()
+  parts = ["ไป", "ไม่", "ปิติ", "5", "?", " ", " ", " ", "\u{200b}", "-", "-", "—", "\u{10ead}"]
+  var rng = random.new(seed), plain = "", with_marks = ""
+  for _ in 0..30 {
+    part = parts[rng.below(parts.size)]
+    while part is "-" | "—" | "\u{10ead}" and rng.below(2) == 0 {
+      with_marks.add(["\u{200e}", "\u{200f}"][rng.below(2)])
+    }
+
+    plain.add(part)
+    with_marks.add(part)
+    expect judged_at(dictionary, with_marks, 1.0, 9.0) == judged_at(dictionary, plain, 1.0, 9.0)
+  }
+}
 
 test "spaces are a pause unless they're all zero-width" {
   expect paused("ไปมา{each(" ", "\u{2009}", "\u{200b} ", " \u{200b}")}หา") == "ไปมา|หา"
@@ -105,11 +122,14 @@ test "a break between a digit and a Thai letter is flawed" {
 
 // The flaws of a text's breaks, if their lines have these widths.
 fn flaws_at(text: Str, top: Width, bottom: Width) -> List<Flaw> {
-  dictionary = samples.phrase_dictionary()
+  judged_at(samples.phrase_dictionary(), text, top, bottom).flat_map(candidate => candidate.flaws)
+}
+
+fn judged_at(dictionary: Dictionary, text: Str, top: Width, bottom: Width) -> List<Candidate> {
   parsed = Reading(dictionary, text)
   allowed = breaks.allowed_breaks(parsed)
   splits = allowed.map(_ => Split { top, bottom, is_at_space: false })
-  judge(dictionary, parsed, allowed, splits).flat_map(candidate => candidate.flaws)
+  judge(dictionary, parsed, allowed, splits)
 }
 
 test "a line may be three times as wide as the other, or more at a change of speaker" {

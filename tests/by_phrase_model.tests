@@ -14,7 +14,7 @@ const leaders: List<Text> = ["ไม่", "ก็", "สุ", "OK", "กับ"]
 const followers: List<Text> = ["นะ", "ก็", "ฮา", "x", "ครับ"]
 
 const parts = "ไป|บ้าน|ไม่|ได้|นะ|ก็|ดี ใจ|สุ|ฮา|OK|x|ม.6|๕|ๆ|ฯพณฯ|?|(|-| - | —| | |\u{200b}"
-  + "|กับ|กับบบ|ครับ|ครับบ|ครับบบบ|บ้านนน|บ"
+  + "|กับ|กับบบ|ครับ|ครับบ|ครับบบบ|บ้านนน|บ|\u{200e}| \u{200f}-"
 
 type Model { text: Str, names: [Text], words: List<Span>, balanced: Layout }
 
@@ -23,7 +23,10 @@ data Option { place: Break, top: F64, bottom: F64, is_pause: Bool, flaws: List<F
 
 fn bare(text: Str) -> Str { unicode.trim_where(text, char => char is ' ' | '\u{200b}') }
 
-fn starts_with_dash(text: Str) -> Bool { ["-", "—"].any(dash => bare(text).starts_with(dash)) }
+fn starts_with_dash(text: Str) -> Bool {
+  seen = bare(text).replace("\u{200e}", "").replace("\u{200f}", "")
+  ["-", "—"].any(dash => seen.starts_with(dash))
+}
 
 fn Model.changes_speaker(self, place: Break) -> Bool {
   place.line_end != place.next_start
@@ -123,7 +126,7 @@ fn width(line: Str, is_erratic: Bool) -> F64 {
 
 fn compare_random_subtitle(edit rng: random.Rng) {
   tokens = parts.split('|').list()
-  var text: Text = if rng.below(3) == 0 { " -" } else { "" }
+  var text: Text = if rng.below(3) == 0 { " {"\u{200e}".repeat(rng.below(3))}-" } else { "" }
   for _ in 0..rng.below(14) { text.add(tokens[rng.below(tokens.size)]) }
 
   var dictionary = Dictionary.new(known), names = List<Text>()
