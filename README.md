@@ -108,12 +108,13 @@ flaw:     phrase
 | `lopsided` | One line is more than three times as wide as the other, and it isn't a change of speaker. |
 
 - A break at the edge of an added name is never `unknown` or `near_unknown`.
-- A *change of speaker* is a break at spaces before a dash, in a subtitle that starts with a dash.
+- A *change of speaker* is a break at spaces before a dash, in a subtitle that starts with a dash. Either dash may have direction marks (U+200E or U+200F) straight before it. They stay on their line, and are measured with it.
 - A *pause* is a break at spaces, unless they're all zero-width, or the character on either side is a digit, ๆ or a letter of another script.
 - Of two breaks that fit, take the worst flaw that just one has: the other wins. With the same flaws, a pause wins, and then the better-balanced.
 - A subtitle that fits on one line stays there, unless a change of speaker also fits. If nothing fits, it's too wide, with the lines that `wrap` gives and the flaws of their break.
 
-It has two limits:
+It has three limits:
+- **A style tag before the first dash hides the change of speaker.** `<i>- ไปไหม - ไป</i>` stays on one line if that fits, with no flaw.
 - **A leader always counts, whatever it means there.** The ไม่ of หรือไม่ ends its phrase, but at 12 columns the demo gives เธอจะไปหรือ / ไม่ก็บอกฉันด้วย.
 - **An unlisted name can still be cut with no flaw, where no stretch is near.** The name น้ำฝน is spelled like two listed words, so the demo gives ฉันอยากเจอน้ำ / ฝนที่โรงเรียน. Add the name.
 

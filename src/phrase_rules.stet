@@ -84,20 +84,16 @@ pub spec fn has_speakers(text: Str, allowed: [Break]) -> Bool {
 
 pub spec fn changes_speaker(text: Str, place: Break) -> Bool {
   place.line_end != place.next_start
-    and is_dash_at(text, place.next_start)
+    and rules.is_dash_at(text.bytes, place.next_start)
     and starts_with_dash(text)
 }
 
 pub spec fn starts_with_dash(text: Str) -> Bool {
   opaque
 
-  any at in 0..text.size { rules.are_spaces(text.bytes, 0, at) and is_dash_at(text, at) }
-}
-
-pub spec fn is_dash_at(text: Str, at: Int) -> Bool {
-  opaque
-
-  text.bytes.decode_char(at) is some((char, _)) and unicode.category(char) is :dash_punctuation
+  any at in 0..text.size {
+    rules.are_spaces(text.bytes, 0, at) and rules.is_dash_at(text.bytes, at)
+  }
 }
 
 pub spec fn is_pause(text: Str, place: Break) -> Bool {

@@ -3,6 +3,7 @@
 import unicode
 import ./balance { Choice, Split, Width }
 import ./breaks { Break }
+import ./dashes
 import ./dictionary { Dictionary }
 import ./phrase_rules
 import ./reading { Reading }
@@ -192,18 +193,16 @@ fn starts_with_dash(parsed: Reading) -> Bool {
   proof phrase_rules.no_space_is_a_dash()
   proof reading.pieces_hold_every_byte(parsed.pieces, parsed.text.size)
   first = parsed.pieces.first_where(piece => piece.kind is not :space) else return false
-  is_dash(char_after(parsed.text, first.start))
+  dashes.starts_at(parsed.text, first.start)
 }
 
 fn is_spaced_dash(text: Str, place: Break) -> Bool {
   proved require breaks.drops_only_spaces(text, place)
   claim result
-    == (place.line_end != place.next_start and phrase_rules.is_dash_at(text, place.next_start))
+    == (place.line_end != place.next_start and rules.is_dash_at(text.bytes, place.next_start))
 
-  place.line_end < place.next_start and is_dash(char_after(text, place.next_start))
+  place.line_end < place.next_start and dashes.starts_at(text, place.next_start)
 }
-
-fn is_dash(char: Char) -> Bool { unicode.category(char) is :dash_punctuation }
 
 fn pauses(text: Str, place: Break) -> Bool {
   proved require breaks.drops_only_spaces(text, place)

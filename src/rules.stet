@@ -107,6 +107,20 @@ pub spec fn is_letter_or_digit(char: Char) -> Bool {
   is_letter(char) or unicode.is_digit(char) or unicode.is_letter(char) and char is not 'ๆ' | 'ฯ'
 }
 
+// Whether a dash starts at `at`, or direction marks that are straight before one.
+pub spec fn is_dash_at(text: [u8], at: Int) -> Bool {
+  decreases text.size - at
+
+  if at < 0 or at >= text.size { return false }
+  here = char_at(text, at)
+  if is_direction_mark(here) { is_dash_at(text, at + 3) } else { is_dash(here) }
+}
+
+pub spec fn is_dash(char: Char) -> Bool { unicode.category(char) is :dash_punctuation }
+
+// The left-to-right and right-to-left marks.
+spec fn is_direction_mark(char: Char) -> Bool { Int(char) == 0x200e or Int(char) == 0x200f }
+
 // How many Thai letters start before `end`.
 pub spec fn letters_before(text: Str, end: Int) -> Int {
   decreases end
