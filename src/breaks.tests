@@ -158,6 +158,32 @@ test "a dash holds on to both neighbors, and to the next word across a space" {
   for sign in "-\u{2010}\u{2011}–—".chars { expect around(sign) == ("ไป_มา", "ไป|_ มา") }
 }
 
+test "spaces between two dashes are a break" {
+  marked = each(
+    "จะ--|- ไม่",
+    "ไป\u{10ead}|—มา",
+    "ไป?-|-- มา",
+    "no-|-5",
+    "ไป\u{200e}-|\u{200f}- มา",
+    "ไป-|- - มา",
+  )
+  expect sample(marked.replace("|", each(" ", "  ", "\u{200b}"))) == marked
+}
+
+expect sample("- ฉันแค่จะ-- - ไม่ต้องพูด") == "- ฉัน|แค่|จะ--|- ไม่|ต้อง|พูด"
+
+test "there's no break after dashes that stand alone, after a space or at the start" {
+  alone = each("-", "--", "—\u{10ead}", "\u{200e}-", "\u{200e}\u{200f}-\u{200e}-")
+  expect sample("ไป{each(" ", "\u{200b}", "\u{3000}")}{alone} - มา") == "ไป|{alone} - มา"
+  expect sample("{alone} - มา") == "{alone} - มา"
+}
+
+test "a break after a dash needs spaces, another dash, and a letter or a digit on each line" {
+  expect sample("ฉันแค่จะ-- ไม่") == "ฉัน|แค่|จะ-- ไม่"
+  text = each("ไป---มา", "ไป-- \u{200e}มา", "ไป-- −5", "ไป-- -", "ไป-- - ...", "...-- - ไป")
+  expect sample(text) == text
+}
+
 test "a straight quote or a symbol holds on to both neighbors, but not across a space" {
   for sign in "\"'/&+฿♪😀".chars { expect around(sign) == ("ไป_มา", "ไป|_|มา") }
 }

@@ -112,6 +112,14 @@ test "anything else before the first dash hides the change of speaker" {
   expect phrased(text, 30.0) == (:one_line, text, [])
 }
 
+test "a speaker who is cut off gets a line" {
+  text = "- ฉันแค่จะ-- - ไม่ต้องพูด"
+  expect phrased(text, each(15.0, 30.0)) == (:two_lines, "- ฉันแค่จะ--/- ไม่ต้องพูด", [])
+
+  lines = "{left_to_right}- ฉันแค่จะ—/{left_to_right}- ไม่ต้องพูด"
+  expect phrased(lines.replace("/", " "), 30.0) == (:two_lines, lines, [])
+}
+
 test "two speakers share a line in a font where their own lines don't fit" {
   text = "- ไปไหน - มา"
   found = wrap_by_phrase(samples.phrase_dictionary(), text, 5.0, line => {
