@@ -36,6 +36,7 @@ pub fn allowed_breaks(parsed: Reading) -> List<Break> {
 
   claim every place in result { fills_both_lines(parsed.text, place) }
   claim every place in result { spares_titles(parsed.text, place.next_start) }
+  claim every place in result { spares_dash(parsed.text, place.line_end, place.next_start) }
   claim are_in_order(result)
   claim offers_breaks_before(parsed, result, parsed.pieces.size)
 
@@ -84,12 +85,27 @@ pub spec fn offers_breaks_before(parsed: Reading, breaks: [Break], count: Int) -
 }
 
 // A break is owed between Thai letters if there's a space there, or a known word on both sides. The
-// title ฯพณฯ counts as a known word after the break, even if it isn't listed.
+// title ฯพณฯ counts as a known word after the break, even if it isn't listed. One is also owed
+// after a speaker who is cut off, if each line would hold a letter or a digit.
 pub spec fn is_owed(text: Str, before: Piece, after: Piece) -> Bool {
   joins_letters(text, before.end, after.start)
-    and (before.end < after.start
-      or before.kind is :word
-        and (after.kind is :word or rules.starts_title(text.bytes, after.start)))
+      and (before.end < after.start
+        or before.kind is :word
+          and (after.kind is :word or rules.starts_title(text.bytes, after.start)))
+    or is_interruption(text, before.end, after.start)
+      and fills_both_lines(text, Break { line_end: before.end, next_start: after.start })
+}
+
+// The spaces from `end` to `start` are between two dashes, and those before don't stand alone.
+spec fn is_interruption(text: Str, end: Int, start: Int) -> Bool {
+  end < start and rules.is_cut_off(text, end) and rules.is_dash_at(text.bytes, start)
+}
+
+// A line only ends in a dash at an interruption.
+pub spec fn spares_dash(text: Str, end: Int, start: Int) -> Bool {
+  opaque
+
+  if rules.is_dash(rules.char_before(text, end)) { is_interruption(text, end, start) }
 }
 
 // The piece at `index` may start inside a vowel, and it or the one before touches an unknown
@@ -185,6 +201,7 @@ fn can_break(text: Str, before: Piece, after: Piece) -> Bool {
   proved require is_inside(before, text) and is_inside(after, text)
   claim if is_owed(text, before, after) { result }
   claim if result { spares_titles(text, after.start) }
+  claim if result { spares_dash(text, before.end, after.start) }
   claim if result
       and before.end == after.start
       and (before.kind is :unknown or after.kind is :unknown) {

@@ -59,6 +59,7 @@ spec fn is_harmless(text: [u8], place: Break, unknown: [Span]) -> Bool {
     and breaks.drops_only_spaces(line, place)
     and breaks.fills_both_lines(line, place)
     and breaks.spares_titles(line, place.next_start)
+    and breaks.spares_dash(line, place.line_end, place.next_start)
     and every stretch in unknown {
       breaks.avoids(place, stretch.start, stretch.end)
         and breaks.spares_vowel(line, place, stretch.start, stretch.end)

@@ -116,6 +116,24 @@ pub spec fn is_dash_at(text: [u8], at: Int) -> Bool {
   if is_direction_mark(here) { is_dash_at(text, at + 3) } else { is_dash(here) }
 }
 
+// Whether dashes end at `at` that don't stand alone, as in จะ--.
+pub spec fn is_cut_off(text: Str, at: Int) -> Bool {
+  is_dash(char_before(text, at)) and not stands_alone(text, at)
+}
+
+// Only dashes and their direction marks come between a space, or the text's start, and `at`.
+pub spec fn stands_alone(text: Str, at: Int) -> Bool {
+  decreases at
+
+  if at <= 0 { return true }
+  last = char_before(text, at)
+  if is_dash(last) or is_direction_mark(last) {
+    stands_alone(text, at - last.utf8_size())
+  } else {
+    is_space(last)
+  }
+}
+
 pub spec fn is_dash(char: Char) -> Bool { unicode.category(char) is :dash_punctuation }
 
 // The left-to-right and right-to-left marks.
