@@ -41,8 +41,9 @@ The rest are the builder's:
 - Words match byte for byte, so a mistyped one, such as เเม่ with two เ, is unrecognized.
 - A run of spaces is one break, and spaces at either end of a line aren't measured or drawn. A zero-width space is a space, and so are Unicode's wide and thin ones. A no-break space or a word joiner holds its neighbors together.
 - Where there's no space, a break needs a Thai letter on one side. So other scripts and numbers only break at spaces, and straight quotes, dashes and symbols such as emoji hold on to both neighbors.
-- No break comes before ๆ, ฯ, a closing bracket or punctuation such as `?`, or after an opening bracket or a dash, even at a space.
-- The title ฯพณฯ is the exception. Listed or not, it has no break inside, and a line may start with it wherever one may with a Thai word. Unless it's listed, its พณ is reported. If its first ฯ also ends ฯลฯ or a word of the reading, such as กรุงเทพฯ, it stays with that.
+- No break comes before ๆ, ฯ, a closing bracket or punctuation such as `?`, or after an opening bracket or a dash, even at a space. The exception is a break between two dashes, which README.md gives. There a no-break space isn't a space, so a dash after one doesn't stand alone.
+- A direction mark that isn't straight before a dash is a symbol. So a mark and then a space before the first dash hide a change of speaker.
+- The title ฯพณฯ is the one place where a break may come before ฯ. Listed or not, it has no break inside, and a line may start with it wherever one may with a Thai word. Unless it's listed, its พณ is reported. If its first ฯ also ends ฯลฯ or a word of the reading, such as กรุงเทพฯ, it stays with that.
 - Any script's letters and decimal digits are enough for a line, and so is a stray Thai vowel or tone mark. ๆ and ฯ aren't, and nor are signs such as ½. A subtitle that would only fit with a line of signs is too wide.
 - A listed word may have spaces or Latin letters in it, and then stays whole where it's matched. Spaces around it are dropped.
 - One malformed line refuses a whole word list. Blank lines, a byte order mark at the very start, and comments, which start with #, are skipped. A CR that isn't at the end of its line is refused as a control character, even in a comment, which may hold anything else. So a list whose lines end in CR alone is refused.

@@ -109,6 +109,7 @@ flaw:     phrase
 
 - A break at the edge of an added name is never `unknown` or `near_unknown`.
 - A *change of speaker* is a break at spaces before a dash, in a subtitle that starts with a dash. Either dash may have direction marks (U+200E or U+200F) straight before it. They stay on their line, and are measured with it.
+- A speaker may be cut off by a dash, as in `- ฉันแค่จะ-- - ไม่ต้องพูด`. So either way of wrapping may break at spaces between two dashes, unless the dashes before those spaces stand alone, after a space or at the start, as in `ไป - - มา`. Direction marks before those dashes change nothing. There's no other break after a dash.
 - A *pause* is a break at spaces, unless they're all zero-width, or the character on either side is a digit, ๆ or a letter of another script.
 - Of two breaks that fit, take the worst flaw that just one has: the other wins. With the same flaws, a pause wins, and then the better-balanced.
 - A subtitle that fits on one line stays there, unless a change of speaker also fits. If nothing fits, it's too wide, with the lines that `wrap` gives and the flaws of their break.
@@ -143,6 +144,7 @@ A "word" here is a word of the reading that the library chose, which may not be 
 - No break at the edge of an unrecognized stretch parts two consonants that may share the vowel before them, or cuts off the ย of such a vowel. That includes any consonant and ร, after เ, แ, โ, ใ or ไ.
 - There's a break wherever two words meet at Thai letters, with two exceptions. One is inside ฯพณฯ. The other is where either word touches an unrecognized stretch, and the second starts with a letter that may share or spell a vowel.
 - There's a break at every run of spaces between Thai letters, unless the spelling rules forbid it or the spaces are inside a known word.
+- A break only comes after a dash if it's at spaces between two dashes, and the dashes before those spaces don't stand alone. There's a break at every such run of spaces, unless it's inside a word, the spelling rules forbid it, or a line would hold no letter or digit.
 - No break falls inside the title ฯพณฯ, listed or not, and none comes before any ฯ but its first. There's a break before the title if it follows a word that ends in a Thai letter, or a Thai letter and spaces, with the exceptions above.
 
 **Wrapping**
@@ -175,7 +177,7 @@ All but the first assume the same of `measure`.
 
 ## What's only tested
 - That the spelling rules are right about Thai, for vowels that are written with consonant letters, as in เสีย, for the consonants that can share a vowel, and for silent letters. NOTES.md has a case where they forbid too much.
-- Whether there's a break beside punctuation, a symbol, a number or another script. The same goes for one after ฯพณฯ, or between an unrecognized stretch and that title.
+- That the spelling rules allow the break between two dashes, and whether there's a break beside other punctuation, a symbol, a number or another script. The same goes for one after ฯพณฯ, or between an unrecognized stretch and that title.
 - Which other breaks there are at or near the edge of an unrecognized stretch that has no space beside it. That includes keeping ช่อง and เหมือง whole when they aren't listed. Some 75 real words are tried with every one or two of their parts listed.
 - That the longer first word wins when readings tie on everything else. That's compared with a search of all readings.
 - Which words a word list gives, that a good list loads, and the positions in its errors. The words are compared with a plain list. The same goes for the leaders and followers, and for which of the two an error names.

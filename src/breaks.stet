@@ -1,6 +1,7 @@
 // Decides between which pieces of a reading a line may break.
 
 import unicode
+import ./dashes
 import ./reading { Piece, Reading }
 import ./rules
 import ./spelling
@@ -88,12 +89,14 @@ pub spec fn offers_breaks_before(parsed: Reading, breaks: [Break], count: Int) -
 // title ฯพณฯ counts as a known word after the break, even if it isn't listed. One is also owed
 // after a speaker who is cut off, if each line would hold a letter or a digit.
 pub spec fn is_owed(text: Str, before: Piece, after: Piece) -> Bool {
+  place = Break { line_end: before.end, next_start: after.start }
   joins_letters(text, before.end, after.start)
       and (before.end < after.start
         or before.kind is :word
           and (after.kind is :word or rules.starts_title(text.bytes, after.start)))
     or is_interruption(text, before.end, after.start)
-      and fills_both_lines(text, Break { line_end: before.end, next_start: after.start })
+      and keeps_spelling(text, place)
+      and fills_both_lines(text, place)
 }
 
 // The spaces from `end` to `start` are between two dashes, and those before don't stand alone.
@@ -208,6 +211,7 @@ fn can_break(text: Str, before: Piece, after: Piece) -> Bool {
     not rules.may_split_vowel(text.bytes, after.start)
   }
 
+  proof rules.no_dash_is_thai()
   if not spelling.can_cut(text, before.end) or not spelling.can_cut(text, after.start) {
     return false
   }
@@ -216,15 +220,21 @@ fn can_break(text: Str, before: Piece, after: Piece) -> Bool {
 
   // A line may start with the title wherever it may with a Thai word.
   is_title = spelling.starts_title(text, after.start)
-  var line = text[..before.end], rest = text[after.start..]
-  last = role(line.next_back() else panic("a piece isn't empty"))
+  var rest = text[after.start..]
+  last = role(spelling.char_before(text, before.end))
   first: Role = if is_title {
     :letter
   } else {
     role(rest.next_char() else panic("a piece isn't empty"))
   }
 
-  if before.end < after.start { return last.ends_at_space and first.starts_at_space }
+  if before.end < after.start {
+    if last is :dash {
+      return dashes.is_cut_off(text, before.end) and dashes.starts_at(text, after.start)
+    }
+
+    return last.ends_at_space and first.starts_at_space
+  }
 
   last.ends_unspaced
     and first.starts_unspaced
@@ -286,7 +296,10 @@ table Role | ends_at_space: Bool | starts_at_space: Bool | ends_unspaced: Bool
 fn role(char: Char) -> Role {
   claim if rules.is_letter(char) { result is :letter }
   claim if char == 'ฯ' { result is :trailer }
+  claim (result is :dash) == rules.is_dash(char)
 
+  proof rules.no_dash_is_thai()
+  if dashes.is_dash(char) { return :dash }
   if is_letter_or_digit(char) { return :letter }
   if char is 'ๆ' | 'ฯ' | '๚' | '๛' | '.' | ',' | '!' | '?' | ':' | ';' | '…' | '%' {
     return :trailer
@@ -299,7 +312,6 @@ fn role(char: Char) -> Role {
     :open_punctuation | :initial_punctuation => :opener
     :close_punctuation | :final_punctuation => :trailer
     :nonspacing_mark | :spacing_mark | :enclosing_mark => :trailer
-    :dash_punctuation => :dash
     else => :symbol
   }
 }

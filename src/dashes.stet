@@ -2,7 +2,9 @@
 // as a part of it.
 
 import unicode
+import ./input
 import ./rules
+import ./spelling
 
 // Whether a dash starts at `at`, with or without direction marks before it.
 pub fn starts_at(text: Str, at: Size) -> Bool {
@@ -21,6 +23,29 @@ pub fn starts_at(text: Str, at: Size) -> Bool {
   false
 }
 
-fn is_dash(char: Char) -> Bool { unicode.category(char) is :dash_punctuation }
+// Whether dashes end at `at` that cut a speaker off, as in จะ--. They don't if they stand alone,
+// after a space or at the start.
+pub fn is_cut_off(text: Str, at: Size) -> Bool {
+  proved require 0 < at and text.is_boundary(at)
+  claim result == rules.is_cut_off(text, at)
+
+  if not is_dash(spelling.char_before(text, at)) { return false }
+
+  var start = at
+  while start > 0 {
+    // Stepping back over a dash or its mark doesn't change the answer.
+    invariant text.is_boundary(start)
+      and rules.stands_alone(text, start) == rules.stands_alone(text, at)
+    decreases start
+
+    char = spelling.char_before(text, start)
+    if not is_dash(char) and not is_direction_mark(char) { return not input.is_space(char) }
+    start -= char.utf8_size()
+  }
+
+  false
+}
+
+pub fn is_dash(char: Char) -> Bool { unicode.category(char) is :dash_punctuation }
 
 fn is_direction_mark(char: Char) -> Bool { char is '\u{200e}' | '\u{200f}' }

@@ -209,7 +209,7 @@ fn pauses(text: Str, place: Break) -> Bool {
   claim result == phrase_rules.is_pause(text, place)
 
   has_visible_space(text, place)
-    and not is_always_spaced(char_before(text, place.line_end))
+    and not is_always_spaced(spelling.char_before(text, place.line_end))
     and not is_always_spaced(char_after(text, place.next_start))
 }
 
@@ -269,7 +269,7 @@ fn parts_phrase(dictionary: Dictionary, parsed: Reading, place: Break) -> Bool {
       and parsed.counts_as(dictionary, last, word => dictionary.is_leader(word))
     or parsed.piece_after(place.next_start) is some(first)
       and parsed.counts_as(dictionary, first, word => dictionary.is_follower(word))
-    or unicode.is_digit(char_before(parsed.text, place.line_end))
+    or unicode.is_digit(spelling.char_before(parsed.text, place.line_end))
       and spelling.is_letter_at(parsed.text, place.next_start)
 }
 
@@ -277,14 +277,6 @@ fn is_lopsided(split: Split) -> Bool {
   claim result == phrase_rules.is_uneven(split)
 
   split.top > 3.0 * split.bottom or split.bottom > 3.0 * split.top
-}
-
-fn char_before(text: Str, at: Size) -> Char {
-  proved require 0 < at and text.is_boundary(at)
-  claim result == rules.char_before(text, at)
-
-  var line = text[..at]
-  line.next_back() else panic("it isn't the start")
 }
 
 fn char_after(text: Str, at: Size) -> Char {

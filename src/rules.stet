@@ -331,3 +331,9 @@ pub proof fn char_counts_once(text: Str, at: Int) {
 
   char_ends_at_boundary(text, at)
 }
+
+pub proof fn no_dash_is_thai() {
+  claim every char: Char {
+    if 0xe00 <= Int(char) <= 0xe7f { not is_dash(char) }
+  }
+}
