@@ -21,6 +21,7 @@ None.
 15. A subtitle in which no consonant comes three times running gets the answers that it would if no word could be drawn out.
 16. Of the readings that leave the fewest letters unrecognized, none has fewer drawn-out words than the chosen one. A word that's known just as it's written doesn't count, unless it's only the same consonant twice, with another copy straight before or after it.
 17. No break at the edge of an unrecognized stretch parts a consonant and ร, after เ, แ, โ, ใ or ไ.
+18. By phrase, if a change of speaker fits, the lines part at one.
 
 ## Other rules
 The owner has decided these eight:

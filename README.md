@@ -162,6 +162,7 @@ The flaws, pauses and changes of speaker, and which break beats which, are taken
 - It refuses just what `wrap` does, for the same reason, and gives the same best break.
 - It's too wide exactly when `wrap` is, and then has the same lines. Otherwise each of its lines fits.
 - The verdict is `one_line` exactly when one line fits and no change of speaker does.
+- If a change of speaker fits, the lines part at one.
 - When it fits on two lines, no allowed break that fits beats the chosen one.
 - The flaws are exactly those of the break between the lines, even if it's too wide. One line has none. That they're listed worst first is only tested.
 

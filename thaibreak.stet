@@ -172,6 +172,10 @@ export fn wrap_by_phrase(
     text.utf8() is some(line) and parts_speakers(line, result.layout, max_width, measure)
   }
 
+  claim if succeeds and text.utf8() is some(line) {
+    breaks_at_speaker(line, result.layout, max_width, measure)
+  }
+
   claim if succeeds and result.layout.lines.size == 1 { result.flaws.is_empty() }
   claim if succeeds and text.utf8() is some(line) {
     names_flaws(dictionary, Reading(dictionary, line), result, measure)
@@ -191,6 +195,7 @@ export fn wrap_by_phrase(
   proof drawn_break_is_chosen(dictionary, used, candidates, drawn, found, measure)
   proof drawn_lines_fit(used, drawn, found.layout, measure)
   proof speakers_are_parted(dictionary, used, candidates, found.layout, measure)
+  proof drawn_break_changes_speaker(dictionary, used, candidates, drawn, found.layout, measure)
   found
 }
 

@@ -34,14 +34,34 @@ spec fn parts_speakers(text: Str, layout: Layout, max_width: F64, measure: fn(St
   opaque
 
   whole = extent(layout)
-  speakers_fit = any place in layout.breaks {
+  (layout.fit is :one_line)
+    == (width(text, whole.start, whole.end, measure) <= max_width
+      and not speakers_fit(text, layout, max_width, measure))
+}
+
+// If a change of speaker fits, the lines part at one.
+spec fn breaks_at_speaker(
+  text: Str,
+  layout: Layout,
+  max_width: F64,
+  measure: fn(Str) -> F64,
+) -> Bool {
+  opaque
+
+  if speakers_fit(text, layout, max_width, measure) {
+    any place in layout.breaks {
+      parts_lines(layout, place) and phrase_rules.changes_speaker(text, place)
+    }
+  }
+}
+
+spec fn speakers_fit(text: Str, layout: Layout, max_width: F64, measure: fn(Str) -> F64) -> Bool {
+  whole = extent(layout)
+  any place in layout.breaks {
     phrase_rules.changes_speaker(text, place)
       and width(text, whole.start, place.line_end, measure) <= max_width
       and width(text, place.next_start, whole.end, measure) <= max_width
   }
-
-  (layout.fit is :one_line)
-    == (width(text, whole.start, whole.end, measure) <= max_width and not speakers_fit)
 }
 
 // The flaws are just those of the break between the lines.

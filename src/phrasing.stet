@@ -27,6 +27,12 @@ pub fn choose(candidates: [Candidate], balanced: Choice, limit: Width) -> Choice
   proved require puts_speakers_first(candidates)
   claim (result.fit is :one_line)
     == (balanced.fit is :one_line and not can_part_speakers(candidates, limit))
+  claim if can_part_speakers(candidates, limit) {
+    result.fit is :two_lines
+      and result.best is some(index)
+      and index < candidates.size
+      and candidates[index].changes_speaker
+  }
 
   best = best_that_fits(candidates, limit) else return balanced
 

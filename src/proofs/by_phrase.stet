@@ -69,6 +69,30 @@ proof fn speakers_are_parted(
   }
 }
 
+proof fn drawn_break_changes_speaker(
+  dictionary: Dictionary,
+  subtitle: Subtitle,
+  candidates: [Candidate],
+  drawn: Size?,
+  layout: Layout,
+  measure: fn(Str) -> F64,
+) {
+  require phrasing.are_judged(
+    candidates, dictionary, subtitle.parsed, subtitle.allowed, subtitle.splits,
+  )
+  require layout.breaks == subtitle.allowed, extent(layout) == subtitle.whole
+  require if phrasing.can_part_speakers(candidates, subtitle.limit) {
+    drawn is some(index)
+      and index < candidates.size
+      and candidates[index].changes_speaker
+      and parts_lines(layout, subtitle.allowed[index])
+  }
+
+  claim if subtitle.is_measured(measure) {
+    breaks_at_speaker(subtitle.parsed.text, layout, subtitle.limit, measure)
+  }
+}
+
 proof fn drawn_lines_fit(
   subtitle: Subtitle,
   drawn: Size?,
