@@ -298,7 +298,6 @@ fn role(char: Char) -> Role {
   claim if char == 'ฯ' { result is :trailer }
   claim (result is :dash) == rules.is_dash(char)
 
-  proof rules.no_dash_is_thai()
   if dashes.is_dash(char) { return :dash }
   if is_letter_or_digit(char) { return :letter }
   if char is 'ๆ' | 'ฯ' | '๚' | '๛' | '.' | ',' | '!' | '?' | ':' | ';' | '…' | '%' {

@@ -133,7 +133,6 @@ proof fn gap_is_one_piece(
     prove text.is_boundary(start - 3)
       and not text.is_boundary(start - 2)
       and not text.is_boundary(start - 1)
-    prove pieces[i].start == start
 
     // If the run stopped early, another would follow it, and two runs of spaces never touch.
     prove if pieces[i].end < end { pieces[i + 1].kind is :space }
