@@ -1,4 +1,4 @@
-import unicode
+import ./src/answers { columns, segmented_with, shown_lines, wrapped, wrapped_with }
 import ./src/samples { Excerpt, Fragment }
 
 test "a name is reported until it's added" {
@@ -94,11 +94,7 @@ test "no break cuts the vowel of a word that isn't recognized, whichever parts o
 test "a listed word that starts with ร isn't cut out of a loanword, whose start is reported" {
   (marked, stretch) = each(("ฉัน|ชอบ|เธรด|นี้|มาก", "เธ"), ("เชรด", "เช"))
   text = marked.replace("|", "")
-  found = segment(samples.phrase_dictionary("รด"), text)
-  var shown = copy text
-  for place in reverse found.breaks { shown.insert(place.line_end, "|") }
-  expect shown == marked
-  expect found.unknown.map(span => text[span.start..span.end]) == [stretch]
+  expect segmented_with(samples.phrase_dictionary("รด"), text) == (marked, [stretch])
 }
 
 test "no marks that are typed between a vowel and its consonant let a break part them" {
@@ -174,18 +170,6 @@ test "any text is segmented or refused" (bytes: List<u8>, text: Text) {
   }
 }
 
-// Measures as a terminal does, where a mark above or below a letter takes no room.
-fn columns(line: Str) -> F64 { F64(unicode.display_width(line)) }
-
-fn wrapped(text: Str, max_width: F64) -> (Fit, Text) {
-  wrapped_with(samples.sample_dictionary(), text, max_width)
-}
-
-fn wrapped_with(dictionary: Dictionary, text: Str, max_width: F64) -> (Fit, Text) {
-  layout = wrap(dictionary, text, max_width, columns)
-  (layout.fit, layout.lines.map(line => text[line.start..line.end]).join("/"))
-}
-
 test "a subtitle takes one line, takes two, or is too wide" {
   text = "วันนี้ฉันจะไปโรงเรียนกับเพื่อน"
   expect wrapped(text, 22.0) == (:one_line, "วันนี้ฉันจะไปโรงเรียนกับเพื่อน")
@@ -248,7 +232,7 @@ fn tie_winner(text: Str, widths: [(Str, F64)]) -> Text {
     widths.first_where(((listed, _)) => listed == line)?.1 else 9.0
   })
 
-  layout.lines.map(line => text[line.start..line.end]).join("/")
+  shown_lines(text, layout)
 }
 
 test "a tie goes to a break at a space, even if it's later and its top line is wider" {

@@ -1,18 +1,8 @@
+import ./answers { shown_breaks }
 import ./dictionary { Dictionary }
 import ./samples
 
-// Shows the text with | in place of each break and the spaces that it drops.
-fn shown(dictionary: Dictionary, text: Str) -> Text {
-  var marked = "", start = 0
-  for place in allowed_breaks(Reading(dictionary, text)) {
-    marked.add("{text[start..place.line_end]}|")
-    start = place.next_start
-  }
-
-  marked + text[start..]
-}
-
-fn sample(text: Str) -> Text { shown(samples.sample_dictionary(), text) }
+fn sample(text: Str) -> Text { shown_breaks(samples.sample_dictionary(), text) }
 
 expect sample("ฉันรักณัฐวุฒิมาก") == "ฉัน|รัก|ณัฐวุฒิ|มาก"
 
@@ -21,31 +11,31 @@ const proposal_words = "เขา\nมา\nขอ\nขอน\nที\nแต่�
 test "an added name wins a tie with a longer first word" {
   var dictionary = Dictionary.new(proposal_words)
   expect dictionary.add(each("นที", " นที "))
-  expect shown(dictionary, "เขามาขอนทีแต่งงาน") == "เขา|มา|ขอ|นที|แต่งงาน"
+  expect shown_breaks(dictionary, "เขามาขอนทีแต่งงาน") == "เขา|มา|ขอ|นที|แต่งงาน"
 }
 
 test "a name counts as added even if the list had it, but not if it's refused" {
   var dictionary = Dictionary.new("{proposal_words}\nนที")
-  expect shown(dictionary, "เขามาขอนทีแต่งงาน") == "เขา|มา|ขอน|ที|แต่งงาน"
+  expect shown_breaks(dictionary, "เขามาขอนทีแต่งงาน") == "เขา|มา|ขอน|ที|แต่งงาน"
 
   expect dictionary.add("นที\n") fails :control_character(9)
-  expect shown(dictionary, "เขามาขอนทีแต่งงาน") == "เขา|มา|ขอน|ที|แต่งงาน"
+  expect shown_breaks(dictionary, "เขามาขอนทีแต่งงาน") == "เขา|มา|ขอน|ที|แต่งงาน"
 
   expect not dictionary.add("นที")
   expect dictionary.word_count() == 7
-  expect shown(dictionary, "เขามาขอนทีแต่งงาน") == "เขา|มา|ขอ|นที|แต่งงาน"
+  expect shown_breaks(dictionary, "เขามาขอนทีแต่งงาน") == "เขา|มา|ขอ|นที|แต่งงาน"
 }
 
 test "a reading with fewer words can still cut an added name" {
   var dictionary = Dictionary.new("บ้า\nบ้าน\nกลับ\nลับ")
   expect dictionary.add("นก")
-  expect shown(dictionary, "บ้านกลับ") == "บ้าน|กลับ"
+  expect shown_breaks(dictionary, "บ้านกลับ") == "บ้าน|กลับ"
 }
 
 test "of two added names, the one with more letters wins, whichever came first" {
   var dictionary = Dictionary.new("หา\nหาก")
   for name in each(["มล", "กมล"], ["กมล", "มล"]) { expect dictionary.add(name) }
-  expect shown(dictionary, "หากมล") == "หา|กมล"
+  expect shown_breaks(dictionary, "หากมล") == "หา|กมล"
 }
 
 test "a run of spaces is one break, except at either end" {
@@ -105,22 +95,23 @@ test "a line may start with ฯพณฯ wherever it may with a word, whichever 
     "♪ ",
   )
   after = each("", "ไป", " ไป", "ปิติ")
-  expected = shown(Dictionary.new("ไป\nท่าน"), "{before}ท่าน{after}").replace("ท่าน", "ฯพณฯ")
+  expected = shown_breaks(Dictionary.new("ไป\nท่าน"), "{before}ท่าน{after}").replace("ท่าน", "ฯพณฯ")
   for first in parts {
     for second in parts {
-      expect shown(Dictionary.new("ไป\n{first}\n{second}"), "{before}ฯพณฯ{after}") == expected
+      expect shown_breaks(Dictionary.new("ไป\n{first}\n{second}"), "{before}ฯพณฯ{after}")
+        == expected
     }
   }
 }
 
 test "a stray vowel that's written first stays with ฯพณฯ" {
   dictionary = Dictionary.new(each("ไป", "ไป\nฯพณฯ", "ไป\nพ\nณ"))
-  expect shown(dictionary, "ไปเฯพณฯปิติ") == "ไป|เฯพณฯ|ปิติ"
+  expect shown_breaks(dictionary, "ไปเฯพณฯปิติ") == "ไป|เฯพณฯ|ปิติ"
 }
 
 test "neither ฯลฯ nor ฯพณฯ is split where they share a ฯ" {
   text = each("ไปฯลฯพณฯ", "ฯพณฯพณฯ", "ฯพณฯลฯ")
-  expect shown(Dictionary.new(each("ไป", "ไป\nฯพณฯ", "ไป\nพ\nณ")), text) == text
+  expect shown_breaks(Dictionary.new(each("ไป", "ไป\nฯพณฯ", "ไป\nพ\nณ")), text) == text
 }
 
 test "any ฯ but the first of ฯพณฯ stays with the word before it" {
@@ -245,7 +236,7 @@ test "a break is withheld exactly when a line would hold no letter or digit" (pa
 test "other scripts and numbers only break at spaces" {
   expect sample("ซื้อiPhone 15 Pro1,250.50บาท") == "ซื้อ|iPhone|15|Pro1,250.50|บาท"
   expect sample("ครอบครัว 👨\u{200d}👩\u{200d}👧 เรา") == "ครอบครัว|👨\u{200d}👩\u{200d}👧|เรา"
-  expect shown(Dictionary.new("cat\n๒"), "cats ๒๕") == "cats|๒๕"
+  expect shown_breaks(Dictionary.new("cat\n๒"), "cats ๒๕") == "cats|๒๕"
 }
 
 test "a known word isn't cut out of an unknown syllable" {
@@ -267,7 +258,7 @@ test "a known word isn't cut out of an unknown syllable" {
     ("อังกฤษ", "ฤษ"),
     ("ก็อปปี้", "ก็"),
   )
-  expect shown(Dictionary.new(known), text) == text
+  expect shown_breaks(Dictionary.new(known), text) == text
 }
 
 test "an unlisted word keeps the vowel that's written before its two consonants" {
@@ -280,8 +271,9 @@ test "any consonant and ร may share a vowel, unless known words on both sides 
   for consonant in samples.alphabet.chars {
     start = "{vowel}{consonant}"
     text = "{start}รด"
-    expect shown(Dictionary.new("รด"), text) == text and shown(Dictionary.new(start), text) == text
-    expect shown(Dictionary.new("{start}\nรด"), text) == "{start}|รด"
+    expect shown_breaks(Dictionary.new("รด"), text) == text
+      and shown_breaks(Dictionary.new(start), text) == text
+    expect shown_breaks(Dictionary.new("{start}\nรด"), text) == "{start}|รด"
   }
 }
 
@@ -292,7 +284,7 @@ test "that costs the break before an unlisted ระบบ, but only after a vow
 
 test "an unlisted word keeps the end of a vowel that starts with เ" {
   (text, known) = each(("เยอะ", "เย"), ("เสบียง", "ยง"))
-  expect shown(Dictionary.new(known), text) == text
+  expect shown_breaks(Dictionary.new(known), text) == text
 }
 
 test "two words that can't share a vowel are parted, whatever follows them" {
@@ -307,13 +299,13 @@ test "a doubtful place between two words is a break unless either touches an unk
   expect sample("ปิติจะไปรอที่ฮานอย") == "ปิติ|จะ|ไป|รอ|ที่|ฮานอย"
 
   // นข and อง are real words, and using them leaves the fewest letters unknown.
-  expect shown(Dictionary.new("นข\nอง\nของ"), "เทิร์นของ").ends_with("ของ")
+  expect shown_breaks(Dictionary.new("นข\nอง\nของ"), "เทิร์นของ").ends_with("ของ")
 }
 
 test "an unlisted word isn't parted before the ย of its sara ia" {
   (text, known) =
     each(("เกรียง", "เก\nรี\nยง"), ("เกรียง", "เกรี"), ("เกรียง", "ยง"), ("เหมียว", "มี\nยว"))
-  expect shown(Dictionary.new(known), text) == text
+  expect shown_breaks(Dictionary.new(known), text) == text
 }
 
 expect sample("ไปลองออก") == "ไป|ลอง|ออก"
@@ -327,7 +319,7 @@ test "the edge of an unknown stretch is a break if nothing casts doubt on it" {
     ("มา", "มา|อร"),
     ("นก", "นก|ลี"),  // นก is listed, so its ก is known to end a syllable.
   )
-  expect shown(Dictionary.new(known), marked.replace("|", "")) == marked
+  expect shown_breaks(Dictionary.new(known), marked.replace("|", "")) == marked
 }
 
 test "a space is a break beside an unknown stretch, even a doubtful one" {
@@ -336,9 +328,9 @@ test "a space is a break beside an unknown stretch, even a doubtful one" {
 
 test "a lone consonant stays with both of its neighbors" {
   text = each("มาฮมา", "มาม่มา", "มาม๋มา")
-  expect shown(Dictionary.new("มา"), text) == text
+  expect shown_breaks(Dictionary.new("มา"), text) == text
 }
 
 expect sample("ก็ออก") == "ก็|ออก"
-expect shown(Dictionary.new("ก็"), "ก็อู๊ด") == "ก็|อู๊ด"
-expect shown(Dictionary.new("ก็"), "ก็วง") == "ก็|วง"
+expect shown_breaks(Dictionary.new("ก็"), "ก็อู๊ด") == "ก็|อู๊ด"
+expect shown_breaks(Dictionary.new("ก็"), "ก็วง") == "ก็|วง"

@@ -1,4 +1,5 @@
 import random
+import ./answers
 import ./samples
 
 // Returns the text with a bar in place of each allowed break that passes the test.
@@ -6,14 +7,12 @@ fn marked(dictionary: Dictionary, text: Str, is_marked: fn(Candidate) -> Bool) -
   parsed = Reading(dictionary, text)
   allowed = breaks.allowed_breaks(parsed)
   splits = allowed.map(_ => Split { top: 1.0, bottom: 1.0, is_at_space: false })
-  var shown = "", start = 0
+  var places = List<Break>()
   for index, candidate in judge(dictionary, parsed, allowed, splits) {
-    if not is_marked(candidate) { continue }
-    shown.add("{text[start..allowed[index].line_end]}|")
-    start = allowed[index].next_start
+    if is_marked(candidate) { places.push(allowed[index]) }
   }
 
-  shown + text[start..]
+  answers.with_bars(text, places)
 }
 
 fn speaker_changes(text: Str) -> Text {

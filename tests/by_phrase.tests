@@ -1,29 +1,9 @@
 // Wrapping by phrase, as an editor sees it.
 
-import unicode
-import ../thaibreak { wrap, wrap_by_phrase, Layout }
-import ../src/balance { Fit }
-import ../src/dictionary { Dictionary, ListProblem }
-import ../src/phrasing { Flaw }
+import ../thaibreak { wrap, wrap_by_phrase }
+import ../src/answers { columns, phrased, phrased_with, shown_lines }
+import ../src/dictionary { ListProblem }
 import ../src/samples
-
-// Measures as the demo does, where even a zero-width space takes a column.
-fn columns(line: Str) -> F64 {
-  F64(line.char_list().count(char => unicode.category(char) is not :nonspacing_mark))
-}
-
-fn shown(text: Str, layout: Layout) -> Text {
-  layout.lines.map(line => text[line.start..line.end]).join("/")
-}
-
-fn phrased(text: Str, max_width: F64) -> (Fit, Text, List<Flaw>) {
-  phrased_with(samples.phrase_dictionary(), text, max_width)
-}
-
-fn phrased_with(dictionary: Dictionary, text: Str, max_width: F64) -> (Fit, Text, List<Flaw>) {
-  found = wrap_by_phrase(dictionary, text, max_width, columns)
-  (found.layout.fit, shown(text, found.layout), found.flaws)
-}
 
 test "a leader stays with the next word if that fits" {
   text = "พวกเราไม่อยากกลับบ้าน"
@@ -36,7 +16,7 @@ test "a leader stays with the next word if that fits" {
 test "the best-balanced break and `wrap` take no notice of a leader" {
   (dictionary, text) = (samples.phrase_dictionary(), "พวกเราไม่อยากกลับบ้าน")
   balanced = wrap(dictionary, text, 12.0, columns)
-  expect shown(text, balanced) == "พวกเราไม่/อยากกลับบ้าน"
+  expect shown_lines(text, balanced) == "พวกเราไม่/อยากกลับบ้าน"
   expect wrap_by_phrase(dictionary, text, 12.0, columns).layout.best == balanced.best
 }
 
@@ -79,7 +59,7 @@ test "a break keeps as far from an unlisted name as fits, until the name is adde
 
 test "a loanword keeps the vowel that's written before its consonant and ร" {
   (dictionary, text) = (samples.phrase_dictionary("รด"), "ฉันชอบเธรดนี้มาก")
-  expect shown(text, wrap(dictionary, text, 8.0, columns)) == "ฉันชอบ/เธรดนี้มาก"
+  expect shown_lines(text, wrap(dictionary, text, 8.0, columns)) == "ฉันชอบ/เธรดนี้มาก"
   expect phrased_with(dictionary, text, 8.0) == (:two_lines, "ฉันชอบ/เธรดนี้มาก", [:unknown])
 }
 
@@ -126,7 +106,9 @@ test "two speakers share a line in a font where their own lines don't fit" {
     if line == "- มา" { 6.0 } else { 5.0 }
   })
 
-  expect found.layout.fit is :one_line and shown(text, found.layout) == text and found.flaws == []
+  expect found.layout.fit is :one_line
+    and shown_lines(text, found.layout) == text
+    and found.flaws == []
 }
 
 test "refused lists change no answer, and empty ones clear the last pair" {

@@ -1,49 +1,8 @@
 // Words that are drawn out, as an editor sees them.
 
-import unicode
-import ../thaibreak { segment, wrap, wrap_by_phrase, Layout }
-import ../src/balance { Fit }
+import ../src/answers { phrased, phrased_with, segmented, segmented_with, wrapped, wrapped_with }
 import ../src/dictionary { Dictionary }
-import ../src/phrasing { Flaw }
 import ../src/samples
-
-// Returns the text with | in place of each break, and the stretches that are reported.
-fn segmented(text: Str) -> (Text, List<Text>) { segmented_with(samples.sample_dictionary(), text) }
-
-fn segmented_with(dictionary: Dictionary, text: Str) -> (Text, List<Text>) {
-  found = segment(dictionary, text)
-  var marked = "", start = 0
-  for place in found.breaks {
-    marked.add("{text[start..place.line_end]}|")
-    start = place.next_start
-  }
-
-  (marked + text[start..], found.unknown.map(span => copy text[span.start..span.end]))
-}
-
-fn columns(line: Str) -> F64 { F64(unicode.display_width(line)) }
-
-fn shown(text: Str, layout: Layout) -> Text {
-  layout.lines.map(line => text[line.start..line.end]).join("/")
-}
-
-fn wrapped(text: Str, max_width: F64) -> (Fit, Text) {
-  wrapped_with(samples.phrase_dictionary(), text, max_width)
-}
-
-fn wrapped_with(dictionary: Dictionary, text: Str, max_width: F64) -> (Fit, Text) {
-  layout = wrap(dictionary, text, max_width, columns)
-  (layout.fit, shown(text, layout))
-}
-
-fn phrased(text: Str, max_width: F64) -> (Fit, Text, List<Flaw>) {
-  phrased_with(samples.phrase_dictionary(), text, max_width)
-}
-
-fn phrased_with(dictionary: Dictionary, text: Str, max_width: F64) -> (Fit, Text, List<Flaw>) {
-  found = wrap_by_phrase(dictionary, text, max_width, columns)
-  (found.layout.fit, shown(text, found.layout), found.flaws)
-}
 
 test "a word is one with any number of further copies, from two up" {
   word = "อร่อย" + "ย".repeat(each(2, 3, 4, 1000))
@@ -62,7 +21,8 @@ test "lines keep every copy, and are measured with them" {
   expect wrapped("อาหารอร่อยยยยยย", 9.0) == (:two_lines, "อาหาร/อร่อยยยยยย")
   expect wrapped("อาหารอร่อยยยยยย", 8.0) == (:too_wide, "อาหาร/อร่อยยยยยย")
   expect wrapped("อร่อยยยย", 5.0) == (:too_wide, "อร่อยยยย")
-  expect wrapped("ผมกลับบ้านครับบบบ", 10.0) == (:two_lines, "ผมกลับบ้าน/ครับบบบ")
+  expect wrapped_with(samples.phrase_dictionary(), "ผมกลับบ้านครับบบบ", 10.0)
+    == (:two_lines, "ผมกลับบ้าน/ครับบบบ")
 }
 
 test "wrapping by phrase keeps and measures every copy too" {
