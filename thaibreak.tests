@@ -94,7 +94,7 @@ test "no break cuts the vowel of a word that isn't recognized, whichever parts o
 test "a listed word that starts with ร isn't cut out of a loanword, whose start is reported" {
   (marked, stretch) = each(("ฉัน|ชอบ|เธรด|นี้|มาก", "เธ"), ("เชรด", "เช"))
   text = marked.replace("|", "")
-  expect segmented_with(samples.phrase_dictionary("รด"), text) == (marked, [stretch])
+  expect segmented_with(samples.sample_dictionary("รด"), text) == (marked, [stretch])
 }
 
 test "no marks that are typed between a vowel and its consonant let a break part them" {

@@ -6,38 +6,6 @@ fn sample(text: Str) -> Text { shown_breaks(samples.sample_dictionary(), text) }
 
 expect sample("ฉันรักณัฐวุฒิมาก") == "ฉัน|รัก|ณัฐวุฒิ|มาก"
 
-const proposal_words = "เขา\nมา\nขอ\nขอน\nที\nแต่งงาน"
-
-test "an added name wins a tie with a longer first word" {
-  var dictionary = Dictionary.new(proposal_words)
-  expect dictionary.add(each("นที", " นที "))
-  expect shown_breaks(dictionary, "เขามาขอนทีแต่งงาน") == "เขา|มา|ขอ|นที|แต่งงาน"
-}
-
-test "a name counts as added even if the list had it, but not if it's refused" {
-  var dictionary = Dictionary.new("{proposal_words}\nนที")
-  expect shown_breaks(dictionary, "เขามาขอนทีแต่งงาน") == "เขา|มา|ขอน|ที|แต่งงาน"
-
-  expect dictionary.add("นที\n") fails :control_character(9)
-  expect shown_breaks(dictionary, "เขามาขอนทีแต่งงาน") == "เขา|มา|ขอน|ที|แต่งงาน"
-
-  expect not dictionary.add("นที")
-  expect dictionary.word_count() == 7
-  expect shown_breaks(dictionary, "เขามาขอนทีแต่งงาน") == "เขา|มา|ขอ|นที|แต่งงาน"
-}
-
-test "a reading with fewer words can still cut an added name" {
-  var dictionary = Dictionary.new("บ้า\nบ้าน\nกลับ\nลับ")
-  expect dictionary.add("นก")
-  expect shown_breaks(dictionary, "บ้านกลับ") == "บ้าน|กลับ"
-}
-
-test "of two added names, the one with more letters wins, whichever came first" {
-  var dictionary = Dictionary.new("หา\nหาก")
-  for name in each(["มล", "กมล"], ["กมล", "มล"]) { expect dictionary.add(name) }
-  expect shown_breaks(dictionary, "หากมล") == "หา|กมล"
-}
-
 test "a run of spaces is one break, except at either end" {
   expect sample(" ไป  มา\u{200b}ดู ") == " ไป|มา|ดู "
   blank = each("", " ", "   ")

@@ -1,8 +1,9 @@
 import random
+import ./answers { shown_breaks }
 import ./samples { Excerpt, Fragment }
 
 // Shows the pieces with | between them, and unknown ones in angle brackets.
-fn shown(dictionary: Dictionary, text: Str) -> Text {
+fn shown_pieces(dictionary: Dictionary, text: Str) -> Text {
   Reading(dictionary, text).pieces
     .map(piece => {
       part = text[piece.start..piece.end]
@@ -11,7 +12,7 @@ fn shown(dictionary: Dictionary, text: Str) -> Text {
     .join("|")
 }
 
-fn sample(text: Str) -> Text { shown(samples.sample_dictionary(), text) }
+fn sample(text: Str) -> Text { shown_pieces(samples.sample_dictionary(), text) }
 
 expect sample("") == ""
 expect sample("วันนี้ฉันจะไปโรงเรียน") == "วันนี้|ฉัน|จะ|ไป|โรงเรียน"
@@ -19,7 +20,7 @@ expect sample("วันนี้ฉันจะไปโรงเรียน")
 test "the longest word loses if it would strand letters" {
   expect sample("มากลับบ้าน") == "มา|กลับ|บ้าน"  // มาก would leave ลับ.
   expect sample("มากมา") == "มาก|มา"
-  expect shown(Dictionary.new("กข\nกขค\nคง\nงจ\nจฉ"), "กขคงจฉ") == "กข|คง|จฉ"
+  expect shown_pieces(Dictionary.new("กข\nกขค\nคง\nงจ\nจฉ"), "กขคงจฉ") == "กข|คง|จฉ"
 }
 
 test "ties go to fewer words, and then to the longer first word" {
@@ -27,10 +28,42 @@ test "ties go to fewer words, and then to the longer first word" {
   expect sample("ตากลม") == "ตาก|ลม"
 }
 
+const proposal_words = "เขา\nมา\nขอ\nขอน\nที\nแต่งงาน"
+
+test "an added name wins a tie with a longer first word" {
+  var dictionary = Dictionary.new(proposal_words)
+  expect dictionary.add(each("นที", " นที "))
+  expect shown_breaks(dictionary, "เขามาขอนทีแต่งงาน") == "เขา|มา|ขอ|นที|แต่งงาน"
+}
+
+test "a name counts as added even if the list had it, but not if it's refused" {
+  var dictionary = Dictionary.new("{proposal_words}\nนที")
+  expect shown_breaks(dictionary, "เขามาขอนทีแต่งงาน") == "เขา|มา|ขอน|ที|แต่งงาน"
+
+  expect dictionary.add("นที\n") fails :control_character(9)
+  expect shown_breaks(dictionary, "เขามาขอนทีแต่งงาน") == "เขา|มา|ขอน|ที|แต่งงาน"
+
+  expect not dictionary.add("นที")
+  expect dictionary.word_count() == 7
+  expect shown_breaks(dictionary, "เขามาขอนทีแต่งงาน") == "เขา|มา|ขอ|นที|แต่งงาน"
+}
+
+test "a reading with fewer words can still cut an added name" {
+  var dictionary = Dictionary.new("บ้า\nบ้าน\nกลับ\nลับ")
+  expect dictionary.add("นก")
+  expect shown_breaks(dictionary, "บ้านกลับ") == "บ้าน|กลับ"
+}
+
+test "of two added names, the one with more letters wins, whichever came first" {
+  var dictionary = Dictionary.new("หา\nหาก")
+  for name in each(["มล", "กมล"], ["กมล", "มล"]) { expect dictionary.add(name) }
+  expect shown_breaks(dictionary, "หากมล") == "หา|กมล"
+}
+
 test "a word doesn't match if it would cut off a vowel or a mark" {
   expect sample("มากี้") == "มา|<กี้>"
   expect sample("เมา") == "<เมา>"
-  expect shown(Dictionary.new("เ\nก\nา"), "เกา") == "<เกา>"
+  expect shown_pieces(Dictionary.new("เ\nก\nา"), "เกา") == "<เกา>"
 }
 
 test "unknown letters make one stretch, and other characters aren't unknown" {
@@ -39,7 +72,7 @@ test "unknown letters make one stretch, and other characters aren't unknown" {
   expect sample("ดร.ปิติ") == "ดร.|<ปิติ>"
 }
 
-expect shown(Dictionary.new("New York\nปิติ สุข"), "New York ปิติ สุข") == "New York| |ปิติ สุข"
+expect shown_pieces(Dictionary.new("New York\nปิติ สุข"), "New York ปิติ สุข") == "New York| |ปิติ สุข"
 
 // A reading, as how many letters it leaves out, how many it has in added names, how many of its
 // words count as drawn out, and its steps.
@@ -182,18 +215,18 @@ test "a drawn-out name settles a tie with its own letters, and not with its copi
   text = "ขอนลมมมม"
   var dictionary = Dictionary.new("ขอ\nขอน\nลม")
   expect dictionary.add("นลม")
-  expect shown(dictionary, text) == "ขอ|นลมมมม"
+  expect shown_pieces(dictionary, text) == "ขอ|นลมมมม"
 
   // Each reading now has three letters in a name, so the longer first word wins.
   expect not dictionary.add("ขอน")
-  expect shown(dictionary, text) == "ขอน|ลมมมม"
+  expect shown_pieces(dictionary, text) == "ขอน|ลมมมม"
 }
 
 test "a listed shout isn't counted as drawn out, but has the letters of a name that it draws out" {
-  expect shown(Dictionary.new("เธอ\nออก\nลม\nกลม\nเธอออ"), "เธอออกลม") == "เธอออ|กลม"
+  expect shown_pieces(Dictionary.new("เธอ\nออก\nลม\nกลม\nเธอออ"), "เธอออกลม") == "เธอออ|กลม"
 
   var dictionary = Dictionary.new("ขอ\nขอน\nลมมม\nนลมมม")
-  expect shown(dictionary, "ขอนลมมม") == "ขอน|ลมมม"
+  expect shown_pieces(dictionary, "ขอนลมมม") == "ขอน|ลมมม"
   expect dictionary.add("นลม")
-  expect shown(dictionary, "ขอนลมมม") == "ขอ|นลมมม"
+  expect shown_pieces(dictionary, "ขอนลมมม") == "ขอ|นลมมม"
 }

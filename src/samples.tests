@@ -6,11 +6,14 @@ const sample_words: [u8] = embed "../data/sample_words.txt"
 const sample_leaders: [u8] = embed "../data/sample_leaders.txt"
 const sample_followers: [u8] = embed "../data/sample_followers.txt"
 
-pub fn sample_dictionary() -> Dictionary { Dictionary.new(sample_words) }
+// The sample words. `also_listed` has any more lines for the word list.
+pub fn sample_dictionary(also_listed: Str = "") -> Dictionary {
+  Dictionary.new(concat([sample_words, "\n{also_listed}"]))
+}
 
-// The sample words, leaders and followers. `also_listed` has any more lines for the word list.
+// The same, with the sample leaders and followers.
 pub fn phrase_dictionary(also_listed: Str = "") -> Dictionary {
-  var dictionary = Dictionary.new(concat([sample_words, "\n{also_listed}"]))
+  var dictionary = sample_dictionary(also_listed)
   dictionary.set_phrase_lists(sample_leaders, sample_followers)
   dictionary
 }

@@ -129,27 +129,18 @@ test "any consonant that comes three times running is found, wherever it is" {
   }
 }
 
-fn has_triple(text: Str) -> Bool {
-  for at in 0..=text.size {
-    if starts_copies(text, at) { return true }
-  }
-
-  false
-}
-
 test "two of a consonant aren't a triple, and nor are three of anything else" {
-  expect not has_triple(
-    each(
-      "",
-      "ยย",
-      "ยย ย",
-      "ยยกกย",
-      "าาา",
-      "เเเ",
-      "\u{e48}\u{e48}\u{e48}",
-      "ๆๆๆ",
-      "๕๕๕",
-      "aaaaaaaaa",
-    )
+  text = each(
+    "",
+    "ยย",
+    "ยย ย",
+    "ยยกกย",
+    "าาา",
+    "เเเ",
+    "\u{e48}\u{e48}\u{e48}",
+    "ๆๆๆ",
+    "๕๕๕",
+    "aaaaaaaaa",
   )
+  for at in 0..=text.size { expect not starts_copies(text, at) }
 }

@@ -122,17 +122,17 @@ test "a shout stays whole though its copies spell listed words" {
 
 test "a doubled consonant is still a word where no shout accounts for it" {
   marked = each("ฉัน|งง|มาก", "งง|งาน", "เธอ|ออก|ลม")
-  dictionary = samples.phrase_dictionary(doubled_words)
+  dictionary = samples.sample_dictionary(doubled_words)
   expect segmented_with(dictionary, marked.replace("|", "")) == (marked, [])
 }
 
 test "a doubled consonant counts as drawn out if the other copy comes after it" {
-  dictionary = samples.phrase_dictionary("กก\nกรอ\nกว่า")
+  dictionary = samples.sample_dictionary("กก\nกรอ\nกว่า")
   expect segmented_with(dictionary, "มากกกรอ") == ("มากกก|รอ", [])  // It isn't มา|กก|กรอ.
 }
 
 test "adding a name doesn't cut a shout elsewhere" {
-  var dictionary = samples.phrase_dictionary("กก\nกรอ\nกว่า")
+  var dictionary = samples.sample_dictionary("กก\nกรอ\nกว่า")
   text = "ซาสึเกะรักมากกกก"
   expect segmented_with(dictionary, text) == ("ซาสึเกะ|รัก|มากกกก", ["ซาสึเกะ"])
   expect dictionary.add("ซาสึเกะ")
@@ -141,9 +141,9 @@ test "adding a name doesn't cut a shout elsewhere" {
 
 // The owner accepts these three costs.
 test "a shout can take a doubled word, or the first letters of the next word" {
-  expect segmented_with(samples.phrase_dictionary(doubled_words), "ยังงงอยู่") == ("ยังงง|อยู่", [])
+  expect segmented_with(samples.sample_dictionary(doubled_words), "ยังงงอยู่") == ("ยังงง|อยู่", [])
 
-  dictionary = samples.phrase_dictionary("กก\nกรอ\nกว่า")
+  dictionary = samples.sample_dictionary("กก\nกรอ\nกว่า")
   expect segmented_with(dictionary, "ดีมากกกกว่าเธอ") == ("ดี|มากกกก|ว่า|เธอ", [])
   expect segmented_with(dictionary, "ซื้อออนไลน์") == ("ซื้อออ|นไลน์", ["นไลน์"])
 }
@@ -170,7 +170,7 @@ test "every sample word that ends in a consonant can be drawn out, before every 
 
 test "no sample word is cut when it's shouted, though its last consonant is listed doubled" {
   doubled = samples.alphabet.char_list().map(letter => "{letter}{letter}")
-  dictionary = samples.phrase_dictionary(doubled.join("\n"))
+  dictionary = samples.sample_dictionary(doubled.join("\n"))
   for word in samples.sample_word_list() {
     last = word.last_bytes(3)
     if not samples.alphabet.contains(last) { continue }
@@ -183,7 +183,7 @@ test "no sample word is cut when it's shouted, though its last consonant is list
 }
 
 test "a phrase is read the same way, whatever comes after the next space" {
-  dictionary = samples.phrase_dictionary(each("", doubled_words))
+  dictionary = samples.sample_dictionary(each("", doubled_words))
   other = each("ไป", "ณัฐวุฒิ", "หิววว")
   parts = ["เธอ", "ออก", "ลม", "มาก", "กลม", "ยัง", "งาน", "กก", "งง", "ออ"]
   for first in parts {
