@@ -1,4 +1,4 @@
-import ./answers { shown_breaks }
+import ./answers { segmented, segmented_with, shown_breaks }
 import ./dictionary { Dictionary }
 import ./samples
 
@@ -82,6 +82,10 @@ test "neither ฯลฯ nor ฯพณฯ is split where they share a ฯ" {
   expect shown_breaks(Dictionary.new(each("ไป", "ไป\nฯพณฯ", "ไป\nพ\nณ")), text) == text
 }
 
+test "the first ฯ of ฯพณฯ stays with a word that it ends" {
+  expect segmented("ไปกรุงเทพฯพณฯมา") == ("ไป|กรุงเทพฯพณฯ|มา", ["พณ"])
+}
+
 test "any ฯ but the first of ฯพณฯ stays with the word before it" {
   marked = each("ไป|กรุงเทพฯ|กัน", "เรียนฯ|พณ|ท่าน", "เรียนฯ|พบฯ|ท่าน", "ไป|กรุงเทพฯ|ฯพณฯฯ|มา")
   expect sample(marked.replace("|", "")) == marked
@@ -91,6 +95,7 @@ test "no line holds only punctuation or symbols" {
   expect sample("...ไปมา") == "...ไป|มา"
   expect sample("♪ ไปมา ♪") == "♪ ไป|มา ♪"
   expect sample("♪ ♪") == "♪ ♪"
+  expect segmented("ไปมา ½") == ("ไป|มา ½", [])
 }
 
 test "a number or a Latin word is enough for a line" {
@@ -135,6 +140,10 @@ test "there's no break after dashes that stand alone, after a space or at the st
   alone = each("-", "--", "—\u{10ead}", "\u{200e}-", "\u{200e}\u{200f}-\u{200e}-")
   expect sample("ไป{each(" ", "\u{200b}", "\u{3000}")}{alone} - มา") == "ไป|{alone} - มา"
   expect sample("{alone} - มา") == "{alone} - มา"
+}
+
+test "a dash after a no-break space doesn't stand alone" {
+  expect segmented("ไป\u{a0}- - มา") == ("ไป\u{a0}-|- มา", [])
 }
 
 test "a break after a dash needs spaces, another dash, and a letter or a digit on each line" {
@@ -250,6 +259,14 @@ test "that costs the break before an unlisted ระบบ, but only after a vow
   expect sample(marked.replace("|", "")) == marked
 }
 
+test "it also costs the break in ในรถ before an unlisted name, until that's added" {
+  text = "อยู่ในรถณัฐวุฒิ"
+  var dictionary = samples.sample_dictionary()
+  expect segmented_with(dictionary, text) == ("อยู่|ในรถ|ณัฐวุฒิ", ["ณัฐวุฒิ"])
+  expect dictionary.add("ณัฐวุฒิ")
+  expect segmented_with(dictionary, text) == ("อยู่|ใน|รถ|ณัฐวุฒิ", [])
+}
+
 test "an unlisted word keeps the end of a vowel that starts with เ" {
   (text, known) = each(("เยอะ", "เย"), ("เสบียง", "ยง"))
   expect shown_breaks(Dictionary.new(known), text) == text
@@ -274,6 +291,10 @@ test "an unlisted word isn't parted before the ย of its sara ia" {
   (text, known) =
     each(("เกรียง", "เก\nรี\nยง"), ("เกรียง", "เกรี"), ("เกรียง", "ยง"), ("เหมียว", "มี\nยว"))
   expect shown_breaks(Dictionary.new(known), text) == text
+}
+
+test "three listed words that are spelled like one vowel stay whole" {
+  expect segmented_with(Dictionary.new("หันเห\nมี\nยศ"), "หันเหมียศ") == ("หันเหมียศ", ["มี"])
 }
 
 expect sample("ไปลองออก") == "ไป|ลอง|ออก"

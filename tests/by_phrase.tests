@@ -1,7 +1,7 @@
 // Wrapping by phrase, as an editor sees it.
 
 import ../thaibreak { wrap, wrap_by_phrase }
-import ../src/answers { columns, phrased, phrased_with, shown_lines }
+import ../src/answers { columns, phrased, phrased_with, segmented, shown_lines, wrapped }
 import ../src/dictionary { ListProblem }
 import ../src/samples
 
@@ -98,6 +98,13 @@ test "a speaker who is cut off gets a line" {
 
   lines = "{left_to_right}- ฉันแค่จะ—/{left_to_right}- ไม่ต้องพูด"
   expect phrased(lines.replace("/", " "), 30.0) == (:two_lines, lines, [])
+}
+
+test "without a first dash, a break between two dashes is allowed but changes no speaker" {
+  text = "ฉันแค่จะ-- - ไม่ต้องพูด"
+  expect wrapped(text, 10.0) == (:two_lines, "ฉันแค่จะ--/- ไม่ต้องพูด")
+  expect phrased(text, 30.0) == (:one_line, text, [])
+  expect segmented(text).1 == []
 }
 
 test "two speakers share a line in a font where their own lines don't fit" {
