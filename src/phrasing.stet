@@ -6,7 +6,7 @@ import ./breaks { Break }
 import ./dashes
 import ./dictionary { Dictionary }
 import ./phrase_rules
-import ./reading { Reading }
+import ./reading { Piece, Reading }
 import ./rules
 import ./spelling
 
@@ -239,16 +239,16 @@ fn is_always_spaced(char: Char) -> Bool {
 fn touches_name(dictionary: Dictionary, parsed: Reading, at: Size) -> Bool {
   claim result == phrase_rules.is_name_edge(dictionary, parsed, at)
 
-  parsed.piece_before(at) is some(last)
-      and parsed.counts_as(dictionary, last, word => dictionary.is_added(word))
-    or parsed.piece_after(at) is some(first)
-      and parsed.counts_as(dictionary, first, word => dictionary.is_added(word))
+  piece_before(parsed, at) is some(last)
+      and counts_as(dictionary, parsed, last, word => dictionary.is_added(word))
+    or piece_after(parsed, at) is some(first)
+      and counts_as(dictionary, parsed, first, word => dictionary.is_added(word))
 }
 
 fn touches_unknown(parsed: Reading, at: Size) -> Bool {
   claim result == phrase_rules.is_stretch_edge(parsed, at)
 
-  parsed.piece_before(at)?.kind == :unknown or parsed.piece_after(at)?.kind == :unknown
+  piece_before(parsed, at)?.kind == :unknown or piece_after(parsed, at)?.kind == :unknown
 }
 
 fn is_near_unknown(parsed: Reading, at: Size) -> Bool {
@@ -257,10 +257,10 @@ fn is_near_unknown(parsed: Reading, at: Size) -> Bool {
 
   if touches_unknown(parsed, at) { return false }
 
-  parsed.piece_before(at) is some(last)
+  piece_before(parsed, at) is some(last)
       and last.kind is :word
       and touches_unknown(parsed, last.start)
-    or parsed.piece_after(at) is some(first)
+    or piece_after(parsed, at) is some(first)
       and first.kind is :word
       and touches_unknown(parsed, first.end)
 }
@@ -271,10 +271,10 @@ fn parts_phrase(dictionary: Dictionary, parsed: Reading, place: Break) -> Bool {
     == (phrase_rules.parts_listed_word(dictionary, parsed, place)
       or phrase_rules.parts_number(parsed.text, place))
 
-  parsed.piece_before(place.line_end) is some(last)
-      and parsed.counts_as(dictionary, last, word => dictionary.is_leader(word))
-    or parsed.piece_after(place.next_start) is some(first)
-      and parsed.counts_as(dictionary, first, word => dictionary.is_follower(word))
+  piece_before(parsed, place.line_end) is some(last)
+      and counts_as(dictionary, parsed, last, word => dictionary.is_leader(word))
+    or piece_after(parsed, place.next_start) is some(first)
+      and counts_as(dictionary, parsed, first, word => dictionary.is_follower(word))
     or unicode.is_digit(spelling.char_before(parsed.text, place.line_end))
       and spelling.is_letter_at(parsed.text, place.next_start)
 }
@@ -283,6 +283,50 @@ fn is_lopsided(split: Split) -> Bool {
   claim result == phrase_rules.is_uneven(split)
 
   split.top > 3.0 * split.bottom or split.bottom > 3.0 * split.top
+}
+
+// Returns the piece that ends at `at`, if any.
+fn piece_before(parsed: Reading, at: Size) -> Piece? {
+  claim if result is some(found) { parsed.pieces.has(found) and found.end == at }
+  claim every other in parsed.pieces {
+    if other.end == at { result == other }
+  }
+
+  piece = try parsed.pieces.get(parsed.pieces.partition_point(other => other.end < at))
+  if piece.end == at { piece } else { none }
+}
+
+// Returns the piece that starts at `at`, if any.
+fn piece_after(parsed: Reading, at: Size) -> Piece? {
+  claim if result is some(found) { parsed.pieces.has(found) and found.start == at }
+  claim every other in parsed.pieces {
+    if other.start == at { result == other }
+  }
+
+  piece = try parsed.pieces.get(parsed.pieces.partition_point(other => other.start < at))
+  if piece.start == at { piece } else { none }
+}
+
+// Whether the piece is a word that's wanted, or one that draws out a known word that's wanted. It
+// may draw out several, as ครับบบบ does if both ครับ and ครับบ are known.
+fn counts_as(
+  dictionary: Dictionary,
+  parsed: Reading,
+  piece: Piece,
+  is_wanted: fn([u8]) -> Bool,
+) -> Bool {
+  proved require parsed.pieces.has(piece)
+
+  if piece.kind is not :word { return false }
+  word = parsed.text.bytes[piece.start..piece.end]
+  if is_wanted(word) { return true }
+
+  spelling.ends_copies(parsed.text, piece.end) and dictionary.sizes.any(size => {
+    size < word.size
+      and dictionary.has(word[..size])
+      and is_wanted(word[..size])
+      and spelling.are_copies(parsed.text, piece.start + size, piece.end)
+  })
 }
 
 fn char_after(text: Str, at: Size) -> Char {

@@ -105,50 +105,6 @@ pub fn Reading.new(dictionary: Dictionary, text: Str) -> Reading {
   Reading { text, pieces }
 }
 
-// Returns the piece that ends at `at`, if any.
-pub fn Reading.piece_before(self, at: Size) -> Piece? {
-  claim if result is some(found) { @pieces.has(found) and found.end == at }
-  claim every other in @pieces {
-    if other.end == at { result == other }
-  }
-
-  piece = try @pieces.get(@pieces.partition_point(other => other.end < at))
-  if piece.end == at { piece } else { none }
-}
-
-// Returns the piece that starts at `at`, if any.
-pub fn Reading.piece_after(self, at: Size) -> Piece? {
-  claim if result is some(found) { @pieces.has(found) and found.start == at }
-  claim every other in @pieces {
-    if other.start == at { result == other }
-  }
-
-  piece = try @pieces.get(@pieces.partition_point(other => other.start < at))
-  if piece.start == at { piece } else { none }
-}
-
-// Whether the piece is a word that's wanted, or one that draws out a known word that's wanted. It
-// may draw out several, as ครับบบบ does if both ครับ and ครับบ are known.
-pub fn Reading.counts_as(
-  self,
-  dictionary: Dictionary,
-  piece: Piece,
-  is_wanted: fn([u8]) -> Bool,
-) -> Bool {
-  proved require @pieces.has(piece)
-
-  if piece.kind is not :word { return false }
-  word = @text.bytes[piece.start..piece.end]
-  if is_wanted(word) { return true }
-
-  spelling.ends_copies(@text, piece.end) and dictionary.sizes.any(size => {
-    size < word.size
-      and dictionary.has(word[..size])
-      and is_wanted(word[..size])
-      and spelling.are_copies(@text, piece.start + size, piece.end)
-  })
-}
-
 // How the best reading from some position begins, which is with a word or with one leftover
 // character, and what that whole reading costs.
 type Step {
