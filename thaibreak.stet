@@ -33,7 +33,7 @@ pub data Segments {
 // How to show a subtitle at one width.
 pub data Layout {
   fit: Fit,
-  // The one or two lines to draw, without the spaces around them. If the subtitle is too wide,
+  // The one or two lines to show, without the spaces around them. If the subtitle is too wide,
   // they're the narrowest that the allowed breaks give.
   lines: List<Span>,
   // Where a line may break, in order.
@@ -103,7 +103,7 @@ export fn wrap(
 
   claim if succeeds { (result.best is none) == result.breaks.is_empty() }
   claim if succeeds and result.best is some(place) { result.breaks.has(place) }
-  claim if succeeds { text.utf8() is some(line) and draws_text(line, result) }
+  claim if succeeds { text.utf8() is some(line) and shows_text(line, result) }
   claim if succeeds {
     text.utf8() is some(line) and is_balanced(line, result, measure)
   }
@@ -188,14 +188,14 @@ export fn wrap_by_phrase(
   subtitle = measured_subtitle(dictionary, text, max_width, measure)
   candidates = phrasing.judge(dictionary, subtitle.parsed, subtitle.allowed, subtitle.splits)
   choice = phrasing.choose(candidates, subtitle.balanced, subtitle.limit)
-  drawn = choice.drawn()
-  flaws: List<Flaw> = if drawn is some(index) { candidates[index].flaws } else { [] }
+  shown = choice.shown()
+  flaws: List<Flaw> = if shown is some(index) { candidates[index].flaws } else { [] }
   spec used = subtitle
   found = PhraseLayout { layout: subtitle.layout(choice), flaws }
-  proof drawn_break_is_chosen(dictionary, used, candidates, drawn, found, measure)
-  proof drawn_lines_fit(used, drawn, found.layout, measure)
+  proof shown_break_is_chosen(dictionary, used, candidates, shown, found, measure)
+  proof shown_lines_fit(used, shown, found.layout, measure)
   proof speakers_are_parted(dictionary, used, candidates, found.layout, measure)
-  proof drawn_break_changes_speaker(dictionary, used, candidates, drawn, found.layout, measure)
+  proof shown_break_changes_speaker(dictionary, used, candidates, shown, found.layout, measure)
   found
 }
 
@@ -235,7 +235,7 @@ fn Subtitle.layout(take self, choice: Choice) -> Layout {
   proved require if choice.best is some(index) { index < @allowed.size }
 
   best = @balanced.best.map(index => @allowed[index])
-  lines: List<Span> = if choice.drawn() is some(index) {
+  lines: List<Span> = if choice.shown() is some(index) {
     [@whole.before(@allowed[index]), @whole.after(@allowed[index])]
   } else {
     [@whole]

@@ -21,8 +21,8 @@ fn best_split(splits: [Split]) -> Size? { splits.find_min_by(split => split.imba
 // How a subtitle fits, and the index of its best split.
 pub data Choice { fit: Fit, best: Size? }
 
-// Returns the index of the split that's drawn, or none if there's only one line.
-pub fn Choice.drawn(self) -> Size? {
+// Returns the index of the split that's shown, or none if there's only one line.
+pub fn Choice.shown(self) -> Size? {
   if @fit is :one_line { none } else { @best }
 }
 

@@ -75,8 +75,8 @@ spec fn names_flaws(
 
   every place in found.layout.breaks {
     if parts_lines(found.layout, place) {
-      candidate_at(dictionary, parsed, found.layout, place, measure) is some(drawn)
-        and found.flaws == drawn.flaws
+      candidate_at(dictionary, parsed, found.layout, place, measure) is some(shown)
+        and found.flaws == shown.flaws
     }
   }
 }
@@ -94,10 +94,10 @@ spec fn is_unbeaten(
   every place in layout.breaks {
     every other in layout.breaks {
       if parts_lines(layout, place) {
-        candidate_at(dictionary, parsed, layout, place, measure) is some(drawn)
+        candidate_at(dictionary, parsed, layout, place, measure) is some(shown)
           and candidate_at(dictionary, parsed, layout, other, measure) is some(rival)
           and if balance.is_within(rival.split, max_width) {
-            not phrase_rules.beats(rival, drawn, other.line_end < place.line_end)
+            not phrase_rules.beats(rival, shown, other.line_end < place.line_end)
           }
       }
     }

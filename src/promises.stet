@@ -153,7 +153,7 @@ spec fn is_gap(dictionary: Dictionary, text: Str, start: Int, end: Int) -> Bool 
 
 // The lines are the text without the spaces around it. They're parted at the best break, unless one
 // line fits or there's no break.
-spec fn draws_text(text: Str, layout: Layout) -> Bool {
+spec fn shows_text(text: Str, layout: Layout) -> Bool {
   lines = layout.lines[..]
   if layout.fit is not :one_line and layout.best is some(place) {
     lines.size == 2

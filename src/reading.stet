@@ -60,8 +60,8 @@ pub fn Reading.new(dictionary: Dictionary, text: Str) -> Reading {
     // The pieces so far are a true reading of the text before `at`.
     invariant text.is_boundary(at) and covers(pieces, at)
     invariant unknown_size(pieces) + 3 * plan[at].unknown_letters == 3 * plan[0].unknown_letters
-    invariant score_of(dictionary, text, pieces).drawn_words + plan[at].drawn_words
-      <= plan[0].drawn_words
+    invariant score_of(dictionary, text, pieces).drawn_out_words + plan[at].drawn_out_words
+      <= plan[0].drawn_out_words
     invariant score_of(dictionary, text, pieces).words + plan[at].step_count == plan[0].step_count
     invariant score_of(dictionary, text, pieces).name_letters + plan[at].name_letters
       >= plan[0].name_letters
@@ -70,9 +70,11 @@ pub fn Reading.new(dictionary: Dictionary, text: Str) -> Reading {
       if piece.kind is :word { is_word(dictionary, text, piece.start, piece.end) }
     }
 
-    invariant if plan[0].drawn_words == 0 {
-      plan[at].drawn_words == 0 and every piece in pieces {
-        if piece.kind is :word { drawn_count(dictionary, text, piece.start, piece.end) == 0 }
+    invariant if plan[0].drawn_out_words == 0 {
+      plan[at].drawn_out_words == 0 and every piece in pieces {
+        if piece.kind is :word {
+          drawn_out_count(dictionary, text, piece.start, piece.end) == 0
+        }
       }
     }
 
@@ -111,16 +113,16 @@ type Step {
   end: Size,
   is_word: Bool,
   unknown_letters: Size,
-  drawn_words: Size,
+  drawn_out_words: Size,
   step_count: Size,
   name_letters: Size,
 }
 
 fn Step.beats(self, other: Step) -> Bool {
-  (@unknown_letters, @drawn_words, @step_count, -@name_letters, -@end, not @is_word)
+  (@unknown_letters, @drawn_out_words, @step_count, -@name_letters, -@end, not @is_word)
     < (
       other.unknown_letters,
-      other.drawn_words,
+      other.drawn_out_words,
       other.step_count,
       -other.name_letters,
       -other.end,
@@ -137,20 +139,20 @@ fn best_steps(dictionary: Dictionary, text: Str) -> List<Step> {
     end: text.size,
     is_word: false,
     unknown_letters: 0,
-    drawn_words: 0,
+    drawn_out_words: 0,
     step_count: 0,
     name_letters: 0,
   }
 
-  var plan = List.filled(text.size + 1, finish), drawn_ends = DrawnEnds()
+  var plan = List.filled(text.size + 1, finish), drawn_out_ends = DrawnOutEnds()
   for at in reverse 0..text.size {
     // This is why the plan is right: each step is chosen once all of those after it are.
     invariant is_planned_from(dictionary, text, plan, at)
-    invariant has_drawn_ends_from(text, plan, drawn_ends, at)
+    invariant has_drawn_out_ends_from(text, plan, drawn_out_ends, at)
 
     if not text.is_boundary(at) { continue }
-    plan[at] = best_step(dictionary, text, plan, drawn_ends, at)
-    if best_drawn_end(text, plan, drawn_ends, at) is some(end) { drawn_ends[at] = end }
+    plan[at] = best_step(dictionary, text, plan, drawn_out_ends, at)
+    if best_drawn_out_end(text, plan, drawn_out_ends, at) is some(end) { drawn_out_ends[at] = end }
   }
 
   plan
@@ -158,22 +160,22 @@ fn best_steps(dictionary: Dictionary, text: Str) -> List<Step> {
 
 // For each position where a word that ends there can be drawn out, the best place for its copies to
 // end. If each word searched for that, a run of ง would take quadratic time where งง is listed.
-type DrawnEnds = Map<Size, Size>
+type DrawnOutEnds = Map<Size, Size>
 
 // The copies from `at` on either stop after two, or go on like those from the next letter. The last
 // of a run may belong to the next word, as in มากกก|กลับ.
-fn best_drawn_end(text: Str, plan: [Step], drawn_ends: DrawnEnds, at: Size) -> Size? {
-  proved require has_drawn_ends_from(text, plan, drawn_ends, at + 1)
+fn best_drawn_out_end(text: Str, plan: [Step], drawn_out_ends: DrawnOutEnds, at: Size) -> Size? {
+  proved require has_drawn_out_ends_from(text, plan, drawn_out_ends, at + 1)
   proved require plan.size == text.size + 1 and every end in at + 1..=text.size {
     if text.is_boundary(end) { plan[end].is_within(text.size - end) }
   }
 
-  claim is_best_drawn_end(text, plan, at, result)
+  claim is_best_drawn_out_end(text, plan, at, result)
 
   if not spelling.starts_copies(text, at) { return none }
 
   nearest = at + 2 * spelling.thai_size
-  further = drawn_ends.get(at + spelling.thai_size)
+  further = drawn_out_ends.get(at + spelling.thai_size)
   if not spelling.can_cut(text, nearest) { return further }
   if further is some(end) and step_to(plan, end, true).beats(step_to(plan, nearest, true)) {
     end
@@ -187,12 +189,12 @@ fn best_step(
   dictionary: Dictionary,
   text: Str,
   plan: [Step],
-  drawn_ends: DrawnEnds,
+  drawn_out_ends: DrawnOutEnds,
   at: Size,
 ) -> Step {
   proved require at < text.size and text.is_boundary(at)
   proved require is_planned_from(dictionary, text, plan, at + 1)
-  proved require has_drawn_ends_from(text, plan, drawn_ends, at + 1)
+  proved require has_drawn_out_ends_from(text, plan, drawn_out_ends, at + 1)
   claim is_possible(dictionary, text, plan, at, result)
   claim if is_plainly_readable(dictionary, text, at) { result.is_plain() }
 
@@ -222,14 +224,14 @@ fn best_step(
         plan,
         at + size,
         true,
-        drawn_words: if spelling.is_doubled_in_run(text, at, at + size) { 1 } else { 0 },
+        drawn_out_words: if spelling.is_doubled_in_run(text, at, at + size) { 1 } else { 0 },
         name_letters: most_name_letters(dictionary, text, at, at + size),
       )
       if step.beats(best) { best = step }
-      if drawn_ends.get(at + size) is some(end) {
+      if drawn_out_ends.get(at + size) is some(end) {
         // If this is also known as it's written, the step for that size does better.
         name_letters = letters_of_name(dictionary, text, at, at + size)
-        drawn_out = step_to(plan, end, true, drawn_words: 1, name_letters: name_letters)
+        drawn_out = step_to(plan, end, true, drawn_out_words: 1, name_letters: name_letters)
         if drawn_out.beats(best) { best = drawn_out }
       }
     }
@@ -244,19 +246,19 @@ fn step_to(
   end: Size,
   is_word: Bool,
   unknown_letters: Size = 0,
-  drawn_words: Size = 0,
+  drawn_out_words: Size = 0,
   name_letters: Size = 0,
 ) -> Step {
   proved require end < plan.size and unknown_letters <= 1
   proved require plan[end].unknown_letters < plan.size and plan[end].step_count < plan.size
-  proved require drawn_words <= 1 and plan[end].drawn_words < plan.size
+  proved require drawn_out_words <= 1 and plan[end].drawn_out_words < plan.size
   proved require name_letters + plan[end].name_letters < plan.size
 
   Step {
     end,
     is_word,
     unknown_letters: unknown_letters + plan[end].unknown_letters,
-    drawn_words: drawn_words + plan[end].drawn_words,
+    drawn_out_words: drawn_out_words + plan[end].drawn_out_words,
     step_count: 1 + plan[end].step_count,
     name_letters: name_letters + plan[end].name_letters,
   }

@@ -79,7 +79,7 @@ expect shown_pieces(Dictionary.new("New York\nปิติ สุข"), "New Yor
 data Candidate { unknown: Int, named: Int, drawn_out: Int, steps: List<(Int, Bool)> }
 
 // Whether the part is the word, and then two or more further copies of its last consonant.
-fn is_drawn_from(word: Str, part: Str) -> Bool {
+fn is_drawn_out_from(word: Str, part: Str) -> Bool {
   copies = (part.strip_prefix(word) else "").char_list()
   word.char_list().last() is some(last)
     and last is 'ก'..='ฮ'
@@ -108,7 +108,7 @@ fn all_readings(listed: [Text], added: [Text], text: Str, at: Size) -> List<Cand
   for end in at + 1..=text.size {
     if not text.is_boundary(end) { continue }
     part = text[at..end]
-    words = known.filter(word => word == part or is_drawn_from(word, part))
+    words = known.filter(word => word == part or is_drawn_out_from(word, part))
     is_known =
       not words.is_empty() and spelling.can_cut(text, at) and spelling.can_end_word(text, at, end)
     is_one_char = end == at + char.utf8_size()
@@ -174,8 +174,8 @@ test "the reading is the best of all readings" (
   )
 }
 
-// Drawn words seldom tie, so this lists every run of one or two parts. The parts differ in how many
-// of their bytes and characters are Thai letters.
+// Generated words seldom tie, so this lists every run of one or two parts. The parts differ in how
+// many of their bytes and characters are Thai letters.
 test "a tie goes to the most Thai letters in added names, whichever two words are added" {
   parts =
     each(["ก", "มา", "ล", "ดี", "น"], ["ก", "abcd", "มา", "๑๒๓", "ล"], ["ดี", "ก", "ๆ", "é", "น"])

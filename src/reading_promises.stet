@@ -51,14 +51,17 @@ pub spec fn can_leave_fewer(dictionary: Dictionary, text: Str, at: Int, limit: I
 }
 
 // What a reading is judged by. Each character outside a word counts as one of its `words`.
-pub spec data Score { unknown_letters: Int, drawn_words: Int, words: Int, name_letters: Int }
+pub spec data Score { unknown_letters: Int, drawn_out_words: Int, words: Int, name_letters: Int }
 
 spec fn is_better(score: Score, other: Score) -> Bool {
   if score.unknown_letters != other.unknown_letters {
     return score.unknown_letters < other.unknown_letters
   }
 
-  if score.drawn_words != other.drawn_words { return score.drawn_words < other.drawn_words }
+  if score.drawn_out_words != other.drawn_out_words {
+    return score.drawn_out_words < other.drawn_out_words
+  }
+
   if score.words != other.words { return score.words < other.words }
   score.name_letters > other.name_letters
 }
@@ -68,7 +71,10 @@ pub spec fn can_beat(dictionary: Dictionary, text: Str, at: Int, score: Score) -
   decreases text.size - at
 
   if at < 0 or at >= text.size {
-    return is_better(Score { unknown_letters: 0, drawn_words: 0, words: 0, name_letters: 0 }, score)
+    return is_better(
+      Score { unknown_letters: 0, drawn_out_words: 0, words: 0, name_letters: 0 },
+      score,
+    )
   }
 
   if text.bytes.decode_char(at) is some((_, size)) {
@@ -95,15 +101,15 @@ spec fn less_word_at(
 ) -> Score {
   less_word(
     score,
-    drawn_count(dictionary, text, start, end),
+    drawn_out_count(dictionary, text, start, end),
     named_letters(dictionary, text, start, end),
   )
 }
 
-spec fn less_word(score: Score, drawn_words: Int, name_letters: Int) -> Score {
+spec fn less_word(score: Score, drawn_out_words: Int, name_letters: Int) -> Score {
   Score {
     ..score,
-    drawn_words: score.drawn_words - drawn_words,
+    drawn_out_words: score.drawn_out_words - drawn_out_words,
     words: score.words - 1,
     name_letters: score.name_letters - name_letters,
   }
@@ -111,7 +117,7 @@ spec fn less_word(score: Score, drawn_words: Int, name_letters: Int) -> Score {
 
 // This is 1 if a word counts as drawn out in a tie. One that's known as it's written doesn't,
 // unless it's a doubled consonant with another copy beside it, as กก is in มาก|กก.
-spec fn drawn_count(dictionary: Dictionary, text: Str, start: Int, end: Int) -> Int {
+spec fn drawn_out_count(dictionary: Dictionary, text: Str, start: Int, end: Int) -> Int {
   is_plain =
     is_known(dictionary, text, start, end) and not rules.is_doubled_in_run(text.bytes, start, end)
   if is_plain { 0 } else { 1 }
@@ -121,8 +127,12 @@ spec fn drawn_count(dictionary: Dictionary, text: Str, start: Int, end: Int) -> 
 pub spec fn score_of(dictionary: Dictionary, text: Str, pieces: [Piece]) -> Score {
   Score {
     unknown_letters: unknown_size(pieces) / 3,
-    drawn_words: pieces.sum(piece => {
-      if piece.kind is :word { drawn_count(dictionary, text, piece.start, piece.end) } else { 0 }
+    drawn_out_words: pieces.sum(piece => {
+      if piece.kind is :word {
+        drawn_out_count(dictionary, text, piece.start, piece.end)
+      } else {
+        0
+      }
     }),
     words: pieces.sum(piece => {
       if piece.kind is :word {

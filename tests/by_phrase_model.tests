@@ -107,8 +107,8 @@ fn Model.wrap(self, limit: F64, measure: fn(Str) -> F64) -> PhraseLayout {
   }
 
   winner = fitting.first_where(option => not fitting.any(other => other.beats(option))) else {
-    drawn = options.filter(option => @balanced.best == option.place)
-    return PhraseLayout { layout: @balanced, flaws: drawn.flat_map(option => option.flaws) }
+    shown = options.filter(option => @balanced.best == option.place)
+    return PhraseLayout { layout: @balanced, flaws: shown.flat_map(option => option.flaws) }
   }
 
   lines: List<Span> = [

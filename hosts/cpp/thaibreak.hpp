@@ -39,7 +39,7 @@ struct Segments {
 
 struct Layout : Segments {
   Fit fit;
-  std::vector<Span> lines;    // The one or two lines to draw.
+  std::vector<Span> lines;    // The one or two lines to show.
   std::optional<Break> best;  // There is one unless `breaks` is empty.
 };
 

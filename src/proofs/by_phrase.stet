@@ -10,11 +10,11 @@ spec fn Subtitle.is_measured(self, measure: fn(Str) -> F64) -> Bool {
 
 // The breaks are in order, so only the chosen one parts the lines, and an earlier break has a lower
 // index.
-proof fn drawn_break_is_chosen(
+proof fn shown_break_is_chosen(
   dictionary: Dictionary,
   subtitle: Subtitle,
   candidates: [Candidate],
-  drawn: Size?,
+  shown: Size?,
   found: PhraseLayout,
   measure: fn(Str) -> F64,
 ) {
@@ -24,7 +24,7 @@ proof fn drawn_break_is_chosen(
   require found.layout.breaks == subtitle.allowed, extent(found.layout) == subtitle.whole
   require breaks.are_in_order(subtitle.allowed),
     every place in subtitle.allowed { place.line_end <= place.next_start }
-  require if drawn is some(index) {
+  require if shown is some(index) {
     index < candidates.size
       and parts_lines(found.layout, subtitle.allowed[index])
       and found.flaws == candidates[index].flaws
@@ -37,12 +37,12 @@ proof fn drawn_break_is_chosen(
   }
 
   claim if subtitle.is_measured(measure)
-      and drawn is some(index)
+      and shown is some(index)
       and phrasing.is_best_that_fits(candidates, index, subtitle.limit) {
     is_unbeaten(dictionary, subtitle.parsed, found.layout, subtitle.limit, measure)
   }
 
-  if drawn is some(index) {
+  if shown is some(index) {
     prove every i, place in subtitle.allowed {
       parts_lines(found.layout, place) == (i == index)
         and (place.line_end < subtitle.allowed[index].line_end) == (i < index)
@@ -69,11 +69,11 @@ proof fn speakers_are_parted(
   }
 }
 
-proof fn drawn_break_changes_speaker(
+proof fn shown_break_changes_speaker(
   dictionary: Dictionary,
   subtitle: Subtitle,
   candidates: [Candidate],
-  drawn: Size?,
+  shown: Size?,
   layout: Layout,
   measure: fn(Str) -> F64,
 ) {
@@ -82,7 +82,7 @@ proof fn drawn_break_changes_speaker(
   )
   require layout.breaks == subtitle.allowed, extent(layout) == subtitle.whole
   require if phrasing.can_part_speakers(candidates, subtitle.limit) {
-    drawn is some(index)
+    shown is some(index)
       and index < candidates.size
       and candidates[index].changes_speaker
       and parts_lines(layout, subtitle.allowed[index])
@@ -93,15 +93,15 @@ proof fn drawn_break_changes_speaker(
   }
 }
 
-proof fn drawn_lines_fit(
+proof fn shown_lines_fit(
   subtitle: Subtitle,
-  drawn: Size?,
+  shown: Size?,
   layout: Layout,
   measure: fn(Str) -> F64,
 ) {
   require extent(layout) == subtitle.whole
   require layout.fit is :too_wide
-    or if drawn is some(index) {
+    or if shown is some(index) {
       index < subtitle.allowed.size
         and index < subtitle.splits.size
         and parts_lines(layout, subtitle.allowed[index])

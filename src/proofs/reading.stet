@@ -6,7 +6,7 @@ part of reading
 spec fn is_planned_from(dictionary: Dictionary, text: Str, plan: [Step], start: Int) -> Bool {
   plan.size == text.size + 1
     and plan[text.size].unknown_letters == 0
-    and plan[text.size].drawn_words == 0
+    and plan[text.size].drawn_out_words == 0
     and plan[text.size].step_count == 0
     and plan[text.size].name_letters == 0
     and every at in max(start, 0)..text.size {
@@ -22,36 +22,41 @@ spec fn is_planned_from(dictionary: Dictionary, text: Str, plan: [Step], start: 
 spec fn Step.score(self) -> Score {
   Score {
     unknown_letters: @unknown_letters,
-    drawn_words: @drawn_words,
+    drawn_out_words: @drawn_out_words,
     words: @step_count,
     name_letters: @name_letters,
   }
 }
 
-spec fn Step.is_plain(self) -> Bool { @unknown_letters == 0 and @drawn_words == 0 }
+spec fn Step.is_plain(self) -> Bool { @unknown_letters == 0 and @drawn_out_words == 0 }
 
 // None of the step's counts is more than `size`.
 spec fn Step.is_within(self, size: Int) -> Bool {
   @step_count <= size
     and @unknown_letters <= size
-    and @drawn_words <= size
+    and @drawn_out_words <= size
     and @name_letters <= size
 }
 
-// `drawn_ends` is right from `start` on, and has nothing before that.
-spec fn has_drawn_ends_from(text: Str, plan: [Step], drawn_ends: DrawnEnds, start: Int) -> Bool {
+// `drawn_out_ends` is right from `start` on, and has nothing before that.
+spec fn has_drawn_out_ends_from(
+  text: Str,
+  plan: [Step],
+  drawn_out_ends: DrawnOutEnds,
+  start: Int,
+) -> Bool {
   every at in 0..=text.size {
     if start <= at {
-      is_best_drawn_end(text, plan, at, drawn_ends.get(at))
+      is_best_drawn_out_end(text, plan, at, drawn_out_ends.get(at))
     } else {
-      not drawn_ends.has(at)
+      not drawn_out_ends.has(at)
     }
   }
 }
 
 // Of the places that a word which ends at `at` can be drawn out to, none has a better plan than
 // `found`. That's none if there's no such place.
-spec fn is_best_drawn_end(text: Str, plan: [Step], at: Int, found: Size?) -> Bool {
+spec fn is_best_drawn_out_end(text: Str, plan: [Step], at: Int, found: Size?) -> Bool {
   plan.size == text.size + 1
     and (if found is some(best) {
       at < best <= text.size and rules.can_draw_out(text, at, best)
@@ -255,13 +260,13 @@ spec fn is_possible(dictionary: Dictionary, text: Str, plan: [Step], at: Int, st
     and if step.is_word {
       is_word(dictionary, text, at, step.end)
         and step.unknown_letters == plan[step.end].unknown_letters
-        and step.drawn_words
-          >= plan[step.end].drawn_words + drawn_count(dictionary, text, at, step.end)
+        and step.drawn_out_words
+          >= plan[step.end].drawn_out_words + drawn_out_count(dictionary, text, at, step.end)
         and step.name_letters
           <= plan[step.end].name_letters + named_letters(dictionary, text, at, step.end)
     } else {
       step.end == at + utf8_width(text.bytes[at])
-        and step.drawn_words == plan[step.end].drawn_words
+        and step.drawn_out_words == plan[step.end].drawn_out_words
         and step.name_letters == plan[step.end].name_letters
         and step.unknown_letters
           == plan[step.end].unknown_letters + if rules.is_letter_at(text.bytes, at) { 1 } else { 0 }
