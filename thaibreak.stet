@@ -129,9 +129,9 @@ export fn wrap(
   subtitle = measured_subtitle(dictionary, text, max_width, measure)
   spec used = subtitle
   layout = subtitle.layout(subtitle.balanced)
-  proof best_is_balanced(used.parsed.text, layout, used.splits, used.balanced.best, measure)
+  proof best_is_balanced(used.parsed.text, layout, used.splits, used.balanced.split_index, measure)
   proof fit_is_true(
-    used.parsed.text, layout, used.splits, used.balanced.best, used.whole_width, used.limit,
+    used.parsed.text, layout, used.splits, used.balanced.split_index, used.whole_width, used.limit,
     measure,
   )
   layout
@@ -169,7 +169,7 @@ export fn wrap_by_phrase(
   }
 
   claim if succeeds {
-    text.utf8() is some(line) and parts_speakers(line, result.layout, max_width, measure)
+    text.utf8() is some(line) and is_one_line_when_due(line, result.layout, max_width, measure)
   }
 
   claim if succeeds and text.utf8() is some(line) {
@@ -194,7 +194,7 @@ export fn wrap_by_phrase(
   found = PhraseLayout { layout: subtitle.layout(choice), flaws }
   proof shown_break_is_chosen(dictionary, used, candidates, shown, found, measure)
   proof shown_lines_fit(used, shown, found.layout, measure)
-  proof speakers_are_parted(dictionary, used, candidates, found.layout, measure)
+  proof one_line_is_due(dictionary, used, candidates, found.layout, measure)
   proof shown_break_changes_speaker(dictionary, used, candidates, shown, found.layout, measure)
   found
 }
@@ -231,10 +231,10 @@ fn measured_subtitle(
 }
 
 fn Subtitle.layout(take self, choice: Choice) -> Layout {
-  proved require if @balanced.best is some(index) { index < @allowed.size }
-  proved require if choice.best is some(index) { index < @allowed.size }
+  proved require if @balanced.split_index is some(index) { index < @allowed.size }
+  proved require if choice.split_index is some(index) { index < @allowed.size }
 
-  best = @balanced.best.map(index => @allowed[index])
+  best = @balanced.split_index.map(index => @allowed[index])
   lines: List<Span> = if choice.shown() is some(index) {
     [@whole.before(@allowed[index]), @whole.after(@allowed[index])]
   } else {

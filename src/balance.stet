@@ -18,22 +18,23 @@ pub fn Split.imbalance(self) -> (F64, Bool, F64) { (max(@top, @bottom), not @is_
 // Returns the index of the best-balanced split, or the first of equals. It fits if any does.
 fn best_split(splits: [Split]) -> Size? { splits.find_min_by(split => split.imbalance()) }
 
-// How a subtitle fits, and the index of its best split.
-pub data Choice { fit: Fit, best: Size? }
+// How a subtitle fits, and the split that was chosen for it, by width or by phrase. There may be
+// one even if the subtitle stays on one line.
+pub data Choice { fit: Fit, split_index: Size? }
 
 // Returns the index of the split that's shown, or none if there's only one line.
 pub fn Choice.shown(self) -> Size? {
-  if @fit is :one_line { none } else { @best }
+  if @fit is :one_line { none } else { @split_index }
 }
 
-// `whole` is the subtitle's width on one line.
+// Chooses the best-balanced split. `whole` is the subtitle's width on one line.
 pub fn choose(whole: Width, splits: [Split], limit: Width) -> Choice {
-  claim (result.best is none) == splits.is_empty()
-  claim if result.best is some(index) {
+  claim (result.split_index is none) == splits.is_empty()
+  claim if result.split_index is some(index) {
     index < splits.size and every other in splits { is_no_wider(splits[index], other) }
   }
 
-  claim if result.best is some(index) {
+  claim if result.split_index is some(index) {
     index < splits.size
       and every i, other in splits { i == index or wins(splits[index], other, index < i) }
   }
@@ -44,14 +45,14 @@ pub fn choose(whole: Width, splits: [Split], limit: Width) -> Choice {
 
   // A subtitle that's said to fit never runs off the screen.
   claim if result.fit is :two_lines {
-    result.best is some(index) and is_within(splits[index], limit)
+    result.split_index is some(index) and is_within(splits[index], limit)
   }
 
   best = best_split(splits)
-  if whole <= limit { return Choice { fit: :one_line, best } }
+  if whole <= limit { return Choice { fit: :one_line, split_index: best } }
 
   fits = best is some(index) and splits[index].fits(limit)
-  Choice { fit: if fits { :two_lines } else { :too_wide }, best }
+  Choice { fit: if fits { :two_lines } else { :too_wide }, split_index: best }
 }
 
 pub spec fn is_within(split: Split, limit: F64) -> Bool {

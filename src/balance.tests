@@ -13,8 +13,8 @@ test "a tie goes to a space, then to the narrower top line, and then to the firs
 
 test "a line that's exactly as wide as the limit fits" {
   splits = [split(2.0, 8.0), split(6.0, 4.0)]
-  expect choose(10.0, splits, 10.0) == Choice { fit: :one_line, best: 1 }
-  expect choose(10.0, splits, 6.0) == Choice { fit: :two_lines, best: 1 }
-  expect choose(10.0, splits, 5.99) == Choice { fit: :too_wide, best: 1 }
-  expect choose(10.0, [], 9.0) == Choice { fit: :too_wide, best: none }
+  expect choose(10.0, splits, 10.0) == Choice { fit: :one_line, split_index: 1 }
+  expect choose(10.0, splits, 6.0) == Choice { fit: :two_lines, split_index: 1 }
+  expect choose(10.0, splits, 5.99) == Choice { fit: :too_wide, split_index: 1 }
+  expect choose(10.0, [], 9.0) == Choice { fit: :too_wide, split_index: none }
 }

@@ -30,7 +30,12 @@ spec fn parts_lines(layout: Layout, place: Break) -> Bool {
 }
 
 // It takes one line just when that fits and no change of speaker does.
-spec fn parts_speakers(text: Str, layout: Layout, max_width: F64, measure: fn(Str) -> F64) -> Bool {
+spec fn is_one_line_when_due(
+  text: Str,
+  layout: Layout,
+  max_width: F64,
+  measure: fn(Str) -> F64,
+) -> Bool {
   opaque
 
   whole = extent(layout)
@@ -113,6 +118,6 @@ spec fn candidate_at(
   measure: fn(Str) -> F64,
 ) -> Candidate? {
   split = try split_at(parsed.text, extent(layout), place, measure)
-  is_dialogue = phrase_rules.has_speakers(parsed.text, layout.breaks)
+  is_dialogue = phrase_rules.is_dialogue(parsed.text, layout.breaks)
   phrase_rules.judged(dictionary, parsed, is_dialogue, place, split)
 }

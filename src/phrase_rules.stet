@@ -78,7 +78,8 @@ spec fn number(flaw: Flaw) -> Int {
   }
 }
 
-pub spec fn has_speakers(text: Str, allowed: [Break]) -> Bool {
+// Whether the subtitle has a change of speaker.
+pub spec fn is_dialogue(text: Str, allowed: [Break]) -> Bool {
   any place in allowed { changes_speaker(text, place) }
 }
 

@@ -29,7 +29,7 @@ pub fn choose(candidates: [Candidate], balanced: Choice, limit: Width) -> Choice
     == (balanced.fit is :one_line and not can_part_speakers(candidates, limit))
   claim if can_part_speakers(candidates, limit) {
     result.fit is :two_lines
-      and result.best is some(index)
+      and result.split_index is some(index)
       and index < candidates.size
       and candidates[index].changes_speaker
   }
@@ -38,7 +38,7 @@ pub fn choose(candidates: [Candidate], balanced: Choice, limit: Width) -> Choice
 
   // If any change of speaker fits, the best is one, since every other break has the worst flaw.
   if balanced.fit is :one_line and not candidates[best].changes_speaker { return balanced }
-  Choice { fit: :two_lines, best }
+  Choice { fit: :two_lines, split_index: best }
 }
 
 pub spec fn can_part_speakers(candidates: [Candidate], limit: F64) -> Bool {
@@ -114,10 +114,10 @@ pub fn judge(
     and every i, split in splits { identical(result[i].split, split) }
   claim puts_speakers_first(result)
 
-  has_speakers =
+  is_dialogue =
     starts_with_dash(parsed) and allowed.any(place => is_spaced_dash(parsed.text, place))
   List.filled_by(allowed.size, index => {
-    judge_one(dictionary, parsed, has_speakers, allowed[index], splits[index])
+    judge_one(dictionary, parsed, is_dialogue, allowed[index], splits[index])
   })
 }
 
@@ -131,7 +131,7 @@ pub spec fn are_judged(
 ) -> Bool {
   opaque
 
-  is_dialogue = phrase_rules.has_speakers(parsed.text, allowed)
+  is_dialogue = phrase_rules.is_dialogue(parsed.text, allowed)
   candidates.size == allowed.size and splits.size == allowed.size and every i in 0..allowed.size {
     identical(
       candidates[i],
@@ -143,50 +143,50 @@ pub spec fn are_judged(
 fn judge_one(
   dictionary: Dictionary,
   parsed: Reading,
-  has_speakers: Bool,
+  is_dialogue: Bool,
   place: Break,
   split: Split,
 ) -> Candidate {
   proved require breaks.drops_only_spaces(parsed.text, place)
-  proved require knows_speakers(parsed.text, place, has_speakers)
-  claim identical(result, phrase_rules.judged(dictionary, parsed, has_speakers, place, split))
+  proved require is_dialogue_flag_right(parsed.text, place, is_dialogue)
+  claim identical(result, phrase_rules.judged(dictionary, parsed, is_dialogue, place, split))
 
   Candidate {
     split,
-    changes_speaker: has_speakers and is_spaced_dash(parsed.text, place),
+    changes_speaker: is_dialogue and is_spaced_dash(parsed.text, place),
     is_pause: pauses(parsed.text, place),
-    flaws: Flaw.all.filter(flaw => has_flaw(dictionary, parsed, has_speakers, place, split, flaw)),
+    flaws: Flaw.all.filter(flaw => has_flaw(dictionary, parsed, is_dialogue, place, split, flaw)),
   }
 }
 
 fn has_flaw(
   dictionary: Dictionary,
   parsed: Reading,
-  has_speakers: Bool,
+  is_dialogue: Bool,
   place: Break,
   split: Split,
   flaw: Flaw,
 ) -> Bool {
   proved require breaks.drops_only_spaces(parsed.text, place)
-  proved require knows_speakers(parsed.text, place, has_speakers)
-  claim result == phrase_rules.has_flaw(dictionary, parsed, has_speakers, place, split, flaw)
+  proved require is_dialogue_flag_right(parsed.text, place, is_dialogue)
+  claim result == phrase_rules.has_flaw(dictionary, parsed, is_dialogue, place, split, flaw)
 
   (text, at) = (parsed.text, place.line_end)
   is_unspaced = at == place.next_start
   match flaw {
-    :speakers => has_speakers and not is_spaced_dash(text, place)
+    :speakers => is_dialogue and not is_spaced_dash(text, place)
     :unknown =>
       is_unspaced and touches_unknown(parsed, at) and not touches_name(dictionary, parsed, at)
     :near_unknown =>
       is_unspaced and is_near_unknown(parsed, at) and not touches_name(dictionary, parsed, at)
     :phrase => parts_phrase(dictionary, parsed, place) and not pauses(text, place)
-    :lopsided => is_lopsided(split) and not (has_speakers and is_spaced_dash(text, place))
+    :lopsided => is_lopsided(split) and not (is_dialogue and is_spaced_dash(text, place))
   }
 }
 
-// `has_speakers` is right, as far as this one break can show.
-spec fn knows_speakers(text: Str, place: Break, has_speakers: Bool) -> Bool {
-  if has_speakers {
+// `is_dialogue` is right, as far as this one break can show.
+spec fn is_dialogue_flag_right(text: Str, place: Break, is_dialogue: Bool) -> Bool {
+  if is_dialogue {
     phrase_rules.starts_with_dash(text)
   } else {
     not phrase_rules.changes_speaker(text, place)

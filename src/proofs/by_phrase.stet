@@ -50,7 +50,7 @@ proof fn shown_break_is_chosen(
   }
 }
 
-proof fn speakers_are_parted(
+proof fn one_line_is_due(
   dictionary: Dictionary,
   subtitle: Subtitle,
   candidates: [Candidate],
@@ -65,7 +65,7 @@ proof fn speakers_are_parted(
     == (subtitle.whole_width <= subtitle.limit
       and not phrasing.can_part_speakers(candidates, subtitle.limit))
   claim if subtitle.is_measured(measure) {
-    parts_speakers(subtitle.parsed.text, layout, subtitle.limit, measure)
+    is_one_line_when_due(subtitle.parsed.text, layout, subtitle.limit, measure)
   }
 }
 
