@@ -3,6 +3,7 @@
 part break_promises
 
 import unicode
+import ./chars { char_after, char_before }
 import ./dashes
 import ./reading { Piece, Reading }
 import ./rules
@@ -113,13 +114,8 @@ fn can_break(text: Str, before: Piece, after: Piece) -> Bool {
 
   // A line may start with the title wherever it may with a Thai word.
   is_title = spelling.starts_title(text, after.start)
-  var rest = text[after.start..]
-  last = role(spelling.char_before(text, before.end))
-  first: Role = if is_title {
-    :letter
-  } else {
-    role(rest.next_char() else panic("a piece isn't empty"))
-  }
+  last = role(char_before(text, before.end))
+  first: Role = if is_title { :letter } else { role(char_after(text, after.start)) }
 
   if before.end < after.start {
     if last is :dash {

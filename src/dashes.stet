@@ -2,9 +2,9 @@
 // as a part of it.
 
 import unicode
+import ./chars { char_before }
 import ./input
 import ./rules
-import ./spelling
 
 // Whether a dash starts at `at`, with or without direction marks before it.
 pub fn starts_at(text: Str, at: Size) -> Bool {
@@ -29,7 +29,7 @@ pub fn is_cut_off(text: Str, at: Size) -> Bool {
   proved require 0 < at and text.is_boundary(at)
   claim result == rules.is_cut_off(text, at)
 
-  if not is_dash(spelling.char_before(text, at)) { return false }
+  if not is_dash(char_before(text, at)) { return false }
 
   var start = at
   while start > 0 {
@@ -38,7 +38,7 @@ pub fn is_cut_off(text: Str, at: Size) -> Bool {
       and rules.stands_alone(text, start) == rules.stands_alone(text, at)
     decreases start
 
-    char = spelling.char_before(text, start)
+    char = char_before(text, start)
     if not is_dash(char) and not is_direction_mark(char) { return not input.is_space(char) }
     start -= char.utf8_size()
   }

@@ -1,5 +1,6 @@
 // The words that the library knows.
 
+import ./chars { char_after, char_before }
 import ./input { Problem }
 import ./rules
 
@@ -151,11 +152,12 @@ fn trimmed(word: Str) -> Str {
   claim result.is_empty() or rules.has_no_outer_space(result.bytes, 0, result.size)
 
   var start = 0
-  while word.bytes.decode_char(start) is some((char, size)) and input.is_space(char) {
+  while start < word.size {
     invariant word.is_boundary(start) and rules.are_spaces(word.bytes, 0, start)
 
-    proof rules.char_ends_at_boundary(word, start)
-    start += size
+    first = char_after(word, start)
+    if not input.is_space(first) { break }
+    start += first.utf8_size()
   }
 
   var end = word.size
@@ -164,10 +166,9 @@ fn trimmed(word: Str) -> Str {
       and word.is_boundary(end)
       and rules.are_spaces(word.bytes, end, word.size)
 
-    var rest = word[..end]
-    last = rest.next_back() else panic("it isn't empty")
+    last = char_before(word, end)
     if not input.is_space(last) { break }
-    end = rest.size
+    end -= last.utf8_size()
   }
 
   prove rules.is_trimmed(word, start, end)

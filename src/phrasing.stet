@@ -3,6 +3,7 @@
 import unicode
 import ./balance { Choice, Split, Width }
 import ./breaks { Break }
+import ./chars { char_after, char_before }
 import ./dashes
 import ./dictionary { Dictionary }
 import ./phrase_rules
@@ -215,7 +216,7 @@ fn pauses(text: Str, place: Break) -> Bool {
   claim result == phrase_rules.is_pause(text, place)
 
   has_visible_space(text, place)
-    and not is_always_spaced(spelling.char_before(text, place.line_end))
+    and not is_always_spaced(char_before(text, place.line_end))
     and not is_always_spaced(char_after(text, place.next_start))
 }
 
@@ -275,7 +276,7 @@ fn parts_phrase(dictionary: Dictionary, parsed: Reading, place: Break) -> Bool {
       and counts_as(dictionary, parsed, last, word => dictionary.is_leader(word))
     or piece_after(parsed, place.next_start) is some(first)
       and counts_as(dictionary, parsed, first, word => dictionary.is_follower(word))
-    or unicode.is_digit(spelling.char_before(parsed.text, place.line_end))
+    or unicode.is_digit(char_before(parsed.text, place.line_end))
       and spelling.is_letter_at(parsed.text, place.next_start)
 }
 
@@ -327,12 +328,4 @@ fn counts_as(
       and is_wanted(word[..size])
       and spelling.are_copies(parsed.text, piece.start + size, piece.end)
   })
-}
-
-fn char_after(text: Str, at: Size) -> Char {
-  proved require at < text.size and text.is_boundary(at)
-  claim result == rules.char_at(text.bytes, at)
-
-  var rest = text[at..]
-  rest.next_char() else panic("it isn't the end")
 }

@@ -3,6 +3,7 @@
 part reading_promises
 part proofs/reading
 
+import ./chars { char_after }
 import ./dictionary { Dictionary }
 import ./input
 import ./rules
@@ -202,7 +203,7 @@ fn best_step(
   claim not can_beat(dictionary, text, at, result.score())
 
   proof rules.char_ends_at_boundary(text, at)
-  (_, char_size) = text.bytes.decode_char(at) else panic("a character starts here")
+  char_size = char_after(text, at).utf8_size()
   left_out = if spelling.is_letter_at(text, at) { 1 } else { 0 }
   leftover = step_to(plan, at + char_size, false, unknown_letters: left_out)
   if not spelling.can_cut(text, at) { return leftover }
@@ -317,13 +318,10 @@ fn ends_word(dictionary: Dictionary, text: Str, start: Size, end: Size) -> Bool 
 }
 
 fn leftover_kind(text: Str, at: Size) -> Kind {
+  proved require at < text.size and text.is_boundary(at)
   claim result == kind_of_char(text, at)
 
   if spelling.is_letter_at(text, at) { return :unknown }
   if spelling.starts_title(text, at) { return :title_start }
-  if text.bytes.decode_char(at) is some((char, _)) and input.is_space(char) {
-    :space
-  } else {
-    :other
-  }
+  if input.is_space(char_after(text, at)) { :space } else { :other }
 }

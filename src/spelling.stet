@@ -168,15 +168,6 @@ pub fn is_lone_consonant(text: Str) -> Bool {
     and (text.size == thai_size or text.size == 2 * thai_size and is_tone(start.char(1)))
 }
 
-pub fn char_before(text: Str, at: Size) -> Char {
-  proved require 0 < at and text.is_boundary(at)
-  claim result == rules.char_before(text, at)
-  claim result.utf8_size() <= at and text.is_boundary(at - result.utf8_size())
-
-  var line = text[..at]
-  line.next_back() else panic("it isn't the start")
-}
-
 // Every Thai character takes this many bytes.
 pub const thai_size = 3
 
