@@ -61,7 +61,7 @@ pub fn allowed_breaks(parsed: Reading) -> List<Break> {
 
     before = pieces[previous]
     if before.end <= first or last < after.start { continue }  // A line would hold only signs.
-    if can_break(text, before, after) and not is_unsettled(text, pieces, index) {
+    if can_break(text, before, after) and not is_in_doubt(text, pieces, index) {
       breaks.push(Break { line_end: before.end, next_start: after.start })
     }
   }
@@ -99,11 +99,6 @@ fn can_break(text: Str, before: Piece, after: Piece) -> Bool {
   claim if is_owed(text, before, after) { result }
   claim if result { spares_titles(text, after.start) }
   claim if result { spares_dash(text, before.end, after.start) }
-  claim if result
-      and before.end == after.start
-      and (before.kind is :unknown or after.kind is :unknown) {
-    not rules.may_split_vowel(text.bytes, after.start)
-  }
 
   proof rules.no_dash_is_thai()
   if not spelling.can_cut(text, before.end) or not spelling.can_cut(text, after.start) {
@@ -125,10 +120,7 @@ fn can_break(text: Str, before: Piece, after: Piece) -> Bool {
     return last.ends_at_space and first.starts_at_space
   }
 
-  last.ends_unspaced
-    and first.starts_unspaced
-    and (is_title or touches_thai(text, after.start))
-    and not may_split_syllable(text, before, after)
+  last.ends_unspaced and first.starts_unspaced and (is_title or touches_thai(text, after.start))
 }
 
 // Other scripts only break at spaces, whatever parts of them the dictionary knows.
@@ -137,34 +129,44 @@ fn touches_thai(text: Str, at: Size) -> Bool {
     or at >= spelling.thai_size and spelling.is_letter_at(text, at - spelling.thai_size)
 }
 
-// The edge of an unknown stretch is only a guess, since the word beside it may be a part of the
-// same name. So it isn't used where the spelling gives a reason to doubt it.
-fn may_split_syllable(text: Str, before: Piece, after: Piece) -> Bool {
-  proved require is_inside(before, text) and is_inside(after, text)
-
-  // If the word before were known, its last consonant would be known to end a syllable.
-  if before.kind is :unknown and spelling.may_split_onset(text, after.start) { return true }
-
-  [before, after].any(piece => {
-    piece.kind is :unknown
-      and (spelling.is_doubtful(text, after.start)
-        or spelling.is_lone_consonant(text[piece.start..piece.end]))
-  })
-}
-
-// Two known words settle a doubtful place between them, unless either touches an unknown stretch.
-// Then both may be parts of an unlisted word, as เห and มือ are of เหมือง.
-fn is_unsettled(text: Str, pieces: [Piece], index: Size) -> Bool {
+// Whether an unknown stretch casts doubt on a break before the piece at `index`. The stretch's edge
+// is only a guess, since the words beside it may be parts of the same name. So a place near it
+// isn't used if the spelling says that it may be inside a syllable.
+fn is_in_doubt(text: Str, pieces: [Piece], index: Size) -> Bool {
   proved require 0 < index < pieces.size
-  claim if result {
+  proved require is_inside(pieces[index - 1], text) and is_inside(pieces[index], text)
+  claim if pieces[index - 1].kind is :space {
+    not result
+  } else if pieces[index - 1].kind is :unknown or pieces[index].kind is :unknown {
+    if rules.may_split_vowel(text.bytes, pieces[index].start) { result }
+  } else if result {
     pieces[index - 1].kind is :word and is_excused(text, pieces, index)
   }
 
-  at = pieces[index].start
-  pieces[index - 1].kind is :word
+  (before, after) = (pieces[index - 1], pieces[index])
+  at = after.start
+  if before.kind is :space { return false }
+
+  // If the word before were known, its last consonant would be known to end a syllable.
+  if before.kind is :unknown and spelling.may_split_onset(text, at) { return true }
+  if before.kind is :unknown or after.kind is :unknown {
+    return spelling.is_doubtful(text, at)
+      or is_stray_consonant(text, before)
+      or is_stray_consonant(text, after)
+  }
+
+  // Two known words settle a doubtful place between them, unless either touches a stretch. Then
+  // both may be parts of an unlisted word, as เห and มือ are of เหมือง.
+  before.kind is :word
     and (pieces.get(index - 2)?.kind == :unknown or pieces.get(index + 1)?.kind == :unknown)
     and spelling.is_doubtful(text, at)
     and not spelling.has_own_vowel(text, at)
+}
+
+fn is_stray_consonant(text: Str, piece: Piece) -> Bool {
+  proved require is_inside(piece, text)
+
+  piece.kind is :unknown and spelling.is_lone_consonant(text[piece.start..piece.end])
 }
 
 // Whether a character may end or start a line, at a space and where there's none.
