@@ -105,28 +105,85 @@ fn can_break(text: Str, before: Piece, after: Piece) -> Bool {
     return false
   }
 
-  if spelling.is_inside_title(text, after.start) { return false }
-
-  // A line may start with the title wherever it may with a Thai word.
-  is_title = spelling.starts_title(text, after.start)
-  last = role(char_before(text, before.end))
-  first: Role = if is_title { :letter } else { role(char_after(text, after.start)) }
-
+  last = role_before(text, before.end)
   if before.end < after.start {
-    if last is :dash {
-      return dashes.is_cut_off(text, before.end) and dashes.starts_at(text, after.start)
+    return match last.ends_at_space {
+      :yes => role_after(text, after.start).starts_at_space
+      :no => false
+      :if_interrupted => dashes.is_cut_off(text, before.end) and dashes.starts_at(text, after.start)
     }
-
-    return last.ends_at_space and first.starts_at_space
   }
 
-  last.ends_unspaced and first.starts_unspaced and (is_title or touches_thai(text, after.start))
+  // Other scripts only break at spaces, whatever parts of them the dictionary knows.
+  first = role_after(text, after.start)
+  last.ends_unspaced and first.starts_unspaced and (last is :thai or first is :thai)
 }
 
-// Other scripts only break at spaces, whatever parts of them the dictionary knows.
-fn touches_thai(text: Str, at: Size) -> Bool {
-  spelling.is_letter_at(text, at)
-    or at >= spelling.thai_size and spelling.is_letter_at(text, at - spelling.thai_size)
+// Whether a line may end at a space. A speaker is interrupted if a dash cuts them off and the next
+// one's dash follows, as in จะ-- - ไม่.
+type MayEnd = yes | no | if_interrupted
+
+// Whether a character may end or start a line, at a space and where there's none.
+table Role | ends_at_space: MayEnd | starts_at_space: Bool | ends_unspaced: Bool
+    | starts_unspaced: Bool {
+  thai       | :yes            | true  | true  | true
+  letter     | :yes            | true  | true  | true
+  opener     | :no             | true  | false | true
+  trailer    | :yes            | false | true  | false
+  dash       | :if_interrupted | true  | false | false
+  symbol     | :yes            | true  | false | false
+  emoji_mark | :yes            | false | false | false
+}
+
+// Returns the role of the last character of a line that ends at `at`.
+fn role_before(text: Str, at: Size) -> Role {
+  proved require 0 < at and text.is_boundary(at)
+
+  if at >= spelling.thai_size and spelling.is_letter_at(text, at - spelling.thai_size) {
+    return :thai
+  }
+
+  role(char_before(text, at))
+}
+
+// Returns the role of the first character of a line that starts at `at`. The title ฯพณฯ starts like
+// any Thai word, and the rest of it trails its first character.
+fn role_after(text: Str, at: Size) -> Role {
+  proved require at < text.size and text.is_boundary(at)
+
+  if spelling.is_inside_title(text, at) { return :trailer }
+  if spelling.is_letter_at(text, at) or spelling.starts_title(text, at) { return :thai }
+  role(char_after(text, at))
+}
+
+// Returns the role that a character has by itself. Only its neighbors can show that it's `:thai`,
+// since the ล of ฯลฯ isn't.
+fn role(char: Char) -> Role {
+  claim if rules.is_letter(char) { result is :letter }
+  claim if char == 'ฯ' { result is :trailer }
+  claim (result is :dash) == rules.is_dash(char)
+
+  if dashes.is_dash(char) { return :dash }
+  if is_letter_or_digit(char) { return :letter }
+  if char is 'ๆ' | 'ฯ' | '๚' | '๛' | '.' | ',' | '!' | '?' | ':' | ';' | '…' | '%' {
+    return :trailer
+  }
+
+  // Unicode counts the variation selectors and the keycap as marks, but they end a symbol.
+  if char is '\u{fe0e}' | '\u{fe0f}' | '\u{20e3}' { return :emoji_mark }
+
+  match unicode.category(char) {
+    :open_punctuation | :initial_punctuation => :opener
+    :close_punctuation | :final_punctuation => :trailer
+    :nonspacing_mark | :spacing_mark | :enclosing_mark => :trailer
+    else => :symbol
+  }
+}
+
+// Unicode calls ๆ and ฯ letters, but they only go with a word.
+fn is_letter_or_digit(char: Char) -> Bool {
+  if char is 'ๆ' | 'ฯ' { return false }
+  spelling.is_letter(char) or unicode.is_letter(char) or unicode.is_digit(char)
 }
 
 // Whether an unknown stretch casts doubt on a break before the piece at `index`. The stretch's edge
@@ -167,43 +224,4 @@ fn is_stray_consonant(text: Str, piece: Piece) -> Bool {
   proved require is_inside(piece, text)
 
   piece.kind is :unknown and spelling.is_lone_consonant(text[piece.start..piece.end])
-}
-
-// Whether a character may end or start a line, at a space and where there's none.
-table Role | ends_at_space: Bool | starts_at_space: Bool | ends_unspaced: Bool
-    | starts_unspaced: Bool {
-  letter     | true  | true  | true  | true
-  opener     | false | true  | false | true
-  trailer    | true  | false | true  | false
-  dash       | false | true  | false | false
-  symbol     | true  | true  | false | false
-  emoji_mark | true  | false | false | false
-}
-
-fn role(char: Char) -> Role {
-  claim if rules.is_letter(char) { result is :letter }
-  claim if char == 'ฯ' { result is :trailer }
-  claim (result is :dash) == rules.is_dash(char)
-
-  if dashes.is_dash(char) { return :dash }
-  if is_letter_or_digit(char) { return :letter }
-  if char is 'ๆ' | 'ฯ' | '๚' | '๛' | '.' | ',' | '!' | '?' | ':' | ';' | '…' | '%' {
-    return :trailer
-  }
-
-  // Unicode counts the variation selectors and the keycap as marks, but they end a symbol.
-  if char is '\u{fe0e}' | '\u{fe0f}' | '\u{20e3}' { return :emoji_mark }
-
-  match unicode.category(char) {
-    :open_punctuation | :initial_punctuation => :opener
-    :close_punctuation | :final_punctuation => :trailer
-    :nonspacing_mark | :spacing_mark | :enclosing_mark => :trailer
-    else => :symbol
-  }
-}
-
-// Unicode calls ๆ and ฯ letters, but they only go with a word.
-fn is_letter_or_digit(char: Char) -> Bool {
-  if char is 'ๆ' | 'ฯ' { return false }
-  spelling.is_letter(char) or unicode.is_letter(char) or unicode.is_digit(char)
 }
