@@ -10,6 +10,7 @@ import ./phrase_rules
 import ./reading { Piece, Reading }
 import ./rules
 import ./spelling
+import ./stems
 
 // What can be wrong with a break, worst first.
 pub type Flaw =
@@ -308,8 +309,7 @@ fn piece_after(parsed: Reading, at: Size) -> Piece? {
   if piece.start == at { piece } else { none }
 }
 
-// Whether the piece is a word that's wanted, or one that draws out a known word that's wanted. It
-// may draw out several, as ครับบบบ does if both ครับ and ครับบ are known.
+// Whether the piece is a word that's wanted, or one that draws out a known word that's wanted.
 fn counts_as(
   dictionary: Dictionary,
   parsed: Reading,
@@ -318,14 +318,6 @@ fn counts_as(
 ) -> Bool {
   proved require parsed.pieces.has(piece)
 
-  if piece.kind is not :word { return false }
-  word = parsed.text.bytes[piece.start..piece.end]
-  if is_wanted(word) { return true }
-
-  spelling.ends_copies(parsed.text, piece.end) and dictionary.sizes.any(size => {
-    size < word.size
-      and dictionary.has(word[..size])
-      and is_wanted(word[..size])
-      and spelling.are_copies(parsed.text, piece.start + size, piece.end)
-  })
+  piece.kind is :word
+    and stems.find_longest(dictionary, parsed.text, piece.start, piece.end, is_wanted) is not none
 }

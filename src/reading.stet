@@ -8,6 +8,7 @@ import ./dictionary { Dictionary }
 import ./input
 import ./rules
 import ./spelling
+import ./stems
 
 // A piece is one known word, which may be drawn out, or a whole run of unknown Thai letters, of
 // spaces, or of anything else. The ฯ that starts ฯพณฯ is left out of such a run, so that a line can
@@ -231,7 +232,8 @@ fn best_step(
       if step.beats(best) { best = step }
       if drawn_out_ends.get(at + size) is some(end) {
         // If this is also known as it's written, the step for that size does better.
-        name_letters = letters_of_name(dictionary, text, at, at + size)
+        is_name = dictionary.is_added(text.bytes[at..at + size])
+        name_letters = if is_name { count_letters(text, at, at + size) } else { 0 }
         drawn_out = step_to(plan, end, true, drawn_out_words: 1, name_letters: name_letters)
         if drawn_out.beats(best) { best = drawn_out }
       }
@@ -270,34 +272,17 @@ fn most_name_letters(dictionary: Dictionary, text: Str, start: Size, end: Size) 
   proved require is_known(dictionary, text, start, end)
   claim result == named_letters(dictionary, text, start, end) and result <= end - start
 
-  var most = letters_of_name(dictionary, text, start, end)
-  if not spelling.ends_copies(text, end) { return most }
-
-  for size in dictionary.sizes {
-    invariant most <= named_letters(dictionary, text, start, end) and most <= end - start
-    invariant every stem_end in start + 1..=end {
-      if has_stem(dictionary, text, start, stem_end, end)
-          and (stem_end == end or not _rest.has(stem_end - start)) {
-        added_letters(dictionary, text, start, stem_end) <= most
-      }
-    }
-
-    if size < end - start
-        and spelling.are_copies(text, start + size, end)
-        and ends_word(dictionary, text, start, start + size) {
-      most = max(most, letters_of_name(dictionary, text, start, start + size))
-    }
-  }
-
-  most
+  proof stems_can_end_words(text, start, end)
+  name_end = stems.find_longest(dictionary, text, start, end, stem => dictionary.is_added(stem))
+    else return 0
+  proof rules.letters_add_up(text, name_end)
+  count_letters(text, start, name_end)
 }
 
-// Returns how many Thai letters a word has if it's an added name, and else 0.
-fn letters_of_name(dictionary: Dictionary, text: Str, start: Size, end: Size) -> Size {
-  require start <= end <= text.size
-  claim result == added_letters(dictionary, text, start, end) and result <= end - start
-
-  if not dictionary.is_added(text.bytes[start..end]) { return 0 }
+fn count_letters(text: Str, start: Size, end: Size) -> Size {
+  require start <= end
+  claim result == rules.letters_before(text, end) - rules.letters_before(text, start)
+  claim result <= end - start
 
   var count = 0
   for at in start..end {

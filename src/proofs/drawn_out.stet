@@ -21,7 +21,10 @@ spec fn repeats_to_end(text: Str, start: Int) -> Bool {
 
 pub proof fn a_shout_is_recognized(dictionary: Dictionary, text: Str, word_size: Int) {
   require input.is_well_formed(text.bytes), is_shout(dictionary, text, word_size)
-  claim segment(dictionary, text.bytes).unknown.is_empty()
+
+  // It's never refused, and nothing in it is reported.
+  claim if segment(dictionary, text.bytes) fails Problem(_) { false }
+  claim if segment(dictionary, text.bytes) returns found { found.unknown.is_empty() }
 
   repeats_are_copies(text, word_size)
   prove rules.can_end_word(text, 0, word_size)

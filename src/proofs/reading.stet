@@ -273,6 +273,15 @@ spec fn is_possible(dictionary: Dictionary, text: Str, plan: [Step], at: Int, st
     }
 }
 
+// The spelling never forbids a cut between a word and its copies, if it allows one after them. So a
+// search for stems needn't ask it.
+proof fn stems_can_end_words(text: Str, start: Int, end: Int) {
+  require rules.can_meet(text, end)
+  claim every stem_end in start + 1..end {
+    if rules.are_copies(text.bytes, stem_end, end) { rules.can_end_word(text, start, stem_end) }
+  }
+}
+
 pub proof fn pieces_hold_every_byte(pieces: [Piece], end: Int) {
   require covers(pieces, end)
   claim every at in 0..end {
