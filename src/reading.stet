@@ -64,7 +64,7 @@ pub fn Reading.new(dictionary: Dictionary, text: Str) -> Reading {
     invariant unknown_size(pieces) + 3 * plan[at].unknown_letters == 3 * plan[0].unknown_letters
     invariant score_of(dictionary, text, pieces).drawn_out_words + plan[at].drawn_out_words
       <= plan[0].drawn_out_words
-    invariant score_of(dictionary, text, pieces).words + plan[at].step_count == plan[0].step_count
+    invariant score_of(dictionary, text, pieces).words + plan[at].words == plan[0].words
     invariant score_of(dictionary, text, pieces).name_letters + plan[at].name_letters
       >= plan[0].name_letters
     invariant every piece in pieces { is_true_to(piece, text) }  // A longer run stays true too.
@@ -83,8 +83,8 @@ pub fn Reading.new(dictionary: Dictionary, text: Str) -> Reading {
     invariant (plan[0].unknown_letters == 0)
       == (plan[at].unknown_letters == 0 and every piece in pieces { piece.kind is not :unknown })
 
-    Step { end, is_word, .. } = plan[at]
-    kind: Kind = if is_word { :word } else { leftover_kind(text, at) }
+    Step { end, stride, .. } = plan[at]
+    kind: Kind = if stride is :word { :word } else { leftover_kind(text, at) }
     proof rules.char_ends_at_boundary(text, at)
     proof rules.char_counts_once(text, at)
     if kind != :word and edit pieces.last() is some(last) and last.kind == kind {
@@ -109,26 +109,29 @@ pub fn Reading.new(dictionary: Dictionary, text: Str) -> Reading {
   Reading { text, pieces }
 }
 
-// How the best reading from some position begins, which is with a word or with one leftover
-// character, and what that whole reading costs.
+// A step goes over a whole word, or over one character that's left over.
+type Stride = word | leftover
+
+// How the best reading from some position begins, and what that whole reading costs. Each leftover
+// character counts as one of its `words`.
 type Step {
   end: Size,
-  is_word: Bool,
+  stride: Stride,
   unknown_letters: Size,
   drawn_out_words: Size,
-  step_count: Size,
+  words: Size,
   name_letters: Size,
 }
 
 fn Step.beats(self, other: Step) -> Bool {
-  (@unknown_letters, @drawn_out_words, @step_count, -@name_letters, -@end, not @is_word)
+  (@unknown_letters, @drawn_out_words, @words, -@name_letters, -@end, @stride is :leftover)
     < (
       other.unknown_letters,
       other.drawn_out_words,
-      other.step_count,
+      other.words,
       -other.name_letters,
       -other.end,
-      not other.is_word,
+      other.stride is :leftover,
     )
 }
 
@@ -139,10 +142,10 @@ fn best_steps(dictionary: Dictionary, text: Str) -> List<Step> {
 
   finish = Step {
     end: text.size,
-    is_word: false,
+    stride: :leftover,
     unknown_letters: 0,
     drawn_out_words: 0,
-    step_count: 0,
+    words: 0,
     name_letters: 0,
   }
 
@@ -179,7 +182,7 @@ fn best_drawn_out_end(text: Str, plan: [Step], drawn_out_ends: DrawnOutEnds, at:
   nearest = at + 2 * spelling.thai_size
   further = drawn_out_ends.get(at + spelling.thai_size)
   if not spelling.can_cut(text, nearest) { return further }
-  if further is some(end) and step_to(plan, end, true).beats(step_to(plan, nearest, true)) {
+  if further is some(end) and step_to(plan, end, :word).beats(step_to(plan, nearest, :word)) {
     end
   } else {
     nearest
@@ -206,7 +209,7 @@ fn best_step(
   proof rules.char_ends_at_boundary(text, at)
   char_size = char_after(text, at).utf8_size()
   left_out = if spelling.is_letter_at(text, at) { 1 } else { 0 }
-  leftover = step_to(plan, at + char_size, false, unknown_letters: left_out)
+  leftover = step_to(plan, at + char_size, :leftover, unknown_letters: left_out)
   if not spelling.can_cut(text, at) { return leftover }
 
   var best = leftover
@@ -225,16 +228,16 @@ fn best_step(
       step = step_to(
         plan,
         at + size,
-        true,
+        :word,
         drawn_out_words: if spelling.is_doubled_in_run(text, at, at + size) { 1 } else { 0 },
-        name_letters: most_name_letters(dictionary, text, at, at + size),
+        name_letters: count_name_credit(dictionary, text, at, at + size),
       )
       if step.beats(best) { best = step }
       if drawn_out_ends.get(at + size) is some(end) {
         // If this is also known as it's written, the step for that size does better.
         is_name = dictionary.is_added(text.bytes[at..at + size])
         name_letters = if is_name { count_letters(text, at, at + size) } else { 0 }
-        drawn_out = step_to(plan, end, true, drawn_out_words: 1, name_letters: name_letters)
+        drawn_out = step_to(plan, end, :word, drawn_out_words: 1, name_letters: name_letters)
         if drawn_out.beats(best) { best = drawn_out }
       }
     }
@@ -247,30 +250,30 @@ fn best_step(
 fn step_to(
   plan: [Step],
   end: Size,
-  is_word: Bool,
+  stride: Stride,
   unknown_letters: Size = 0,
   drawn_out_words: Size = 0,
   name_letters: Size = 0,
 ) -> Step {
   proved require end < plan.size and unknown_letters <= 1
-  proved require plan[end].unknown_letters < plan.size and plan[end].step_count < plan.size
+  proved require plan[end].unknown_letters < plan.size and plan[end].words < plan.size
   proved require drawn_out_words <= 1 and plan[end].drawn_out_words < plan.size
   proved require name_letters + plan[end].name_letters < plan.size
 
   Step {
     end,
-    is_word,
+    stride,
     unknown_letters: unknown_letters + plan[end].unknown_letters,
     drawn_out_words: drawn_out_words + plan[end].drawn_out_words,
-    step_count: 1 + plan[end].step_count,
+    words: 1 + plan[end].words,
     name_letters: name_letters + plan[end].name_letters,
   }
 }
 
-// Returns the most Thai letters in an added name that a known word spells or draws out.
-fn most_name_letters(dictionary: Dictionary, text: Str, start: Size, end: Size) -> Size {
+// Counts the Thai letters of the longest added name that a known word spells or draws out.
+fn count_name_credit(dictionary: Dictionary, text: Str, start: Size, end: Size) -> Size {
   proved require is_known(dictionary, text, start, end)
-  claim result == named_letters(dictionary, text, start, end) and result <= end - start
+  claim result == name_credit(dictionary, text, start, end) and result <= end - start
 
   proof stems_can_end_words(text, start, end)
   name_end = stems.find_longest(dictionary, text, start, end, stem => dictionary.is_added(stem))

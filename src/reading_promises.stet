@@ -102,7 +102,7 @@ spec fn less_word_at(
   less_word(
     score,
     drawn_out_count(dictionary, text, start, end),
-    named_letters(dictionary, text, start, end),
+    name_credit(dictionary, text, start, end),
   )
 }
 
@@ -142,18 +142,19 @@ pub spec fn score_of(dictionary: Dictionary, text: Str, pieces: [Piece]) -> Scor
       }
     }),
     name_letters: pieces.sum(piece => {
-      if piece.kind is :word { named_letters(dictionary, text, piece.start, piece.end) } else { 0 }
+      if piece.kind is :word { name_credit(dictionary, text, piece.start, piece.end) } else { 0 }
     }),
   }
 }
 
-// The most Thai letters in an added name that these bytes spell or draw out.
-spec fn named_letters(dictionary: Dictionary, text: Str, start: Int, end: Int) -> Int {
-  named_letters_up_to(dictionary, text, start, end, end)
+// What a word adds to a score's `name_letters`. That's the most Thai letters in an added name that
+// it spells or draws out.
+spec fn name_credit(dictionary: Dictionary, text: Str, start: Int, end: Int) -> Int {
+  name_credit_up_to(dictionary, text, start, end, end)
 }
 
 // The same, among the names that end at or before `last`.
-spec fn named_letters_up_to(
+spec fn name_credit_up_to(
   dictionary: Dictionary,
   text: Str,
   start: Int,
@@ -164,23 +165,23 @@ spec fn named_letters_up_to(
   claim result >= 0
   claim every stem_end in start + 1..=last {
     if has_stem(dictionary, text, start, stem_end, end) {
-      added_letters(dictionary, text, start, stem_end) <= result
+      letters_if_added(dictionary, text, start, stem_end) <= result
     }
   }
 
   claim result == 0 or any stem_end in start + 1..=last {
     has_stem(dictionary, text, start, stem_end, end)
-      and added_letters(dictionary, text, start, stem_end) == result
+      and letters_if_added(dictionary, text, start, stem_end) == result
   }
 
   if last <= start { return 0 }
-  shorter = named_letters_up_to(dictionary, text, start, end, last - 1)
+  shorter = name_credit_up_to(dictionary, text, start, end, last - 1)
   if not has_stem(dictionary, text, start, last, end) { return shorter }
-  max(shorter, added_letters(dictionary, text, start, last))
+  max(shorter, letters_if_added(dictionary, text, start, last))
 }
 
 // How many Thai letters these bytes hold, if they're an added name.
-spec fn added_letters(dictionary: Dictionary, text: Str, start: Int, end: Int) -> Int {
+spec fn letters_if_added(dictionary: Dictionary, text: Str, start: Int, end: Int) -> Int {
   if 0 <= start <= end <= text.size and dictionary.is_added(text.bytes[start..end]) {
     rules.letters_before(text, end) - rules.letters_before(text, start)
   } else {

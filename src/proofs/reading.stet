@@ -7,7 +7,7 @@ spec fn is_planned_from(dictionary: Dictionary, text: Str, plan: [Step], start: 
   plan.size == text.size + 1
     and plan[text.size].unknown_letters == 0
     and plan[text.size].drawn_out_words == 0
-    and plan[text.size].step_count == 0
+    and plan[text.size].words == 0
     and plan[text.size].name_letters == 0
     and every at in max(start, 0)..text.size {
       if text.is_boundary(at) {
@@ -23,7 +23,7 @@ spec fn Step.score(self) -> Score {
   Score {
     unknown_letters: @unknown_letters,
     drawn_out_words: @drawn_out_words,
-    words: @step_count,
+    words: @words,
     name_letters: @name_letters,
   }
 }
@@ -32,10 +32,7 @@ spec fn Step.is_plain(self) -> Bool { @unknown_letters == 0 and @drawn_out_words
 
 // None of the step's counts is more than `size`.
 spec fn Step.is_within(self, size: Int) -> Bool {
-  @step_count <= size
-    and @unknown_letters <= size
-    and @drawn_out_words <= size
-    and @name_letters <= size
+  @words <= size and @unknown_letters <= size and @drawn_out_words <= size and @name_letters <= size
 }
 
 // `drawn_out_ends` is right from `start` on, and has nothing before that.
@@ -86,7 +83,7 @@ spec fn stem_does_no_better(
       if end != stem_end and has_stem(dictionary, text, at, stem_end, end) {
         not is_better(
           plan[end].score(),
-          less_word(score, 1, added_letters(dictionary, text, at, stem_end)),
+          less_word(score, 1, letters_if_added(dictionary, text, at, stem_end)),
         )
       }
     }
@@ -256,14 +253,14 @@ spec fn is_possible(dictionary: Dictionary, text: Str, plan: [Step], at: Int, st
   0 <= at < step.end <= text.size < plan.size
     and text.is_boundary(step.end)
     and step.is_within(text.size - at)
-    and step.step_count == plan[step.end].step_count + 1
-    and if step.is_word {
+    and step.words == plan[step.end].words + 1
+    and if step.stride is :word {
       is_word(dictionary, text, at, step.end)
         and step.unknown_letters == plan[step.end].unknown_letters
         and step.drawn_out_words
           >= plan[step.end].drawn_out_words + drawn_out_count(dictionary, text, at, step.end)
         and step.name_letters
-          <= plan[step.end].name_letters + named_letters(dictionary, text, at, step.end)
+          <= plan[step.end].name_letters + name_credit(dictionary, text, at, step.end)
     } else {
       step.end == at + utf8_width(text.bytes[at])
         and step.drawn_out_words == plan[step.end].drawn_out_words
