@@ -127,7 +127,7 @@ export fn wrap(
   }
 
   subtitle = measured_subtitle(dictionary, text, max_width, measure)
-  spec used = subtitle
+  spec used = subtitle  // `layout` uses the subtitle up, and the proofs below still need it.
   layout = subtitle.layout(subtitle.balanced)
   proof best_is_balanced(used.parsed.text, layout, used.splits, used.balanced.split_index, measure)
   proof fit_is_true(
@@ -190,7 +190,7 @@ export fn wrap_by_phrase(
   choice = phrasing.choose(candidates, subtitle.balanced, subtitle.limit)
   shown = choice.shown()
   flaws: List<Flaw> = if shown is some(index) { candidates[index].flaws } else { [] }
-  spec used = subtitle
+  spec used = subtitle  // `layout` uses the subtitle up, and the proofs below still need it.
   found = PhraseLayout { layout: subtitle.layout(choice), flaws }
   proof shown_break_is_chosen(dictionary, used, candidates, shown, found, measure)
   proof shown_lines_fit(used, shown, found.layout, measure)
@@ -230,6 +230,7 @@ fn measured_subtitle(
   Subtitle { parsed, allowed, whole, whole_width, splits, limit, balanced }
 }
 
+// This takes the subtitle, so that its breaks move into the layout and aren't copied.
 fn Subtitle.layout(take self, choice: Choice) -> Layout {
   proved require if @balanced.split_index is some(index) { index < @allowed.size }
   proved require if choice.split_index is some(index) { index < @allowed.size }

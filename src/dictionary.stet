@@ -105,7 +105,8 @@ export fn Dictionary.add(edit self, word: [u8]) -> Bool fails Problem {
   bare = trimmed(input.checked_line(word))
   if bare.is_empty() { fail :blank_word }
   @names.add(bare.bytes)
-  @insert(bare)
+  @sizes.add(bare.size)
+  @words.add(bare.bytes)
 }
 
 // Replaces the leaders, which go with what comes next, and the followers, which go with what came
@@ -137,14 +138,6 @@ pub fn Dictionary.is_follower(self, word: [u8]) -> Bool { @followers.has(word) }
 
 // Returns how many different words are known.
 export fn Dictionary.word_count(self) -> Size { @words.size }
-
-fn Dictionary.insert(edit self, word: [u8]) -> Bool {
-  require not word.is_empty()
-  proved require rules.has_no_outer_space(word, 0, word.size)
-
-  @sizes.add(word.size)
-  @words.add(word)
-}
 
 fn trimmed(word: Str) -> Str {
   claim is_trimmed_from(result.bytes, word)

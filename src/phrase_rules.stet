@@ -183,9 +183,3 @@ pub spec fn is_uneven(split: Split) -> Bool {
 
   split.top > 3.0 * split.bottom or split.bottom > 3.0 * split.top
 }
-
-pub proof fn no_space_is_a_dash() {
-  claim every char: Char {
-    if rules.is_space(char) { unicode.category(char) is not :dash_punctuation }
-  }
-}

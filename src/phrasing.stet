@@ -198,7 +198,7 @@ spec fn is_dialogue_flag_right(text: Str, place: Break, is_dialogue: Bool) -> Bo
 fn starts_with_dash(parsed: Reading) -> Bool {
   claim result == phrase_rules.starts_with_dash(parsed.text)
 
-  proof phrase_rules.no_space_is_a_dash()
+  proof rules.no_space_is_a_dash()
   proof reading.pieces_hold_every_byte(parsed.pieces, parsed.text.size)
   first = parsed.pieces.first_where(piece => piece.kind is not :space) else return false
   dashes.starts_at(parsed.text, first.start)

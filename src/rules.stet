@@ -1,6 +1,7 @@
-// What the claims mean by a Thai letter, a space, a control character, and a place where two words
-// may meet. This is written from Unicode's charts and from NOTES.md. It must never call the code
-// that it judges, or a slip there would change the claims too.
+// What the claims mean by a letter, a space, a control character, the title ฯพณฯ, a dash, the
+// copies that draw a word out, and a place where two words may meet. This is written from Unicode's
+// charts and from NOTES.md. It must never call the code that it judges, or a slip there would
+// change the claims too.
 
 import unicode
 
@@ -342,5 +343,11 @@ pub proof fn letters_add_up(text: Str, end: Int) {
 pub proof fn no_dash_is_thai() {
   claim every char: Char {
     if 0xe00 <= Int(char) <= 0xe7f { not is_dash(char) }
+  }
+}
+
+pub proof fn no_space_is_a_dash() {
+  claim every char: Char {
+    if is_space(char) { not is_dash(char) }
   }
 }
