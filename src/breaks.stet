@@ -105,17 +105,17 @@ fn can_break(text: Str, before: Piece, after: Piece) -> Bool {
     return false
   }
 
-  last = role_before(text, before.end)
+  last = role(char_before(text, before.end))
   if before.end < after.start {
     return match last.ends_at_space {
-      :yes => role_after(text, after.start).starts_at_space
+      :yes => role_at(text, after.start).starts_at_space
       :no => false
       :if_interrupted => dashes.is_cut_off(text, before.end) and dashes.starts_at(text, after.start)
     }
   }
 
   // Other scripts only break at spaces, whatever parts of them the dictionary knows.
-  first = role_after(text, after.start)
+  first = role_at(text, after.start)
   last.ends_unspaced and first.starts_unspaced and (last is :thai or first is :thai)
 }
 
@@ -135,34 +135,24 @@ table Role | ends_at_space: MayEnd | starts_at_space: Bool | ends_unspaced: Bool
   emoji_mark | :yes            | false | false | false
 }
 
-// Returns the role of the last character of a line that ends at `at`.
-fn role_before(text: Str, at: Size) -> Role {
-  proved require 0 < at and text.is_boundary(at)
-
-  if at >= spelling.thai_size and spelling.is_letter_at(text, at - spelling.thai_size) {
-    return :thai
-  }
-
-  role(char_before(text, at))
-}
-
-// Returns the role of the first character of a line that starts at `at`. The title ฯพณฯ starts like
-// any Thai word, and the rest of it trails its first character.
-fn role_after(text: Str, at: Size) -> Role {
+// Returns the role of the character that starts at `at`. The title ฯพณฯ starts like any Thai word,
+// and no line starts inside it or inside ฯลฯ.
+fn role_at(text: Str, at: Size) -> Role {
   proved require at < text.size and text.is_boundary(at)
 
-  if spelling.is_inside_title(text, at) { return :trailer }
-  if spelling.is_letter_at(text, at) or spelling.starts_title(text, at) { return :thai }
-  role(char_after(text, at))
+  char = char_after(text, at)
+  if char != 'ฯ' and not spelling.is_letter(char) { return role(char) }
+
+  is_thai = spelling.is_letter_at(text, at) or spelling.starts_title(text, at)
+  if is_thai and not spelling.is_inside_title(text, at) { :thai } else { :trailer }
 }
 
-// Returns the role that a character has by itself. Only its neighbors can show that it's `:thai`,
-// since the ล of ฯลฯ isn't.
 fn role(char: Char) -> Role {
-  claim if rules.is_letter(char) { result is :letter }
+  claim if rules.is_letter(char) { result is :thai }
   claim if char == 'ฯ' { result is :trailer }
   claim (result is :dash) == rules.is_dash(char)
 
+  if spelling.is_letter(char) { return :thai }
   if dashes.is_dash(char) { return :dash }
   if is_letter_or_digit(char) { return :letter }
   if char is 'ๆ' | 'ฯ' | '๚' | '๛' | '.' | ',' | '!' | '?' | ':' | ';' | '…' | '%' {
