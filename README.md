@@ -1,11 +1,65 @@
 # Thai subtitle line breaks
 
-A library for C++ that finds the word boundaries in unspaced Thai text, so that a subtitle editor can wrap a line where a reader would expect. Give it a word list, a subtitle, a width and a way to measure text. It gives back the allowed breaks, the best-balanced one, whether the subtitle fits, and the stretches that it didn't recognize. It can also [wrap by phrase](#wrap-by-phrase), and say which breaks to check.
+Thai has no spaces between its words, so a subtitle editor can't tell where a line may break. This library finds those places for an editor that's written in C++ or C. You give it a word list, a subtitle, a width and a way to measure text. It gives back one or two lines, says whether they fit, and reports any stretches of Thai letters that it didn't recognize.
 
-## Build it and try it
+## What it promises
+These promises are proved for every word list and every subtitle. [What's proved](#whats-proved) gives their exact terms.
+- A break never cuts a vowel sign or a tone mark off from the consonant beside it, even if the vowel is written first.
+- A break never falls inside a word that the library found, or inside a stretch that it didn't recognize.
+- If known words can spell the whole subtitle, meeting only where the spelling rules allow, nothing is reported.
+- Wrapping loses nothing but spaces.
+- A subtitle is called too wide exactly when neither one line nor any allowed break fits. Otherwise each of its lines fits.
+- A name that you add is known from then on, and adding it never leaves more letters unrecognized.
+
+The words that it finds may not be the ones that you meant, so read its [limits](#limits) too.
+
+## Wrap a subtitle
+Save this program as example.cpp, at the top of this project.
+```cpp
+#include <iostream>
+#include "thaibreak.hpp"
+
+int main() {
+  try {
+    thaibreak::Dictionary dictionary("ฉัน\nรัก\nมาก\n");  // A list has one word on each line.
+    dictionary.add("สุมาลี");
+
+    std::string_view text = "ฉันรักสุมาลีมาก";
+    auto measure = [](std::string_view line) { return 4.0 * line.size(); };  // Ask your font here.
+    thaibreak::Layout layout = dictionary.wrap(text, 120.0, measure);
+
+    if (layout.fit == thaibreak::Fit::too_wide) std::cout << "This doesn't fit:\n";
+    for (auto line : layout.lines) std::cout << line.in(text) << '\n';
+  } catch (const thaibreak::Error &error) {
+    std::cerr << error.what() << '\n';
+    return 1;
+  }
+}
+```
+Then build the library and the program, and run it.
 ```sh
 stet release thaibreak.stet --lib c -o out
 cc -O2 -c out/thaibreak_rt.c -o out/thaibreak_rt.o
+c++ -std=c++17 -O2 -Iout -Ihosts/cpp example.cpp out/thaibreak_rt.o out/libthaibreak.a -pthread -o out/example
+out/example
+```
+```text
+ฉันรัก
+สุมาลีมาก
+```
+[hosts/cpp/thaibreak.hpp](hosts/cpp/thaibreak.hpp) wraps the plain C interface, which is out/thaibreak.h.
+
+**Never pass a dictionary to a plug-in that has its own copy of the library.** The plug-in finds no words in it, and names that are added there are lost to the editor. Neither side gets an error. Have the plug-in ask the editor to make its calls, or load a dictionary of its own.
+
+- Text is UTF-8, and positions count bytes.
+- Besides `lines` and `fit`, a layout has the allowed `breaks`, the `best` of them, and the `unknown` stretches.
+- The best break makes the wider line as narrow as it can be. A tie goes to a break at a space, then to the narrower top line, and then to the earlier break.
+- Invalid UTF-8 and control characters, including tabs and line breaks in a subtitle, are refused with their position. So join a subtitle's lines before you wrap it again.
+- `segment` gives just the breaks and the unknown stretches, without measuring.
+
+### Try the demo
+The demo wraps each line of its input to a number of columns, and a line that starts with + adds a name. In its output, and on this page, a bar marks an allowed break. On this page, a slash parts two lines.
+```sh
 c++ -std=c++17 -O2 -Iout -Ihosts/cpp hosts/cpp/demo.cpp out/thaibreak_rt.o out/libthaibreak.a -pthread -o out/demo
 printf '%s\n' ฉันรักณัฐวุฒิมาก +ณัฐวุฒิ มากลับบ้านกัน | out/demo data/sample_words.txt 8
 ```
@@ -21,69 +75,29 @@ fits:     มากลับ
 ```
 The demo exits 1 if it refuses a line, or if it can't read a list or write its output.
 
-The sample dictionary has only some 260 words. Real work needs a full list, with one word on each line.
+## How it finds the words
+A word is *known* if it's in your list or you've added it. A *reading* is one way to split a text into known words and leftover characters. Words only meet where the library's *spelling rules* allow, so never between a consonant and its vowel sign. A run of leftover Thai letters is an *unrecognized stretch*.
 
-**Add your characters' names.** A full list has so many short words that most unlisted names can break inside. The stretch that's reported is often only a part of the name, and there may be none. With มา listed, สุมาลี breaks as สุ|มา|ลี, and สุ and ลี are reported. Add the whole name, and not those parts.
+The library chooses the reading that leaves the fewest Thai letters over. So มากลับ is มา|กลับ, since มาก would strand ลับ. A tie goes to fewer drawn-out words, then to fewer words, where each leftover character counts as one, then to more Thai letters inside added names, and then to the longer first word. A name counts as added even if the list already had it, though `add` then answers that it was known.
 
-Any consonant and ร may share a vowel that's written before them, so a loanword such as เธรด stays whole though รด is listed. That costs some good breaks, as between ใน and an unlisted ระบบ, or in ใน|รถ if either word touches an unrecognized stretch.
+[NOTES.md](NOTES.md) has the rules for spelling, punctuation, other scripts and the edges of unrecognized stretches.
 
-## Call it
-Include [hosts/cpp/thaibreak.hpp](hosts/cpp/thaibreak.hpp), and build as above. It wraps the plain C interface, out/thaibreak.h.
-```cpp
-#include <iostream>
-#include "thaibreak.hpp"
+### Drawn-out words
+A known word that ends in a Thai consonant may be *drawn out* by two or more further copies of that consonant, and is still one word. So อร่อยยยยมาก breaks as อร่อยยยย|มาก, and nothing is reported. Lines keep every copy, and are measured with them. The longer form doesn't join the dictionary, so `has` and `word_count` take no notice of it.
 
-int main() {
-  try {
-    thaibreak::Dictionary dictionary("ฉัน\nรัก\nมาก\n");
-    dictionary.add("สุมาลี");
+Nothing else is read as drawn out:
+- One extra copy is more likely a typo, so อร่อยยมาก reports one ย.
+- Vowels and tone marks can't be repeated, so มาาา is reported whole.
+- Copies can't follow a space, so อร่อย ยยย breaks at its space, and reports ยยย.
+- The word has to be known, so โอ๊ยยยย is reported whole until โอ๊ย is added.
 
-    std::string_view text = "ฉันรักสุมาลีมาก";
-    auto measure = [](std::string_view line) { return 4.0 * line.size(); };  // Ask your font here.
-    thaibreak::Layout layout = dictionary.wrap(text, 120.0, measure);
-
-    if (layout.fit == thaibreak::Fit::too_wide) std::cout << "This doesn't fit:\n";
-    for (auto line : layout.lines) std::cout << line.in(text) << '\n';  // ฉันรัก, then สุมาลีมาก
-  } catch (const thaibreak::Error &error) {
-    std::cerr << error.what() << '\n';
-  }
-}
-```
-- Text is UTF-8, and positions count bytes. A layout also has `breaks`, `best` and `unknown`.
-- The best reading leaves the fewest Thai letters outside known words, which may be [drawn out](#drawn-out-words). A tie goes to fewer drawn-out words, then to fewer words, where each character outside a word counts as one, then to more Thai letters inside added names, and then to the longer first word.
-- A name counts as added even if the list already had it, though `add` then answers that it was known. A reading with fewer words, or fewer drawn-out ones, can still cut a name: with บ้า, บ้าน, กลับ and ลับ listed and นก added, บ้านกลับ breaks as บ้าน|กลับ.
-- The best break makes the wider line as narrow as it can be. A tie goes to a break at a space, then to the narrower top line, and then to the earlier break.
-- Invalid UTF-8 and control characters, including tabs and line breaks in a subtitle, are refused with their position. So join a subtitle's lines before you wrap it again.
-- `wrap` measures both lines of every break, so the measuring grows with the square of the length. For a long text, `segment` gives the breaks and the unknown stretches without measuring.
-
-[NOTES.md](NOTES.md) has the rules for punctuation, other scripts and the edges of unknown stretches.
-
-## Drawn-out words
-A listed word or an added name that ends in a Thai consonant is one word with two or more further copies of that consonant. So อร่อยยยยมาก breaks as อร่อยยยย|มาก, and nothing is reported. Lines keep every copy, and are measured with them. In wrapping by phrase it counts as the word that it draws out, so ครับบบ is a follower if ครับ is. It doesn't join the dictionary, so `has` and `word_count` take no notice of it.
-
-These aren't read as drawn out:
-- **One extra copy,** which is more likely a typo. อร่อยยมาก reports one ย.
-- **Repeated vowels and tone marks.** มาาา is reported whole.
-- **Copies after a space.** อร่อย ยยย breaks at its space, and reports ยยย.
-- **An unknown word.** โอ๊ยยยย is reported whole until โอ๊ย is added.
-
-Words may be drawn out in any subtitle, but a tie goes to the reading with the fewest of them. So เธอออกลม is เธอ|ออก|ลม, and not เธอออ|กลม. In that count, a word that's known just as it's written isn't drawn out, unless it's only the same consonant twice, with another copy straight before or after it. A full list has กก, งง and ออ, and that keeps มากกกก from being read as มา|กก|กก.
-
-The text can't always show which was meant, so this has three costs:
-- **ยังงง loses its break.** Even with งง listed, ยังงงอยู่ breaks as ยังงง|อยู่.
-- **A shout can take the next word's first letter where readings tie.** With กว่า and ว่า listed, ดีมากกกกว่าเธอ breaks as ดี|มากกกก|ว่า|เธอ.
-- **An unlisted word can lose its first letters,** though the rest is reported. ซื้อออนไลน์ breaks as ซื้อออ|นไลน์, and reports นไลน์.
+Since a tie goes to fewer drawn-out words, เธอออกลม is เธอ|ออก|ลม, and not เธอออ|กลม. In that count, a word that's known just as it's written isn't drawn out, unless it's only the same consonant twice, with another copy straight before or after it. A full list has กก, งง and ออ, and this keeps มากกกก from being read as มา|กก|กก.
 
 ## Wrap by phrase
-`wrap` looks only at width. `wrap_by_phrase` takes the same input, and gives the same `breaks`, `best` and `unknown`. But it chooses its own `lines` and `fit`, and lists the `flaws` of the break between those lines.
+`wrap` looks only at width. `wrap_by_phrase` also tries to keep each phrase and each speaker together. It takes the same input, and gives the same `breaks`, `best` and `unknown`. But it chooses its own `lines` and `fit`, and lists the `flaws` of the break between those lines, so that a subtitler knows which breaks to check.
 
-First give the dictionary its leaders, which go with what comes next, and its followers, which go with what came before. They're read like a word list, and replace the last pair. They make no word known, and only match whole words of the reading. If one is malformed, a `ListError` says which and where, and neither changes.
-```cpp
-dictionary.set_phrase_lists("ไม่\nจะ\nกับ\n", "นะ\nครับ\n");
-thaibreak::PhraseLayout phrased = dictionary.wrap_by_phrase(text, 120.0, measure);
-if (!phrased.flaws.empty()) std::cout << "Check this break:\n";
-for (auto line : phrased.lines) std::cout << line.in(text) << '\n';
-```
+First call `dictionary.set_phrase_lists(leaders, followers)`. *Leaders* are words that go with what comes next, such as ไม่, and *followers* go with what came before, such as ครับ. The two lists are read like a word list, and replace the last pair. If one is malformed, a `ListError` says which and where, and neither changes. They make no word known, and only match whole words of the reading. A drawn-out word counts as the word that it draws out, so ครับบบ is a follower if ครับ is.
+
 The demo wraps by phrase when it's given both lists. Without them, it breaks the first of these after ไม่.
 ```sh
 printf '%s\n' พวกเราไม่อยากกลับบ้าน 'ผมมีเงิน 250 บาทในรถคุณ' |
@@ -114,73 +128,76 @@ flaw:     phrase
 - Of two breaks that fit, take the worst flaw that just one has: the other wins. With the same flaws, a pause wins, and then the better-balanced.
 - A subtitle that fits on one line stays there, unless a change of speaker also fits. If nothing fits, it's too wide, with the lines that `wrap` gives and the flaws of their break.
 
-It has three limits:
-- **A style tag before the first dash hides the change of speaker.** `<i>- ไปไหม - ไป</i>` stays on one line if that fits, with no flaw.
-- **A leader always counts, whatever it means there.** The ไม่ of หรือไม่ ends its phrase, but at 12 columns the demo gives เธอจะไปหรือ / ไม่ก็บอกฉันด้วย.
-- **An unlisted name can still be cut with no flaw, where no stretch is near.** The name น้ำฝน is spelled like two listed words, so the demo gives ฉันอยากเจอน้ำ / ฝนที่โรงเรียน. Add the name.
+## Limits
+The examples use the sample lists, with any words that they name, and their widths are in the demo's columns.
 
-## What's proved
-These hold for any dictionary and text, and `wrap` gives the same breaks and stretches as `segment`. A *reading* is one way to split a text into words and leftover characters. The *spelling rules* say where two words may meet. The proofs take those rules, and what counts as a letter, a space, a control character or a copy, from [src/rules.stet](src/rules.stet), which shares nothing with the code but Stet's Unicode tables.
+**Calling it**
+- A plug-in with its own copy of the library can't use the editor's dictionary. It finds no words, and names that are added there are lost to the editor, with no error.
+- Wrapping measures both lines of every break, so the measuring grows with the square of the text's length. Use `segment` for a long text.
+- Running out of memory ends the process.
 
-A "word" here is a word of the reading that the library chose, which may not be the one that you meant. So a break can still cut your word, and even its vowel, with nothing reported. If เห and มา are listed and เหมา isn't, it breaks as เห|มา.
+**Word lists**
+- The sample dictionary has only some 260 words. Real work needs a full list.
+- A listed word keeps a no-break space after it, or a byte order mark before it in the middle of a list, as when two files are joined. The plain word then isn't matched, and there's no error.
 
-**Reading**
-- If known words cover every Thai letter, meeting only where the spelling rules allow, nothing is reported as unrecognized. If they can do so with no doubled word that [counts as drawn out](#drawn-out-words), no word is read as drawn out.
-- Something is reported exactly when every reading leaves a Thai letter out, even with words drawn out.
-- The stretches hold just the Thai letters that the chosen reading's words leave out, and no reading leaves out fewer. They're in order, and never touch.
-- Of the readings that those rules allow and that leave out as few letters, the chosen one has the fewest words that count as drawn out, then the fewest words, and then the most Thai letters inside added names. Each character outside a word counts as a word.
-- The spelling rules never stop words from meeting between a finished syllable and one that plainly starts, with a vowel written first or with a consonant that has its own vowel sign or tone mark. That leaves out ะ, because of เกี๊ยะ, and silent letters.
+**Names and unlisted words**
+- A full list has so many short words that most unlisted names can break inside, so **add your characters' names.** With มา listed, สุมาลี breaks as สุ|มา|ลี, and only สุ and ลี are reported. Add the whole name, and not those parts.
+- Listed words that spell an unlisted one are read as those words, with nothing reported and no flaw. The name น้ำฝน gives ฉันอยากเจอน้ำ / ฝนที่โรงเรียน at 12 columns. That can even cut a vowel that two consonants share. If เห and มา are listed and เหมา isn't, it breaks as เห|มา.
+- An added name can be cut by a reading with fewer words, or fewer drawn-out ones. With บ้า, บ้าน, กลับ and ลับ listed and นก added, บ้านกลับ breaks as บ้าน|กลับ.
+- An added name can be cut when an unlisted word follows it, if that leaves fewer letters over. With สม, ชา and ยก listed and สมชาย added, สมชายกริ๊ด breaks as สม|ชา|ยก|ริ๊ด, and only ริ๊ด is reported.
+- Adding a short name can cut a longer unlisted one, with no flaw. After ลี is added, wrapping by phrase at 12 columns gives ฉันอยากเจอชาร์ / ลีที่โรงเรียน, though ชาร์ is reported. Add ชาร์ลี too.
+- Any consonant and ร may share a vowel that's written before them, so a loanword such as เธรด stays whole though รด is listed. That costs some good breaks, as between ใน and an unlisted ระบบ, or in ใน|รถ if either word touches an unrecognized stretch.
 
 **Drawn-out words**
-- If a word is read as drawn out, no break falls inside it and none of its letters is reported. Not every word that you draw out [is read that way](#drawn-out-words).
-- If no consonant comes three times running, no word is read as drawn out or counts as another, and the reading is the best one of known words.
-- Nothing is reported for a subtitle that's just a known word and two or more further copies of its last consonant, if the spelling rules let that word start. It may still have a break, if other known words spell it.
+- A doubled word can be taken for copies. Even with งง listed, ยังงงอยู่ breaks as ยังงง|อยู่.
+- A drawn-out word can take the next word's first letter where readings tie. With กว่า and ว่า listed, ดีมากกกกว่าเธอ breaks as ดี|มากกกก|ว่า|เธอ.
+- An unlisted word can lose its first letters, though the rest is reported. ซื้อออนไลน์ breaks as ซื้อออ|นไลน์, and reports นไลน์.
 
-**Breaks**
-- No break comes straight after เ, แ, โ, ใ or ไ, even with mistyped marks in between, or straight before any other Thai vowel sign or tone mark.
-- No break comes where the spelling rules see a vowel that's written with a consonant letter, as in เสีย, or a silent ending, as in จันทร์.
-- No break falls inside a word of the chosen reading or inside an unrecognized stretch, and a break drops only spaces. The breaks are in order.
-- Each line of a break holds a letter or a digit, of any script. NOTES.md says what counts as one.
-- No break at the edge of an unrecognized stretch parts two consonants that may share the vowel before them, or cuts off the ย of such a vowel. That includes any consonant and ร, after เ, แ, โ, ใ or ไ.
-- There's a break wherever two words meet at Thai letters, with two exceptions. One is inside ฯพณฯ. The other is where either word touches an unrecognized stretch, and the second starts with a letter that may share or spell a vowel.
-- There's a break at every run of spaces between Thai letters, unless the spelling rules forbid it or the spaces are inside a known word.
-- A break only comes after a dash if it's at spaces between two dashes, and the dashes before those spaces don't stand alone. There's a break at every such run of spaces, unless it's inside a word, the spelling rules forbid it, or a line would hold no letter or digit.
-- No break falls inside the title ฯพณฯ, listed or not, and none comes before any ฯ but its first. There's a break before the title if it follows a word that ends in a Thai letter, or a Thai letter and spaces, with the exceptions above.
+**Speakers, phrases and quotes**
+- Two speakers can share a line with no flaw, in these ways:
+  - Any spaced dash counts as a change of speaker, and may beat the real one. At 20 columns, that gives `- ขอ 100` / `- 200 บาทได้ไหม - ได้`.
+  - A reply with no letter or digit can't have a line, so `- ไปไหม - ...` stays on one.
+  - A dash needs a space before it, so `- ไปไหม?- ไป` stays on one line.
+  - A style tag before the first dash hides the change of speaker, so `<i>- ไปไหม - ไป</i>` stays on one line if that fits.
+- A leader always counts, whatever it means there. The ไม่ of หรือไม่ ends its phrase, but at 12 columns the demo gives เธอจะไปหรือ / ไม่ก็บอกฉันด้วย.
+- A straight quote with spaces around it can be left on the wrong line, with no flaw. At 15 columns, that gives `เขาบอกว่า "` / `กลับบ้านกันเถอะ "`. Curly quotes stay with their words.
 
-**Wrapping**
-- The lines hold the whole text, less the spaces at their ends. There are two, parted at the best break, unless one line fits or there's no break.
-- No break is better balanced than the best one, and ties are settled as above.
-- The verdict is `one_line` exactly when one line fits, and `too_wide` exactly when neither one line nor any break fits. Unless it's `too_wide`, each line that's returned fits.
-- `wrap` refuses a bad width, and malformed text with its position. It refuses nothing else, unless `measure` can give a negative width or NaN.
+## What's proved
+This section gives the exact terms of [the promises](#what-it-promises), and what else is proved. The proofs take the spelling rules, and what counts as a letter, a space, a control character, a dash or a copy, from [src/rules.stet](src/rules.stet), which shares nothing with the code but Stet's Unicode tables. They take the flaws, pauses and changes of speaker, and which break beats which, from [src/phrase_rules.stet](src/phrase_rules.stet), which shares the chosen reading and the dictionary's lists with the code.
 
-All but the first assume that `measure` has no effects, and always gives a line the same width.
+A "word" here is a word of the chosen reading. Whatever is said about widths and fitting, about what wrapping refuses, or about the choice by phrase assumes that `measure` has no effects, and always gives a line the same width.
 
-**Wrapping by phrase**
+**The reading is the best one.** No reading leaves fewer Thai letters over, or wins a tie on drawn-out words, words or added names. The stretches hold just the letters that it leaves over, are in order, and never touch. No word is read as drawn out if no consonant comes three times running, or if known words cover every Thai letter with no doubled word that [counts as drawn out](#drawn-out-words). Nothing is reported for a subtitle that's just one drawn-out word, if the spelling rules let that word start.
 
-The flaws, pauses and changes of speaker, and which break beats which, are taken from [src/phrase_rules.stet](src/phrase_rules.stet). It shares the chosen reading and the dictionary's lists with the code.
-- The lines hold the whole text, less the spaces at their ends. If there are two, an allowed break parts them. The breaks and stretches are `segment`'s.
-- It refuses just what `wrap` does, for the same reason, and gives the same best break.
-- It's too wide exactly when `wrap` is, and then has the same lines. Otherwise each of its lines fits.
-- The verdict is `one_line` exactly when one line fits and no change of speaker does.
-- If a change of speaker fits, the lines part at one.
-- When it fits on two lines, no allowed break that fits beats the chosen one.
-- The flaws are exactly those of the break between the lines, even if it's too wide. One line has none. That they're listed worst first is only tested.
+**No break does harm.** The breaks are in order, drop only spaces, and leave a letter or a digit on each line. There's none in any of these places:
+- Straight after เ, แ, โ, ใ or ไ, even with mistyped marks in between, or straight before any other Thai vowel sign or tone mark.
+- Where the spelling rules see a vowel that's written with a consonant letter, as in เสีย, or a silent ending, as in จันทร์.
+- At the edge of a stretch, between two consonants that may share the vowel before them, or before the ย of such a vowel. That includes any consonant and ร.
+- Inside a word, a stretch or the title ฯพณฯ, or before any ฯ but that title's first.
+- After a dash, unless it's at spaces between two dashes, and the dashes before those spaces don't stand alone.
 
-All but the first assume the same of `measure`.
+**The expected breaks are there.** The spelling rules always let words meet between a finished syllable and one that plainly starts, with a vowel written first or with a consonant that has its own vowel sign or tone mark. That leaves out ะ and silent letters. There's a break in each of these places:
+- Where two words meet at Thai letters, outside ฯพณฯ. The exception is where either word touches a stretch, and the second starts with a letter that may share or spell a vowel.
+- At each run of spaces between Thai letters, unless the spelling rules forbid it or the spaces are inside a known word.
+- Before ฯพณฯ, if it follows a word that ends in a Thai letter, or a Thai letter and spaces, with the same exceptions.
+- At each run of spaces between two dashes, unless the first dashes stand alone, it's inside a word, the spelling rules forbid it, or a line would hold no letter or digit.
 
-**Words and bad input**
-- Adding a word makes it known and an added name, without the spaces around it, and changes no other word. It's refused exactly when it's malformed or blank, and then nothing changes. A list's words aren't added names until they're added.
-- Adding a name never leaves more letters of a text unrecognized than before.
-- Giving leaders and followers changes no known word or added name, and if they're refused, nothing changes. Adding a name changes neither list.
-- `segment` refuses exactly the texts that have invalid UTF-8 or a control character. It and `add` give the position where the UTF-8 goes wrong, or else that of the first control character.
-- A word list never loads if it has a CR that isn't at the end of its line, even in a comment.
-- No input makes the library panic, and loading, adding and segmenting always end. Running out of memory still ends the process.
+**`wrap` chooses by balance.** It gives `segment`'s breaks and stretches. No break is better balanced than the best one, and ties are settled as above. The lines hold the whole text, less the spaces at their ends. The verdict is `one_line` exactly when one line fits. Otherwise the lines part at the best break, if there's any break.
+
+**`wrap_by_phrase` chooses by flaws.** It gives the same breaks, best break, stretches and refusals as `wrap`. It's too wide exactly when `wrap` is, and then has the same lines. Its lines hold the whole text too, and only part at an allowed break. If a change of speaker fits, the lines part at one, and otherwise the verdict is `one_line` exactly when one line fits. When it fits on two lines, no allowed break that fits beats the chosen one. The flaws are exactly those of the break between the lines, even if it's too wide, and one line has none.
+
+**The dictionary changes only as you ask.** Adding a word makes it known and an added name, without the spaces around it, and changes no other word and neither phrase list. It's refused exactly when it's malformed or blank. A list's words aren't added names until they're added. Giving leaders and followers changes no known word or added name. A call that's refused changes nothing.
+
+**Bad input is refused.** `segment` refuses exactly the texts that have invalid UTF-8 or a control character. It, `wrap` and `add` give the position where the UTF-8 goes wrong, or else that of the first control character. `wrap` also refuses a bad width, and nothing else unless `measure` can give a negative width or NaN. A word list never loads if it has a CR that isn't at the end of its line. No input makes the library panic, and loading, adding and segmenting always end.
 
 ## What's only tested
-- That the spelling rules are right about Thai, for vowels that are written with consonant letters, as in เสีย, for the consonants that can share a vowel, and for silent letters. NOTES.md has a case where they forbid too much.
-- That the spelling rules allow the break between two dashes, and whether there's a break beside other punctuation, a symbol, a number or another script. The same goes for one after ฯพณฯ, or between an unrecognized stretch and that title.
-- Which other breaks there are at or near the edge of an unrecognized stretch that has no space beside it. That includes keeping ช่อง and เหมือง whole when they aren't listed. Some 75 real words are tried with every one or two of their parts listed.
-- That the longer first word wins when readings tie on everything else. That's compared with a search of all readings.
-- Which words a word list gives, that a good list loads, and the positions in its errors. The words are compared with a plain list. The same goes for the leaders and followers, and for which of the two an error names.
-- That the spaces and the control characters are Unicode's, which is tried for every character.
-- The C++ wrapper and the demo, on the release build and under sanitizers, including 200,000 words, a megabyte of text and a megabyte of one word's copies.
+- The spelling rules are only tested against real Thai. That covers vowels that are written with consonant letters, as in เสีย, the consonants that can share a vowel, and silent letters. NOTES.md has a case where they forbid too much.
+- Tests show that the spelling rules allow the break between two dashes, and whether there's a break beside other punctuation, a symbol, a number or another script. The same goes for one after ฯพณฯ, or between an unrecognized stretch and that title.
+- Tests show which other breaks there are at or near the edge of a stretch that has no space beside it. That includes keeping ช่อง and เหมือง whole when they aren't listed. Some 75 real words are tried with every one or two of their parts listed.
+- A search of all readings tests that the longer first word wins when readings tie on everything else.
+- Tests show that the flaws are listed worst first.
+- Tests show that a good word list loads, which words it gives, and the positions in its errors. The same goes for the leaders and followers, and for which of the two an error names.
+- Every character is tried, to see that the spaces and the control characters are Unicode's.
+- The C++ wrapper, the demo and the example program above are run on the release build and under sanitizers. The wrapper's tests include 200,000 words, a megabyte of text and a megabyte of one word's copies.
+
+To check all of this, run `stet prove --thorough`, and then `stet test --thorough --scripts`.

@@ -9,13 +9,23 @@ cc -O2 -c dist/c/thaibreak_rt.c -o dist/c/thaibreak_rt.o
 # The sanitizers catch a result that's leaked or freed twice.
 build() {
   c++ -std=c++17 -O1 -Wall -Wextra -Werror -fsanitize=address,undefined -fno-sanitize-recover=all \
-    -Idist/c "hosts/cpp/$1.cpp" dist/c/thaibreak_rt.o dist/c/libthaibreak.a -pthread -o "dist/$1"
+    -Idist/c -Ihosts/cpp "$1" dist/c/thaibreak_rt.o dist/c/libthaibreak.a -pthread -o "$2"
 }
 
-build tests
+build hosts/cpp/tests.cpp dist/tests
 dist/tests
 
-build demo
+# README.md's example prints what it shows.
+first_block() {
+  awk -v fence='```'"$1" '$0 == "```" && is_in { exit } is_in; $0 == fence { is_in = 1 }' README.md
+}
+
+first_block cpp > dist/example.cpp
+build dist/example.cpp dist/example
+dist/example > dist/example.txt
+first_block text | diff - dist/example.txt
+
+build hosts/cpp/demo.cpp dist/demo
 status=0
 printf '%s\n' ฉันรักสุมาลีมาก +สุมาลี ฉันรักสุมาลีมาก ไปนครศรีธรรมราช "$(printf 'ไป\377')" |
   dist/demo data/sample_words.txt 7 > dist/demo.txt || status=$?

@@ -151,6 +151,9 @@ struct Measurer {
 // Several threads may use the const methods at once. Nothing else may use a dictionary during
 // `add` or `set_phrase_lists`, so don't call those from `measure`. One that was moved from may only
 // be assigned to.
+//
+// Never pass one to a plug-in that has its own copy of the library. That copy finds no words in it,
+// and names that are added there are lost to the editor, with no error.
 class Dictionary {
  public:
   // Reads a list that has one word on each line.
