@@ -278,7 +278,6 @@ fn count_name_credit(dictionary: Dictionary, text: Str, start: Size, end: Size) 
   proof stems_can_end_words(text, start, end)
   name_end = stems.find_longest(dictionary, text, start, end, stem => dictionary.is_added(stem))
     else return 0
-  proof rules.letters_add_up(text, name_end)
   count_letters(text, start, name_end)
 }
 
@@ -289,8 +288,6 @@ fn count_letters(text: Str, start: Size, end: Size) -> Size {
 
   var count = 0
   for at in start..end {
-    invariant count == rules.letters_before(text, at) - rules.letters_before(text, start)
-
     if spelling.is_letter_at(text, at) { count += 1 }
   }
 

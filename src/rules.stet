@@ -333,13 +333,6 @@ pub proof fn char_counts_once(text: Str, at: Int) {
   char_ends_at_boundary(text, at)
 }
 
-pub proof fn letters_add_up(text: Str, end: Int) {
-  decreases end
-  claim every at in 0..=end { letters_before(text, at) <= letters_before(text, end) }
-
-  if end > 0 { letters_add_up(text, end - 1) }
-}
-
 pub proof fn no_dash_is_thai() {
   claim every char: Char {
     if 0xe00 <= Int(char) <= 0xe7f { not is_dash(char) }
